@@ -1,0 +1,24 @@
+// These tests break each rule in `State.rules` on purpose. The routes never do, so nothing else
+// would notice if a rule were weakened.
+
+fn bank() -> State {
+  var state = State {}
+  state.funds.put("ALPHA", Fund { name: "Alpha" })
+  state
+}
+
+// Returns whether the rules let this user make this edit to `bank()`.
+fn is_allowed(user_id: Str, make_edit: fn(edit State)) -> Bool {
+  before = bank()
+  role = if user_id == "admin" { admin_role } else { 0 }
+  var after = copy before, tx = saved_state.fake_tx(user_id, Moment.epoch(), role)
+  make_edit(edit after)
+  saved_state.run_rules(before, after, edit tx)
+  tx.broken_rule is none
+}
+
+test "an admin registers a fund, and it stays" {
+  expect is_allowed("admin", state => state.funds.put("BETA", Fund { name: "Beta" }))
+  expect not is_allowed("ann", state => state.funds.put("BETA", Fund { name: "Beta" }))
+  expect not is_allowed("admin", state => state.funds.remove("ALPHA"))
+}

@@ -1,0 +1,20 @@
+// The small values that the whole service shares. Each is checked where a request is read.
+
+// A fund's code, or a fund's own reference for one of its clients. An LEI fits. There are no lower
+// case letters, so that one party can't have two spellings.
+pub type Code = Text where is_code(it), "must be 1 to 20 capital letters, digits or hyphens"
+
+fn is_code(text: Str) -> Bool {
+  1 <= text.size <= 20 and text.bytes.all(byte => byte is 'A'..='Z' | '0'..='9' | '-')
+}
+
+pub type Name = Text where it.size <= 200 and not it.is_blank(), "must be 1 to 200 bytes of text"
+
+test is_code {
+  "ALPHA-1"               => true
+  "5493001KJTIIGC8Y1R12"  => true
+  "5493001KJTIIGC8Y1R123" => false
+  "alpha"                 => false
+  "A/B"                   => false
+  ""                      => false
+}
