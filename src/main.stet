@@ -11,11 +11,13 @@ import server/members
 import server/saved_state
 import ./routes/accounts
 import ./routes/funds
+import ./routes/people
 import ./state { admin_role, database }
 
 fn add_routes(edit router: http.Router<Text>) {
   accounts.add_routes(edit router)
   funds.add_routes(edit router)
+  people.add_routes(edit router)
   router.health("/healthz", () => true)
 }
 

@@ -1,7 +1,7 @@
 // Steps that the scenario tests share. A scene runs the real server on a simulated network, disk
 // and clock.
 import json
-import server/scenarios { TestClient, anonymous, as_user }
+import server/scenarios { Reply, TestClient, anonymous, as_user }
 import ./main
 
 pub fn with_server(scene: fn()) {
@@ -11,4 +11,25 @@ pub fn with_server(scene: fn()) {
 pub fn log_in(name: Str) -> TestClient {
   login = json.object().put("name", name).put("password", "{name} password").finish()
   as_user(name).with_login(anonymous().post("/login", login))
+}
+
+pub fn join(code: Str, password: Str) -> Reply {
+  anonymous().post("/join", json.object().put("code", code).put("password", password).finish())
+}
+
+fn invite(path: Str, name: Str) -> TestClient {
+  invited = log_in("admin").post(path, json.object().put("name", name).finish())
+  expect join(invited.text_at("code"), "{name} password").status() == 204
+  log_in(name)
+}
+
+pub fn add_analyst(name: Str) -> TestClient { invite("/analysts", name) }
+
+pub fn add_agent(fund: Str, name: Str) -> TestClient { invite("/funds/{fund}/agents", name) }
+
+// Registers a fund, and returns its agent.
+pub fn add_fund(code: Str) -> TestClient {
+  fund = json.object().put("code", code).put("name", "Fund {code}").finish()
+  expect log_in("admin").post("/funds", fund).status() == 201
+  add_agent(code, "{code.lower_ascii()}-agent")
 }

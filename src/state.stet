@@ -8,23 +8,39 @@ pub const admin_role = 1
 // An intermediary that the bank deals with.
 pub data Fund { name: Name }
 
+// What a member does. An analyst works for the bank, and an agent for one fund. An admin is
+// neither.
+pub type Position = analyst | agent(fund: Text)
+
 pub type State {
-  pub funds: store.Table<Text, Fund> = store.Table(),  // by code
+  pub funds: store.Table<Text, Fund> = store.Table(),          // by code
+  pub positions: store.Table<Text, Position> = store.Table(),  // by member
 }
 
 pub State is store.Tables
 
 pub const database = saved_state.Database<State>.new()
 
+pub fn State.is_analyst(self, member_id: Str) -> Bool {
+  @positions.get(member_id) == some(:analyst)
+}
+
 pub State is saved_state.Stored {
   keeps_members = true
 
   fn rules(before: State, after: State, edit tx: Tx) {
     // A new table won't compile until it's listed here.
-    State { funds } = after
+    State { funds, positions } = after
 
     funds_by_admin =
       funds.all_changes(before.funds, (_, was, _) => { was is none and tx.role >= admin_role })
     tx.guard_rule("an admin registers a fund, and it stays", funds_by_admin)
+
+    // So nobody can submit a paper for a fund, and then review it for the bank.
+    positions_by_admin = positions.all_changes(before.positions, (id, was, _) => {
+      was is none and tx.role >= admin_role and id != tx.user_id
+    })
+
+    tx.guard_rule("an admin gives someone else a position, and it stays", positions_by_admin)
   }
 }

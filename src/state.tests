@@ -4,6 +4,7 @@
 fn bank() -> State {
   var state = State {}
   state.funds.put("ALPHA", Fund { name: "Alpha" })
+  state.positions.put("ann", :agent("ALPHA"))
   state
 }
 
@@ -21,4 +22,11 @@ test "an admin registers a fund, and it stays" {
   expect is_allowed("admin", state => state.funds.put("BETA", Fund { name: "Beta" }))
   expect not is_allowed("ann", state => state.funds.put("BETA", Fund { name: "Beta" }))
   expect not is_allowed("admin", state => state.funds.remove("ALPHA"))
+}
+
+test "an admin gives someone else a position, and it stays" {
+  expect is_allowed("admin", state => state.positions.put("bo", :analyst))
+  expect not is_allowed("ann", state => state.positions.put("bo", :analyst))
+  expect not is_allowed("admin", state => state.positions.put("admin", :analyst))
+  expect not is_allowed("admin", state => state.positions.put("ann", :analyst))
 }

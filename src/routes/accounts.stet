@@ -1,6 +1,9 @@
-// Logging in and out.
+// Joining, logging in and out, and changing a password.
+import json { Json }
+import server/account { Password }
 import server/http { Anyone, NoLimit, Request, Response, SignedIn }
 import server/members
+import server/password_reset
 import server/verbs { Verbs }
 import ../state { database }
 
@@ -8,14 +11,38 @@ pub fn add_routes(edit router: http.Router<Text>) {
   router.write("POST /logout", log_out)
 
   // These hash a password, so they get a longer time limit.
-  router.with(members.slow, group => { group.write("POST /login", log_in) })
+  router.with(members.slow, group => {
+    group.write("POST /join", join)
+    group.write("POST /login", log_in)
+    group.write("PUT /password", change_password)
+  })
 }
 
-// server/members limits guesses itself.
+data Joining is Json { code: Text, password: Password }
+
+// The library limits guesses at these two itself.
+fn join(_: Anyone<NoLimit>, request: Request, joining: Joining) -> Response {
+  password_reset.finish(
+    request,
+    joining.code,
+    joining.password,
+    database,
+    (_, _) => http.empty(204),
+  )
+}
+
 fn log_in(_: Anyone<NoLimit>, request: Request) -> Response {
   members.log_in_by_name(request, database)
 }
 
 fn log_out(caller: SignedIn<Text>, request: Request) -> Response {
   members.log_out(request, caller, database)
+}
+
+data Passwords is Json { password: Password, new_password: Password }
+
+fn change_password(caller: SignedIn<Text>, request: Request, sent: Passwords) -> Response {
+  members.new_password(request, caller, sent.password, sent.new_password, database, (_, member) => {
+    member.to_response()
+  })
 }
