@@ -15,6 +15,35 @@ pub Banker is verbs.Caller<Text> {
   }
 }
 
+data InFund { fund: Text }
+
+// An agent of the fund in the path.
+pub check Agent { pub readonly caller: SignedIn<Text>, pub readonly fund: Text }
+
+pub Agent is verbs.Caller<Text> {
+  checks = ["is the fund's agent"]
+  fn admit(take by: SignedIn<Text>, given: InFund, edit _tx: NoDatabase) -> Agent {
+    if not database.state().is_agent(by.id, given.fund) {
+      fail error.forbidden("only the fund's agents may do that")
+    }
+
+    Agent { caller: by, fund: given.fund }
+  }
+}
+
+// Someone who may read about the fund in the path. To other funds, it doesn't exist.
+pub check FundReader { pub readonly fund: Text }
+
+pub FundReader is verbs.Caller<Text> {
+  checks = ["is the fund's agent, or works for the bank"]
+  fn admit(take by: SignedIn<Text>, given: InFund, edit _tx: NoDatabase) -> FundReader {
+    state = database.state()
+    may_read = state.is_agent(by.id, given.fund) or is_banker(by)
+    if not (may_read and state.funds.has(given.fund)) { fail error.not_found() }
+    FundReader { fund: given.fund }
+  }
+}
+
 fn is_banker(caller: SignedIn<Text>) -> Bool {
   caller.role >= admin_role or database.state().is_analyst(caller.id)
 }

@@ -12,12 +12,14 @@ import server/saved_state
 import ./routes/accounts
 import ./routes/funds
 import ./routes/people
+import ./routes/submissions
 import ./state { admin_role, database }
 
 fn add_routes(edit router: http.Router<Text>) {
   accounts.add_routes(edit router)
   funds.add_routes(edit router)
   people.add_routes(edit router)
+  submissions.add_routes(edit router)
   router.health("/healthz", () => true)
 }
 

@@ -33,3 +33,15 @@ pub fn add_fund(code: Str) -> TestClient {
   expect log_in("admin").post("/funds", fund).status() == 201
   add_agent(code, "{code.lower_ascii()}-agent")
 }
+
+// The body of a certificate, which is for the fund itself if there's no owner.
+pub fn certificate(
+  owner: Str?,
+  country: Str,
+  from: Str = "2027-01-01",
+  through: Str = "2027-12-31",
+) -> Text {
+  var body = json.object().put("name", "A name").put("country", country).put("serial", "1")
+  if owner is some(code) { body = body.put("owner", code) }
+  body.put("from", from).put("through", through).finish()
+}

@@ -1,6 +1,7 @@
 // The stored data, and the rules that every change to it has to pass.
 import server/saved_state { Tx }
 import server/store
+import ./evidence { Papers }
 import ./terms { Name }
 
 pub const admin_role = 1
@@ -15,6 +16,7 @@ pub type Position = analyst | agent(fund: Text)
 pub type State {
   pub funds: store.Table<Text, Fund> = store.Table(),          // by code
   pub positions: store.Table<Text, Position> = store.Table(),  // by member
+  pub papers: Papers = store.Table(),
 }
 
 pub State is store.Tables
@@ -25,12 +27,16 @@ pub fn State.is_analyst(self, member_id: Str) -> Bool {
   @positions.get(member_id) == some(:analyst)
 }
 
+pub fn State.is_agent(self, member_id: Str, fund: Str) -> Bool {
+  @positions.get(member_id) is some(:agent(own)) and own == fund
+}
+
 pub State is saved_state.Stored {
   keeps_members = true
 
   fn rules(before: State, after: State, edit tx: Tx) {
     // A new table won't compile until it's listed here.
-    State { funds, positions } = after
+    State { funds, positions, papers } = after
 
     funds_by_admin =
       funds.all_changes(before.funds, (_, was, _) => { was is none and tx.role >= admin_role })
@@ -42,5 +48,16 @@ pub State is saved_state.Stored {
     })
 
     tx.guard_rule("an admin gives someone else a position, and it stays", positions_by_admin)
+
+    own_papers = papers.all_changes(before.papers, (_, was, now) => match (was, now) {
+      (none, some(paper)) =>
+        paper.submitted.by == tx.user_id and before.is_agent(tx.user_id, paper.fund)
+      else => true
+    })
+
+    tx.guard_rule("only a fund's agent submits its papers", own_papers)
+
+    papers_stay = papers.all_changes(before.papers, (_, was, _) => was is none)
+    tx.guard_rule("what was submitted never changes", papers_stay)
   }
 }

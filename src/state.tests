@@ -1,10 +1,12 @@
 // These tests break each rule in `State.rules` on purpose. The routes never do, so nothing else
 // would notice if a rule were weakened.
+import ./samples { certificate, submitted }
 
 fn bank() -> State {
   var state = State {}
   state.funds.put("ALPHA", Fund { name: "Alpha" })
   state.positions.put("ann", :agent("ALPHA"))
+  state.papers.put("new", submitted("ALPHA", certificate("ANN", "DE")))
   state
 }
 
@@ -29,4 +31,17 @@ test "an admin gives someone else a position, and it stays" {
   expect not is_allowed("ann", state => state.positions.put("bo", :analyst))
   expect not is_allowed("admin", state => state.positions.put("admin", :analyst))
   expect not is_allowed("admin", state => state.positions.put("ann", :analyst))
+}
+
+test "only a fund's agent submits its papers" {
+  content = certificate(none, "LU")
+  expect is_allowed("ann", state => state.papers.put("2", submitted("ALPHA", content)))
+  expect not is_allowed("ann", state => state.papers.put("2", submitted("BETA", content)))
+  expect not is_allowed("admin", state => state.papers.put("2", submitted("ALPHA", content)))
+}
+
+test "what was submitted never changes" {
+  other = submitted("ALPHA", certificate("ANN", "FR"))
+  expect not is_allowed("ann", state => state.papers.put("new", other))
+  expect not is_allowed("ann", state => state.papers.remove("new"))
 }

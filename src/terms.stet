@@ -1,4 +1,5 @@
 // The small values that the whole service shares. Each is checked where a request is read.
+import time { Date }
 
 // A fund's code, or a fund's own reference for one of its clients. An LEI fits. There are no lower
 // case letters, so that one party can't have two spellings.
@@ -9,6 +10,13 @@ fn is_code(text: Str) -> Bool {
 }
 
 pub type Name = Text where it.size <= 200 and not it.is_blank(), "must be 1 to 200 bytes of text"
+
+pub type Country = Text where it.size == 2 and is_capitals(it), "must be two capital letters"
+
+fn is_capitals(text: Str) -> Bool { text.bytes.all(byte => byte is 'A'..='Z') }
+
+// Both days are included.
+pub data Period { from: Date, through: Date } where from <= through
 
 test is_code {
   "ALPHA-1"               => true

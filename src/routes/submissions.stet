@@ -1,0 +1,73 @@
+// A fund's agents submit its papers, and follow what becomes of them.
+import error
+import json { Json }
+import time { Date }
+import server/http { Created, Reply, Request, Response }
+import server/verbs { Verbs }
+import ../access { Agent, FundReader }
+import ../evidence
+import ../paper { Certificate, Content, Paper, Signature }
+import ../state { database }
+import ../terms { Code, Country, Name, Period }
+import ./paging { Page, Paging }
+import ./paper_view { PaperView }
+
+pub fn add_routes(edit router: http.Router<Text>) {
+  router.write("POST /funds/:fund/certificates", submit_certificate)
+  router.read("GET /funds/:fund/papers", list)
+  router.read("GET /funds/:fund/papers/:id", show)
+}
+
+data NewCertificate is Json {
+  owner: Code?,
+  name: Name,
+  country: Country,
+  serial: Name,
+  from: Date,
+  through: Date,
+}
+
+fn submit_certificate(agent: Agent, request: Request, new: NewCertificate) -> Response {
+  NewCertificate { owner, name, country, serial, from, through } = new
+  submit(
+    agent,
+    request,
+    period(from, through),
+    :certificate(Certificate { owner, name, country, serial }),
+  )
+}
+
+fn period(from: Date, through: Date) -> Period {
+  if through < from {
+    fail error.with_field(error.bad_request("can't be before from"), "through")
+  }
+
+  Period { from, through }
+}
+
+fn submit(agent: Agent, request: Request, valid: Period, content: Content) -> Response {
+  database.write(request, agent.caller, (state, tx) => {
+    submitted = Signature { by: tx.user_id, at: tx.now }
+    paper = Paper { fund: agent.fund, period: valid, content, submitted }
+    if not evidence.has_room_for(state.papers, paper) {
+      fail error.new(429, "the fund has submitted too many of those today", code: "over_quota")
+    }
+
+    id = tx.new_id()
+    state.papers.insert(id, paper)
+    Created(PaperView(id, paper)).respond()
+  })
+}
+
+fn list(reader: FundReader, request: Request, paging: Paging) -> Page<PaperView> {
+  database.read(request, state => {
+    papers = state.papers.all_with_key(it => it.fund, reader.fund)
+    Page(papers.page(paging.from, paging.limit, (id, paper) => PaperView(id, paper)))
+  })
+}
+
+fn show(reader: FundReader, id: Str) -> PaperView {
+  paper = error.found(database.state().papers.get(id))
+  if paper.fund != reader.fund { fail error.not_found() }
+  PaperView(id, paper)
+}

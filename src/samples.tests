@@ -1,0 +1,21 @@
+// Plain values that the tests share.
+import time { Date }
+import ./paper { Certificate, Content, Paper, Signature }
+import ./terms { Code, Country, Period }
+
+// A day of 2027, counting from 0.
+pub fn day(number: Int) -> Date {
+  Date.of(2027, 1, 1)?.plus_days(number) else panic("no such day")
+}
+
+pub fn days(from: Int, through: Int) -> Period { Period { from: day(from), through: day(through) } }
+
+pub fn signed(by: Str) -> Signature { Signature { by, at: Moment.epoch() } }
+
+pub fn certificate(owner: Code?, country: Country) -> Content {
+  :certificate(Certificate { owner, name: "A name", country, serial: "1" })
+}
+
+pub fn submitted(fund: Str, content: Content, period: Period = days(0, 364)) -> Paper {
+  Paper { fund, period, content, submitted: signed("ann") }
+}
