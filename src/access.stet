@@ -15,6 +15,20 @@ pub Banker is verbs.Caller<Text> {
   }
 }
 
+// An admin isn't an analyst.
+pub check Analyst { pub readonly caller: SignedIn<Text> }
+
+pub Analyst is verbs.Caller<Text> {
+  checks = ["is an analyst"]
+  fn admit(take by: SignedIn<Text>, _given: (), edit _tx: NoDatabase) -> Analyst {
+    if not database.state().is_analyst(by.id) {
+      fail error.forbidden("only an analyst may do that")
+    }
+
+    Analyst { caller: by }
+  }
+}
+
 data InFund { fund: Text }
 
 // An agent of the fund in the path.

@@ -8,12 +8,14 @@ pub type Papers = store.Table<Text, Paper, store.InMemory, PaperIndexes>
 
 pub data PaperIndexes {
   fund: store.Index<Text>,
+  status: store.Index<Text>,
   submitted: store.Index<(Text, Text, Date)>,  // by fund, kind and day, for the quota
 }
 
 pub PaperIndexes is store.Indexes<Text, Paper> {
   fn add_keys(edit self, _id: Text, paper: Paper) {
     @fund.add(paper.fund)
+    @status.add(paper.status().name)
     @submitted.add(quota_key(paper))
   }
 }

@@ -1,5 +1,6 @@
-// The papers that funds submit.
+// The papers that funds submit, and the steps of their review.
 import json { Json }
+import server/store
 import ./terms { Code, Country, Name, Period }
 
 // A residence certificate for one of the fund's individual owners, or with no `owner`, for the fund
@@ -20,4 +21,58 @@ pub fn Content.kind(self) -> Kind {
 
 pub data Signature is Json { by: Text, at: Moment }
 
-pub data Paper { fund: Text, period: Period, content: Content, submitted: Signature }
+pub type Remark = Text
+  where it.size <= 1_000 and not it.is_blank(), "must be 1 to 1,000 bytes of text"
+
+pub type Objection = remark(Remark)
+pub data Rejection { signed: Signature, objection: Objection }
+
+// A paper that's rejected after its approval is revoked, and any other is returned.
+pub type Paper {
+  pub readonly fund: Text,
+  pub readonly period: Period,
+  pub readonly content: Content,
+  pub readonly submitted: Signature,
+  pub readonly validated: Signature? = none,
+  pub readonly approved: Signature? = none,
+  pub readonly rejected: Rejection? = none,
+}
+  // It takes two different people to approve a paper.
+  claim if @approved is some(second) { @validated is some(first) and first.by != second.by }
+
+pub Paper is store.Row
+pub Paper is Equal
+
+pub fn Paper.new(fund: Str, period: Period, take content: Content, submitted: Signature) -> Paper {
+  Paper { fund, period, content, submitted }
+}
+
+pub type Status = submitted | validated | approved | returned | revoked
+
+pub fn Paper.status(self) -> Status {
+  match (@validated, @approved, @rejected) {
+    (_, some(_), some(_)) => :revoked
+    (_, none, some(_)) => :returned
+    (_, some(_), none) => :approved
+    (some(_), none, none) => :validated
+    (none, none, none) => :submitted
+  }
+}
+
+pub type Decision = validate | approve | send_back(Objection) | revoke(Remark)
+pub type Refusal = wrong_status(Status) | same_analyst
+
+pub fn Paper.decide(edit self, decision: Decision, signed: Signature) {
+  claim if fails { self == old self }
+
+  match (decision, @status()) {
+    (:validate, :submitted) => @validated = signed
+    (:approve, :validated) => {
+      if @validated?.by == signed.by { fail Refusal.same_analyst }
+      @approved = signed
+    }
+    (:send_back(objection), :submitted | :validated) => @rejected = Rejection { signed, objection }
+    (:revoke(remark), :approved) => @rejected = Rejection { signed, objection: :remark(remark) }
+    (_, status) => fail Refusal.wrong_status(status)
+  }
+}

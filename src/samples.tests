@@ -17,5 +17,11 @@ pub fn certificate(owner: Code?, country: Country) -> Content {
 }
 
 pub fn submitted(fund: Str, content: Content, period: Period = days(0, 364)) -> Paper {
-  Paper { fund, period, content, submitted: signed("ann") }
+  Paper(fund, period, content, signed("ann"))
+}
+
+pub fn validated(fund: Str, content: Content, period: Period = days(0, 364)) -> Paper {
+  var paper = submitted(fund, content, period)
+  paper.decide(:validate, signed("val"))
+  paper
 }

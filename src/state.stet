@@ -2,6 +2,7 @@
 import server/saved_state { Tx }
 import server/store
 import ./evidence { Papers }
+import ./paper { Signature }
 import ./terms { Name }
 
 pub const admin_role = 1
@@ -31,6 +32,11 @@ pub fn State.is_agent(self, member_id: Str, fund: Str) -> Bool {
   @positions.get(member_id) is some(:agent(own)) and own == fund
 }
 
+// Whether this user may change one of a review's signatures from `was` to `now`.
+fn State.may_sign(self, user_id: Str, was: Signature?, now: Signature?) -> Bool {
+  was == now or (was is none and now?.by == user_id and @is_analyst(user_id))
+}
+
 pub State is saved_state.Stored {
   keeps_members = true
 
@@ -57,7 +63,22 @@ pub State is saved_state.Stored {
 
     tx.guard_rule("only a fund's agent submits its papers", own_papers)
 
-    papers_stay = papers.all_changes(before.papers, (_, was, _) => was is none)
+    papers_stay = papers.all_changes(before.papers, (_, was, now) => match (was, now) {
+      (some(first), some(second)) => first.fund == second.fund
+        and first.period == second.period
+        and first.content == second.content
+        and first.submitted == second.submitted
+      else => was is none
+    })
+
     tx.guard_rule("what was submitted never changes", papers_stay)
+
+    own_signatures = papers.all_changes(before.papers, (_, was, now) => {
+      before.may_sign(tx.user_id, was?.validated, now?.validated)
+        and before.may_sign(tx.user_id, was?.approved, now?.approved)
+        and before.may_sign(tx.user_id, was?.rejected?.signed, now?.rejected?.signed)
+    })
+
+    tx.guard_rule("only an analyst signs, in their own name and for good", own_signatures)
   }
 }

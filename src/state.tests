@@ -1,12 +1,15 @@
 // These tests break each rule in `State.rules` on purpose. The routes never do, so nothing else
 // would notice if a rule were weakened.
-import ./samples { certificate, submitted }
+import ./samples { certificate, signed, submitted, validated }
+import ./paper { Decision }
 
 fn bank() -> State {
   var state = State {}
   state.funds.put("ALPHA", Fund { name: "Alpha" })
   state.positions.put("ann", :agent("ALPHA"))
   state.papers.put("new", submitted("ALPHA", certificate("ANN", "DE")))
+  state.papers.put("validated", validated("ALPHA", certificate("ANN", "DE")))
+  for analyst in ["val", "abe"] { state.positions.put(analyst, :analyst) }
   state
 }
 
@@ -44,4 +47,23 @@ test "what was submitted never changes" {
   other = submitted("ALPHA", certificate("ANN", "FR"))
   expect not is_allowed("ann", state => state.papers.put("new", other))
   expect not is_allowed("ann", state => state.papers.remove("new"))
+}
+
+fn sign(edit state: State, id: Str, decision: Decision, name: Str) {
+  _ = state.papers.update(id, paper => paper.decide(decision, signed(name)))
+}
+
+test "only an analyst signs, in their own name and for good" {
+  for (id, decision) in [
+    ("new", Decision.validate),
+    ("validated", :approve),
+    ("new", :send_back(:remark("No stamp"))),
+  ] {
+    expect is_allowed("abe", state => sign(edit state, id, decision, "abe"))
+    expect not is_allowed("val", state => sign(edit state, id, decision, "abe"))
+    expect not is_allowed("ann", state => sign(edit state, id, decision, "ann"))
+  }
+
+  unsigned = submitted("ALPHA", certificate("ANN", "DE"))
+  expect not is_allowed("val", state => state.papers.put("validated", unsigned))
 }

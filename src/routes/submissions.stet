@@ -48,7 +48,7 @@ fn period(from: Date, through: Date) -> Period {
 fn submit(agent: Agent, request: Request, valid: Period, content: Content) -> Response {
   database.write(request, agent.caller, (state, tx) => {
     submitted = Signature { by: tx.user_id, at: tx.now }
-    paper = Paper { fund: agent.fund, period: valid, content, submitted }
+    paper = Paper(agent.fund, valid, content, submitted)
     if not evidence.has_room_for(state.papers, paper) {
       fail error.new(429, "the fund has submitted too many of those today", code: "over_quota")
     }

@@ -1,0 +1,64 @@
+// Analysts work through the papers that are waiting.
+import error
+import json { Json }
+import server/http { Request, Response }
+import server/verbs { Verbs }
+import ../access { Analyst, Banker }
+import ../paper { Decision, Refusal, Remark, Signature, Status }
+import ../state { database }
+import ./paging { Page, Paging }
+import ./paper_view { PaperView }
+
+pub fn add_routes(edit router: http.Router<Text>) {
+  router.read("GET /papers", list)
+  router.write("POST /papers/:id/validate", validate)
+  router.write("POST /papers/:id/approve", approve)
+  router.write("POST /papers/:id/return", send_back)
+  router.write("POST /papers/:id/revoke", revoke)
+}
+
+data Queue is http.Query { status: Status = :submitted }
+
+fn list(_: Banker, request: Request, queue: Queue, paging: Paging) -> Page<PaperView> {
+  database.read(request, state => {
+    papers = state.papers.all_with_key(it => it.status, queue.status.name)
+    Page(papers.page(paging.from, paging.limit, (id, paper) => PaperView(id, paper)))
+  })
+}
+
+fn validate(analyst: Analyst, request: Request, id: Str) -> Response {
+  review(analyst, request, id, :validate)
+}
+
+fn approve(analyst: Analyst, request: Request, id: Str) -> Response {
+  review(analyst, request, id, :approve)
+}
+
+data Grounds is Json { reason: Remark }
+
+fn send_back(analyst: Analyst, request: Request, id: Str, grounds: Grounds) -> Response {
+  review(analyst, request, id, :send_back(:remark(grounds.reason)))
+}
+
+fn revoke(analyst: Analyst, request: Request, id: Str, grounds: Grounds) -> Response {
+  review(analyst, request, id, :revoke(grounds.reason))
+}
+
+fn review(analyst: Analyst, request: Request, id: Str, decision: Decision) -> Response {
+  database.write(request, analyst.caller, (state, tx) => {
+    var paper = error.found(state.papers.get(id))
+    paper.decide(decision, Signature { by: tx.user_id, at: tx.now }) catch refusal {
+      fail to_error(refusal)
+    }
+
+    state.papers.put(id, paper)
+    http.json_of(200, PaperView(id, paper))
+  })
+}
+
+fn to_error(refusal: Refusal) -> error.Error {
+  match refusal {
+    :wrong_status(status) => error.conflict("the paper's status is {status}", code: "wrong_status")
+    :same_analyst => error.forbidden("a second analyst has to approve it", code: "same_analyst")
+  }
+}
