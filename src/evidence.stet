@@ -1,7 +1,9 @@
-// The table of papers.
+// The table of papers, and which of them are in force on a date.
 import time { Date }
 import server/store
-import ./paper { Paper }
+import ./paper { Certificate, Kind, Paper }
+import ./statement { Statement }
+import ./terms { Code }
 
 // A paper's key is its id, so they're in the order in which they were submitted.
 pub type Papers = store.Table<Text, Paper, store.InMemory, PaperIndexes>
@@ -9,6 +11,7 @@ pub type Papers = store.Table<Text, Paper, store.InMemory, PaperIndexes>
 pub data PaperIndexes {
   fund: store.Index<Text>,
   status: store.Index<Text>,
+  approved: store.Index<Subject>,              // This includes those that were revoked.
   submitted: store.Index<(Text, Text, Date)>,  // by fund, kind and day, for the quota
 }
 
@@ -16,8 +19,46 @@ pub PaperIndexes is store.Indexes<Text, Paper> {
   fn add_keys(edit self, _id: Text, paper: Paper) {
     @fund.add(paper.fund)
     @status.add(paper.status().name)
+    if paper.approved is not none { @approved.add(subject_of(paper)) }
     @submitted.add(quota_key(paper))
   }
+}
+
+// What a paper is about: its fund, its kind, and the owner's code or "". A paper replaces the
+// earlier ones on its subject.
+type Subject = (Text, Text, Text)
+
+fn subject_of(paper: Paper) -> Subject {
+  match paper.content {
+    :certificate(certificate) => (paper.fund, Kind.certificate.name, certificate.owner else "")
+    :statement(_) => (paper.fund, Kind.statement.name, "")
+  }
+}
+
+// Of the approved papers that cover a date, the one that was submitted last is in force. If it was
+// revoked then none is, since one analyst alone mustn't bring back the paper that it replaced.
+fn in_force(papers: Papers, subject: Subject, date: Date) -> Paper? {
+  for row in papers.all_with_key(it => it.approved, subject).reversed() {
+    paper = row.value()
+    if paper.period.covers(date) {
+      return if paper.status() is :approved { paper } else { none }
+    }
+  }
+
+  none
+}
+
+// The certificate of one of a fund's owners, or with none, of the fund itself.
+pub fn certificate_on(papers: Papers, fund: Str, owner: Code?, date: Date) -> Certificate? {
+  paper = try in_force(papers, (fund, Kind.certificate.name, owner else ""), date)
+  :certificate(certificate) = paper.content else panic("its subject is a certificate's")
+  certificate
+}
+
+pub fn statement_on(papers: Papers, fund: Str, date: Date) -> Frozen<Statement>? {
+  paper = try in_force(papers, (fund, Kind.statement.name, ""), date)
+  :statement(statement) = paper.content else panic("its subject is a statement's")
+  statement
 }
 
 fn quota_key(paper: Paper) -> (Text, Text, Date) {

@@ -1,21 +1,25 @@
 // The papers that funds submit, and the steps of their review.
 import json { Json }
 import server/store
+import ./statement { Statement }
 import ./terms { Code, Country, Name, Period }
 
 // A residence certificate for one of the fund's individual owners, or with no `owner`, for the fund
 // itself. `serial` is the number that the tax office gave it.
 pub data Certificate is Json { owner: Code?, name: Name, country: Country, serial: Name }
 
-pub type Content = certificate(Certificate)
+// A statement can be large, so copies of a paper share it.
+pub type Content = certificate(Certificate) | statement(Frozen<Statement>)
 
 pub table Kind | daily_quota: Int {
   certificate  | 50_000
+  statement    | 500
 }
 
 pub fn Content.kind(self) -> Kind {
   match self {
     :certificate(_) => :certificate
+    :statement(_) => :statement
   }
 }
 

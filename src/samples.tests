@@ -1,6 +1,7 @@
 // Plain values that the tests share.
 import time { Date }
 import ./paper { Certificate, Content, Paper, Signature }
+import ./statement { Holding, Statement }
 import ./terms { Code, Country, Period }
 
 // A day of 2027, counting from 0.
@@ -16,6 +17,18 @@ pub fn certificate(owner: Code?, country: Country) -> Content {
   :certificate(Certificate { owner, name: "A name", country, serial: "1" })
 }
 
+pub fn holdings(units: [(Str, Int)]) -> List<Holding> {
+  units.map(((code, count)) => Holding { code, units: count })
+}
+
+pub fn statement(
+  funds: [(Str, Int)],
+  owners: [(Str, Int)] = [],
+  total_units: Int = 100,
+) -> Content {
+  :statement(Frozen.of(Statement(total_units, holdings(funds), holdings(owners))))
+}
+
 pub fn submitted(fund: Str, content: Content, period: Period = days(0, 364)) -> Paper {
   Paper(fund, period, content, signed("ann"))
 }
@@ -23,5 +36,11 @@ pub fn submitted(fund: Str, content: Content, period: Period = days(0, 364)) -> 
 pub fn validated(fund: Str, content: Content, period: Period = days(0, 364)) -> Paper {
   var paper = submitted(fund, content, period)
   paper.decide(:validate, signed("val"))
+  paper
+}
+
+pub fn approved(fund: Str, content: Content, period: Period = days(0, 364)) -> Paper {
+  var paper = validated(fund, content, period)
+  paper.decide(:approve, signed("abe"))
   paper
 }

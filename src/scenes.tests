@@ -3,6 +3,7 @@
 import json
 import server/scenarios { Reply, TestClient, anonymous, as_user }
 import ./main
+import ./samples { holdings }
 
 pub fn with_server(scene: fn()) {
   scenarios.run(main.main, settings: ["ADMIN_NAME=admin", "ADMIN_PASSWORD=admin password"], scene)
@@ -44,4 +45,20 @@ pub fn certificate(
   var body = json.object().put("name", "A name").put("country", country).put("serial", "1")
   if owner is some(code) { body = body.put("owner", code) }
   body.put("from", from).put("through", through).finish()
+}
+
+// The body of a statement of 100 units.
+pub fn statement(
+  funds: [(Str, Int)],
+  owners: [(Str, Int)] = [],
+  from: Str = "2027-01-01",
+  through: Str = "2027-12-31",
+) -> Text {
+  json.object()
+    .put("total_units", 100)
+    .put("funds", holdings(funds))
+    .put("owners", holdings(owners))
+    .put("from", from)
+    .put("through", through)
+    .finish()
 }

@@ -18,6 +18,8 @@ fn is_capitals(text: Str) -> Bool { text.bytes.all(byte => byte is 'A'..='Z') }
 // Both days are included.
 pub data Period { from: Date, through: Date } where from <= through
 
+pub fn Period.covers(self, date: Date) -> Bool { @from <= date <= @through }
+
 test is_code {
   "ALPHA-1"               => true
   "5493001KJTIIGC8Y1R12"  => true

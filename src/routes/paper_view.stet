@@ -2,6 +2,7 @@
 import json { Json }
 import time { Date }
 import ../paper { Certificate, Kind, Paper, Rejection, Signature, Status }
+import ../statement { Statement }
 
 pub data PaperView is Json {
   id: Text,
@@ -10,6 +11,7 @@ pub data PaperView is Json {
   from: Date,
   through: Date,
   certificate: Certificate?,
+  statement: Statement?,  // Lists leave this out, since it can be large.
   status: Status,
   submitted: Signature,
   validated: Signature?,
@@ -27,12 +29,19 @@ pub fn PaperView.new(id: Str, paper: Paper) -> PaperView {
     from: paper.period.from,
     through: paper.period.through,
     certificate: if paper.content is :certificate(certificate) { certificate } else { none },
+    statement: none,
     status: paper.status(),
     submitted: paper.submitted,
     validated: paper.validated,
     approved: paper.approved,
     rejected: paper.rejected.map(rejection => RejectionView(rejection)),
   }
+}
+
+pub fn PaperView.in_full(id: Str, paper: Paper) -> PaperView {
+  var view = PaperView(id, paper)
+  if paper.content is :statement(statement) { view.statement = statement.value }
+  view
 }
 
 fn RejectionView.new(rejection: Rejection) -> RejectionView {

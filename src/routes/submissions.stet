@@ -8,12 +8,17 @@ import ../access { Agent, FundReader }
 import ../evidence
 import ../paper { Certificate, Content, Paper, Signature }
 import ../state { database }
+import ../statement { Fault, Holding, Statement, Units, max_holders }
 import ../terms { Code, Country, Name, Period }
 import ./paging { Page, Paging }
 import ./paper_view { PaperView }
 
 pub fn add_routes(edit router: http.Router<Text>) {
   router.write("POST /funds/:fund/certificates", submit_certificate)
+  router.with(http.Options { max_body: 4_000_000, cpu: 2s }, group => {
+    group.write("POST /funds/:fund/statements", submit_statement)
+  })
+
   router.read("GET /funds/:fund/papers", list)
   router.read("GET /funds/:fund/papers/:id", show)
 }
@@ -35,6 +40,36 @@ fn submit_certificate(agent: Agent, request: Request, new: NewCertificate) -> Re
     period(from, through),
     :certificate(Certificate { owner, name, country, serial }),
   )
+}
+
+data NewStatement is Json {
+  total_units: Units,
+  funds: List<Holding> = [],
+  owners: List<Holding> = [],
+  from: Date,
+  through: Date,
+}
+
+fn submit_statement(agent: Agent, request: Request, new: NewStatement) -> Response {
+  statement = Statement(new.total_units, new.funds, new.owners) catch fault { fail to_error(fault) }
+
+  // A fund is never removed, so this can be checked before the change.
+  state = database.state()
+  if new.funds.find_where(holding => not state.funds.has(holding.code)) is some(at) {
+    unknown = error.bad_request("isn't a registered fund", code: "unknown_fund")
+    fail error.with_field(unknown, "funds[{at}].code")
+  }
+
+  submit(agent, request, period(new.from, new.through), :statement(Frozen.of(statement)))
+}
+
+fn to_error(fault: Fault) -> error.Error {
+  match fault {
+    :too_many_holders =>
+      error.bad_request("there are over {max_holders} holders", code: "too_many_holders")
+    :listed_twice => error.bad_request("a holder is listed twice", code: "listed_twice")
+    :over_total => error.bad_request("the holders have more than total_units", code: "over_total")
+  }
 }
 
 fn period(from: Date, through: Date) -> Period {
@@ -69,5 +104,5 @@ fn list(reader: FundReader, request: Request, paging: Paging) -> Page<PaperView>
 fn show(reader: FundReader, id: Str) -> PaperView {
   paper = error.found(database.state().papers.get(id))
   if paper.fund != reader.fund { fail error.not_found() }
-  PaperView(id, paper)
+  PaperView.in_full(id, paper)
 }

@@ -1,5 +1,5 @@
-import server/scenarios { kill, start }
-import ../scenes { add_analyst, add_fund, certificate, log_in, with_server }
+import server/scenarios { kill, move_clock, start }
+import ../scenes { add_analyst, add_fund, certificate, log_in, statement, with_server }
 
 with scenarios
 
@@ -48,5 +48,44 @@ test "only a fund's own agents submit its papers, and only they and the bank rea
     expect beta.get("/funds/ALPHA/papers/{id}").status() == 404
     expect beta.get("/funds/BETA/papers/{id}").status() == 404
     expect beta.get("/funds/BETA/papers").int_at("items.size") == 0
+  })
+}
+
+test "a statement is shown in full on its own, but not in a list" {
+  with_server(() => {
+    (alpha, _) = (add_fund("ALPHA"), add_fund("BETA"))
+    sent = alpha.post("/funds/ALPHA/statements", statement([("BETA", 60)], [("ANN", 40)]))
+    shown = alpha.get("/funds/ALPHA/papers/{sent.text_at("id")}")
+    expect shown.json_at("statement.owners") == `[{"code":"ANN","units":40}]`
+    expect not alpha.get("/funds/ALPHA/papers").contains("ANN")
+  })
+}
+
+test "a statement that can't be right is refused" {
+  with_server(() => {
+    alpha = add_fund("ALPHA")
+    for (code, body) in [
+      ("unknown_fund", statement([("BETA", 1)])),
+      ("listed_twice", statement([], [("ANN", 1), ("ANN", 1)])),
+      ("over_total", statement([], [("ANN", 50), ("BO", 51)])),
+    ] {
+      refused = alpha.post("/funds/ALPHA/statements", body)
+      expect refused.status() == 400 and refused.text_at("error") == code
+    }
+  })
+}
+
+test "a fund submits at most 500 statements a day" {
+  with_server(() => {
+    (alpha, body) = (add_fund("ALPHA"), statement([]))
+    for _ in 0..500 {
+      expect alpha.post("/funds/ALPHA/statements", body).status() == 201
+    }
+
+    expect alpha.post("/funds/ALPHA/statements", body).status() == 429
+    expect alpha.post("/funds/ALPHA/certificates", certificate(none, "LU")).status() == 201
+
+    move_clock(24h)
+    expect alpha.post("/funds/ALPHA/statements", body).status() == 201
   })
 }
