@@ -3,7 +3,7 @@ import time { Date }
 import server/store
 import ./paper { Certificate, Kind, Paper }
 import ./statement { Statement }
-import ./terms { Code }
+import ./terms { Code, Period }
 
 // A paper's key is its id, so they're in the order in which they were submitted.
 pub type Papers = store.Table<Text, Paper, store.InMemory, PaperIndexes>
@@ -59,6 +59,12 @@ pub fn statement_on(papers: Papers, fund: Str, date: Date) -> Frozen<Statement>?
   paper = try in_force(papers, (fund, Kind.statement.name, ""), date)
   :statement(statement) = paper.content else panic("its subject is a statement's")
   statement
+}
+
+// The fund's statements that may affect what's in force during a period, even by being revoked.
+pub fn statements_during(papers: Papers, fund: Str, period: Period) -> List<Paper> {
+  all = papers.all_with_key(it => it.approved, (fund, Kind.statement.name, "")).values()
+  all.filter(paper => paper.period.overlaps(period))
 }
 
 fn quota_key(paper: Paper) -> (Text, Text, Date) {

@@ -1,9 +1,5 @@
-import ./samples { approved, certificate, day, days, signed, statement, submitted, validated }
-
-fn table_of(papers: [Paper]) -> Papers {
-  var all: Papers = store.Table()
-  for i, paper in papers { all.put(i.zero_pad(4), paper) }
-  all
+import ./samples {
+  approved, certificate, day, days, signed, statement, submitted, table_of, validated,
 }
 
 fn residence(papers: [Paper], on: Int) -> Text? {

@@ -1,5 +1,6 @@
 // The papers that funds submit, and the steps of their review.
 import json { Json }
+import time { Date }
 import server/store
 import ./statement { Statement }
 import ./terms { Code, Country, Name, Period }
@@ -28,8 +29,15 @@ pub data Signature is Json { by: Text, at: Moment }
 pub type Remark = Text
   where it.size <= 1_000 and not it.is_blank(), "must be 1 to 1,000 bytes of text"
 
-pub type Objection = remark(Remark)
-pub data Rejection { signed: Signature, objection: Objection }
+// On this day, the statement's holder leads back to the fund. The funds in between aren't named,
+// since their holders are their own business.
+pub data Circle is Json { holder: Text, on: Date }
+
+pub type Rejection = by_analyst(Signature, Remark) | circular(Circle)
+
+pub fn Rejection.signature(self) -> Signature? {
+  if self is :by_analyst(signed, _) { signed } else { none }
+}
 
 // A paper that's rejected after its approval is revoked, and any other is returned.
 pub type Paper {
@@ -63,7 +71,7 @@ pub fn Paper.status(self) -> Status {
   }
 }
 
-pub type Decision = validate | approve | send_back(Objection) | revoke(Remark)
+pub type Decision = validate | approve | send_back(Remark) | revoke(Remark)
 pub type Refusal = wrong_status(Status) | same_analyst
 
 pub fn Paper.decide(edit self, decision: Decision, signed: Signature) {
@@ -75,8 +83,14 @@ pub fn Paper.decide(edit self, decision: Decision, signed: Signature) {
       if @validated?.by == signed.by { fail Refusal.same_analyst }
       @approved = signed
     }
-    (:send_back(objection), :submitted | :validated) => @rejected = Rejection { signed, objection }
-    (:revoke(remark), :approved) => @rejected = Rejection { signed, objection: :remark(remark) }
+    (:send_back(remark), :submitted | :validated) | (:revoke(remark), :approved) =>
+      @rejected = :by_analyst(signed, remark)
     (_, status) => fail Refusal.wrong_status(status)
   }
+}
+
+pub fn Paper.return_as_circular(edit self, circle: Circle) {
+  require @status() is :submitted | :validated
+
+  @rejected = :circular(circle)
 }

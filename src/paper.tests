@@ -20,13 +20,11 @@ test "a paper that was returned or revoked never counts again" (steps: List<(Dec
   if was_approved {
     paper.decide(:validate, signed("val"))
     paper.decide(:approve, signed("abe"))
-    expect paper.decide(:send_back(:remark("too late")), signed("val")) fails :wrong_status(
-      :approved
-    )
+    expect paper.decide(:send_back("too late"), signed("val")) fails :wrong_status(:approved)
     paper.decide(:revoke("forged"), signed("val"))
   } else {
     expect paper.decide(:revoke("too soon"), signed("val")) fails :wrong_status(:submitted)
-    paper.decide(:send_back(:remark("unsigned")), signed("val"))
+    paper.decide(:send_back("unsigned"), signed("val"))
   }
 
   for (decision, analyst) in steps {

@@ -1,5 +1,7 @@
 // Plain values that the tests share.
 import time { Date }
+import server/store
+import ./evidence { Papers }
 import ./paper { Certificate, Content, Paper, Signature }
 import ./statement { Holding, Statement }
 import ./terms { Code, Country, Period }
@@ -43,4 +45,11 @@ pub fn approved(fund: Str, content: Content, period: Period = days(0, 364)) -> P
   var paper = validated(fund, content, period)
   paper.decide(:approve, signed("abe"))
   paper
+}
+
+// The papers are given in the order in which they were submitted.
+pub fn table_of(papers: [Paper]) -> Papers {
+  var all: Papers = store.Table()
+  for i, paper in papers { all.put(i.zero_pad(4), paper) }
+  all
 }

@@ -1,6 +1,7 @@
 // The stored data, and the rules that every change to it has to pass.
 import server/saved_state { Tx }
 import server/store
+import ./circles
 import ./evidence { Papers }
 import ./paper { Signature }
 import ./terms { Name }
@@ -76,9 +77,22 @@ pub State is saved_state.Stored {
     own_signatures = papers.all_changes(before.papers, (_, was, now) => {
       before.may_sign(tx.user_id, was?.validated, now?.validated)
         and before.may_sign(tx.user_id, was?.approved, now?.approved)
-        and before.may_sign(tx.user_id, was?.rejected?.signed, now?.rejected?.signed)
+        and before.may_sign(tx.user_id, was?.rejected?.signature(), now?.rejected?.signature())
     })
 
     tx.guard_rule("only an analyst signs, in their own name and for good", own_signatures)
+
+    rejections_stay = papers.all_changes(before.papers, (_, was, _) => was?.rejected is none)
+    tx.guard_rule("a paper that was returned or revoked is final", rejections_stay)
+
+    no_circles = papers.all_changes(before.papers, (_, _, now) => {
+      if now is some(paper) and paper.status() is :approved {
+        circles.find(papers, paper) is none
+      } else {
+        true
+      }
+    })
+
+    tx.guard_rule("a circular statement isn't approved", no_circles)
   }
 }

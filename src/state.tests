@@ -1,7 +1,7 @@
 // These tests break each rule in `State.rules` on purpose. The routes never do, so nothing else
 // would notice if a rule were weakened.
-import ./samples { certificate, signed, submitted, validated }
-import ./paper { Decision }
+import ./samples { certificate, day, signed, statement, submitted, validated }
+import ./paper { Circle, Decision }
 
 fn bank() -> State {
   var state = State {}
@@ -9,6 +9,13 @@ fn bank() -> State {
   state.positions.put("ann", :agent("ALPHA"))
   state.papers.put("new", submitted("ALPHA", certificate("ANN", "DE")))
   state.papers.put("validated", validated("ALPHA", certificate("ANN", "DE")))
+  state.papers.put("circular", validated("ALPHA", statement([("ALPHA", 1)])))
+  state.papers.put("returned", submitted("ALPHA", statement([("ALPHA", 1)])))
+  _ = state.papers.update("returned", paper => paper.return_as_circular(Circle {
+    holder: "ALPHA",
+    on: day(0),
+  }))
+
   for analyst in ["val", "abe"] { state.positions.put(analyst, :analyst) }
   state
 }
@@ -57,7 +64,7 @@ test "only an analyst signs, in their own name and for good" {
   for (id, decision) in [
     ("new", Decision.validate),
     ("validated", :approve),
-    ("new", :send_back(:remark("No stamp"))),
+    ("new", :send_back("No stamp")),
   ] {
     expect is_allowed("abe", state => sign(edit state, id, decision, "abe"))
     expect not is_allowed("val", state => sign(edit state, id, decision, "abe"))
@@ -66,4 +73,13 @@ test "only an analyst signs, in their own name and for good" {
 
   unsigned = submitted("ALPHA", certificate("ANN", "DE"))
   expect not is_allowed("val", state => state.papers.put("validated", unsigned))
+}
+
+test "a paper that was returned or revoked is final" {
+  reopened = submitted("ALPHA", statement([("ALPHA", 1)]))
+  expect not is_allowed("val", state => state.papers.put("returned", reopened))
+}
+
+test "a circular statement isn't approved" {
+  expect not is_allowed("abe", state => sign(edit state, "circular", :approve, "abe"))
 }

@@ -20,6 +20,10 @@ pub data Period { from: Date, through: Date } where from <= through
 
 pub fn Period.covers(self, date: Date) -> Bool { @from <= date <= @through }
 
+pub fn Period.overlaps(self, other: Period) -> Bool {
+  @from <= other.through and other.from <= @through
+}
+
 test is_code {
   "ALPHA-1"               => true
   "5493001KJTIIGC8Y1R12"  => true

@@ -1,7 +1,7 @@
 // How a paper is shown, both to its fund and to the bank.
 import json { Json }
 import time { Date }
-import ../paper { Certificate, Kind, Paper, Rejection, Signature, Status }
+import ../paper { Certificate, Circle, Kind, Paper, Rejection, Signature, Status }
 import ../statement { Statement }
 
 pub data PaperView is Json {
@@ -19,7 +19,7 @@ pub data PaperView is Json {
   rejected: RejectionView?,
 }
 
-pub data RejectionView { by: Text, at: Moment, reason: Text }
+pub data RejectionView { reason: Text, signed: Signature? = none, circle: Circle? = none }
 
 pub fn PaperView.new(id: Str, paper: Paper) -> PaperView {
   PaperView {
@@ -45,8 +45,8 @@ pub fn PaperView.in_full(id: Str, paper: Paper) -> PaperView {
 }
 
 fn RejectionView.new(rejection: Rejection) -> RejectionView {
-  Signature { by, at } = rejection.signed
-  match rejection.objection {
-    :remark(reason) => RejectionView { by, at, reason }
+  match rejection {
+    :by_analyst(signed, reason) => RejectionView { reason, signed }
+    :circular(circle) => RejectionView { reason: "circular ownership", circle }
   }
 }

@@ -4,7 +4,9 @@ import json { Json }
 import server/http { Request, Response }
 import server/verbs { Verbs }
 import ../access { Analyst, Banker }
-import ../paper { Decision, Refusal, Remark, Signature, Status }
+import ../circles
+import ../evidence { Papers }
+import ../paper { Decision, Paper, Refusal, Remark, Signature, Status }
 import ../state { database }
 import ./paging { Page, Paging }
 import ./paper_view { PaperView }
@@ -37,7 +39,7 @@ fn approve(analyst: Analyst, request: Request, id: Str) -> Response {
 data Grounds is Json { reason: Remark }
 
 fn send_back(analyst: Analyst, request: Request, id: Str, grounds: Grounds) -> Response {
-  review(analyst, request, id, :send_back(:remark(grounds.reason)))
+  review(analyst, request, id, :send_back(grounds.reason))
 }
 
 fn revoke(analyst: Analyst, request: Request, id: Str, grounds: Grounds) -> Response {
@@ -46,14 +48,25 @@ fn revoke(analyst: Analyst, request: Request, id: Str, grounds: Grounds) -> Resp
 
 fn review(analyst: Analyst, request: Request, id: Str, decision: Decision) -> Response {
   database.write(request, analyst.caller, (state, tx) => {
-    var paper = error.found(state.papers.get(id))
-    paper.decide(decision, Signature { by: tx.user_id, at: tx.now }) catch refusal {
-      fail to_error(refusal)
-    }
-
+    stored = error.found(state.papers.get(id))
+    signed = Signature { by: tx.user_id, at: tx.now }
+    paper = decided(state.papers, stored, decision, signed) catch refusal { fail to_error(refusal) }
     state.papers.put(id, paper)
     http.json_of(200, PaperView(id, paper))
   })
+}
+
+// Other statements may have been approved since this one was submitted, so it's checked again at
+// each step forward. If it has become circular, it's returned instead.
+fn decided(papers: Papers, take stored: Paper, decision: Decision, signed: Signature) -> Paper {
+  var paper = stored
+  paper.decide(decision, signed)
+  if decision is :validate | :approve and circles.find(papers, paper) is some(circle) {
+    paper = stored
+    paper.return_as_circular(circle)
+  }
+
+  paper
 }
 
 fn to_error(refusal: Refusal) -> error.Error {

@@ -1,6 +1,6 @@
 import tasks
 import server/scenarios
-import ../scenes { add_analyst, add_fund, certificate, log_in, with_server }
+import ../scenes { add_analyst, add_fund, certificate, log_in, statement, with_server }
 
 with scenarios
 
@@ -60,5 +60,38 @@ test "when one analyst approves a paper as another returns it, only one succeeds
 
     status = alpha.get("/funds/ALPHA/papers/{id}").text_at("status")
     expect statuses == if status == "approved" { (200, 409) } else { (409, 200) }
+  })
+}
+
+test "a circular statement is returned as it's submitted, and can be corrected" {
+  with_server(() => {
+    (alpha, val) = (add_fund("ALPHA"), add_analyst("val"))
+    sent = alpha.post("/funds/ALPHA/statements", statement([("ALPHA", 10)], [("ANN", 90)]))
+    expect sent.status() == 201 and sent.text_at("status") == "returned"
+    expect sent.json_at("rejected.circle") == `{"holder":"ALPHA","on":"2027-01-01"}`
+    expect val.post("/papers/{sent.text_at("id")}/validate", "").status() == 409
+
+    corrected = alpha.post("/funds/ALPHA/statements", statement([], [("ANN", 90)]))
+    expect corrected.text_at("status") == "submitted"
+  })
+}
+
+test "when both halves of a circle are approved at once, one is returned" {
+  with_server(() => {
+    (alpha, beta) = (add_fund("ALPHA"), add_fund("BETA"))
+    (val, abe) = (add_analyst("val"), add_analyst("abe"))
+    ids = [
+      alpha.post("/funds/ALPHA/statements", statement([("BETA", 10)])).text_at("id"),
+      beta.post("/funds/BETA/statements", statement([("ALPHA", 10)])).text_at("id"),
+    ]
+    for id in ids {
+      expect val.post("/papers/{id}/validate", "").text_at("status") == "validated"
+    }
+
+    statuses = simulate(only: [], () => tasks.map_index(2, i => {
+      abe.post("/papers/{ids[i]}/approve", "").text_at("status")
+    }))
+
+    expect statuses.sorted() == ["approved", "returned"]
   })
 }

@@ -5,6 +5,7 @@ import time { Date }
 import server/http { Created, Reply, Request, Response }
 import server/verbs { Verbs }
 import ../access { Agent, FundReader }
+import ../circles
 import ../evidence
 import ../paper { Certificate, Content, Paper, Signature }
 import ../state { database }
@@ -83,11 +84,12 @@ fn period(from: Date, through: Date) -> Period {
 fn submit(agent: Agent, request: Request, valid: Period, content: Content) -> Response {
   database.write(request, agent.caller, (state, tx) => {
     submitted = Signature { by: tx.user_id, at: tx.now }
-    paper = Paper(agent.fund, valid, content, submitted)
+    var paper = Paper(agent.fund, valid, content, submitted)
     if not evidence.has_room_for(state.papers, paper) {
       fail error.new(429, "the fund has submitted too many of those today", code: "over_quota")
     }
 
+    if circles.find(state.papers, paper) is some(circle) { paper.return_as_circular(circle) }
     id = tx.new_id()
     state.papers.insert(id, paper)
     Created(PaperView(id, paper)).respond()
