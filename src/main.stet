@@ -12,6 +12,7 @@ import server/saved_state
 import ./routes/accounts
 import ./routes/funds
 import ./routes/people
+import ./routes/rate_tables
 import ./routes/reviews
 import ./routes/submissions
 import ./state { admin_role, database }
@@ -22,6 +23,7 @@ fn add_routes(edit router: http.Router<Text>) {
   people.add_routes(edit router)
   submissions.add_routes(edit router)
   reviews.add_routes(edit router)
+  rate_tables.add_routes(edit router)
   router.health("/healthz", () => true)
 }
 

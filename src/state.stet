@@ -4,6 +4,7 @@ import server/store
 import ./circles
 import ./evidence { Papers }
 import ./paper { Signature }
+import ./rates { RateTables }
 import ./terms { Name }
 
 pub const admin_role = 1
@@ -19,6 +20,7 @@ pub type State {
   pub funds: store.Table<Text, Fund> = store.Table(),          // by code
   pub positions: store.Table<Text, Position> = store.Table(),  // by member
   pub papers: Papers = store.Table(),
+  pub rates: RateTables = store.Table(),
 }
 
 pub State is store.Tables
@@ -43,7 +45,7 @@ pub State is saved_state.Stored {
 
   fn rules(before: State, after: State, edit tx: Tx) {
     // A new table won't compile until it's listed here.
-    State { funds, positions, papers } = after
+    State { funds, positions, papers, rates } = after
 
     funds_by_admin =
       funds.all_changes(before.funds, (_, was, _) => { was is none and tx.role >= admin_role })
@@ -94,5 +96,9 @@ pub State is saved_state.Stored {
     })
 
     tx.guard_rule("a circular statement isn't approved", no_circles)
+
+    rates_by_admin =
+      rates.all_changes(before.rates, (_, _, now) => now is not none and tx.role >= admin_role)
+    tx.guard_rule("only an admin sets rates, and no table is removed", rates_by_admin)
   }
 }

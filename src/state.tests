@@ -1,6 +1,7 @@
 // These tests break each rule in `State.rules` on purpose. The routes never do, so nothing else
 // would notice if a rule were weakened.
 import ./samples { certificate, day, signed, statement, submitted, validated }
+import ./rates { Rates }
 import ./paper { Circle, Decision }
 
 fn bank() -> State {
@@ -16,6 +17,7 @@ fn bank() -> State {
     on: day(0),
   }))
 
+  state.rates.put(("US", day(0)), Rates { default: 30, reduced: Map() })
   for analyst in ["val", "abe"] { state.positions.put(analyst, :analyst) }
   state
 }
@@ -82,4 +84,12 @@ test "a paper that was returned or revoked is final" {
 
 test "a circular statement isn't approved" {
   expect not is_allowed("abe", state => sign(edit state, "circular", :approve, "abe"))
+}
+
+test "only an admin sets rates, and no table is removed" {
+  key = ("US", day(0))
+  free = Rates { default: 0, reduced: Map() }
+  expect is_allowed("admin", state => state.rates.put(key, free))
+  expect not is_allowed("val", state => state.rates.put(key, free))
+  expect not is_allowed("admin", state => state.rates.remove(key))
 }
