@@ -1,0 +1,120 @@
+// Follows a dividend down every branch, and works out the tax on each owner's part.
+import time { Date }
+import ./evidence { Papers }
+import ./money { Amount }
+import ./rates { Percent, Rates }
+import ./statement { Statement, max_holders }
+import ./terms { Code }
+
+// Branches that part and meet again multiply, so there's a limit on how much is followed.
+pub const max_layers = 12
+pub const max_holdings = max_holders
+
+// `fund` is the one that the bank pays.
+pub data Dividend { fund: Text, date: Date, gross: Amount }
+
+// Why a line has its rate. All but the first mean the default.
+pub type Basis =
+  | reduced(country: Text)
+  | no_reduced_rate(country: Text)
+  | no_owner_certificate
+  | no_fund_certificate(fund: Text)  // This is the first on the branch that has none.
+  | no_statement
+  | unallocated
+  | too_many_branches
+
+// The end of one branch. `branch` lists its funds from the top down, and `owner` is the last one's
+// client, if that's known. No two lines of a breakdown have both the same.
+pub data Line {
+  branch: List<Text>,
+  owner: Text?,
+  gross: Amount,
+  percent: Percent,
+  tax: Amount,
+  basis: Basis,
+} where tax <= gross
+
+pub fn Line.net(self) -> Amount { @gross - @tax }
+
+pub fn work_out(papers: Papers, rates: Rates, dividend: Dividend) -> List<Line> {
+  var room = max_holdings
+  follow(
+    Facts { papers, rates, date: dividend.date },
+    Branch {},
+    dividend.fund,
+    dividend.gross,
+    edit room,
+  )
+}
+
+data Facts { papers: read Papers, rates: read Rates, date: Date }
+
+data Branch { funds: List<Text> = [], first_uncertified: Text? = none }
+
+fn Branch.extended(self, facts: Facts, fund: Str) -> Branch {
+  is_certified = evidence.certificate_on(facts.papers, fund, none, facts.date) is not none
+  uncertified: Text? = if is_certified { none } else { fund }
+  Branch { funds: @funds + [fund], first_uncertified: @first_uncertified else uncertified }
+}
+
+// Returns the lines for what `fund` receives. `room` is how many more holdings may be followed.
+fn follow(facts: Facts, above: Branch, fund: Str, gross: Amount, edit room: Int) -> List<Line> {
+  branch = above.extended(facts, fund)
+  statement = evidence.statement_on(facts.papers, fund, facts.date)
+    else return [at_default(facts, branch, none, gross, :no_statement)]
+
+  holdings = statement.funds.size + statement.owners.size
+  if branch.funds.size > max_layers or holdings > room {
+    return [at_default(facts, branch, none, gross, :too_many_branches)]
+  }
+
+  room -= holdings
+  shares = share_out(statement, gross)
+  var lines = List<Line>()
+  for i, holding in statement.funds {
+    lines.append(follow(facts, branch, holding.code, shares.funds[i], edit room))
+  }
+
+  for i, holding in statement.owners {
+    lines.push(owner_line(facts, branch, holding.code, shares.owners[i]))
+  }
+
+  if shares.unallocated > 0 {
+    lines.push(at_default(facts, branch, none, shares.unallocated, :unallocated))
+  }
+
+  lines
+}
+
+data Shares { funds: List<Amount>, owners: List<Amount>, unallocated: Amount }
+
+fn share_out(statement: Statement, gross: Amount) -> Shares {
+  units: List<Int> = (statement.funds + statement.owners).map(holding => holding.units)
+  all = money.split(gross, units + [statement.total_units - units.sum()])
+  Shares {
+    funds: all[..statement.funds.size],
+    owners: all[statement.funds.size..units.size],
+    unallocated: all[units.size],
+  }
+}
+
+fn owner_line(facts: Facts, branch: Branch, owner: Code, gross: Amount) -> Line {
+  if branch.first_uncertified is some(fund) {
+    return at_default(facts, branch, owner, gross, :no_fund_certificate(fund))
+  }
+
+  fund = branch.funds.last() else panic("a branch has a fund")
+  certificate = evidence.certificate_on(facts.papers, fund, owner, facts.date)
+    else return at_default(facts, branch, owner, gross, :no_owner_certificate)
+  percent = facts.rates.reduced.get(certificate.country)
+    else return at_default(facts, branch, owner, gross, :no_reduced_rate(certificate.country))
+  taxed(branch, owner, gross, percent, :reduced(certificate.country))
+}
+
+fn at_default(facts: Facts, branch: Branch, owner: Text?, gross: Amount, basis: Basis) -> Line {
+  taxed(branch, owner, gross, facts.rates.default, basis)
+}
+
+fn taxed(branch: Branch, owner: Text?, gross: Amount, percent: Percent, basis: Basis) -> Line {
+  Line { branch: branch.funds, owner, gross, percent, tax: money.tax_on(gross, percent), basis }
+}
