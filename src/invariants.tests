@@ -1,7 +1,8 @@
-// These tests break each rule in `State.rules` on purpose. The routes never do, so nothing else
+// These tests break each rule on purpose. The routes never do, so nothing else
 // would notice if a rule were weakened.
 import ./samples { certificate, day, signed, statement, submitted, validated }
 import ./rates { Rates }
+import ./state { Fund }
 import ./paper { Circle, Decision }
 
 fn bank() -> State {

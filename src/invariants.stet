@@ -1,0 +1,81 @@
+// The rules that every change has to pass, whichever route or job made it. The routes refuse a bad
+// request themselves, so these are for the day that one has a bug. Nothing is saved then.
+import server/saved_state { Tx }
+import ./circles
+import ./paper { Signature }
+import ./state { State, admin_role }
+
+pub fn guard(before: State, after: State, edit tx: Tx) {
+  // A new table won't compile until it's listed here. Give it a rule below.
+  State { funds: _, positions: _, rates: _, papers: _ } = after
+
+  guard_registers(before, after, edit tx)
+  guard_papers(before, after, edit tx)
+}
+
+fn guard_registers(before: State, after: State, edit tx: Tx) {
+  State { funds, positions, rates, .. } = after
+
+  funds_by_admin =
+    funds.all_changes(before.funds, (_, was, _) => { was is none and tx.role >= admin_role })
+  tx.guard_rule("an admin registers a fund, and it stays", funds_by_admin)
+
+  // So nobody can submit a paper for a fund, and then review it for the bank.
+  positions_by_admin = positions.all_changes(before.positions, (id, was, _) => {
+    was is none and tx.role >= admin_role and id != tx.user_id
+  })
+
+  tx.guard_rule("an admin gives someone else a position, and it stays", positions_by_admin)
+
+  rates_by_admin =
+    rates.all_changes(before.rates, (_, _, now) => now is not none and tx.role >= admin_role)
+  tx.guard_rule("only an admin sets rates, and no table is removed", rates_by_admin)
+}
+
+fn guard_papers(before: State, after: State, edit tx: Tx) {
+  papers = after.papers
+
+  own_papers = papers.all_changes(before.papers, (_, was, now) => match (was, now) {
+    (none, some(paper)) =>
+      paper.submitted.by == tx.user_id and before.is_agent(tx.user_id, paper.fund)
+    else => true
+  })
+
+  tx.guard_rule("only a fund's agent submits its papers", own_papers)
+
+  papers_stay = papers.all_changes(before.papers, (_, was, now) => match (was, now) {
+    (some(first), some(second)) => first.fund == second.fund
+      and first.period == second.period
+      and first.content == second.content
+      and first.submitted == second.submitted
+    else => was is none
+  })
+
+  tx.guard_rule("what was submitted never changes", papers_stay)
+
+  own_signatures = papers.all_changes(before.papers, (_, was, now) => {
+    may_sign(before, tx.user_id, was?.validated, now?.validated)
+      and may_sign(before, tx.user_id, was?.approved, now?.approved)
+      and may_sign(before, tx.user_id, was?.rejected?.signature(), now?.rejected?.signature())
+  })
+
+  tx.guard_rule("only an analyst signs, in their own name and for good", own_signatures)
+
+  rejections_stay = papers.all_changes(before.papers, (_, was, _) => was?.rejected is none)
+  tx.guard_rule("a paper that was returned or revoked is final", rejections_stay)
+
+  no_circles = papers.all_changes(before.papers, (_, _, now) => {
+    if now is some(paper) and paper.status() is :approved {
+      circles.find(papers, paper) is none
+    } else {
+      true
+    }
+  })
+
+  tx.guard_rule("a circular statement isn't approved", no_circles)
+}
+
+// Whether this user may change one of a review's signatures from `was` to `now`.
+fn may_sign(state: State, user_id: Str, was: Signature?, now: Signature?) -> Bool {
+  was == now or (was is none and now?.by == user_id and state.is_analyst(user_id))
+}
