@@ -7,10 +7,11 @@ import ./state { State, admin_role }
 
 pub fn guard(before: State, after: State, edit tx: Tx) {
   // A new table won't compile until it's listed here. Give it a rule below.
-  State { funds: _, positions: _, rates: _, papers: _ } = after
+  State { funds: _, positions: _, rates: _, papers: _, payments: _, breakdowns: _ } = after
 
   guard_registers(before, after, edit tx)
   guard_papers(before, after, edit tx)
+  guard_payments(before, after, edit tx)
 }
 
 fn guard_registers(before: State, after: State, edit tx: Tx) {
@@ -78,4 +79,36 @@ fn guard_papers(before: State, after: State, edit tx: Tx) {
 // Whether this user may change one of a review's signatures from `was` to `now`.
 fn may_sign(state: State, user_id: Str, was: Signature?, now: Signature?) -> Bool {
   was == now or (was is none and now?.by == user_id and state.is_analyst(user_id))
+}
+
+fn guard_payments(before: State, after: State, edit tx: Tx) {
+  State { payments, breakdowns, .. } = after
+
+  payments_stay = payments.all_changes(before.payments, (_, was, now) => match (was, now) {
+    (none, some(paid)) => paid.recorded.by == tx.user_id and before.is_analyst(tx.user_id)
+    (some(first), some(second)) => first.dividend == second.dividend
+      and first.country == second.country
+      and first.currency == second.currency
+      and first.recorded == second.recorded
+    (_, none) => false
+  })
+
+  tx.guard_rule("an analyst records a payment, and its terms never change", payments_stay)
+
+  all_add_up = breakdowns.all_changes(
+    before.breakdowns,
+    (reference, _, _) => adds_up(after, reference),
+  )
+    and payments.all_changes(
+      before.payments,
+      (reference, was, now) => was?.tax == now?.tax or adds_up(after, reference),
+    )
+  tx.guard_rule("tax and net amounts add up to the dividend", all_add_up)
+}
+
+fn adds_up(state: State, reference: Str) -> Bool {
+  paid = state.payments.get(reference) else return false
+  lines = state.breakdowns.get(reference) else return false
+  lines.sum(line => line.tax + line.net()) == paid.dividend.gross
+    and lines.sum(line => line.tax) == paid.tax
 }

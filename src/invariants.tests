@@ -3,6 +3,8 @@
 import ./samples { certificate, day, signed, statement, submitted, validated }
 import ./rates { Rates }
 import ./state { Fund }
+import ./breakdown { Dividend, Line }
+import ./payment { Payment }
 import ./paper { Circle, Decision }
 
 fn bank() -> State {
@@ -19,6 +21,7 @@ fn bank() -> State {
   }))
 
   state.rates.put(("US", day(0)), Rates { default: 30, reduced: Map() })
+  pay(edit state, "P1", "val", [line(100, 30)])
   for analyst in ["val", "abe"] { state.positions.put(analyst, :analyst) }
   state
 }
@@ -93,4 +96,38 @@ test "only an admin sets rates, and no table is removed" {
   expect is_allowed("admin", state => state.rates.put(key, free))
   expect not is_allowed("val", state => state.rates.put(key, free))
   expect not is_allowed("admin", state => state.rates.remove(key))
+}
+
+fn line(gross: Int, tax: Int) -> Line {
+  Line { branch: ["ALPHA"], owner: none, gross, percent: 30, tax, basis: :no_statement }
+}
+
+// Saves a payment of 100 with a tax of 30, whatever the lines say.
+fn pay(edit state: State, reference: Str, by: Str, lines: [Line]) {
+  dividend = Dividend { fund: "ALPHA", date: day(0), gross: 100 }
+  state.payments.put(reference, Payment {
+    dividend,
+    country: "US",
+    currency: "USD",
+    recorded: signed(by),
+    tax: 30,
+    funds: Set(),
+  })
+
+  state.breakdowns.put(reference, lines)
+}
+
+test "an analyst records a payment, and its terms never change" {
+  expect is_allowed("val", state => pay(edit state, "P2", "val", [line(100, 30)]))
+  expect not is_allowed("abe", state => pay(edit state, "P2", "val", [line(100, 30)]))
+  expect not is_allowed("ann", state => pay(edit state, "P2", "ann", [line(100, 30)]))
+  expect not is_allowed("val", state => {
+    _ = state.payments.update("P1", paid => paid.dividend.date = day(1))
+  })
+}
+
+test "tax and net amounts add up to the dividend" {
+  expect not is_allowed("val", state => pay(edit state, "P2", "val", [line(99, 30)]))
+  expect not is_allowed("val", state => pay(edit state, "P2", "val", [line(100, 29)]))
+  expect not is_allowed("val", state => state.breakdowns.remove("P1"))
 }

@@ -9,8 +9,10 @@ import server/config
 import server/http
 import server/members
 import server/saved_state
+import server/saved_state_disk
 import ./routes/accounts
 import ./routes/funds
+import ./routes/payments
 import ./routes/people
 import ./routes/rate_tables
 import ./routes/reviews
@@ -24,6 +26,7 @@ fn add_routes(edit router: http.Router<Text>) {
   submissions.add_routes(edit router)
   reviews.add_routes(edit router)
   rate_tables.add_routes(edit router)
+  payments.add_routes(edit router)
   router.health("/healthz", () => true)
 }
 
@@ -39,7 +42,7 @@ fn main() {
 
   // Check the settings first, since opening the data may upgrade it, and that can't be undone.
   http_config.validate(host)
-  with saved_state.Store = database.open() {
+  with saved_state.Store = saved_state_disk.open(database) {
     members.add_admin_from_env("ADMIN_NAME", "ADMIN_PASSWORD", database, admin_role)
     cores.each(config.core_count(port), _ => {
       http.serve(

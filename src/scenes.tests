@@ -62,3 +62,60 @@ pub fn statement(
     .put("through", through)
     .finish()
 }
+
+// The body of a payment from the US.
+pub fn dividend(
+  reference: Str,
+  fund: Str = "ALPHA",
+  date: Str = "2027-02-15",
+  gross: Int = 10_000,
+) -> Text {
+  json.object()
+    .put("reference", reference)
+    .put("fund", fund)
+    .put("date", date)
+    .put("country", "US")
+    .put("currency", "USD")
+    .put("gross", gross)
+    .finish()
+}
+
+// The analysts are Val and Abe, and `alpha` and `beta` are those funds' agents.
+pub data Bank {
+  admin: TestClient,
+  val: TestClient,
+  abe: TestClient,
+  alpha: TestClient,
+  beta: TestClient,
+}
+
+// Validates and approves the paper that was just submitted, and returns its id.
+pub fn Bank.accept(self, submitted: Reply) -> Text {
+  id = submitted.text_at("id")
+  expect @val.post("/papers/{id}/validate", "").text_at("status") == "validated"
+  expect @abe.post("/papers/{id}/approve", "").text_at("status") == "approved"
+  id
+}
+
+// ALPHA holds 40% for Ann and 60% for BETA, which holds all of that for Bo. The only paper that's
+// missing is Bo's certificate.
+pub fn open_bank() -> Bank {
+  (alpha, beta) = (add_fund("ALPHA"), add_fund("BETA"))
+  bank = Bank {
+    admin: log_in("admin"),
+    val: add_analyst("val"),
+    abe: add_analyst("abe"),
+    alpha,
+    beta,
+  }
+
+  rates = `{"default_percent":30,"reduced_percent":{"DE":15,"GB":10}}`
+  expect bank.admin.put("/rates/US/2027-01-01", rates).status() == 200
+
+  _ = bank.accept(alpha.post("/funds/ALPHA/statements", statement([("BETA", 60)], [("ANN", 40)])))
+  _ = bank.accept(alpha.post("/funds/ALPHA/certificates", certificate(none, "LU")))
+  _ = bank.accept(alpha.post("/funds/ALPHA/certificates", certificate("ANN", "DE")))
+  _ = bank.accept(beta.post("/funds/BETA/statements", statement([], [("BO", 100)])))
+  _ = bank.accept(beta.post("/funds/BETA/certificates", certificate(none, "IE")))
+  bank
+}

@@ -1,8 +1,10 @@
 // The stored data.
 import server/saved_state { Tx }
 import server/store
+import ./breakdown { Line }
 import ./evidence { Papers }
 import ./invariants
+import ./payment { Payments }
 import ./rates { RateTables }
 import ./terms { Name }
 
@@ -20,6 +22,8 @@ pub type State {
   pub positions: store.Table<Text, Position> = store.Table(),  // by member
   pub papers: Papers = store.Table(),
   pub rates: RateTables = store.Table(),
+  pub payments: Payments = store.Table(),
+  pub breakdowns: store.Table<Text, List<Line>, store.OnDisk> = store.Table(),  // by payment
 }
 
 pub State is store.Tables
@@ -32,6 +36,11 @@ pub fn State.is_analyst(self, member_id: Str) -> Bool {
 
 pub fn State.is_agent(self, member_id: Str, fund: Str) -> Bool {
   @positions.get(member_id) is some(:agent(own)) and own == fund
+}
+
+// The current breakdown of a payment that exists.
+pub fn State.lines_of(self, reference: Str) -> List<Line> {
+  @breakdowns.get(reference) else panic("a payment is saved with its breakdown")
 }
 
 pub State is saved_state.Stored {

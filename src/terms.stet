@@ -13,6 +13,8 @@ pub type Name = Text where it.size <= 200 and not it.is_blank(), "must be 1 to 2
 
 pub type Country = Text where it.size == 2 and is_capitals(it), "must be two capital letters"
 
+pub type Currency = Text where it.size == 3 and is_capitals(it), "must be three capital letters"
+
 fn is_capitals(text: Str) -> Bool { text.bytes.all(byte => byte is 'A'..='Z') }
 
 // Both days are included.

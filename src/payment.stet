@@ -1,0 +1,39 @@
+// A dividend that the bank has paid to a fund.
+import time { Date }
+import server/store
+import ./breakdown { Dividend, Line }
+import ./money { Amount }
+import ./paper { Signature }
+import ./terms { Country, Currency }
+
+// `country` is where the dividend comes from. The last two fields sum up its current breakdown.
+pub data Payment {
+  dividend: Dividend,
+  country: Country,
+  currency: Currency,
+  recorded: Signature,
+  tax: Amount,
+  funds: Set<Text>,  // Every fund that it passes through.
+} where tax <= dividend.gross
+
+pub fn Payment.net(self) -> Amount { @dividend.gross - @tax }
+
+pub fn total_tax(lines: [Line]) -> Amount { lines.sum(line => line.tax) }
+
+pub fn funds_on(lines: [Line]) -> Set<Text> {
+  var funds = Set<Text>()
+  for line in lines { funds.extend(line.branch) }
+  funds
+}
+
+// By the bank's own reference.
+pub type Payments = store.Table<Text, Payment, store.InMemory, PaymentIndexes>
+
+pub data PaymentIndexes { fund: store.Index<(Text, Date)>, country: store.Index<(Text, Date)> }
+
+pub PaymentIndexes is store.Indexes<Text, Payment> {
+  fn add_keys(edit self, _reference: Text, payment: Payment) {
+    for fund in payment.funds { @fund.add((fund, payment.dividend.date)) }
+    @country.add((payment.country, payment.dividend.date))
+  }
+}

@@ -1,0 +1,41 @@
+// How a line of a breakdown is shown to the bank.
+import json { Json }
+import ../breakdown { Basis, Line }
+import ../rates { Percent }
+
+pub data LineView is Json {
+  branch: List<Text>,
+  owner: Text?,
+  gross: Int,
+  percent: Percent,
+  tax: Int,
+  net: Int,
+  basis: Text,
+  residence: Text?,
+  uncertified_fund: Text?,
+}
+
+pub fn LineView.new(line: Line) -> LineView {
+  Line { branch, owner, gross, percent, tax, basis } = line
+  LineView {
+    branch,
+    owner,
+    gross,
+    percent,
+    tax,
+    net: line.net(),
+    basis: name_of(basis),
+    residence: if basis is :reduced(country) | :no_reduced_rate(country) { country } else { none },
+    uncertified_fund: if basis is :no_fund_certificate(fund) { fund } else { none },
+  }
+}
+
+pub table name_of(basis: Basis) -> Str {
+  :reduced(_)             => "reduced"
+  :no_reduced_rate(_)     => "no_reduced_rate"
+  :no_owner_certificate   => "no_owner_certificate"
+  :no_fund_certificate(_) => "no_fund_certificate"
+  :no_statement           => "no_statement"
+  :unallocated            => "unallocated"
+  :too_many_branches      => "too_many_branches"
+}

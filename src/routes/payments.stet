@@ -1,0 +1,101 @@
+// An analyst records a payment, and the bank reads its breakdown.
+import error
+import json { Json }
+import time { Date }
+import server/http { Created, Reply, Request, Response }
+import server/verbs { Verbs }
+import ../access { Analyst, Banker }
+import ../breakdown { Dividend }
+import ../money { Amount }
+import ../paper { Signature }
+import ../payment { Payment }
+import ../rates
+import ../state { database }
+import ../terms { Code, Country, Currency }
+import ./line_view { LineView }
+import ./paging { Page, Paging }
+
+pub fn add_routes(edit router: http.Router<Text>) {
+  router.read("GET /payments", list)
+  router.with(http.Options { cpu: 2s }, group => {
+    group.write("POST /payments", record)
+    group.read("GET /payments/:reference", show)
+  })
+}
+
+type Gross = Amount where it >= 1
+
+data NewPayment is Json {
+  reference: Code,
+  fund: Code,
+  date: Date,
+  country: Country,
+  currency: Currency,
+  gross: Gross,
+}
+
+data PaymentView is Json {
+  reference: Text,
+  fund: Text,
+  date: Date,
+  country: Text,
+  currency: Text,
+  recorded: Signature,
+  gross: Int,
+  tax: Int,
+  net: Int,
+  lines: List<LineView>? = none,
+}
+
+fn PaymentView.new(reference: Str, paid: Payment) -> PaymentView {
+  Dividend { fund, date, gross } = paid.dividend
+  Payment { country, currency, recorded, tax, .. } = paid
+  PaymentView { reference, fund, date, country, currency, recorded, gross, tax, net: paid.net() }
+}
+
+fn record(analyst: Analyst, request: Request, new: NewPayment) -> Response {
+  database.write(request, analyst.caller, (state, tx) => {
+    if state.payments.has(new.reference) {
+      fail error.conflict("a payment has that reference", code: "taken")
+    }
+
+    if not state.funds.has(new.fund) {
+      fail error.with_field(
+        error.bad_request("isn't a registered fund", code: "unknown_fund"),
+        "fund",
+      )
+    }
+
+    in_force = rates.rates_on(state.rates, new.country, new.date)
+      else fail error.conflict("that country has no rate table for that date", code: "no_rates")
+    dividend = Dividend { fund: new.fund, date: new.date, gross: new.gross }
+    lines = breakdown.work_out(state.papers, in_force, dividend)
+    paid = Payment {
+      dividend,
+      country: new.country,
+      currency: new.currency,
+      recorded: Signature { by: tx.user_id, at: tx.now },
+      tax: payment.total_tax(lines),
+      funds: payment.funds_on(lines),
+    }
+
+    state.payments.insert(new.reference, paid)
+    state.breakdowns.insert(new.reference, lines)
+    Created(PaymentView(new.reference, paid)).respond()
+  })
+}
+
+fn list(_: Banker, request: Request, paging: Paging) -> Page<PaymentView> {
+  database.read(request, state => {
+    Page(state.payments.all()
+      .page(paging.from, paging.limit, (reference, paid) => { PaymentView(reference, paid) }))
+  })
+}
+
+// The lines aren't sent in pages, so that they always add up.
+fn show(_: Banker, request: Request, reference: Code) -> PaymentView {
+  database.read(request, state => {
+    view = PaymentView(reference, error.found(state.payments.get(reference)))
+    PaymentView { ..view, lines: state.lines_of(reference).map(line => LineView(line)) }
+  })
+}
