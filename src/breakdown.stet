@@ -79,7 +79,8 @@ fn follow(facts: Facts, above: Branch, fund: Str, gross: Amount, edit room: Int)
     lines.push(owner_line(facts, branch, holding.code, shares.owners[i]))
   }
 
-  if shares.unallocated > 0 {
+  // This gets a line even if it rounds to nothing, so that every fund that was reached is on one.
+  if statement.unallocated_units() > 0 {
     lines.push(at_default(facts, branch, none, shares.unallocated, :unallocated))
   }
 
@@ -90,7 +91,7 @@ data Shares { funds: List<Amount>, owners: List<Amount>, unallocated: Amount }
 
 fn share_out(statement: Statement, gross: Amount) -> Shares {
   units: List<Int> = (statement.funds + statement.owners).map(holding => holding.units)
-  all = money.split(gross, units + [statement.total_units - units.sum()])
+  all = money.split(gross, units + [statement.unallocated_units()])
   Shares {
     funds: all[..statement.funds.size],
     owners: all[statement.funds.size..units.size],

@@ -98,3 +98,11 @@ test "branches that keep meeting stop at the limit, and nothing is lost" {
   expect lines.size <= max_holdings and lines.any(line => line.basis is :too_many_branches)
   expect lines.sum(line => line.tax + line.net()) == 10_000
 }
+
+test "a fund whose part rounds to nothing still has a line" {
+  papers = [
+    approved("A", statement([("B", 1)], total_units: 1_000_000)),
+    approved("B", statement([])),
+  ]
+  expect summary(papers) == ["A/B - 0 0 unallocated", "A - 10000 3000 unallocated"]
+}

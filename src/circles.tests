@@ -33,7 +33,7 @@ test "a statement that isn't approved makes no circle" {
 }
 
 test "a statement may run to the last day that can be written" {
-  always_on = Period { from: day(0), through: Date.of(9999, 12, 31) else panic("it's a date") }
+  always_on = Period.starting(day(0))
   papers = [approved("B", holds("A"), always_on)]
   expect circle(papers, submitted("A", holds("B"), always_on))?.on == day(0)
 }

@@ -1,6 +1,7 @@
 // A correction cancels some lines of a breakdown, and issues others in their place.
 import json { Json }
 import time { Date }
+import server/store
 import ./breakdown { Line }
 
 // A change to the evidence: a paper that was approved or revoked, or a rate table that was set.
@@ -16,6 +17,15 @@ pub data Correction {
   causes: List<Cause>,
   canceled: List<Line>,
   issued: List<Line>,
+}
+
+// By id, so they're in the order in which they were made.
+pub type Corrections = store.Table<Text, Correction, store.OnDisk, CorrectionIndexes>
+
+pub data CorrectionIndexes { payment: store.Index<Text> }
+
+pub CorrectionIndexes is store.Indexes<Text, Correction> {
+  fn add_keys(edit self, _id: Text, correction: Correction) { @payment.add(correction.payment) }
 }
 
 // This is negative for a refund.

@@ -7,7 +7,17 @@ import ./state { State, admin_role }
 
 pub fn guard(before: State, after: State, edit tx: Tx) {
   // A new table won't compile until it's listed here. Give it a rule below.
-  State { funds: _, positions: _, rates: _, papers: _, payments: _, breakdowns: _ } = after
+  State {
+    funds: _,
+    positions: _,
+    rates: _,
+    papers: _,
+    payments: _,
+    breakdowns: _,
+    corrections: _,
+    rechecks: _,
+    revision: _,
+  } = after
 
   guard_registers(before, after, edit tx)
   guard_papers(before, after, edit tx)

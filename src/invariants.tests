@@ -112,6 +112,7 @@ fn pay(edit state: State, reference: Str, by: Str, lines: [Line]) {
     recorded: signed(by),
     tax: 30,
     funds: Set(),
+    revision: 0,
   })
 
   state.breakdowns.put(reference, lines)

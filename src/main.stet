@@ -11,6 +11,7 @@ import server/members
 import server/saved_state
 import server/saved_state_disk
 import ./routes/accounts
+import ./routes/corrections
 import ./routes/funds
 import ./routes/payments
 import ./routes/people
@@ -27,6 +28,7 @@ fn add_routes(edit router: http.Router<Text>) {
   reviews.add_routes(edit router)
   rate_tables.add_routes(edit router)
   payments.add_routes(edit router)
+  corrections.add_routes(edit router)
   router.health("/healthz", () => true)
 }
 

@@ -6,7 +6,8 @@ import ./money { Amount }
 import ./paper { Signature }
 import ./terms { Country, Currency }
 
-// `country` is where the dividend comes from. The last two fields sum up its current breakdown.
+// `country` is where the dividend comes from. The last three fields are about its current
+// breakdown.
 pub data Payment {
   dividend: Dividend,
   country: Country,
@@ -14,6 +15,7 @@ pub data Payment {
   recorded: Signature,
   tax: Amount,
   funds: Set<Text>,  // Every fund that it passes through.
+  revision: Int,     // The revision of the evidence that it reflects.
 } where tax <= dividend.gross
 
 pub fn Payment.net(self) -> Amount { @dividend.gross - @tax }
@@ -29,11 +31,15 @@ pub fn funds_on(lines: [Line]) -> Set<Text> {
 // By the bank's own reference.
 pub type Payments = store.Table<Text, Payment, store.InMemory, PaymentIndexes>
 
-pub data PaymentIndexes { fund: store.Index<(Text, Date)>, country: store.Index<(Text, Date)> }
+// Each key ends with the date and the reference.
+pub data PaymentIndexes {
+  fund: store.Index<(Text, Date, Text)>,
+  country: store.Index<(Text, Date, Text)>,
+}
 
 pub PaymentIndexes is store.Indexes<Text, Payment> {
-  fn add_keys(edit self, _reference: Text, payment: Payment) {
-    for fund in payment.funds { @fund.add((fund, payment.dividend.date)) }
-    @country.add((payment.country, payment.dividend.date))
+  fn add_keys(edit self, reference: Text, payment: Payment) {
+    for fund in payment.funds { @fund.add((fund, payment.dividend.date, reference)) }
+    @country.add((payment.country, payment.dividend.date, reference))
   }
 }

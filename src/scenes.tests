@@ -1,7 +1,7 @@
 // Steps that the scenario tests share. A scene runs the real server on a simulated network, disk
 // and clock.
 import json
-import server/scenarios { Reply, TestClient, anonymous, as_user }
+import server/scenarios { Reply, TestClient, anonymous, as_user, becomes_true }
 import ./main
 import ./samples { holdings }
 
@@ -95,6 +95,15 @@ pub fn Bank.accept(self, submitted: Reply) -> Text {
   expect @val.post("/papers/{id}/validate", "").text_at("status") == "validated"
   expect @abe.post("/papers/{id}/approve", "").text_at("status") == "approved"
   id
+}
+
+// Returns a payment, once no recheck is pending for it.
+pub fn Bank.settled(self, reference: Str) -> Reply {
+  expect becomes_true(
+    2m,
+    () => @val.get("/payments/{reference}").json_at("recheck_pending") == "false",
+  )
+  @val.get("/payments/{reference}")
 }
 
 // ALPHA holds 40% for Ann and 60% for BETA, which holds all of that for Bo. The only paper that's

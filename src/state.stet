@@ -2,10 +2,12 @@
 import server/saved_state { Tx }
 import server/store
 import ./breakdown { Line }
+import ./correction { Corrections }
 import ./evidence { Papers }
 import ./invariants
 import ./payment { Payments }
 import ./rates { RateTables }
+import ./recheck { Rechecks }
 import ./terms { Name }
 
 pub const admin_role = 1
@@ -24,6 +26,9 @@ pub type State {
   pub rates: RateTables = store.Table(),
   pub payments: Payments = store.Table(),
   pub breakdowns: store.Table<Text, List<Line>, store.OnDisk> = store.Table(),  // by payment
+  pub corrections: Corrections = store.Table(),
+  pub rechecks: Rechecks = store.Table(),
+  pub revision: Int = 0,  // How many times the evidence has changed.
 }
 
 pub State is store.Tables

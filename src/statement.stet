@@ -22,6 +22,10 @@ pub fn Statement.new(total_units: Units, funds: [Holding], owners: [Holding]) ->
   Statement { total_units, funds: in_order(funds), owners: in_order(owners) }
 }
 
+pub fn Statement.unallocated_units(self) -> Int {
+  Int(@total_units - units_in(@funds) - units_in(@owners))
+}
+
 fn units_in(holdings: [Holding]) -> i128 { holdings.sum(holding => i128(holding.units)) }
 
 fn in_order(holdings: [Holding]) -> List<Holding> {

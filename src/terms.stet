@@ -20,6 +20,10 @@ fn is_capitals(text: Str) -> Bool { text.bytes.all(byte => byte is 'A'..='Z') }
 // Both days are included.
 pub data Period { from: Date, through: Date } where from <= through
 
+pub fn Period.starting(from: Date) -> Period {
+  Period { from, through: Date { year: 9999, month: 12, day: 31 } }
+}
+
 pub fn Period.covers(self, date: Date) -> Bool { @from <= date <= @through }
 
 pub fn Period.overlaps(self, other: Period) -> Bool {

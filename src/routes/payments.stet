@@ -10,7 +10,8 @@ import ../money { Amount }
 import ../paper { Signature }
 import ../payment { Payment }
 import ../rates
-import ../state { database }
+import ../recheck
+import ../state { State, database }
 import ../terms { Code, Country, Currency }
 import ./line_view { LineView }
 import ./paging { Page, Paging }
@@ -44,13 +45,25 @@ data PaymentView is Json {
   gross: Int,
   tax: Int,
   net: Int,
+  recheck_pending: Bool,
   lines: List<LineView>? = none,
 }
 
-fn PaymentView.new(reference: Str, paid: Payment) -> PaymentView {
+fn PaymentView.new(state: State, reference: Str, paid: Payment) -> PaymentView {
   Dividend { fund, date, gross } = paid.dividend
   Payment { country, currency, recorded, tax, .. } = paid
-  PaymentView { reference, fund, date, country, currency, recorded, gross, tax, net: paid.net() }
+  PaymentView {
+    reference,
+    fund,
+    date,
+    country,
+    currency,
+    recorded,
+    gross,
+    tax,
+    net: paid.net(),
+    recheck_pending: recheck.is_pending(state, paid),
+  }
 }
 
 fn record(analyst: Analyst, request: Request, new: NewPayment) -> Response {
@@ -77,25 +90,27 @@ fn record(analyst: Analyst, request: Request, new: NewPayment) -> Response {
       recorded: Signature { by: tx.user_id, at: tx.now },
       tax: payment.total_tax(lines),
       funds: payment.funds_on(lines),
+      revision: state.revision,
     }
 
     state.payments.insert(new.reference, paid)
     state.breakdowns.insert(new.reference, lines)
-    Created(PaymentView(new.reference, paid)).respond()
+    Created(PaymentView(state, new.reference, paid)).respond()
   })
 }
 
 fn list(_: Banker, request: Request, paging: Paging) -> Page<PaymentView> {
   database.read(request, state => {
-    Page(state.payments.all()
-      .page(paging.from, paging.limit, (reference, paid) => { PaymentView(reference, paid) }))
+    Page(state.payments.all().page(paging.from, paging.limit, (reference, paid) => {
+      PaymentView(state, reference, paid)
+    }))
   })
 }
 
 // The lines aren't sent in pages, so that they always add up.
 fn show(_: Banker, request: Request, reference: Code) -> PaymentView {
   database.read(request, state => {
-    view = PaymentView(reference, error.found(state.payments.get(reference)))
+    view = PaymentView(state, reference, error.found(state.payments.get(reference)))
     PaymentView { ..view, lines: state.lines_of(reference).map(line => LineView(line)) }
   })
 }

@@ -5,9 +5,11 @@ import time { Date }
 import server/http { Request, Response, Staff }
 import server/verbs { Verbs }
 import ../access { Banker }
+import ../correction { RatesCause }
 import ../rates { Percent, Rates }
+import ../recheck
 import ../state { database }
-import ../terms { Country }
+import ../terms { Country, Period }
 import ./paging { Page, Paging }
 
 pub fn add_routes(edit router: http.Router<Text>) {
@@ -40,8 +42,14 @@ fn put(
   }
 
   rates = Rates { default: new.default_percent, reduced: new.reduced_percent }
-  database.write(request, admin, (state, _) => {
+  database.write(request, admin, (state, tx) => {
     state.rates.put((country, from), rates)
+    recheck.schedule(
+      edit state,
+      :rates(RatesCause { country, from }),
+      Period.starting(from),
+      tx.now,
+    )
     http.json_of(200, RatesView(country, from, rates))
   })
 }

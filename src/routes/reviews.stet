@@ -5,8 +5,10 @@ import server/http { Request, Response }
 import server/verbs { Verbs }
 import ../access { Analyst, Banker }
 import ../circles
+import ../correction { PaperCause }
 import ../evidence { Papers }
 import ../paper { Decision, Paper, Refusal, Remark, Signature, Status }
+import ../recheck
 import ../state { database }
 import ./paging { Page, Paging }
 import ./paper_view { PaperView }
@@ -52,6 +54,15 @@ fn review(analyst: Analyst, request: Request, id: Str, decision: Decision) -> Re
     signed = Signature { by: tx.user_id, at: tx.now }
     paper = decided(state.papers, stored, decision, signed) catch refusal { fail to_error(refusal) }
     state.papers.put(id, paper)
+    if paper.status() is :approved | :revoked {
+      recheck.schedule(
+        edit state,
+        :paper(PaperCause { fund: paper.fund, id }),
+        paper.period,
+        tx.now,
+      )
+    }
+
     http.json_of(200, PaperView(id, paper))
   })
 }

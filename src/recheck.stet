@@ -1,0 +1,107 @@
+// A change to the evidence may affect more payments than one request could go through. So it saves
+// a recheck, which the server then works off in the background, a payment at a time.
+import time { Date }
+import server/saved_state { Tx }
+import server/store
+import ./breakdown
+import ./correction { Cause, Correction }
+import ./payment { Payment }
+import ./rates
+import ./state { State }
+import ./terms { Period }
+
+// It's for the payments within `period` that pass through the cause's fund, or come from its
+// country. `done` is the date and reference of the last one that it has seen.
+pub data Recheck { cause: Cause, period: Period, due: Moment, done: (Date, Text)? = none }
+
+// By the revision of the evidence that each one's cause made.
+pub type Rechecks = store.Table<Int, Recheck, store.InMemory, RecheckIndexes>
+
+pub data RecheckIndexes { due: store.Due }
+
+pub RecheckIndexes is store.Indexes<Int, Recheck> {
+  fn add_keys(edit self, _revision: Int, recheck: Recheck) { @due.add(recheck.due) }
+}
+
+// Call this in the change that approves or revokes a paper, or sets a rate table.
+pub fn schedule(edit state: State, cause: Cause, period: Period, now: Moment) {
+  state.revision += 1
+  state.rechecks.insert(state.revision, Recheck { cause, period, due: now })
+}
+
+// The changes that may affect this payment, and that its breakdown doesn't reflect yet.
+pub fn pending_causes(state: State, paid: Payment) -> List<Cause> {
+  state.rechecks.all().after(paid.revision).filter_map(row => {
+    if row.value().covers(paid) { row.value().cause } else { none }
+  })
+}
+
+pub fn is_pending(state: State, paid: Payment) -> Bool {
+  state.rechecks.all().after(paid.revision).any(row => row.value().covers(paid))
+}
+
+fn Recheck.covers(self, paid: Payment) -> Bool {
+  @period.covers(paid.dividend.date) and match @cause {
+    :paper(paper) => paid.funds.has(paper.fund)
+    :rates(table) => paid.country == table.country
+  }
+}
+
+// How many payments one step may pass over, because they're already up to date.
+const payments_per_step = 200
+
+// Works out the recheck's next payment again, and saves its place in the same change. A payment
+// that comes to pass through the fund behind that place is safe to miss, since it was worked out
+// after the cause.
+pub fn step(edit state: State, edit tx: Tx, revision: Int) {
+  var recheck = state.rechecks.get(revision) else panic("a recheck that's due is there")
+  references = next_payments(state, recheck)
+  if references.is_empty() { return state.rechecks.remove(revision) }
+
+  for reference in references {
+    paid = state.payments.get(reference) else panic("it came from the index")
+    recheck.done = (paid.dividend.date, reference)
+    if paid.revision < revision {
+      rework(edit state, edit tx, reference, paid)
+      break
+    }
+  }
+
+  recheck.due += 1ms
+  state.rechecks.put(revision, recheck)
+}
+
+fn next_payments(state: State, recheck: Recheck) -> List<Text> {
+  (walk, scope) = match recheck.cause {
+    :paper(paper) => (state.payments.all_by(it => it.fund), paper.fund)
+    :rates(table) => (state.payments.all_by(it => it.country), table.country)
+  }
+
+  (date, reference) = recheck.done else (recheck.period.from, "")
+  walk.after((scope, date, reference))
+    .through((scope, recheck.period.through))
+    .limit(payments_per_step)
+    .keys()
+}
+
+fn rework(edit state: State, edit tx: Tx, reference: Str, paid: Payment) {
+  in_force = rates.rates_on(state.rates, paid.country, paid.dividend.date)
+    else panic("it had a rate table, and none is removed")
+  (was, lines) =
+    (state.lines_of(reference), breakdown.work_out(state.papers, in_force, paid.dividend))
+  (canceled, issued) = (correction.lines_not_in(was, lines), correction.lines_not_in(lines, was))
+  if not (canceled.is_empty() and issued.is_empty()) {
+    causes = pending_causes(state, paid)
+    state.corrections.insert(tx.new_id(), Correction {
+      payment: reference,
+      at: tx.now,
+      causes,
+      canceled,
+      issued,
+    })
+  }
+
+  (tax, funds) = (payment.total_tax(lines), payment.funds_on(lines))
+  state.payments.put(reference, Payment { ..paid, tax, funds, revision: state.revision })
+  if lines != was { state.breakdowns.put(reference, lines) }
+}

@@ -1,0 +1,109 @@
+import tasks
+import server/scenarios { wait }
+import ../scenes { Bank, certificate, dividend, open_bank, statement, with_server }
+
+with scenarios
+
+fn Bank.pay(self, reference: Str, date: Str = "2027-02-15") {
+  expect @val.post("/payments", dividend(reference, date: date)).status() == 201
+}
+
+fn Bank.tax_changes(self, reference: Str) -> List<Int> {
+  _ = @settled(reference)
+  made = @val.get("/payments/{reference}/corrections")
+  List.filled_by(made.int_at("items.size"), i => made.int_at("items.{i}.tax_change"))
+}
+
+test "a late certificate corrects the payments on its own days, and revoking it undoes that" {
+  with_server(() => {
+    bank = open_bank()
+    dates = ["2027-01-31", "2027-02-01", "2027-02-28", "2027-03-01"]
+    for i, date in dates { bank.pay("P{i}", date) }
+    late = certificate("BO", "GB", from: "2027-02-01", through: "2027-02-28")
+    id = bank.accept(bank.beta.post("/funds/BETA/certificates", late))
+    expect [0, 1, 2, 3].map(i => bank.settled("P{i}").int_at("tax")) == [2_400, 1_200, 1_200, 2_400]
+
+    made = bank.val.get("/corrections")
+    expect made.int_at("items.size") == 2 and made.text_at("items.0.causes.0.id") == id
+    expect made.int_at("items.0.canceled.0.tax") == 1_800
+      and made.int_at("items.0.issued.0.tax") == 600
+    expect made.int_at("items.0.issued.size") == 1 and made.int_at("items.0.net_change") == 1_200
+    rest = bank.val.get("/corrections?after={made.text_at("items.0.id")}")
+    expect rest.int_at("items.size") == 1 and rest.text_at("items.0.payment") == "P2"
+
+    expect bank.val.post("/papers/{id}/revoke", `{"reason":"Forged"}`).status() == 200
+    expect bank.tax_changes("P1") == [-1_200, 1_200] and bank.tax_changes("P0").is_empty()
+  })
+}
+
+test "a late statement moves money between owners, even if the tax is the same" {
+  with_server(() => {
+    bank = open_bank()
+    bank.pay("P1")
+    _ = bank.accept(
+      bank.beta.post("/funds/BETA/statements", statement([], [("BO", 50), ("CY", 50)]))
+    )
+    expect bank.tax_changes("P1") == [0]
+    expect bank.val.get("/corrections").text_at("items.0.issued.1.owner") == "CY"
+  })
+}
+
+test "a paper that moves no money makes no correction, but the breakdown says what's new" {
+  with_server(() => {
+    bank = open_bank()
+    bank.pay("P1")
+    _ = bank.accept(bank.beta.post("/funds/BETA/certificates", certificate("BO", "BR")))
+    expect bank.tax_changes("P1").is_empty()
+    expect bank.settled("P1").text_at("lines.0.basis") == "no_reduced_rate"
+  })
+}
+
+test "a rate table that's backdated corrects the payments from its first day" {
+  with_server(() => {
+    bank = open_bank()
+    bank.pay("P1", "2027-01-31")
+    bank.pay("P2", "9999-12-31")
+    rates = `{"default_percent":25,"reduced_percent":{}}`
+    expect bank.admin.put("/rates/US/2027-02-01", rates).status() == 200
+    expect bank.tax_changes("P1").is_empty() and bank.tax_changes("P2") == [-500]
+  })
+}
+
+test "a payment that's recorded as a paper is approved gets the relief either way" {
+  with_server(() => {
+    bank = open_bank()
+    late = bank.beta.post("/funds/BETA/certificates", certificate("BO", "GB"))
+    _ = simulate(
+      only: [],
+      () => tasks.all(
+        () => bank.accept(late),
+        () => {
+          bank.pay("P1")
+          0
+        },
+      ),
+    )
+    expect bank.settled("P1").int_at("tax") == 1_200
+  })
+}
+
+test "whatever fails, an approval that's saved corrects each payment once" {
+  set_time_limit(120s)
+  with_server(() => {
+    bank = open_bank()
+    for reference in ["P1", "P2"] { bank.pay(reference) }
+    id = bank.beta.post("/funds/BETA/certificates", certificate("BO", "GB")).text_at("id")
+    expect bank.val.post("/papers/{id}/validate", "").status() == 200
+    reply = simulate(() => {
+      sent = bank.abe.post("/papers/{id}/approve", "")
+      wait(2s)
+      sent
+    })
+
+    is_approved = bank.beta.get("/funds/BETA/papers/{id}").text_at("status") == "approved"
+    if reply.end is :status(200) { expect is_approved }
+    for reference in ["P1", "P2"] {
+      expect bank.tax_changes(reference) == if is_approved { [-1_200] } else { [] }
+    }
+  })
+}
