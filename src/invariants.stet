@@ -22,6 +22,7 @@ pub fn guard(before: State, after: State, edit tx: Tx) {
   guard_registers(before, after, edit tx)
   guard_papers(before, after, edit tx)
   guard_payments(before, after, edit tx)
+  guard_corrections(before, after, edit tx)
 }
 
 fn guard_registers(before: State, after: State, edit tx: Tx) {
@@ -100,6 +101,7 @@ fn guard_payments(before: State, after: State, edit tx: Tx) {
       and first.country == second.country
       and first.currency == second.currency
       and first.recorded == second.recorded
+      and first.first_tax == second.first_tax
     (_, none) => false
   })
 
@@ -121,4 +123,33 @@ fn adds_up(state: State, reference: Str) -> Bool {
   lines = state.breakdowns.get(reference) else return false
   lines.sum(line => line.tax + line.net()) == paid.dividend.gross
     and lines.sum(line => line.tax) == paid.tax
+}
+
+fn guard_corrections(before: State, after: State, edit tx: Tx) {
+  State { papers, rates, payments, corrections, .. } = after
+
+  evidence_is_same = rates.all_changes(before.rates, (_, _, _) => false)
+    and papers.all_changes(before.papers, (_, _, now) => now?.approved is none)
+  is_scheduled = after.revision > before.revision and after.rechecks.has(after.revision)
+  tx.guard_rule("a change to the evidence schedules a recheck", evidence_is_same or is_scheduled)
+
+  corrections_stay = corrections.all_old_rows(before.corrections, _ => false)
+  tx.guard_rule("a correction is never rewritten", corrections_stay)
+
+  tax_is_accounted_for = corrections.totals_match(
+    before.corrections,
+    key: made => made.payment,
+    amount: made => made.tax_change(),
+    totals: payments,
+    totals_before: before.payments,
+    total: paid => paid.tax - paid.first_tax,
+  )
+  tx.guard_rule("a payment's tax is its first tax plus its corrections", tax_is_accounted_for)
+
+  corrections_balance = corrections.all_changes(before.corrections, (_, _, now) => {
+    made = now else return true
+    made.canceled.sum(line => line.gross) == made.issued.sum(line => line.gross)
+  })
+
+  tx.guard_rule("a correction issues as much as it cancels", corrections_balance)
 }

@@ -1,9 +1,11 @@
 // These tests break each rule on purpose. The routes never do, so nothing else
 // would notice if a rule were weakened.
-import ./samples { certificate, day, signed, statement, submitted, validated }
+import ./samples { certificate, day, days, signed, statement, submitted, validated }
 import ./rates { Rates }
 import ./state { Fund }
 import ./breakdown { Dividend, Line }
+import ./correction { Correction, PaperCause }
+import ./recheck
 import ./payment { Payment }
 import ./paper { Circle, Decision }
 
@@ -22,18 +24,32 @@ fn bank() -> State {
 
   state.rates.put(("US", day(0)), Rates { default: 30, reduced: Map() })
   pay(edit state, "P1", "val", [line(100, 30)])
+  state.corrections.put("1", corrected([line(100, 30)]))
   for analyst in ["val", "abe"] { state.positions.put(analyst, :analyst) }
   state
 }
 
-// Returns whether the rules let this user make this edit to `bank()`.
-fn is_allowed(user_id: Str, make_edit: fn(edit State)) -> Bool {
+// Returns the rule that stops this user from making this edit to `bank()`, if one does.
+fn broken_rule(user_id: Str, make_edit: fn(edit State)) -> Text? {
   before = bank()
   role = if user_id == "admin" { admin_role } else { 0 }
   var after = copy before, tx = saved_state.fake_tx(user_id, Moment.epoch(), role)
   make_edit(edit after)
   saved_state.run_rules(before, after, edit tx)
-  tx.broken_rule is none
+  tx.broken_rule.map(rule => "{rule.text()}")
+}
+
+// This schedules a recheck too, so that the lack of one can't hide a rule that has been weakened.
+fn is_allowed(user_id: Str, make_edit: fn(edit State)) -> Bool {
+  broken_rule(user_id, state => {
+    make_edit(edit state)
+    recheck.schedule(
+      edit state,
+      :paper(PaperCause { fund: "ALPHA", id: "new" }),
+      days(0, 0),
+      Moment.epoch(),
+    )
+  }) is none
 }
 
 test "an admin registers a fund, and it stays" {
@@ -110,6 +126,7 @@ fn pay(edit state: State, reference: Str, by: Str, lines: [Line]) {
     country: "US",
     currency: "USD",
     recorded: signed(by),
+    first_tax: 30,
     tax: 30,
     funds: Set(),
     revision: 0,
@@ -131,4 +148,42 @@ test "tax and net amounts add up to the dividend" {
   expect not is_allowed("val", state => pay(edit state, "P2", "val", [line(99, 30)]))
   expect not is_allowed("val", state => pay(edit state, "P2", "val", [line(100, 29)]))
   expect not is_allowed("val", state => state.breakdowns.remove("P1"))
+}
+
+test "a change to the evidence schedules a recheck" {
+  rule = "a change to the evidence schedules a recheck"
+  expect broken_rule("abe", state => sign(edit state, "validated", :approve, "abe")) == rule
+  free = Rates { default: 0, reduced: Map() }
+  expect broken_rule("admin", state => state.rates.put(("US", day(0)), free)) == rule
+  expect broken_rule("abe", state => sign(edit state, "new", :validate, "abe")) is none
+}
+
+fn corrected(issued: [Line]) -> Correction {
+  Correction { payment: "P1", at: Moment.epoch(), causes: [], canceled: [line(100, 30)], issued }
+}
+
+test "a correction is never rewritten" {
+  expect not is_allowed("", state => state.corrections.remove("1"))
+}
+
+fn halve_tax(edit state: State) {
+  _ = state.payments.update("P1", paid => paid.tax = 15)
+  state.breakdowns.put("P1", [line(100, 15)])
+}
+
+test "a payment's tax is its first tax plus its corrections" {
+  expect not is_allowed("", halve_tax)
+  expect not is_allowed("", state => state.corrections.put("2", corrected([line(100, 15)])))
+  expect is_allowed("", state => {
+    halve_tax(edit state)
+    state.corrections.put("2", corrected([line(100, 15)]))
+  })
+}
+
+test "a correction issues as much as it cancels" {
+  expect is_allowed("", state => state.corrections.put("2", corrected([
+    line(60, 18),
+    line(40, 12),
+  ])))
+  expect not is_allowed("", state => state.corrections.put("2", corrected([line(99, 30)])))
 }

@@ -13,6 +13,7 @@ pub data Payment {
   country: Country,
   currency: Currency,
   recorded: Signature,
+  first_tax: Amount,  // The tax when it was recorded.
   tax: Amount,
   funds: Set<Text>,  // Every fund that it passes through.
   revision: Int,     // The revision of the evidence that it reflects.

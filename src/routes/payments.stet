@@ -45,13 +45,14 @@ data PaymentView is Json {
   gross: Int,
   tax: Int,
   net: Int,
+  first_tax: Int,
   recheck_pending: Bool,
   lines: List<LineView>? = none,
 }
 
 fn PaymentView.new(state: State, reference: Str, paid: Payment) -> PaymentView {
   Dividend { fund, date, gross } = paid.dividend
-  Payment { country, currency, recorded, tax, .. } = paid
+  Payment { country, currency, recorded, tax, first_tax, .. } = paid
   PaymentView {
     reference,
     fund,
@@ -62,6 +63,7 @@ fn PaymentView.new(state: State, reference: Str, paid: Payment) -> PaymentView {
     gross,
     tax,
     net: paid.net(),
+    first_tax,
     recheck_pending: recheck.is_pending(state, paid),
   }
 }
@@ -83,12 +85,14 @@ fn record(analyst: Analyst, request: Request, new: NewPayment) -> Response {
       else fail error.conflict("that country has no rate table for that date", code: "no_rates")
     dividend = Dividend { fund: new.fund, date: new.date, gross: new.gross }
     lines = breakdown.work_out(state.papers, in_force, dividend)
+    tax = payment.total_tax(lines)
     paid = Payment {
       dividend,
       country: new.country,
       currency: new.currency,
       recorded: Signature { by: tx.user_id, at: tx.now },
-      tax: payment.total_tax(lines),
+      first_tax: tax,
+      tax,
       funds: payment.funds_on(lines),
       revision: state.revision,
     }
