@@ -12,6 +12,7 @@ import server/saved_state
 import server/saved_state_disk
 import ./routes/accounts
 import ./routes/corrections
+import ./routes/fund_payments
 import ./routes/funds
 import ./routes/payments
 import ./routes/people
@@ -29,6 +30,7 @@ fn add_routes(edit router: http.Router<Text>) {
   rate_tables.add_routes(edit router)
   payments.add_routes(edit router)
   corrections.add_routes(edit router)
+  fund_payments.add_routes(edit router)
   router.health("/healthz", () => true)
 }
 
