@@ -1,0 +1,57 @@
+// These tests find every route by themselves, including any that's added later.
+import server/access_test { Customer }
+import server/request_search
+import server/scenarios
+import ./scenes {
+  Bank, add_agent, add_analyst, add_fund, certificate, dividend, log_in, statement, with_server,
+}
+
+with scenarios
+
+// A customer is a fund. It has a payment that was corrected, and a paper at each step of review.
+fn set_up_fund(name: Str) -> Customer {
+  code = name.upper_ascii()
+  (agent, spare) = (add_fund(code), add_agent(code, "{name}-spare"))
+  (val, abe) = (add_analyst("{name}-val"), add_analyst("{name}-abe"))
+  bank = Bank { admin: log_in("admin"), val, abe, alpha: agent, beta: spare }
+  rates = `{"default_percent":30,"reduced_percent":{"DE":15}}`
+  expect bank.admin.put("/rates/US/2027-01-01", rates).status() == 200
+  expect val.post("/payments", dividend("{code}-1", fund: code)).status() == 201
+
+  (owner, certificates) = ("{code}-OWNER", "/funds/{code}/certificates")
+  _ = bank.accept(agent.post("/funds/{code}/statements", statement([], [(owner[..], 60)])))
+  _ = bank.accept(agent.post(certificates, certificate(none, "LU")))
+  _ = bank.accept(agent.post(certificates, certificate(owner, "DE")))
+  validated = agent.post(certificates, certificate(owner, "FR")).text_at("id")
+  expect val.post("/papers/{validated}/validate", "").status() == 200
+  expect agent.post(certificates, certificate(owner, "GB")).status() == 201
+  _ = bank.settled("{code}-1")
+
+  people = bank.admin.get("/people")
+  spare_id = people.text_at("items.{people.int_at("items.size") - 3}.id")
+  Customer {
+    people: [agent],
+    staff: [bank.admin, val, abe],
+    staff_only: ["/* except /funds/:fund/* /join /login /logout /password", "/funds/:fund/agents"],
+    leavers: [(spare, bank.admin.new_request("DELETE", "/people/{spare_id}", ""))],
+  }
+}
+
+test "each route keeps funds apart, and keeps them out of the bank's work" {
+  set_time_limit(5m)
+
+  // An invitation works for whoever the admin hands its code to. routes/people.tests shows that a
+  // dismissed person's own code doesn't.
+  access_test.run(with_server, set_up_fund, [:outlives_removal("POST /join")])
+}
+
+// The search sends its requests as `people`, so the bank's staff are among them here.
+fn set_up_everyone(name: Str) -> Customer {
+  fund = set_up_fund(name)
+  Customer { people: fund.staff + fund.people }
+}
+
+test "no sequence of requests breaks a rule or gets a 500" (seed: request_search.Seed) {
+  set_time_limit(5m)
+  request_search.run(with_server, seed, set_up_everyone)
+}
