@@ -3,7 +3,8 @@ import server/access_test { Customer }
 import server/request_search
 import server/scenarios
 import ./scenes {
-  Bank, add_agent, add_analyst, add_fund, certificate, dividend, log_in, statement, with_server,
+  Bank, add_agent, add_analyst, add_fund, certificate, dividend, log_in, register, statement,
+  with_server,
 }
 
 with scenarios
@@ -14,12 +15,15 @@ fn set_up_fund(name: Str) -> Customer {
   (agent, spare) = (add_fund(code), add_agent(code, "{name}-spare"))
   (val, abe) = (add_analyst("{name}-val"), add_analyst("{name}-abe"))
   bank = Bank { admin: log_in("admin"), val, abe, alpha: agent, beta: spare }
-  rates = `{"default_percent":30,"reduced_percent":{"DE":15}}`
+  rates = `{"default_percent":30,"reduced_percent":{"DE":15,"GB":10}}`
   expect bank.admin.put("/rates/US/2027-01-01", rates).status() == 200
   expect val.post("/payments", dividend("{code}-1", fund: code)).status() == 201
 
   (owner, certificates) = ("{code}-OWNER", "/funds/{code}/certificates")
-  _ = bank.accept(agent.post("/funds/{code}/statements", statement([], [(owner[..], 60)])))
+  (left, right) = ("{code}-LEFT", "{code}-RIGHT")
+  for below in [left, right] { register(bank.admin, below) }
+  held = statement([(left[..], 10), (right[..], 10)], [(owner[..], 50), ("NO-PAPERS", 10)])
+  _ = bank.accept(agent.post("/funds/{code}/statements", held))
   _ = bank.accept(agent.post(certificates, certificate(none, "LU")))
   _ = bank.accept(agent.post(certificates, certificate(owner, "DE")))
   validated = agent.post(certificates, certificate(owner, "FR")).text_at("id")
@@ -40,9 +44,14 @@ fn set_up_fund(name: Str) -> Customer {
 test "each route keeps funds apart, and keeps them out of the bank's work" {
   set_time_limit(5m)
 
-  // An invitation works for whoever the admin hands its code to. routes/people.tests shows that a
-  // dismissed person's own code doesn't.
-  access_test.run(with_server, set_up_fund, [:outlives_removal("POST /join")])
+  access_test.run(with_server, set_up_fund, [
+    // An invitation works for whoever the admin hands its code to. routes/people.tests shows that a
+    // dismissed person's own code doesn't.
+    :shared_input("POST /join", "code"),
+    :outlives_removal("POST /join"),
+    // A fund may hold for any other registered fund.
+    :shared_input("POST /funds/:fund/statements", "code"),
+  ])
 }
 
 // The search sends its requests as `people`, so the bank's staff are among them here.

@@ -28,10 +28,14 @@ pub fn add_analyst(name: Str) -> TestClient { invite("/analysts", name) }
 
 pub fn add_agent(fund: Str, name: Str) -> TestClient { invite("/funds/{fund}/agents", name) }
 
+pub fn register(admin: TestClient, code: Str) {
+  fund = json.object().put("code", code).put("name", "Fund {code}").finish()
+  expect admin.post("/funds", fund).status() == 201
+}
+
 // Registers a fund, and returns its agent.
 pub fn add_fund(code: Str) -> TestClient {
-  fund = json.object().put("code", code).put("name", "Fund {code}").finish()
-  expect log_in("admin").post("/funds", fund).status() == 201
+  register(log_in("admin"), code)
   add_agent(code, "{code.lower_ascii()}-agent")
 }
 
