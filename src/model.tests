@@ -1,0 +1,276 @@
+// A slow, plain version of the bank, written from SPEC.md and NOTES.md. It calls none of the
+// server's code. Generated actions are taken in both, and then their payments have to agree.
+import arrays
+import json { Json }
+import server/scenarios { Reply, TestClient, kill, start }
+import ./scenes {
+  Bank, add_analyst, add_fund, certificate, dividend, log_in, statement, with_server,
+}
+
+// There are few of each thing, so that actions often meet.
+type Fund = alpha | beta | gamma
+type Owner = ann | bo
+type Residence = de | gb | br
+type Month = Int where 1 <= it <= 3
+type Units = Int where 0 <= it <= 20
+
+fn Fund.code(self) -> Text { @name.upper_ascii() }
+fn Owner.code(self) -> Text { @name.upper_ascii() }
+
+// Units are out of 100, for each fund and then each owner.
+type Says = resident(Owner?, Residence) | holds_for([Int; 5])
+type Review = waiting | approved | returned | revoked
+data Filed { id: Text, fund: Fund, says: Says, from: Month, through: Month, review: Review }
+data Paid { fund: Fund, month: Month, gross: Int, first: Map<Text, (Int, Int)> }
+
+type Model { papers: List<Filed> = [], paid: List<Paid> = [], defaults: [Int; 3] = [30, 0, 0] }
+
+fn Model.latest(self, fund: Fund, month: Month, is_wanted: fn(Says) -> Bool) -> Says? {
+  paper = try @papers.last_where(paper => {
+    paper.fund == fund
+      and paper.from <= month <= paper.through
+      and is_wanted(paper.says)
+      and paper.review is :approved | :revoked
+  })
+
+  if paper.review is :approved { paper.says } else { none }
+}
+
+fn Model.residence(self, fund: Fund, owner: Owner?, month: Month) -> Residence? {
+  says = @latest(fund, month, says => says is :resident(whose, _) and whose == owner)
+  if says is some(:resident(_, country)) { country } else { none }
+}
+
+fn Model.units(self, fund: Fund, month: Month) -> [Int; 5] {
+  if @latest(fund, month, says => says is :holds_for(_)) is some(:holds_for(units)) {
+    units
+  } else {
+    [0; 5]
+  }
+}
+
+fn Model.leads_to(self, units: [Int; 5], goal: Fund, month: Month) -> Bool {
+  Fund.all.any(fund => {
+    units[Int(fund)] > 0 and (fund == goal or @leads_to(@units(fund, month), goal, month))
+  })
+}
+
+fn Model.is_circular(self, paper: Filed) -> Bool {
+  :holds_for(units) = paper.says else return false
+  [1, 2, 3].any(
+    month => paper.from <= month <= paper.through and @leads_to(units, paper.fund, month)
+  )
+}
+
+// A month with a default of 0 has no table of its own.
+fn Model.percent(self, branch: [Fund], owner: Owner?, month: Month) -> Int {
+  default = @defaults[..month].last_where(percent => percent > 0) else panic("January has a table")
+  if owner is none or branch.any(fund => @residence(fund, none, month) is none) { return default }
+  match @residence(branch[branch.size - 1], owner, month) {
+    some(:de) => 15
+    some(:gb) => 10
+    else => default
+  }
+}
+
+// Hands out the cents that are left one at a time, each to whoever is furthest below their share.
+fn shares_of(gross: Int, units: [Int]) -> List<Int> {
+  var shares = units.map(count => gross * count / 100)
+  while shares.sum() < gross {
+    var neediest = 0
+    for i, count in units {
+      if gross * count - 100 * shares[i] > gross * units[neediest] - 100 * shares[neediest] {
+        neediest = i
+      }
+    }
+
+    shares[neediest] += 1
+  }
+
+  shares
+}
+
+// The gross amount and the tax at the end of each branch.
+type Ledger = Map<Text, (Int, Int)>
+
+fn book(edit ledger: Ledger, branch: [Text], owner: Text?, gross: Int, tax: Int) {
+  key = "{branch.join("/")} {owner else "-"}"
+  (gross_so_far, tax_so_far) = ledger.get(key) else (0, 0)
+  ledger[key] = (gross_so_far + gross, tax_so_far + tax)
+  ledger.retain((_, amounts) => amounts != (0, 0))
+}
+
+fn Model.follow(self, branch: [Fund], month: Month, gross: Int, edit ledger: Ledger) {
+  units = @units(branch[branch.size - 1], month)
+  for i, share in shares_of(gross, units[..] + [100 - units.sum()]) {
+    if Fund.all.get(i) is some(fund) {
+      if units[i] > 0 { @follow(branch + [fund], month, share, edit ledger) }
+      continue
+    }
+
+    owner = Owner.all.get(i - 3)
+    tax = (share * @percent(branch, owner, month) + 50) / 100
+    book(edit ledger, branch.map(fund => fund.code()), owner?.code(), share, tax)
+  }
+}
+
+data SentLine is Json { branch: List<Text>, owner: Text?, gross: Int, tax: Int, net: Int }
+data SentCorrection is Json { canceled: List<SentLine>, issued: List<SentLine> }
+
+fn book_all(edit ledger: Ledger, lines: [SentLine], sign: Int = 1) {
+  for line in lines {
+    expect line.tax + line.net == line.gross
+    book(edit ledger, line.branch, line.owner, sign * line.gross, sign * line.tax)
+  }
+}
+
+fn ledger_in(reply: Reply) -> Ledger {
+  var ledger: Ledger = Map()
+  book_all(edit ledger, json.decode<List<SentLine>>(reply.json_at("lines")))
+  ledger
+}
+
+fn Model.expect_agreement(self, bank: Bank) {
+  for i, paid in @paid {
+    var expected: Ledger = Map()
+    @follow([paid.fund], paid.month, paid.gross, edit expected)
+    expect ledger_in(bank.settled("P{i}")) == expected
+
+    var corrected = paid.first
+    sent = bank.val.get("/payments/P{i}/corrections").json_at("items")
+    for made in json.decode<List<SentCorrection>>(sent) {
+      book_all(edit corrected, made.canceled, -1)
+      book_all(edit corrected, made.issued)
+    }
+
+    expect corrected == expected
+  }
+}
+
+type Gross = Int where 1 <= it <= 100_000
+type Default = Int where 15 <= it <= 40
+
+type Action =
+  | certify(Fund, Owner?, Residence, Month, Month, is_accepted: Bool)
+  | state(Fund, [Units; 5], Month, Month, is_accepted: Bool)
+  | advance(paper: u8)  // This approves one that's waiting, or revokes one that's approved.
+  | set_default(Month, Default)
+  | pay(Fund, Month, Gross)
+  | crash
+  | compare
+
+type Actions = List<Action> where it.size <= 24
+
+fn date_in(month: Month) -> Text { "2027-0{month}-15" }
+
+fn Model.submit(edit self, bank: Bank, agent: TestClient, take paper: Filed, is_accepted: Bool) {
+  (from, through) = (date_in(paper.from), date_in(paper.through))
+  sent = match paper.says {
+    :resident(owner, country) => agent.post(
+      "/funds/{paper.fund.code()}/certificates",
+      certificate(owner?.code(), country.name.upper_ascii(), from, through),
+    )
+    :holds_for(units) => {
+      funds =
+        [("ALPHA", units[0]), ("BETA", units[1]), ("GAMMA", units[2])].filter(held => held.1 > 0)
+      owners = [("ANN", units[3]), ("BO", units[4])].filter(held => held.1 > 0)
+      agent.post("/funds/{paper.fund.code()}/statements", statement(funds, owners, from, through))
+    }
+  }
+
+  is_returned = @is_circular(paper)
+  expect sent.text_at("status") == if is_returned { "returned" } else { "submitted" }
+  @papers.push(Filed {
+    ..paper,
+    id: sent.text_at("id"),
+    review: if is_returned { :returned } else { :waiting },
+  })
+
+  if is_accepted { @advance(bank, @papers.size - 1) }
+}
+
+fn Model.advance(edit self, bank: Bank, at: Int) {
+  paper = @papers[at]
+  if paper.review is :approved {
+    expect bank.val.post("/papers/{paper.id}/revoke", `{"reason":"Wrong"}`).status() == 200
+    @papers[at].review = :revoked
+  } else if paper.review is :waiting {
+    _ = bank.val.post("/papers/{paper.id}/validate", "")
+    is_approved = bank.abe.post("/papers/{paper.id}/approve", "").status() == 200
+    expect is_approved == not @is_circular(paper)
+    @papers[at].review = if is_approved { :approved } else { :returned }
+  }
+}
+
+fn Model.act(edit self, bank: Bank, agents: [TestClient], action: Action) {
+  match action {
+    :certify(fund, owner, country, a, b, is_accepted) =>
+      @submit(bank, agents[Int(fund)], unsent(fund, :resident(owner, country), a, b), is_accepted)
+    :state(fund, units, a, b, is_accepted) => {
+      // An odd count stands for no holding of a fund, or most statements would be circular.
+      held = arrays.map([0, 1, 2, 3, 4], i => if i < 3 and units[i] % 2 == 1 {
+        0
+      } else {
+        Int(units[i])
+      })
+
+      @submit(bank, agents[Int(fund)], unsent(fund, :holds_for(held), a, b), is_accepted)
+    }
+    :advance(at) => @advance(bank, at % @papers.size)
+    :set_default(month, percent) => {
+      rates = `{"reduced_percent":{"DE":15,"GB":10},"default_percent":` + "{percent}}"
+      expect bank.admin.put("/rates/US/2027-0{month}-01", rates).status() == 200
+      @defaults[month - 1] = percent
+    }
+    :pay(fund, month, gross) => {
+      reference = "P{@paid.size}"
+      expect bank.val.post("/payments", dividend(reference, fund.code(), date_in(month), gross))
+          .status()
+        == 201
+      @paid.push(Paid {
+        fund,
+        month,
+        gross,
+        first: ledger_in(bank.val.get("/payments/{reference}")),
+      })
+    }
+    :crash => {
+      kill()
+      start([])
+    }
+    :compare => @expect_agreement(bank)
+  }
+}
+
+fn unsent(fund: Fund, says: Says, a: Month, b: Month) -> Filed {
+  Filed { id: "", fund, says, from: min(a, b), through: max(a, b), review: :waiting }
+}
+
+// Every run begins with a payment whose branches part and meet, and whose papers are complete.
+fn opening() -> List<Action> {
+  var actions: List<Action> = [
+    :set_default(1, 30),
+    :pay(:alpha, 2, 99_999),
+    :state(:alpha, [0, 20, 18, 19, 0], 1, 3, true),
+    :state(:beta, [0, 0, 16, 7, 20], 1, 3, true),
+    :state(:gamma, [0, 0, 0, 20, 13], 1, 3, true),
+  ]
+  for fund in Fund.all {
+    actions.push(:certify(fund, none, :br, 1, 3, true))
+    actions.push(:certify(fund, :ann, :de, 1, 3, true))
+    actions.push(:certify(fund, :bo, :gb, 1, 3, true))
+  }
+
+  actions + [:pay(:alpha, 1, 12_345), :pay(:beta, 3, 777)]
+}
+
+test "breakdowns and corrections agree with a plain model" (actions: Actions) with scenarios {
+  set_time_limit(120s)
+  with_server(() => {
+    agents = Fund.all.map(fund => add_fund(fund.code()))
+    (val, abe) = (add_analyst("val"), add_analyst("abe"))
+    bank = Bank { admin: log_in("admin"), val, abe, alpha: agents[0], beta: agents[1] }
+    var model = Model {}
+    for action in opening() + actions + [:compare] { model.act(bank, agents, action) }
+  })
+}
