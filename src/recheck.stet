@@ -23,10 +23,14 @@ pub RecheckIndexes is store.Indexes<Int, Recheck> {
   fn add_keys(edit self, _revision: Int, recheck: Recheck) { @due.add(recheck.due) }
 }
 
+// Papers are approved in batches, and other writers wait while a large payment is worked out. With
+// this delay, that's done once for all the papers of a few seconds, and not once for each.
+const delay = 5s
+
 // Call this in the change that approves or revokes a paper, or sets a rate table.
 pub fn schedule(edit state: State, cause: Cause, period: Period, now: Moment) {
   state.revision += 1
-  state.rechecks.insert(state.revision, Recheck { cause, period, due: now })
+  state.rechecks.insert(state.revision, Recheck { cause, period, due: now + delay })
 }
 
 // The changes that may affect this payment, and that its breakdown doesn't reflect yet.

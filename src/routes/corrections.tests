@@ -36,6 +36,32 @@ test "a late certificate corrects the payments on its own days, and revoking it 
   })
 }
 
+test "papers that are approved together make one correction, which names them all" {
+  with_server(() => {
+    bank = open_bank()
+    bank.pay("P1")
+    for country in ["DE", "GB"] {
+      _ = bank.accept(bank.beta.post("/funds/BETA/certificates", certificate("BO", country)))
+    }
+
+    expect bank.val.get("/payments/P1").json_at("recheck_pending") == "true"
+    expect bank.tax_changes("P1") == [-1_200]
+    expect bank.val.get("/corrections").int_at("items.0.causes.size") == 2
+  })
+}
+
+test "a recheck passes over payments that are up to date, and reaches the ones behind them" {
+  with_server(() => {
+    bank = open_bank()
+    bank.pay("OLD")
+    _ = bank.accept(bank.beta.post("/funds/BETA/certificates", certificate("BO", "GB")))
+    _ = tasks.map_index(250, i => bank.val.post("/payments", dividend("NEW-{i}")))
+    expect bank.val.get("/payments/OLD").json_at("recheck_pending") == "true"
+    expect bank.tax_changes("OLD") == [-1_200]
+    expect bank.val.get("/corrections").int_at("items.size") == 1
+  })
+}
+
 test "a late statement moves money between owners, even if the tax is the same" {
   with_server(() => {
     bank = open_bank()
@@ -96,7 +122,7 @@ test "whatever fails, an approval that's saved corrects each payment once" {
     expect bank.val.post("/papers/{id}/validate", "").status() == 200
     reply = simulate(() => {
       sent = bank.abe.post("/papers/{id}/approve", "")
-      wait(2s)
+      wait(7s)
       sent
     })
 
