@@ -37,6 +37,8 @@ pub data Line {
 pub fn Line.net(self) -> Amount { @gross - @tax }
 
 pub fn work_out(papers: Papers, rates: Rates, dividend: Dividend) -> List<Line> {
+  claim result.sum(line => line.tax + line.net()) == dividend.gross
+
   var room = max_holdings
   follow(
     Facts { papers, rates, date: dividend.date },
@@ -59,6 +61,10 @@ fn Branch.extended(self, facts: Facts, fund: Str) -> Branch {
 
 // Returns the lines for what `fund` receives. `room` is how many more holdings may be followed.
 fn follow(facts: Facts, above: Branch, fund: Str, gross: Amount, edit room: Int) -> List<Line> {
+  claim result.sum(line => line.gross) == gross
+  claim terminates
+  decreases max(max_layers - above.funds.size, 0)
+
   branch = above.extended(facts, fund)
   statement = evidence.statement_on(facts.papers, fund, facts.date)
     else return [at_default(facts, branch, none, gross, :no_statement)]
@@ -72,10 +78,15 @@ fn follow(facts: Facts, above: Branch, fund: Str, gross: Amount, edit room: Int)
   shares = share_out(statement, gross)
   var lines = List<Line>()
   for i, holding in statement.funds {
+    invariant lines.sum(line => line.gross) == shares.funds[..i].sum()
+
+    // allow(deep-input): it stops after `max_layers`.
     lines.append(follow(facts, branch, holding.code, shares.funds[i], edit room))
   }
 
   for i, holding in statement.owners {
+    invariant lines.sum(line => line.gross) == shares.funds.sum() + shares.owners[..i].sum()
+
     lines.push(owner_line(facts, branch, holding.code, shares.owners[i]))
   }
 
@@ -90,6 +101,10 @@ fn follow(facts: Facts, above: Branch, fund: Str, gross: Amount, edit room: Int)
 data Shares { funds: List<Amount>, owners: List<Amount>, unallocated: Amount }
 
 fn share_out(statement: Statement, gross: Amount) -> Shares {
+  claim result.funds.size == statement.funds.size and result.owners.size == statement.owners.size
+  claim result.funds.sum() + result.owners.sum() + result.unallocated == gross
+  claim if statement.unallocated_units() == 0 { result.unallocated == 0 }
+
   units: List<Int> = (statement.funds + statement.owners).map(holding => holding.units)
   all = money.split(gross, units + [statement.unallocated_units()])
   Shares {

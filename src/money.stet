@@ -8,12 +8,21 @@ type Minor = Decimal(0)
 
 // Each share is rounded down, and what's left goes to those that lost the most by that.
 pub fn split(amount: Amount, weights: [Int]) -> List<Amount> {
+  claim result.size == weights.size and result.sum() == amount
+
+  // Nobody's share is a whole minor unit away from their exact one.
+  claim every i in 0..weights.size {
+    (result[i] - 1) * weights.sum() < amount * weights[i] < (result[i] + 1) * weights.sum()
+  }
+
   shares = Minor.units(amount).split_by_weights(weights) else panic("some weight is positive")
   shares.map(share => share.units)
 }
 
 // A half of a minor unit is rounded up.
 pub fn tax_on(gross: Amount, percent: Percent) -> Amount {
+  claim (2 * result - 1) * 1_000_000 <= 2 * gross * percent.units < (2 * result + 1) * 1_000_000
+
   gross.mul_div(percent.units, 1_000_000, :half_up) else panic("a rate is at most 100%")
 }
 
