@@ -1,5 +1,6 @@
 // Follows a dividend down every branch, and works out the tax on each owner's part.
 import time { Date }
+import ./entitlement
 import ./evidence { Papers }
 import ./money { Amount }
 import ./rates { Percent, Rates }
@@ -38,10 +39,17 @@ pub fn Line.net(self) -> Amount { @gross - @tax }
 
 pub fn work_out(papers: Papers, rates: Rates, dividend: Dividend) -> List<Line> {
   claim result.sum(line => line.tax + line.net()) == dividend.gross
+  claim every line in result {
+    entitlement.is_branch(papers, dividend.fund, line.branch, dividend.date)
+      and entitlement.is_right(papers, rates, line, dividend.date)
+  }
+
+  // The harm from the other side: whatever papers there are, nobody bears more than the default.
+  claim every line in result { line.percent <= rates.default }
 
   var room = max_holdings
   follow(
-    Facts { papers, rates, date: dividend.date },
+    Facts { papers, rates, paid: dividend.fund, date: dividend.date },
     Branch {},
     dividend.fund,
     dividend.gross,
@@ -49,11 +57,25 @@ pub fn work_out(papers: Papers, rates: Rates, dividend: Dividend) -> List<Line> 
   )
 }
 
-data Facts { papers: read Papers, rates: read Rates, date: Date }
+data Facts { papers: read Papers, rates: read Rates, paid: Str, date: Date }
+
+spec fn Facts.justify(self, line: Line) -> Bool {
+  entitlement.is_branch(@papers, @paid, line.branch, @date)
+    and entitlement.is_right(@papers, @rates, line, @date)
+}
 
 data Branch { funds: List<Text> = [], first_uncertified: Text? = none }
 
+spec fn Branch.is_true_to(self, facts: Facts) -> Bool {
+  if @first_uncertified is none {
+    every fund in @funds { entitlement.is_certified(facts.papers, fund, facts.date) }
+  }
+}
+
 fn Branch.extended(self, facts: Facts, fund: Str) -> Branch {
+  claim result.funds == @funds + [fund]
+  claim if @is_true_to(facts) { result.is_true_to(facts) }
+
   is_certified = evidence.certificate_on(facts.papers, fund, none, facts.date) is not none
   uncertified: Text? = if is_certified { none } else { fund }
   Branch { funds: @funds + [fund], first_uncertified: @first_uncertified else uncertified }
@@ -61,7 +83,10 @@ fn Branch.extended(self, facts: Facts, fund: Str) -> Branch {
 
 // Returns the lines for what `fund` receives. `room` is how many more holdings may be followed.
 fn follow(facts: Facts, above: Branch, fund: Str, gross: Amount, edit room: Int) -> List<Line> {
+  proved require above.is_true_to(facts)
+  proved require entitlement.is_branch(facts.papers, facts.paid, above.funds + [fund], facts.date)
   claim result.sum(line => line.gross) == gross
+  claim every line in result { facts.justify(line) }
   claim terminates
   decreases max(max_layers - above.funds.size, 0)
 
@@ -79,6 +104,7 @@ fn follow(facts: Facts, above: Branch, fund: Str, gross: Amount, edit room: Int)
   var lines = List<Line>()
   for i, holding in statement.funds {
     invariant lines.sum(line => line.gross) == shares.funds[..i].sum()
+    invariant every line in lines { facts.justify(line) }
 
     // allow(deep-input): it stops after `max_layers`.
     lines.append(follow(facts, branch, holding.code, shares.funds[i], edit room))
@@ -86,6 +112,7 @@ fn follow(facts: Facts, above: Branch, fund: Str, gross: Amount, edit room: Int)
 
   for i, holding in statement.owners {
     invariant lines.sum(line => line.gross) == shares.funds.sum() + shares.owners[..i].sum()
+    invariant every line in lines { facts.justify(line) }
 
     lines.push(owner_line(facts, branch, holding.code, shares.owners[i]))
   }
@@ -115,6 +142,12 @@ fn share_out(statement: Statement, gross: Amount) -> Shares {
 }
 
 fn owner_line(facts: Facts, branch: Branch, owner: Code, gross: Amount) -> Line {
+  proved require branch.is_true_to(facts)
+  proved require branch.funds.last() is some(last)
+    and entitlement.holds_for_owner(facts.papers, last, owner, facts.date)
+  claim result.branch == branch.funds and result.gross == gross
+  claim entitlement.is_right(facts.papers, facts.rates, result, facts.date)
+
   if branch.first_uncertified is some(fund) {
     return at_default(facts, branch, owner, gross, :no_fund_certificate(fund))
   }

@@ -1,6 +1,7 @@
 // The table of papers, and which of them are in force on a date.
 import time { Date }
 import server/store
+import ./entitlement
 import ./paper { Certificate, Kind, Paper }
 import ./statement { Statement }
 import ./terms { Code, Period }
@@ -38,6 +39,12 @@ fn subject_of(paper: Paper) -> Subject {
 // Of the approved papers that cover a date, the one that was submitted last is in force. If it was
 // revoked then none is, since one analyst alone mustn't bring back the paper that it replaced.
 fn in_force(papers: Papers, subject: Subject, date: Date) -> Paper? {
+  claim if result is some(found) {
+    subject_of(found) == subject
+      and entitlement.counts(found, subject.0, date)
+      and any id: Text { papers.row(id) is some(stored) and identical(stored, found) }
+  }
+
   for row in papers.all_with_key(it => it.approved, subject).reversed() {
     paper = row.value()
     if paper.period.covers(date) {
@@ -50,12 +57,26 @@ fn in_force(papers: Papers, subject: Subject, date: Date) -> Paper? {
 
 // The certificate of one of a fund's owners, or with none, of the fund itself.
 pub fn certificate_on(papers: Papers, fund: Str, owner: Code?, date: Date) -> Certificate? {
+  claim if result is some(found) {
+    match owner {
+      some(code) => entitlement.is_resident(papers, fund, code, found.country, date)
+      none => entitlement.is_certified(papers, fund, date)
+    }
+  }
+
   paper = try in_force(papers, (fund, Kind.certificate.name, owner else ""), date)
   :certificate(certificate) = paper.content else panic("its subject is a certificate's")
   certificate
 }
 
 pub fn statement_on(papers: Papers, fund: Str, date: Date) -> Frozen<Statement>? {
+  claim if result is some(found) {
+    (every holding in found.funds { entitlement.holds_for_fund(papers, fund, holding.code, date) })
+      and every holding in found.owners {
+        entitlement.holds_for_owner(papers, fund, holding.code, date)
+      }
+  }
+
   paper = try in_force(papers, (fund, Kind.statement.name, ""), date)
   :statement(statement) = paper.content else panic("its subject is a statement's")
   statement
