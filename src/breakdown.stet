@@ -67,8 +67,10 @@ spec fn Facts.justify(self, line: Line) -> Bool {
 data Branch { funds: List<Text> = [], first_uncertified: Text? = none }
 
 spec fn Branch.is_true_to(self, facts: Facts) -> Bool {
-  if @first_uncertified is none {
-    every fund in @funds { entitlement.is_certified(facts.papers, fund, facts.date) }
+  match @first_uncertified {
+    none => every fund in @funds { entitlement.is_certified(facts.papers, fund, facts.date) }
+    some(fund) =>
+      @funds.has(fund) and entitlement.lacks_certificate(facts.papers, fund, none, facts.date)
   }
 }
 

@@ -79,11 +79,64 @@ pub spec fn is_taxed_at_its_rate(line: Line) -> Bool {
     < (2 * line.tax + 1) * 1_000_000
 }
 
+pub spec fn is_revoked_on(paper: Paper, fund: Str, date: Date) -> Bool {
+  paper.fund == fund
+    and paper.approved is not none
+    and paper.rejected is not none
+    and paper.period.from <= date <= paper.period.through
+}
+
+spec fn is_certificate_of(paper: Paper, owner: Text?) -> Bool {
+  paper.content is :certificate(certificate) and certificate.owner == owner
+}
+
+// No certificate of this owner counts, unless one for that day was revoked. With no owner, it's
+// about the fund's own.
+pub spec fn lacks_certificate(papers: Papers, fund: Str, owner: Text?, date: Date) -> Bool {
+  (every id: Text {
+    if papers.row(id) is some(paper) and is_certificate_of(paper, owner) {
+      not counts(paper, fund, date)
+    }
+  })
+    or any id: Text {
+      papers.row(id) is some(paper)
+        and is_certificate_of(paper, owner)
+        and is_revoked_on(paper, fund, date)
+    }
+}
+
+pub spec fn lacks_statement(papers: Papers, fund: Str, date: Date) -> Bool {
+  (every id: Text {
+    if papers.row(id) is some(paper) and paper.content is :statement(_) {
+      not counts(paper, fund, date)
+    }
+  })
+    or any id: Text {
+      papers.row(id) is some(paper)
+        and paper.content is :statement(_)
+        and is_revoked_on(paper, fund, date)
+    }
+}
+
+// What the line says is missing really is, so a known owner isn't denied relief without cause.
+spec fn has_true_basis(papers: Papers, rates: Rates, line: Line, date: Date) -> Bool {
+  fund = line.branch.last() else return false
+  match line.basis {
+    :reduced(_) => has_earned_rate(papers, rates, line, date)
+    :no_reduced_rate(country) => line.owner is some(owner)
+      and is_resident(papers, fund, owner, country, date)
+      and not rates.reduced.has(country)
+    :no_owner_certificate =>
+      line.owner is not none and lacks_certificate(papers, fund, line.owner, date)
+    :no_fund_certificate(above) =>
+      line.branch.has(above) and lacks_certificate(papers, above, none, date)
+    :no_statement => line.owner is none and lacks_statement(papers, fund, date)
+    :unallocated | :too_many_branches => line.owner is none
+  }
+}
+
 pub spec fn is_right(papers: Papers, rates: Rates, line: Line, date: Date) -> Bool {
   is_taxed_at_its_rate(line)
-    and if line.basis is :reduced(_) {
-      has_earned_rate(papers, rates, line, date)
-    } else {
-      line.percent == rates.default
-    }
+    and has_true_basis(papers, rates, line, date)
+    and (line.basis is :reduced(_) or line.percent == rates.default)
 }

@@ -45,6 +45,19 @@ fn in_force(papers: Papers, subject: Subject, date: Date) -> Paper? {
       and any id: Text { papers.row(id) is some(stored) and identical(stored, found) }
   }
 
+  claim if result is none {
+    (every id: Text {
+      if papers.row(id) is some(stored) and subject_of(stored) == subject {
+        not entitlement.counts(stored, subject.0, date)
+      }
+    })
+      or any id: Text {
+        papers.row(id) is some(stored)
+          and subject_of(stored) == subject
+          and entitlement.is_revoked_on(stored, subject.0, date)
+      }
+  }
+
   for row in papers.all_with_key(it => it.approved, subject).reversed() {
     paper = row.value()
     if paper.period.covers(date) {
@@ -64,6 +77,8 @@ pub fn certificate_on(papers: Papers, fund: Str, owner: Code?, date: Date) -> Ce
     }
   }
 
+  claim if result is none { entitlement.lacks_certificate(papers, fund, owner, date) }
+
   paper = try in_force(papers, (fund, Kind.certificate.name, owner else ""), date)
   :certificate(certificate) = paper.content else panic("its subject is a certificate's")
   certificate
@@ -76,6 +91,8 @@ pub fn statement_on(papers: Papers, fund: Str, date: Date) -> Frozen<Statement>?
         entitlement.holds_for_owner(papers, fund, holding.code, date)
       }
   }
+
+  claim if result is none { entitlement.lacks_statement(papers, fund, date) }
 
   paper = try in_force(papers, (fund, Kind.statement.name, ""), date)
   :statement(statement) = paper.content else panic("its subject is a statement's")
