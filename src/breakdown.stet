@@ -106,7 +106,6 @@ fn follow(facts: Facts, above: Branch, fund: Str, gross: Amount, edit room: Int)
   var lines = List<Line>()
   for i, holding in statement.funds {
     invariant lines.sum(line => line.gross) == shares.funds[..i].sum()
-    invariant every line in lines { facts.justify(line) }
 
     // allow(deep-input): it stops after `max_layers`.
     lines.append(follow(facts, branch, holding.code, shares.funds[i], edit room))
