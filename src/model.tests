@@ -1,6 +1,5 @@
 // A slow, plain version of the bank, written from SPEC.md and NOTES.md. It calls none of the
 // server's code. Generated actions are taken in both, and then their payments have to agree.
-import arrays
 import json { Json }
 import server/scenarios { Reply, TestClient, kill, start }
 import ./scenes {
@@ -208,11 +207,10 @@ fn Model.act(edit self, bank: Bank, agents: [TestClient], action: Action) {
       @submit(bank, agents[Int(fund)], unsent(fund, :resident(owner, country), a, b), is_accepted)
     :state(fund, units, a, b, is_accepted) => {
       // An odd count stands for no holding of a fund, or most statements would be circular.
-      held = arrays.map([0, 1, 2, 3, 4], i => if i < 3 and units[i] % 2 == 1 {
-        0
-      } else {
-        Int(units[i])
-      })
+      var held = [0; 5]
+      for i, count in units {
+        held[i] = if i < 3 and count % 2 == 1 { 0 } else { count }
+      }
 
       @submit(bank, agents[Int(fund)], unsent(fund, :holds_for(held), a, b), is_accepted)
     }
