@@ -23,11 +23,11 @@ import ./state { admin_role, database }
 
 fn add_routes(edit router: http.Router<Text>) {
   accounts.add_routes(edit router)
-  funds.add_routes(edit router)
   people.add_routes(edit router)
+  funds.add_routes(edit router)
+  rate_tables.add_routes(edit router)
   submissions.add_routes(edit router)
   reviews.add_routes(edit router)
-  rate_tables.add_routes(edit router)
   payments.add_routes(edit router)
   corrections.add_routes(edit router)
   fund_payments.add_routes(edit router)
@@ -42,7 +42,11 @@ fn main() {
   system.private_file_modes()  // so that this machine's other users can't read what it saves
   host = settings.host("HOST") else "127.0.0.1"
   port = settings.port("PORT") else 8080
-  http_config = http.Config { max_body: 65_536, staff_role: admin_role, logged_params: ["id"] }
+  http_config = http.Config {
+    max_body: 65_536,
+    staff_role: admin_role,
+    logged_params: ["id", "fund", "country", "from"],
+  }
 
   // Check the settings first, since opening the data may upgrade it, and that can't be undone.
   http_config.validate(host)
