@@ -10,6 +10,9 @@ SPEC.md is a short brief, so these were decided without the owner. The answer in
 - **How is tax rounded?** For each owner on each branch, to the nearest minor unit, with a half going
   up. So the total can differ a little from the rate on the whole dividend, and a share of one cent
   bears no tax at 30%.
+- **What if an approved paper turns out to be false?** One analyst can revoke it. Its days then have
+  no paper until a newer one is approved: the paper that it replaced doesn't come back.
+- **Can a payment be canceled or changed?** No, so one that's recorded by mistake stays.
 - **Is there a deadline for late papers?** No. A payment of any age is corrected.
 
 ## Rules that must always hold
@@ -21,4 +24,26 @@ SPEC.md is a short brief, so these were decided without the owner. The answer in
 4. No fund owns itself: a circular ownership statement is returned for correction.
 5. A late paper corrects every payment that it bears on, once. Corrections add up to the difference
    from the first breakdown, and are never rewritten.
-6. A fund sees and submits only its own papers, and never learns who another fund's clients are.
+6. A fund sees and submits only its own papers, and is never shown another fund's owners.
+
+## Other rules
+- A fund's amount is split by units. Shares are rounded down, and what's left goes to those that lost
+  the most. Ties go to funds, then owners, each in the order of their codes, then unallocated units.
+- An owner's code means something only within their fund, so someone who holds through two funds
+  needs a certificate from each. An owner who is reached by two branches has a line for each.
+- A branch is followed even past a fund that has no certificate, so that its owners are named.
+- A statement is circular if, on any of its days, it and the approved statements lead back to its
+  fund. So of two waiting statements that make a circle, the second to be approved is returned.
+- Any fund may name any registered fund as a holder, without that fund's consent.
+- A certificate is a record of the paper's details. No scan is stored.
+- A paper that was returned or revoked is final. The fund submits a new one.
+- A person's position never changes. What someone signed still stands after they're dismissed.
+- An invitation lasts seven days. There's no password reset: an admin dismisses the person, and
+  invites them under another name. Only admins can see to it that nobody has two analyst accounts.
+- A payment may be dated in the future. It's worked out at once, and corrected like any other.
+- A change that moves no money updates the lines' basis, and makes no correction.
+- A correction's `causes` has every change that could have affected the payment since it was last
+  worked out, including any that didn't.
+- A rate table can be replaced but not removed, and no reduced rate may be over its default.
+- A payment follows funds depth first, in the order of their codes. So at the limit of 20,000
+  holdings, it's the statements that come later which get `too_many_branches`.
