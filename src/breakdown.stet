@@ -69,8 +69,7 @@ data Branch { funds: List<Text> = [], first_uncertified: Text? = none }
 spec fn Branch.is_true_to(self, facts: Facts) -> Bool {
   match @first_uncertified {
     none => every fund in @funds { entitlement.is_certified(facts.papers, fund, facts.date) }
-    some(fund) =>
-      @funds.has(fund) and entitlement.lacks_certificate(facts.papers, fund, none, facts.date)
+    some(fund) => @funds.has(fund) and not entitlement.is_certified(facts.papers, fund, facts.date)
   }
 }
 

@@ -5,6 +5,7 @@ import ./breakdown { Line }
 import ./evidence { Papers }
 import ./paper { Paper }
 import ./rates { Rates }
+import ./statement { Statement }
 
 // It's this fund's, two different people have signed it, it's not revoked and it's valid that day.
 pub spec fn counts(paper: Paper, fund: Str, date: Date) -> Bool {
@@ -16,42 +17,74 @@ pub spec fn counts(paper: Paper, fund: Str, date: Date) -> Bool {
     and paper.period.from <= date <= paper.period.through
 }
 
-pub spec fn is_certified(papers: Papers, fund: Str, date: Date) -> Bool {
-  any id: Text {
-    papers.row(id) is some(paper)
-      and counts(paper, fund, date)
-      and paper.content is :certificate(certificate)
-      and certificate.owner is none
+// What a paper says: who the fund's holders are, or where an owner or the fund itself is resident.
+pub type Topic = holders | residence(owner: Text?)
+
+// It was approved for this fund, topic and day, though it may have been revoked since.
+pub spec fn was_approved(paper: Paper, fund: Str, topic: Topic, date: Date) -> Bool {
+  paper.fund == fund
+    and paper.approved is not none
+    and paper.period.from <= date <= paper.period.through
+    and match paper.content {
+      :certificate(certificate) => topic is :residence(owner) and owner == certificate.owner
+      :statement(_) => topic is :holders
+    }
+}
+
+// It was approved, and no paper that was submitted after it was. Ids are in the order of
+// submission.
+pub spec fn is_latest(papers: Papers, id: Text, fund: Str, topic: Topic, date: Date) -> Bool {
+  papers.row(id) is some(paper) and was_approved(paper, fund, topic, date) and every other: Text {
+    if papers.row(other) is some(rival) and was_approved(rival, fund, topic, date) { other <= id }
   }
 }
 
-pub spec fn is_resident(papers: Papers, fund: Str, owner: Str, country: Str, date: Date) -> Bool {
-  any id: Text {
-    papers.row(id) is some(paper)
-      and counts(paper, fund, date)
-      and paper.content is :certificate(certificate)
-      and certificate.owner is some(code)
-      and code == owner
-      and certificate.country == country
+pub spec fn latest(papers: Papers, fund: Str, topic: Topic, date: Date) -> Paper? {
+  opaque
+
+  claim if result is some(paper) {
+    any id: Text {
+      is_latest(papers, id, fund, topic, date) and identical(papers.row(id), some(paper))
+    }
   }
+
+  claim if result is none {
+    every id: Text {
+      if papers.row(id) is some(paper) { not was_approved(paper, fund, topic, date) }
+    }
+  }
+
+  at = try papers.entries().find_last_where(entry => was_approved(entry.1, fund, topic, date))
+  papers.entries()[at].1
+}
+
+// Only the latest paper can count, so one that was replaced never does.
+pub spec fn in_force(papers: Papers, fund: Str, topic: Topic, date: Date) -> Paper? {
+  paper = try latest(papers, fund, topic, date)
+  if counts(paper, fund, date) { paper } else { none }
+}
+
+// The country on the owner's certificate, or with no owner, on the fund's own.
+pub spec fn residence(papers: Papers, fund: Str, owner: Text?, date: Date) -> Text? {
+  paper = try in_force(papers, fund, :residence(owner), date)
+  if paper.content is :certificate(certificate) { certificate.country } else { none }
+}
+
+pub spec fn holders(papers: Papers, fund: Str, date: Date) -> Statement? {
+  paper = try in_force(papers, fund, :holders, date)
+  if paper.content is :statement(found) { found.value } else { none }
+}
+
+pub spec fn is_certified(papers: Papers, fund: Str, date: Date) -> Bool {
+  residence(papers, fund, none, date) is not none
 }
 
 pub spec fn holds_for_fund(papers: Papers, fund: Str, holder: Str, date: Date) -> Bool {
-  any id: Text {
-    papers.row(id) is some(paper)
-      and counts(paper, fund, date)
-      and paper.content is :statement(statement)
-      and statement.funds.any(holding => holding.code == holder)
-  }
+  holders(papers, fund, date) is some(found) and found.funds.any(holding => holding.code == holder)
 }
 
 pub spec fn holds_for_owner(papers: Papers, fund: Str, owner: Str, date: Date) -> Bool {
-  any id: Text {
-    papers.row(id) is some(paper)
-      and counts(paper, fund, date)
-      and paper.content is :statement(statement)
-      and statement.owners.any(holding => holding.code == owner)
-  }
+  holders(papers, fund, date) is some(found) and found.owners.any(holding => holding.code == owner)
 }
 
 // Approved statements lead from the fund that was paid through each of these funds.
@@ -68,7 +101,7 @@ pub spec fn has_earned_rate(papers: Papers, rates: Rates, line: Line, date: Date
     and line.basis is :reduced(country)
     and (every above in line.branch { is_certified(papers, above, date) })
     and holds_for_owner(papers, fund, owner, date)
-    and is_resident(papers, fund, owner, country, date)
+    and residence(papers, fund, owner, date) == some(country)
     and rates.reduced.get(country) == some(line.percent)
 }
 
@@ -79,58 +112,18 @@ pub spec fn is_taxed_at_its_rate(line: Line) -> Bool {
     < (2 * line.tax + 1) * 1_000_000
 }
 
-pub spec fn is_revoked_on(paper: Paper, fund: Str, date: Date) -> Bool {
-  paper.fund == fund
-    and paper.approved is not none
-    and paper.rejected is not none
-    and paper.period.from <= date <= paper.period.through
-}
-
-spec fn is_certificate_of(paper: Paper, owner: Text?) -> Bool {
-  paper.content is :certificate(certificate) and certificate.owner == owner
-}
-
-// No certificate of this owner counts, unless one for that day was revoked. With no owner, it's
-// about the fund's own.
-pub spec fn lacks_certificate(papers: Papers, fund: Str, owner: Text?, date: Date) -> Bool {
-  (every id: Text {
-    if papers.row(id) is some(paper) and is_certificate_of(paper, owner) {
-      not counts(paper, fund, date)
-    }
-  })
-    or any id: Text {
-      papers.row(id) is some(paper)
-        and is_certificate_of(paper, owner)
-        and is_revoked_on(paper, fund, date)
-    }
-}
-
-pub spec fn lacks_statement(papers: Papers, fund: Str, date: Date) -> Bool {
-  (every id: Text {
-    if papers.row(id) is some(paper) and paper.content is :statement(_) {
-      not counts(paper, fund, date)
-    }
-  })
-    or any id: Text {
-      papers.row(id) is some(paper)
-        and paper.content is :statement(_)
-        and is_revoked_on(paper, fund, date)
-    }
-}
-
 // What the line says is missing really is, so a known owner isn't denied relief without cause.
 spec fn has_true_basis(papers: Papers, rates: Rates, line: Line, date: Date) -> Bool {
   fund = line.branch.last() else return false
   match line.basis {
     :reduced(_) => has_earned_rate(papers, rates, line, date)
     :no_reduced_rate(country) => line.owner is some(owner)
-      and is_resident(papers, fund, owner, country, date)
+      and residence(papers, fund, owner, date) == some(country)
       and not rates.reduced.has(country)
     :no_owner_certificate =>
-      line.owner is not none and lacks_certificate(papers, fund, line.owner, date)
-    :no_fund_certificate(above) =>
-      line.branch.has(above) and lacks_certificate(papers, above, none, date)
-    :no_statement => line.owner is none and lacks_statement(papers, fund, date)
+      line.owner is not none and residence(papers, fund, line.owner, date) is none
+    :no_fund_certificate(above) => line.branch.has(above) and not is_certified(papers, above, date)
+    :no_statement => line.owner is none and holders(papers, fund, date) is none
     :unallocated | :too_many_branches => line.owner is none
   }
 }

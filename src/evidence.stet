@@ -36,48 +36,50 @@ fn subject_of(paper: Paper) -> Subject {
   }
 }
 
-// Of the approved papers that cover a date, the one that was submitted last is in force. If it was
-// revoked then none is, since one analyst alone mustn't bring back the paper that it replaced.
-fn in_force(papers: Papers, subject: Subject, date: Date) -> Paper? {
+spec fn is_candidate(paper: Paper, subject: Subject, date: Date) -> Bool {
+  paper.approved is not none and subject_of(paper) == subject and paper.period.covers(date)
+}
+
+// Of the approved papers that cover a date, this is the one that was submitted last.
+fn latest(papers: Papers, subject: Subject, date: Date) -> Paper? {
   claim if result is some(found) {
-    subject_of(found) == subject
-      and entitlement.counts(found, subject.0, date)
-      and any id: Text { papers.row(id) is some(stored) and identical(stored, found) }
+    is_candidate(found, subject, date) and any id: Text {
+      identical(papers.row(id), some(found)) and every other: Text {
+        if papers.row(other) is some(rival) and is_candidate(rival, subject, date) { other <= id }
+      }
+    }
   }
 
   claim if result is none {
-    (every id: Text {
-      if papers.row(id) is some(stored) and subject_of(stored) == subject {
-        not entitlement.counts(stored, subject.0, date)
-      }
-    })
-      or any id: Text {
-        papers.row(id) is some(stored)
-          and subject_of(stored) == subject
-          and entitlement.is_revoked_on(stored, subject.0, date)
-      }
+    every id: Text {
+      if papers.row(id) is some(stored) { not is_candidate(stored, subject, date) }
+    }
   }
 
   for row in papers.all_with_key(it => it.approved, subject).reversed() {
-    paper = row.value()
-    if paper.period.covers(date) {
-      return if paper.status() is :approved { paper } else { none }
+    invariant every id: Text {
+      if papers.row(id) is some(stored) and is_candidate(stored, subject, date) {
+        _rest.rows_left().has(id)
+      }
     }
+
+    paper = row.value()
+    if paper.period.covers(date) { return paper }
   }
 
   none
 }
 
+// If the latest paper was revoked then none is in force, since one analyst alone mustn't bring back
+// the paper that it replaced.
+fn in_force(papers: Papers, subject: Subject, date: Date) -> Paper? {
+  paper = try latest(papers, subject, date)
+  if paper.status() is :approved { paper } else { none }
+}
+
 // The certificate of one of a fund's owners, or with none, of the fund itself.
 pub fn certificate_on(papers: Papers, fund: Str, owner: Code?, date: Date) -> Certificate? {
-  claim if result is some(found) {
-    match owner {
-      some(code) => entitlement.is_resident(papers, fund, code, found.country, date)
-      none => entitlement.is_certified(papers, fund, date)
-    }
-  }
-
-  claim if result is none { entitlement.lacks_certificate(papers, fund, owner, date) }
+  claim result?.country == entitlement.residence(papers, fund, owner, date)
 
   paper = try in_force(papers, (fund, Kind.certificate.name, owner else ""), date)
   :certificate(certificate) = paper.content else panic("its subject is a certificate's")
@@ -85,14 +87,7 @@ pub fn certificate_on(papers: Papers, fund: Str, owner: Code?, date: Date) -> Ce
 }
 
 pub fn statement_on(papers: Papers, fund: Str, date: Date) -> Frozen<Statement>? {
-  claim if result is some(found) {
-    (every holding in found.funds { entitlement.holds_for_fund(papers, fund, holding.code, date) })
-      and every holding in found.owners {
-        entitlement.holds_for_owner(papers, fund, holding.code, date)
-      }
-  }
-
-  claim if result is none { entitlement.lacks_statement(papers, fund, date) }
+  claim identical(result?.value, entitlement.holders(papers, fund, date))
 
   paper = try in_force(papers, (fund, Kind.statement.name, ""), date)
   :statement(statement) = paper.content else panic("its subject is a statement's")
