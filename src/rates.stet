@@ -13,6 +13,32 @@ pub data Rates { default: Percent, reduced: Map<Country, Percent> }
 pub type RateTables = store.Table<(Text, Date), Rates>
 
 // A country's table applies until its next one begins.
+pub spec fn applies(tables: RateTables, source: Str, date: Date, rates: Rates) -> Bool {
+  any from: Date {
+    from <= date and identical(tables.row((source, from)), some(rates)) and every next: Date {
+      if from < next <= date { tables.row((source, next)) is none }
+    }
+  }
+}
+
 pub fn rates_on(tables: RateTables, source: Str, date: Date) -> Rates? {
-  tables.all().under(source).through((source, date)).reversed().limit(1).values().first()
+  claim if result is some(found) { applies(tables, source, date, found) }
+  claim if result is none {
+    every from: Date {
+      if from <= date { tables.row((source, from)) is none }
+    }
+  }
+
+  // A country has few tables, so this passes over the later ones. A proof can't follow `through`.
+  for row in tables.all().under(source).reversed() {
+    invariant every from: Date {
+      if from <= date and tables.row((source, from)) is not none {
+        _rest.rows_left().has((source, from))
+      }
+    }
+
+    if row.key().1 <= date { return row.value() }
+  }
+
+  none
 }
