@@ -39,37 +39,30 @@ pub fn Line.net(self) -> Amount { @gross - @tax }
 
 pub fn work_out(papers: Papers, rates: Rates, dividend: Dividend) -> List<Line> {
   claim result.sum(line => line.tax + line.net()) == dividend.gross
-  claim every line in result {
-    entitlement.is_branch(papers, dividend.fund, line.branch, dividend.date)
-      and entitlement.is_right(papers, rates, line, dividend.date)
-  }
+  claim every line in result { entitlement.is_justified(papers, rates, dividend, line) }
 
   // The harm from the other side: whatever papers there are, nobody bears more than the default.
   claim every line in result { line.percent <= rates.default }
 
   var room = max_holdings
-  follow(
-    Facts { papers, rates, paid: dividend.fund, date: dividend.date },
-    Branch {},
-    dividend.fund,
-    dividend.gross,
-    edit room,
-  )
+  follow(Facts { papers, rates, dividend }, Branch {}, dividend.fund, dividend.gross, edit room)
 }
 
-data Facts { papers: read Papers, rates: read Rates, paid: Str, date: Date }
+data Facts { papers: read Papers, rates: read Rates, dividend: read Dividend }
 
 spec fn Facts.justify(self, line: Line) -> Bool {
-  entitlement.is_branch(@papers, @paid, line.branch, @date)
-    and entitlement.is_right(@papers, @rates, line, @date)
+  entitlement.is_justified(@papers, @rates, @dividend, line)
 }
 
 data Branch { funds: List<Text> = [], first_uncertified: Text? = none }
 
 spec fn Branch.is_true_to(self, facts: Facts) -> Bool {
   match @first_uncertified {
-    none => every fund in @funds { entitlement.is_certified(facts.papers, fund, facts.date) }
-    some(fund) => @funds.has(fund) and not entitlement.is_certified(facts.papers, fund, facts.date)
+    none => every fund in @funds {
+      entitlement.is_certified(facts.papers, fund, facts.dividend.date)
+    }
+    some(fund) =>
+      @funds.has(fund) and not entitlement.is_certified(facts.papers, fund, facts.dividend.date)
   }
 }
 
@@ -77,7 +70,7 @@ fn Branch.extended(self, facts: Facts, fund: Str) -> Branch {
   claim result.funds == @funds + [fund]
   claim if @is_true_to(facts) { result.is_true_to(facts) }
 
-  is_certified = evidence.certificate_on(facts.papers, fund, none, facts.date) is not none
+  is_certified = evidence.certificate_on(facts.papers, fund, none, facts.dividend.date) is not none
   uncertified: Text? = if is_certified { none } else { fund }
   Branch { funds: @funds + [fund], first_uncertified: @first_uncertified else uncertified }
 }
@@ -85,14 +78,20 @@ fn Branch.extended(self, facts: Facts, fund: Str) -> Branch {
 // Returns the lines for what `fund` receives. `room` is how many more holdings may be followed.
 fn follow(facts: Facts, above: Branch, fund: Str, gross: Amount, edit room: Int) -> List<Line> {
   proved require above.is_true_to(facts)
-  proved require entitlement.is_branch(facts.papers, facts.paid, above.funds + [fund], facts.date)
+  proved require entitlement.is_branch(
+    facts.papers,
+    facts.dividend.fund,
+    above.funds + [fund],
+    facts.dividend.date,
+  )
+  proved require entitlement.receives(facts.papers, facts.dividend, above.funds + [fund], gross)
   claim result.sum(line => line.gross) == gross
   claim every line in result { facts.justify(line) }
   claim terminates
   decreases max(max_layers - above.funds.size, 0)
 
   branch = above.extended(facts, fund)
-  statement = evidence.statement_on(facts.papers, fund, facts.date)
+  statement = evidence.statement_on(facts.papers, fund, facts.dividend.date)
     else return [at_default(facts, branch, none, gross, :no_statement)]
 
   holdings = statement.funds.size + statement.owners.size
@@ -131,6 +130,20 @@ fn share_out(statement: Statement, gross: Amount) -> Shares {
   claim result.funds.size == statement.funds.size and result.owners.size == statement.owners.size
   claim result.funds.sum() + result.owners.sum() + result.unallocated == gross
   claim if statement.unallocated_units() == 0 { result.unallocated == 0 }
+  claim every i, holding in statement.funds {
+    entitlement.is_share(result.funds[i], gross, holding.units, statement.total_units)
+  }
+
+  claim every i, holding in statement.owners {
+    entitlement.is_share(result.owners[i], gross, holding.units, statement.total_units)
+  }
+
+  claim entitlement.is_share(
+    result.unallocated,
+    gross,
+    entitlement.units_left_out(statement),
+    statement.total_units,
+  )
 
   units: List<Int> = (statement.funds + statement.owners).map(holding => holding.units)
   all = money.split(gross, units + [statement.unallocated_units()])
@@ -144,16 +157,17 @@ fn share_out(statement: Statement, gross: Amount) -> Shares {
 fn owner_line(facts: Facts, branch: Branch, owner: Code, gross: Amount) -> Line {
   proved require branch.is_true_to(facts)
   proved require branch.funds.last() is some(last)
-    and entitlement.holds_for_owner(facts.papers, last, owner, facts.date)
-  claim result.branch == branch.funds and result.gross == gross
-  claim entitlement.is_right(facts.papers, facts.rates, result, facts.date)
+    and entitlement.holds_for_owner(facts.papers, last, owner, facts.dividend.date)
+  claim result.branch == branch.funds and result.owner == some(owner) and result.gross == gross
+  claim not entitlement.is_unsplit(result)
+  claim entitlement.is_right(facts.papers, facts.rates, result, facts.dividend.date)
 
   if branch.first_uncertified is some(fund) {
     return at_default(facts, branch, owner, gross, :no_fund_certificate(fund))
   }
 
   fund = branch.funds.last() else panic("a branch has a fund")
-  certificate = evidence.certificate_on(facts.papers, fund, owner, facts.date)
+  certificate = evidence.certificate_on(facts.papers, fund, owner, facts.dividend.date)
     else return at_default(facts, branch, owner, gross, :no_owner_certificate)
   percent = facts.rates.reduced.get(certificate.country)
     else return at_default(facts, branch, owner, gross, :no_reduced_rate(certificate.country))

@@ -1,7 +1,8 @@
 // What SPEC.md asks of a breakdown, in terms of the stored papers. Only claims use these, and they
 // call none of the code that they judge.
 import time { Date }
-import ./breakdown { Line }
+import ./breakdown { Dividend, Line }
+import ./money { Amount }
 import ./evidence { Papers }
 import ./paper { Paper }
 import ./rates { Rates }
@@ -124,7 +125,8 @@ spec fn has_true_basis(papers: Papers, rates: Rates, line: Line, date: Date) -> 
       line.owner is not none and residence(papers, fund, line.owner, date) is none
     :no_fund_certificate(above) => line.branch.has(above) and not is_certified(papers, above, date)
     :no_statement => line.owner is none and holders(papers, fund, date) is none
-    :unallocated | :too_many_branches => line.owner is none
+    :unallocated | :too_many_branches =>
+      line.owner is none and holders(papers, fund, date) is not none
   }
 }
 
@@ -132,4 +134,63 @@ pub spec fn is_right(papers: Papers, rates: Rates, line: Line, date: Date) -> Bo
   is_taxed_at_its_rate(line)
     and has_true_basis(papers, rates, line, date)
     and (line.basis is :reduced(_) or line.percent == rates.default)
+}
+
+// ## Shares
+
+// `part` is less than a minor unit away from the exact share of `whole`.
+pub spec fn is_share(part: Int, whole: Int, units: Int, total_units: Int) -> Bool {
+  opaque
+  (part - 1) * total_units < whole * units < (part + 1) * total_units
+}
+
+pub spec fn units_left_out(statement: Statement) -> Int {
+  statement.total_units
+    - statement.funds.sum(holding => holding.units)
+    - statement.owners.sum(holding => holding.units)
+}
+
+// The last of these funds receives `amount`, when each one passes on the next one's share.
+pub spec fn receives(papers: Papers, dividend: Dividend, funds: [Text], amount: Amount) -> Bool {
+  decreases funds.size
+
+  if funds.size <= 1 { return amount == dividend.gross }
+  statement = holders(papers, funds[funds.size - 2], dividend.date) else return false
+  any whole: Amount {
+    receives(papers, dividend, funds[..funds.size - 1], whole) and any holding in statement.funds {
+      holding.code == funds[funds.size - 1]
+        and is_share(amount, whole, holding.units, statement.total_units)
+    }
+  }
+}
+
+// The line stands for all that its fund receives, since the fund's holders weren't followed.
+pub spec fn is_unsplit(line: Line) -> Bool { line.basis is :no_statement | :too_many_branches }
+
+// The line has its own part of `whole`, which is what its fund receives.
+pub spec fn is_part_of(papers: Papers, line: Line, whole: Amount, date: Date) -> Bool {
+  if is_unsplit(line) { return line.gross == whole }
+  fund = line.branch.last() else return false
+  statement = holders(papers, fund, date) else return false
+  match line.owner {
+    some(owner) => any holding in statement.owners {
+      holding.code == owner and is_share(line.gross, whole, holding.units, statement.total_units)
+    }
+    none => units_left_out(statement) > 0
+      and is_share(line.gross, whole, units_left_out(statement), statement.total_units)
+  }
+}
+
+pub spec fn has_own_share(papers: Papers, dividend: Dividend, line: Line) -> Bool {
+  any whole: Amount {
+    receives(papers, dividend, line.branch, whole)
+      and is_part_of(papers, line, whole, dividend.date)
+  }
+}
+
+// All that can be said of one line, without looking at the others.
+pub spec fn is_justified(papers: Papers, rates: Rates, dividend: Dividend, line: Line) -> Bool {
+  is_branch(papers, dividend.fund, line.branch, dividend.date)
+    and is_right(papers, rates, line, dividend.date)
+    and has_own_share(papers, dividend, line)
 }
