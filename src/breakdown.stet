@@ -1,10 +1,12 @@
 // Follows a dividend down every branch, and works out the tax on each owner's part.
+part proofs/breakdown
+
 import time { Date }
 import ./entitlement
 import ./evidence { Papers }
 import ./money { Amount }
 import ./rates { Percent, Rates }
-import ./statement { Statement, max_holders }
+import ./statement { Holding, Statement, max_holders }
 import ./terms { Code }
 
 // Branches that part and meet again multiply, so there's a limit on how much is followed.
@@ -40,6 +42,16 @@ pub fn Line.net(self) -> Amount { @gross - @tax }
 pub fn work_out(papers: Papers, rates: Rates, dividend: Dividend) -> List<Line> {
   claim result.sum(line => line.tax + line.net()) == dividend.gross
   claim every line in result { entitlement.is_justified(papers, rates, dividend, line) }
+  claim result.size >= 1 and entitlement.is_complete(papers, result, dividend.date, 1)
+  claim entitlement.has_no_repeats(result)
+
+  // These are README.md's limits, written out so that a slip in the constants would show.
+  claim every line in result {
+    if line.basis is :too_many_branches {
+      line.branch.size > 12
+        or entitlement.holdings_below(papers, dividend.fund, 12, dividend.date) > 20_000
+    }
+  }
 
   // The harm from the other side: whatever papers there are, nobody bears more than the default.
   claim every line in result { line.percent <= rates.default }
@@ -87,6 +99,11 @@ fn follow(facts: Facts, above: Branch, fund: Str, gross: Amount, edit room: Int)
   proved require entitlement.receives(facts.papers, facts.dividend, above.funds + [fund], gross)
   claim result.sum(line => line.gross) == gross
   claim every line in result { facts.justify(line) }
+  claim result.size >= 1 and are_under(result, above.funds + [fund])
+  claim entitlement.is_complete(facts.papers, result, facts.dividend.date, above.funds.size + 1)
+  claim entitlement.has_no_repeats(result)
+  claim room >= old room - facts.holdings_below(fund, above.funds.size)
+  claim if is_cut_short(result) { facts.holdings_below(fund, above.funds.size) > old room }
   claim terminates
   decreases max(max_layers - above.funds.size, 0)
 
@@ -102,31 +119,62 @@ fn follow(facts: Facts, above: Branch, fund: Str, gross: Amount, edit room: Int)
   room -= holdings
   shares = share_out(statement, gross)
   var lines = List<Line>()
+  spec papers = facts.papers
+  spec date = facts.dividend.date
+  spec depth = branch.funds.size
   for i, holding in statement.funds {
     invariant lines.sum(line => line.gross) == shares.funds[..i].sum()
+    invariant every line in lines { facts.justify(line) }
+    invariant has_funds(lines, branch.funds, statement.funds, i)
+    invariant are_below(lines, branch.funds, statement.funds, i)
+    invariant entitlement.is_complete(papers, lines, date, depth + 1)
+    invariant entitlement.has_no_repeats(lines)
+    invariant room >= old room - holdings - facts.holdings_under(statement.funds[..i], depth)
+    invariant if is_cut_short(lines) {
+      holdings + facts.holdings_under(statement.funds[..i], depth) > old room
+    }
 
     // allow(deep-input): it stops after `max_layers`.
-    lines.append(follow(facts, branch, holding.code, shares.funds[i], edit room))
+    below = follow(facts, branch, holding.code, shares.funds[i], edit room)
+    proof joined_is_complete(papers, lines, below, date, depth + 1)
+    proof fund_is_added(lines, below, branch.funds, statement.funds, i)
+    lines.append(below)
   }
 
   for i, holding in statement.owners {
     invariant lines.sum(line => line.gross) == shares.funds.sum() + shares.owners[..i].sum()
     invariant every line in lines { facts.justify(line) }
+    invariant has_funds(lines, branch.funds, statement.funds, statement.funds.size)
+    invariant has_owners(lines, branch.funds, statement.owners, i)
+    invariant are_up_to(lines, branch.funds, statement.owners, i)
+    invariant entitlement.is_complete(papers, lines, date, depth + 1)
+    invariant entitlement.has_no_repeats(lines)
+    invariant if is_cut_short(lines) {
+      holdings + facts.holdings_under(statement.funds, depth) > old room
+    }
 
-    lines.push(owner_line(facts, branch, holding.code, shares.owners[i]))
+    line = owner_line(facts, branch, holding.code, shares.owners[i])
+    proof joined_is_complete(papers, lines, [line], date, depth + 1)
+    proof owner_is_added(lines, line, branch.funds, statement, i)
+    lines.push(line)
   }
 
   // This gets a line even if it rounds to nothing, so that every fund that was reached is on one.
   if statement.unallocated_units() > 0 {
-    lines.push(at_default(facts, branch, none, shares.unallocated, :unallocated))
+    line = at_default(facts, branch, none, shares.unallocated, :unallocated)
+    proof joined_is_complete(papers, lines, [line], date, depth + 1)
+    proof rest_is_added(lines, line, branch.funds, statement)
+    lines.push(line)
   }
 
+  proof layer_is_complete(papers, lines, branch.funds, statement, date)
   lines
 }
 
 data Shares { funds: List<Amount>, owners: List<Amount>, unallocated: Amount }
 
 fn share_out(statement: Statement, gross: Amount) -> Shares {
+  require statement.lists_each_once()
   claim result.funds.size == statement.funds.size and result.owners.size == statement.owners.size
   claim result.funds.sum() + result.owners.sum() + result.unallocated == gross
   claim if statement.unallocated_units() == 0 { result.unallocated == 0 }

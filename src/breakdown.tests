@@ -106,3 +106,17 @@ test "a fund whose part rounds to nothing still has a line" {
   ]
   expect summary(papers) == ["A/B - 0 0 unallocated", "A - 10000 3000 unallocated"]
 }
+
+test "at the limit of 20,000 holdings, only the statement that doesn't fit is left unsplit" {
+  owners = each(19_996, 19_997, 19_998)
+  codes = List.filled_by(owners, i => "N{i}")
+  lines = lines_for([
+    approved("A", statement([("B", 50), ("C", 50)])),
+    approved("B", statement([], codes.map(code => (code[..], 1)), total_units: owners)),
+    approved("C", statement([], [("ANN", 50), ("BO", 50)])),
+  ])
+
+  unsplit = lines.filter(line => line.basis is :too_many_branches)
+  expect unsplit.map(line => line.branch.join("/")) == if owners == 19_996 { [] } else { ["A/C"] }
+  expect lines.count(line => line.branch == ["A", "B"]) == owners
+}

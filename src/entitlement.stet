@@ -194,3 +194,58 @@ pub spec fn is_justified(papers: Papers, rates: Rates, dividend: Dividend, line:
     and is_right(papers, rates, line, dividend.date)
     and has_own_share(papers, dividend, line)
 }
+
+// ## Nobody is left out
+
+pub spec fn has_line_through(lines: [Line], funds: [Text]) -> Bool {
+  any line in lines { funds.is_prefix_of(line.branch) }
+}
+
+pub spec fn has_line(lines: [Line], funds: [Text], owner: Text?) -> Bool {
+  any line in lines {
+    line.branch == funds and line.owner == owner and not is_unsplit(line)
+  }
+}
+
+// Each holder of the last of these funds is on a line.
+pub spec fn lists_holders(papers: Papers, lines: [Line], funds: [Text], date: Date) -> Bool {
+  funds.last() is some(fund)
+    and holders(papers, fund, date) is some(statement)
+    and (every holding in statement.funds { has_line_through(lines, funds + [holding.code]) })
+    and (every holding in statement.owners { has_line(lines, funds, some(holding.code)) })
+    and (units_left_out(statement) == 0 or has_line(lines, funds, none))
+}
+
+// How many funds of the line's branch have had their amount split.
+pub spec fn layers_split(line: Line) -> Int {
+  if is_unsplit(line) { line.branch.size - 1 } else { line.branch.size }
+}
+
+// Wherever an amount is split, from this layer down, all of that fund's holders are there.
+pub spec fn is_complete(papers: Papers, lines: [Line], date: Date, from_layer: Int) -> Bool {
+  every line in lines {
+    every layer in max(from_layer, 1)..=layers_split(line) {
+      lists_holders(papers, lines, line.branch[..layer], date)
+    }
+  }
+}
+
+pub spec fn has_no_repeats(lines: [Line]) -> Bool {
+  every j in 0..lines.size {
+    every i in 0..j {
+      lines[i].branch != lines[j].branch or lines[i].owner != lines[j].owner
+    }
+  }
+}
+
+// How many holdings there are in this many layers from a fund down, counted once for each branch.
+pub spec fn holdings_below(papers: Papers, fund: Str, layers: Int, date: Date) -> Int {
+  decreases max(layers, 0)
+  claim result >= 0
+
+  if layers <= 0 { return 0 }
+  statement = holders(papers, fund, date) else return 0
+  statement.funds.size
+    + statement.owners.size
+    + statement.funds.sum(holding => holdings_below(papers, holding.code, layers - 1, date))
+}

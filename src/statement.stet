@@ -17,9 +17,17 @@ pub data Statement is Json { total_units: Units, funds: List<Holding>, owners: L
 pub type Fault = too_many_holders | listed_twice | over_total
 
 pub fn Statement.new(total_units: Units, funds: [Holding], owners: [Holding]) -> Statement {
+  claim if succeeds { result.lists_each_once() }
+
   if funds.size + owners.size > max_holders { fail Fault.too_many_holders }
   if units_in(funds) + units_in(owners) > total_units { fail Fault.over_total }
   Statement { total_units, funds: in_order(funds), owners: in_order(owners) }
+}
+
+pub fn Statement.lists_each_once(self) -> Bool { are_in_order(@funds) and are_in_order(@owners) }
+
+fn are_in_order(holdings: [Holding]) -> Bool {
+  every i in 1..holdings.size { holdings[i - 1].code < holdings[i].code }
 }
 
 pub fn Statement.unallocated_units(self) -> Int {
