@@ -94,8 +94,22 @@ pub fn statement_on(papers: Papers, fund: Str, date: Date) -> Frozen<Statement>?
   statement
 }
 
+pub spec fn is_statement_during(paper: Paper, fund: Str, period: Period) -> Bool {
+  paper.fund == fund
+    and paper.content is :statement(_)
+    and paper.approved is not none
+    and paper.period.from <= period.through
+    and period.from <= paper.period.through
+}
+
 // The fund's statements that may affect what's in force during a period, even by being revoked.
 pub fn statements_during(papers: Papers, fund: Str, period: Period) -> List<Paper> {
+  claim every id: Text {
+    if papers.row(id) is some(stored) and is_statement_during(stored, fund, period) {
+      any paper in result { identical(paper, stored) }
+    }
+  }
+
   all = papers.all_with_key(it => it.approved, (fund, Kind.statement.name, "")).values()
   all.filter(paper => paper.period.overlaps(period))
 }
