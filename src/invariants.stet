@@ -3,6 +3,8 @@
 import server/saved_state { Tx }
 import ./circles
 import ./paper { Signature }
+import ./recheck { Recheck }
+import ./terms { Period }
 import ./state { State, admin_role }
 
 pub fn guard(before: State, after: State, edit tx: Tx) {
@@ -22,6 +24,7 @@ pub fn guard(before: State, after: State, edit tx: Tx) {
   guard_registers(before, after, edit tx)
   guard_papers(before, after, edit tx)
   guard_payments(before, after, edit tx)
+  guard_rechecks(before, after, edit tx)
   guard_corrections(before, after, edit tx)
 }
 
@@ -125,13 +128,69 @@ fn adds_up(state: State, reference: Str) -> Bool {
     and lines.sum(line => line.tax) == paid.tax
 }
 
-fn guard_corrections(before: State, after: State, edit tx: Tx) {
-  State { papers, rates, payments, corrections, .. } = after
+// Together these mean that a recheck stays until it has reached every payment that it's for.
+fn guard_rechecks(before: State, after: State, edit tx: Tx) {
+  State { papers, rates, payments, rechecks, revision, .. } = after
 
-  evidence_is_same = rates.all_changes(before.rates, (_, _, _) => false)
-    and papers.all_changes(before.papers, (_, _, now) => now?.approved is none)
-  is_scheduled = after.revision > before.revision and after.rechecks.has(after.revision)
-  tx.guard_rule("a change to the evidence schedules a recheck", evidence_is_same or is_scheduled)
+  // Only a recheck that's newer than every payment reaches them all.
+  new = if revision > before.revision { rechecks.get(revision) } else { none }
+  papers_are_covered = papers.all_changes(before.papers, (_, _, now) => {
+    paper = now else return true
+    paper.approved is none
+      or (new is some(made)
+        and made.cause is :paper(cause)
+        and cause.fund == paper.fund
+        and made.period == paper.period)
+  })
+
+  rates_are_covered = rates.all_changes(before.rates, ((country, from), _, _) => {
+    new is some(made)
+      and made.cause is :rates(cause)
+      and cause.country == country
+      and made.period == Period.starting(from)
+  })
+
+  is_scheduled = papers_are_covered and rates_are_covered
+  tx.guard_rule("a change to the evidence schedules a recheck", is_scheduled)
+
+  // So a payment that lands behind a recheck's place doesn't need it.
+  saved_as_current = payments.all_changes(before.payments, (_, _, now) => now?.revision == revision)
+  tx.guard_rule("a payment is saved with the latest revision", saved_as_current)
+
+  none_is_skipped = rechecks.all_changes(before.rechecks, (key, was, now) => {
+    earlier = was else return now?.done is none
+    (now is none or (now?.cause == earlier.cause and now?.period == earlier.period))
+      and passed_only_current(after, key, earlier, now)
+  })
+
+  tx.guard_rule("a recheck passes no payment that still needs it", none_is_skipped)
+}
+
+// Whether the payments between a recheck's old place and its new one all reflect its revision. If
+// it has ended, that's all that it had left. This shares nothing with the recheck's own walk.
+fn passed_only_current(state: State, revision: Int, was: Recheck, now: Recheck?) -> Bool {
+  (index, scope) = match was.cause {
+    :paper(paper) => (state.payments.all_by(it => it.fund), paper.fund)
+    :rates(table) => (state.payments.all_by(it => it.country), table.country)
+  }
+
+  ahead = match was.done {
+    some((date, reference)) => index.under(scope).after((scope, date, reference))
+    none => index.under(scope).from((scope, was.period.from))
+  }
+
+  for row in ahead {
+    place = (row.value().dividend.date, row.key())
+    if place.0 > was.period.through { break }
+    if now is some(kept) and not (kept.done is some(done) and place <= done) { break }
+    if row.value().revision < revision { return false }
+  }
+
+  true
+}
+
+fn guard_corrections(before: State, after: State, edit tx: Tx) {
+  State { payments, corrections, .. } = after
 
   corrections_stay = corrections.all_old_rows(before.corrections, _ => false)
   tx.guard_rule("a correction is never rewritten", corrections_stay)

@@ -4,8 +4,7 @@ import ./samples { certificate, day, days, signed, statement, submitted, validat
 import ./rates { Rates }
 import ./state { Fund }
 import ./breakdown { Dividend, Line }
-import ./correction { Correction, PaperCause }
-import ./recheck
+import ./correction { Cause, Correction, PaperCause, RatesCause }
 import ./payment { Payment }
 import ./paper { Circle, Decision }
 
@@ -24,7 +23,12 @@ fn bank() -> State {
 
   state.rates.put(("US", day(0)), Rates { default: 30, reduced: Map() })
   pay(edit state, "P1", "val", [line(100, 30)])
+  pay(edit state, "P3", "val", [line(100, 30)])
   state.corrections.put("1", corrected([line(100, 30)]))
+
+  // Rechecks 1 and 2 have yet to reach either payment.
+  recheck.schedule(edit state, paper_of("ALPHA"), days(0, 0), Moment.epoch())
+  recheck.schedule(edit state, rates_of("US"), days(0, 0), Moment.epoch())
   for analyst in ["val", "abe"] { state.positions.put(analyst, :analyst) }
   state
 }
@@ -39,16 +43,20 @@ fn broken_rule(user_id: Str, make_edit: fn(edit State)) -> Text? {
   tx.broken_rule.map(rule => "{rule.text()}")
 }
 
-// This schedules a recheck too, so that the lack of one can't hide a rule that has been weakened.
+fn paper_of(fund: Str) -> Cause { :paper(PaperCause { fund, id: "new" }) }
+fn rates_of(country: Str) -> Cause { :rates(RatesCause { country, from: day(0) }) }
+
+// This first schedules the recheck that the edit calls for, so that the lack of one can't hide a
+// rule that has been weakened.
 fn is_allowed(user_id: Str, make_edit: fn(edit State)) -> Bool {
   broken_rule(user_id, state => {
+    if user_id == "admin" {
+      recheck.schedule(edit state, rates_of("US"), Period.starting(day(0)), Moment.epoch())
+    } else {
+      recheck.schedule(edit state, paper_of("ALPHA"), days(0, 364), Moment.epoch())
+    }
+
     make_edit(edit state)
-    recheck.schedule(
-      edit state,
-      :paper(PaperCause { fund: "ALPHA", id: "new" }),
-      days(0, 0),
-      Moment.epoch(),
-    )
   }) is none
 }
 
@@ -128,11 +136,16 @@ fn pay(edit state: State, reference: Str, by: Str, lines: [Line]) {
     recorded: signed(by),
     first_tax: 30,
     tax: 30,
-    funds: Set(),
-    revision: 0,
+    funds: Set.of(["ALPHA"]),
+    revision: state.revision,
   })
 
   state.breakdowns.put(reference, lines)
+}
+
+fn mark_current(edit state: State, reference: Str) {
+  revision = state.revision
+  _ = state.payments.update(reference, paid => paid.revision = revision)
 }
 
 test "an analyst records a payment, and its terms never change" {
@@ -140,6 +153,7 @@ test "an analyst records a payment, and its terms never change" {
   expect not is_allowed("abe", state => pay(edit state, "P2", "val", [line(100, 30)]))
   expect not is_allowed("ann", state => pay(edit state, "P2", "ann", [line(100, 30)]))
   expect not is_allowed("val", state => {
+    mark_current(edit state, "P1")
     _ = state.payments.update("P1", paid => paid.dividend.date = day(1))
   })
 }
@@ -158,6 +172,84 @@ test "a change to the evidence schedules a recheck" {
   expect broken_rule("abe", state => sign(edit state, "new", :validate, "abe")) is none
 }
 
+test "a paper's recheck is for its own fund and all of its days" {
+  (cause, period, is_right) = each(
+    (paper_of("ALPHA"), days(0, 364), true),
+    (paper_of("BETA"), days(0, 364), false),
+    (paper_of("ALPHA"), days(1, 364), false),
+    (paper_of("ALPHA"), days(0, 363), false),
+    (rates_of("US"), days(0, 364), false),
+  )
+  broken = broken_rule("abe", state => {
+    sign(edit state, "validated", :approve, "abe")
+    recheck.schedule(edit state, cause, period, Moment.epoch())
+  })
+
+  expect broken == if is_right { none } else { "a change to the evidence schedules a recheck" }
+}
+
+test "a rate table's recheck is for its own country, from its first day on" {
+  (cause, period, is_right) = each(
+    (rates_of("US"), Period.starting(day(0)), true),
+    (rates_of("CH"), Period.starting(day(0)), false),
+    (rates_of("US"), Period.starting(day(1)), false),
+    (rates_of("US"), days(0, 364), false),
+    (paper_of("ALPHA"), Period.starting(day(0)), false),
+  )
+  broken = broken_rule("admin", state => {
+    state.rates.put(("US", day(0)), Rates { default: 0, reduced: Map() })
+    recheck.schedule(edit state, cause, period, Moment.epoch())
+  })
+
+  expect broken == if is_right { none } else { "a change to the evidence schedules a recheck" }
+}
+
+test "a payment is saved with the latest revision" {
+  revision = each(1, 3)
+  expect broken_rule("", state => {
+    _ = state.payments.update("P1", paid => paid.revision = revision)
+  }) == "a payment is saved with the latest revision"
+}
+
+test "a recheck passes no payment that still needs it" {
+  key = each(1, 2)
+
+  // With no place, the recheck ends.
+  (reworked, place, is_right) = each<(Text, Text?, Bool)>(
+    ("P1", "P1", true),
+    ("P3", "P1", false),
+    ("P1", "P3", false),
+    ("P3", "P3", false),
+    ("P1", none, false),
+    ("P3", none, false),
+  )
+  broken = broken_rule("", state => {
+    mark_current(edit state, reworked)
+    match place {
+      some(reference) => _ = state.rechecks.update(key, it => it.done = (day(0), reference))
+      none => state.rechecks.remove(key)
+    }
+  })
+
+  expect broken == if is_right { none } else { "a recheck passes no payment that still needs it" }
+}
+
+test "a recheck starts at its first payment, keeps its scope, and may end after its last" {
+  expect not is_allowed("", state => {
+    _ = state.rechecks.update(3, it => it.done = (day(0), "P1"))
+  })
+
+  expect not is_allowed("", state => { _ = state.rechecks.update(1, it => it.period = days(1, 1)) })
+  expect not is_allowed("", state => {
+    _ = state.rechecks.update(1, it => it.cause = paper_of("BETA"))
+  })
+
+  expect is_allowed("", state => {
+    for reference in ["P1", "P3"] { mark_current(edit state, reference) }
+    state.rechecks.remove(1)
+  })
+}
+
 fn corrected(issued: [Line]) -> Correction {
   Correction { payment: "P1", at: Moment.epoch(), causes: [], canceled: [line(100, 30)], issued }
 }
@@ -167,6 +259,7 @@ test "a correction is never rewritten" {
 }
 
 fn halve_tax(edit state: State) {
+  mark_current(edit state, "P1")
   _ = state.payments.update("P1", paid => paid.tax = 15)
   state.breakdowns.put("P1", [line(100, 15)])
 }

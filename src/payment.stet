@@ -40,6 +40,10 @@ pub data PaymentIndexes {
 
 pub PaymentIndexes is store.Indexes<Text, Payment> {
   fn add_keys(edit self, reference: Text, payment: Payment) {
+    // A recheck and the rule that guards it both find their payments here.
+    claim every fund in payment.funds { @fund.has((fund, payment.dividend.date, reference)) }
+    claim @country.has((payment.country, payment.dividend.date, reference))
+
     for fund in payment.funds { @fund.add((fund, payment.dividend.date, reference)) }
     @country.add((payment.country, payment.dividend.date, reference))
   }
