@@ -59,6 +59,17 @@ pub spec fn latest(papers: Papers, fund: Str, topic: Topic, date: Date) -> Paper
   papers.entries()[at].1
 }
 
+// Papers on other topics, funds or days, and those that were never approved, make no difference.
+pub proof fn same_latest(a: Papers, b: Papers, fund: Str, topic: Topic, date: Date) {
+  require every id: Text {
+    identical(a.row(id), b.row(id))
+      or (not (a.row(id) is some(was) and was_approved(was, fund, topic, date))
+        and not (b.row(id) is some(now) and was_approved(now, fund, topic, date)))
+  }
+
+  claim identical(latest(a, fund, topic, date), latest(b, fund, topic, date))
+}
+
 // Only the latest paper can count, so one that was replaced never does.
 pub spec fn in_force(papers: Papers, fund: Str, topic: Topic, date: Date) -> Paper? {
   paper = try latest(papers, fund, topic, date)

@@ -1,7 +1,9 @@
 // What it means for a fund to own itself. Only claims use these, and they call none of the search
 // in circles.stet.
+part proofs/ownership
+
 import time { Date }
-import ./entitlement
+import ./entitlement { Topic }
 import ./evidence { Papers }
 import ./paper { Paper }
 
@@ -30,50 +32,44 @@ pub spec fn is_circular(papers: Papers, paper: Paper) -> Bool {
   }
 }
 
-pub proof fn leads_if_within(papers: Papers, fund: Str, goal: Str, date: Date, steps: Steps) {
-  require leads_within(papers, fund, goal, date, steps.count)
-  claim leads_to(papers, fund, goal, date)
-}
-
-pub proof fn leads_to_itself(papers: Papers, fund: Str, date: Date) {
-  claim leads_to(papers, fund, fund, date)
-
-  leads_if_within(papers, fund, fund, date, Steps { count: 0 })
-}
-
-proof fn leads_further_within(
-  papers: Papers,
-  top: Str,
-  fund: Str,
-  holder: Str,
-  date: Date,
-  steps: Int,
-) {
-  require leads_within(papers, top, fund, date, steps)
-  require entitlement.holds_for_fund(papers, fund, holder, date)
-  claim leads_within(papers, top, holder, date, max(steps, 0) + 1)
-  decreases max(steps, 0)
-
-  if top != fund and entitlement.holders(papers, top, date) is some(statement) {
-    prove every holding in statement.funds {
-      if leads_within(papers, holding.code, fund, date, steps - 1) {
-        leads_within(papers, holding.code, holder, date, steps)
+pub spec fn has_no_circle(papers: Papers) -> Bool {
+  opaque
+  every date: Date {
+    every fund: Text {
+      every holder: Text {
+        if entitlement.holds_for_fund(papers, fund, holder, date) {
+          not leads_to(papers, holder, fund, date)
+        }
       }
-    } by {
-      leads_further_within(papers, holding.code, fund, holder, date, steps - 1)
     }
   }
 }
 
-pub proof fn leads_further(papers: Papers, top: Str, fund: Str, holder: Str, date: Date) {
-  require leads_to(papers, top, fund, date)
-    and entitlement.holds_for_fund(papers, fund, holder, date)
-  claim leads_to(papers, top, holder, date)
+// The change is to this paper alone. It's new or keeps what it says, no approval or rejection is
+// taken back, and if it's now approved then it isn't circular.
+pub spec fn is_safe_review(before: Papers, after: Papers, id: Text) -> Bool {
+  after.differs_only_at(before, id)
+    and after.row(id) is some(now)
+    and (now.approved is none or now.rejected is not none or not is_circular(before, now))
+    and match before.row(id) {
+      none => true
+      some(was) => was.fund == now.fund
+        and was.period == now.period
+        and identical(was.content, now.content)
+        and (was.approved is none or now.approved is not none)
+    }
+}
 
-  prove every steps: Steps {
-    if leads_within(papers, top, fund, date, steps.count) { leads_to(papers, top, holder, date) }
+pub spec fn is_safe_change(before: Papers, after: Papers) -> Bool {
+  identical(before, after) or any id: Text { is_safe_review(before, after, id) }
+}
+
+pub proof fn safe_change_makes_no_circle(before: Papers, after: Papers) {
+  claim if has_no_circle(before) and is_safe_change(before, after) { has_no_circle(after) }
+
+  prove every id: Text {
+    if has_no_circle(before) and is_safe_review(before, after, id) { has_no_circle(after) }
   } by {
-    leads_further_within(papers, top, fund, holder, date, steps.count)
-    leads_if_within(papers, top, holder, date, Steps { count: max(steps.count, 0) + 1 })
+    review_makes_no_circle(before, after, id)
   }
 }

@@ -5,6 +5,7 @@ import ./breakdown { Line }
 import ./correction { Corrections }
 import ./evidence { Papers }
 import ./invariants
+import ./ownership
 import ./payment { Payments }
 import ./rates { RateTables }
 import ./recheck { Rechecks }
@@ -51,5 +52,15 @@ pub fn State.lines_of(self, reference: Str) -> List<Line> {
 pub State is saved_state.Stored {
   keeps_members = true
 
-  fn rules(before: State, after: State, edit tx: Tx) { invariants.guard(before, after, edit tx) }
+  fn rules(before: State, after: State, edit tx: Tx) {
+    invariants.guard(before, after, edit tx)
+
+    // These never run. They're proved of every route and job, including any that's added later.
+    if not tx.skips_proof {
+      // By `safe_change_makes_no_circle`, no fund ever comes to own itself.
+      proved require ownership.is_safe_change(before.papers, after.papers)
+    }
+  }
 }
+
+pub proof fn new_state_has_no_circle() { claim ownership.has_no_circle(State {}.papers) }
