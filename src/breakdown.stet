@@ -41,17 +41,9 @@ pub fn Line.net(self) -> Amount { @gross - @tax }
 
 pub fn work_out(papers: Papers, rates: Rates, dividend: Dividend) -> List<Line> {
   claim result.sum(line => line.tax + line.net()) == dividend.gross
-  claim every line in result { entitlement.is_justified(papers, rates, dividend, line) }
-  claim result.size >= 1 and entitlement.is_complete(papers, result, dividend.date, 1)
+  claim entitlement.is_breakdown(papers, rates, dividend, result)
   claim entitlement.has_no_repeats(result)
-
-  // These are README.md's limits, written out so that a slip in the constants would show.
-  claim every line in result {
-    if line.basis is :too_many_branches {
-      line.branch.size > 12
-        or entitlement.holdings_below(papers, dividend.fund, 12, dividend.date) > 20_000
-    }
-  }
+  claim entitlement.is_split_within_limits(papers, dividend, result)
 
   // The harm from the other side: whatever papers there are, nobody bears more than the default.
   claim every line in result { line.percent <= rates.default }

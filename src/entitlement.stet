@@ -260,3 +260,22 @@ pub spec fn holdings_below(papers: Papers, fund: Str, layers: Int, date: Date) -
     + statement.owners.size
     + statement.funds.sum(holding => holdings_below(papers, holding.code, layers - 1, date))
 }
+
+// These are README.md's limits, written out so that a slip in the code's constants would show.
+pub spec fn is_split_within_limits(papers: Papers, dividend: Dividend, lines: [Line]) -> Bool {
+  opaque
+  every line in lines {
+    if line.basis is :too_many_branches {
+      line.branch.size > 12 or holdings_below(papers, dividend.fund, 12, dividend.date) > 20_000
+    }
+  }
+}
+
+// Every line is right, and no holder is left out. This only depends on the funds that are on a
+// line.
+pub spec fn is_breakdown(papers: Papers, rates: Rates, dividend: Dividend, lines: [Line]) -> Bool {
+  opaque
+  lines.size >= 1
+    and (every line in lines { is_justified(papers, rates, dividend, line) })
+    and is_complete(papers, lines, dividend.date, 1)
+}

@@ -2,6 +2,7 @@
 import time { Date }
 import server/store
 import ./breakdown { Dividend, Line }
+import ./freshness
 import ./money { Amount }
 import ./paper { Signature }
 import ./terms { Country, Currency }
@@ -24,6 +25,8 @@ pub fn Payment.net(self) -> Amount { @dividend.gross - @tax }
 pub fn total_tax(lines: [Line]) -> Amount { lines.sum(line => line.tax) }
 
 pub fn funds_on(lines: [Line]) -> Set<Text> {
+  claim freshness.has_all_funds(result, lines)
+
   var funds = Set<Text>()
   for line in lines { funds.extend(line.branch) }
   funds

@@ -5,6 +5,7 @@ import server/saved_state { Tx }
 import server/store
 import ./breakdown
 import ./correction { Cause, Correction }
+import ./freshness
 import ./payment { Payment }
 import ./rates
 import ./state { State }
@@ -41,7 +42,20 @@ pub fn pending_causes(state: State, paid: Payment) -> List<Cause> {
 }
 
 pub fn is_pending(state: State, paid: Payment) -> Bool {
-  state.rechecks.all().after(paid.revision).any(row => row.value().covers(paid))
+  claim result == freshness.is_pending(state.rechecks, paid)
+
+  for row in state.rechecks.all().reversed() {
+    invariant every revision: Int {
+      if state.rechecks.row(revision) is some(recheck) and freshness.is_for(recheck, paid) {
+        _rest.rows_left().has(revision)
+      }
+    }
+
+    if row.key() <= paid.revision { break }
+    if row.value().covers(paid) { return true }
+  }
+
+  false
 }
 
 fn Recheck.covers(self, paid: Payment) -> Bool {

@@ -4,6 +4,7 @@ import server/store
 import ./breakdown { Line }
 import ./correction { Corrections }
 import ./evidence { Papers }
+import ./freshness
 import ./invariants
 import ./ownership
 import ./payment { Payments }
@@ -59,6 +60,9 @@ pub State is saved_state.Stored {
     if not tx.skips_proof {
       // By `safe_change_makes_no_circle`, no fund ever comes to own itself.
       proved require ownership.is_safe_change(before.papers, after.papers)
+
+      // By `safe_change_stays_fresh`, a saved breakdown is right unless a recheck is pending.
+      proved require freshness.is_safe_change(before, after)
     }
   }
 }

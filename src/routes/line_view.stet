@@ -15,6 +15,15 @@ pub data LineView is Json {
   uncertified_fund: Text?,
 }
 
+pub spec fn LineView.shows(self, line: Line) -> Bool {
+  @branch == line.branch
+    and @owner == line.owner
+    and @gross == line.gross
+    and @percent == line.percent
+    and @tax == line.tax
+    and @tax + @net == line.gross
+}
+
 pub fn LineView.new(line: Line) -> LineView {
   Line { branch, owner, gross, percent, tax, basis } = line
   LineView {

@@ -6,6 +6,7 @@ import server/http { Created, Reply, Request, Response }
 import server/verbs { Verbs }
 import ../access { Analyst, Banker }
 import ../breakdown { Dividend }
+import ../freshness
 import ../money { Amount }
 import ../paper { Signature }
 import ../payment { Payment }
@@ -113,8 +114,22 @@ fn list(_: Banker, request: Request, paging: Paging) -> Page<PaymentView> {
 
 // The lines aren't sent in pages, so that they always add up.
 fn show(_: Banker, request: Request, reference: Code) -> PaymentView {
-  database.read(request, state => {
-    view = PaymentView(state, reference, error.found(state.payments.get(reference)))
-    PaymentView { ..view, lines: state.lines_of(reference).map(line => LineView(line)) }
-  })
+  database.read(request, state => PaymentView.in_full(state, reference))
+}
+
+fn PaymentView.in_full(state: State, reference: Str) -> PaymentView {
+  claim fails == (state.payments.row(reference) is none)
+
+  // Unless the reply says that a recheck is pending, its lines are right for today's evidence.
+  claim if succeeds and freshness.is_fresh(state) and not result.recheck_pending {
+    state.payments.row(reference) is some(paid)
+      and state.breakdowns.row(reference) is some(lines)
+      and freshness.is_current(state.papers, state.rates, paid, lines)
+      and result.lines is some(views)
+      and views.size == lines.size
+      and every i, line in lines { views[i].shows(line) }
+  }
+
+  view = PaymentView(state, reference, error.found(state.payments.get(reference)))
+  PaymentView { ..view, lines: state.lines_of(reference).map(line => LineView(line)) }
 }
