@@ -3,6 +3,8 @@ import json { Json }
 import time { Date }
 import server/store
 import ./breakdown { Line }
+import ./entitlement
+import ./ledger
 
 // A change to the evidence: a paper that was approved or revoked, or a rate table that was set.
 pub type Cause = paper(PaperCause) | rates(RatesCause)
@@ -33,13 +35,26 @@ pub fn Correction.tax_change(self) -> Int {
   @issued.sum(line => Int(line.tax)) - @canceled.sum(line => Int(line.tax))
 }
 
+// Returns the lines to cancel and the lines to issue, when a breakdown changes.
+pub fn between(was: [Line], now: [Line]) -> (List<Line>, List<Line>) {
+  claim if entitlement.has_no_repeats(was) and entitlement.has_no_repeats(now) {
+    ledger.corrects(result.0, result.1, was, now)
+  }
+
+  proof ledger.moved_lines_correct(was, now)
+  (lines_not_in(was, now), lines_not_in(now, was))
+}
+
 // Returns the lines whose money `others` doesn't have. A line whose basis alone differs isn't one
 // of them, and nor is one with nothing in it.
-pub fn lines_not_in(lines: [Line], others: [Line]) -> List<Line> {
+fn lines_not_in(lines: [Line], others: [Line]) -> List<Line> {
+  claim identical(result, ledger.moved(lines, others))
+
   kept = Set.of(others.map(line => posting(line)))
+  prove every line in lines { kept.has(posting(line)) == ledger.has_posting(others, line) }
   lines.filter(line => line.gross > 0 and not kept.has(posting(line)))
 }
 
-fn posting(line: Line) -> (List<Text>, Text, Int, Int) {
-  (line.branch, line.owner else "", line.gross, line.tax)
+fn posting(line: Line) -> (List<Text>, Text?, Int, Int) {
+  (line.branch, line.owner, line.gross, line.tax)
 }

@@ -107,7 +107,7 @@ fn rework(edit state: State, edit tx: Tx, reference: Str, paid: Payment) {
     else panic("it had a rate table, and none is removed")
   (was, lines) =
     (state.lines_of(reference), breakdown.work_out(state.papers, in_force, paid.dividend))
-  (canceled, issued) = (correction.lines_not_in(was, lines), correction.lines_not_in(lines, was))
+  (canceled, issued) = correction.between(was, lines)
   if not (canceled.is_empty() and issued.is_empty()) {
     causes = pending_causes(state, paid)
     state.corrections.insert(tx.new_id(), Correction {

@@ -6,6 +6,7 @@ import ./correction { Corrections }
 import ./evidence { Papers }
 import ./freshness
 import ./invariants
+import ./ledger
 import ./ownership
 import ./payment { Payments }
 import ./rates { RateTables }
@@ -63,6 +64,9 @@ pub State is saved_state.Stored {
 
       // By `safe_change_stays_fresh`, a saved breakdown is right unless a recheck is pending.
       proved require freshness.is_safe_change(before, after)
+
+      // So a payment's first breakdown with its corrections gives each owner's current amounts.
+      proved require if ledger.has_no_repeats(before) { ledger.is_safe_change(before, after) }
     }
   }
 }
