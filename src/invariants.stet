@@ -1,5 +1,6 @@
 // The rules that every change has to pass, whichever route or job made it. The routes refuse a bad
 // request themselves, so these are for the day that one has a bug. Nothing is saved then.
+// A `keeps_rule` is also proved of every route and job.
 import server/saved_state { Tx }
 import ./circles
 import ./paper { Signature }
@@ -26,6 +27,10 @@ pub fn guard(before: State, after: State, edit tx: Tx) {
   guard_payments(before, after, edit tx)
   guard_rechecks(before, after, edit tx)
   guard_corrections(before, after, edit tx)
+
+  revision_rises = after.revision >= before.revision
+  kept_revision_rises = tx.keeps_rule("the revision never goes back", revision_rises)
+  proved require kept_revision_rises
 }
 
 fn guard_registers(before: State, after: State, edit tx: Tx) {
@@ -33,7 +38,8 @@ fn guard_registers(before: State, after: State, edit tx: Tx) {
 
   funds_by_admin =
     funds.all_changes(before.funds, (_, was, _) => { was is none and tx.role >= admin_role })
-  tx.guard_rule("an admin registers a fund, and it stays", funds_by_admin)
+  kept_funds_by_admin = tx.keeps_rule("an admin registers a fund, and it stays", funds_by_admin)
+  proved require kept_funds_by_admin
 
   // So nobody can submit a paper for a fund, and then review it for the bank.
   positions_by_admin = positions.all_changes(before.positions, (id, was, _) => {
@@ -44,7 +50,9 @@ fn guard_registers(before: State, after: State, edit tx: Tx) {
 
   rates_by_admin =
     rates.all_changes(before.rates, (_, _, now) => now is not none and tx.role >= admin_role)
-  tx.guard_rule("only an admin sets rates, and no table is removed", rates_by_admin)
+  kept_rates_by_admin =
+    tx.keeps_rule("only an admin sets rates, and no table is removed", rates_by_admin)
+  proved require kept_rates_by_admin
 }
 
 fn guard_papers(before: State, after: State, edit tx: Tx) {
@@ -66,7 +74,8 @@ fn guard_papers(before: State, after: State, edit tx: Tx) {
     else => was is none
   })
 
-  tx.guard_rule("what was submitted never changes", papers_stay)
+  kept_papers_stay = tx.keeps_rule("what was submitted never changes", papers_stay)
+  proved require kept_papers_stay
 
   own_signatures = papers.all_changes(before.papers, (_, was, now) => {
     may_sign(before, tx.user_id, was?.validated, now?.validated)
@@ -74,10 +83,20 @@ fn guard_papers(before: State, after: State, edit tx: Tx) {
       and may_sign(before, tx.user_id, was?.rejected?.signature(), now?.rejected?.signature())
   })
 
-  tx.guard_rule("only an analyst signs, in their own name and for good", own_signatures)
+  tx.guard_rule("only an analyst signs, in their own name", own_signatures)
+
+  signatures_stay = papers.all_changes(before.papers, (_, was, now) => {
+    (was?.validated is none or was?.validated == now?.validated)
+      and (was?.approved is none or was?.approved == now?.approved)
+  })
+
+  kept_signatures_stay = tx.keeps_rule("a signature is never changed or removed", signatures_stay)
+  proved require kept_signatures_stay
 
   rejections_stay = papers.all_changes(before.papers, (_, was, _) => was?.rejected is none)
-  tx.guard_rule("a paper that was returned or revoked is final", rejections_stay)
+  kept_rejections_stay =
+    tx.keeps_rule("a paper that was returned or revoked is final", rejections_stay)
+  proved require kept_rejections_stay
 
   no_circles = papers.all_changes(before.papers, (_, _, now) => {
     if now is some(paper) and paper.status() is :approved {
@@ -92,14 +111,20 @@ fn guard_papers(before: State, after: State, edit tx: Tx) {
 
 // Whether this user may change one of a review's signatures from `was` to `now`.
 fn may_sign(state: State, user_id: Str, was: Signature?, now: Signature?) -> Bool {
-  was == now or (was is none and now?.by == user_id and state.is_analyst(user_id))
+  was == now or (now?.by == user_id and state.is_analyst(user_id))
 }
 
 fn guard_payments(before: State, after: State, edit tx: Tx) {
   State { payments, breakdowns, .. } = after
 
+  recorded_by_analyst = payments.all_changes(before.payments, (_, was, now) => {
+    was is not none or (now?.recorded.by == tx.user_id and before.is_analyst(tx.user_id))
+  })
+
+  tx.guard_rule("only an analyst records a payment, in their own name", recorded_by_analyst)
+
   payments_stay = payments.all_changes(before.payments, (_, was, now) => match (was, now) {
-    (none, some(paid)) => paid.recorded.by == tx.user_id and before.is_analyst(tx.user_id)
+    (none, some(paid)) => paid.first_tax == paid.tax
     (some(first), some(second)) => first.dividend == second.dividend
       and first.country == second.country
       and first.currency == second.currency
@@ -108,7 +133,8 @@ fn guard_payments(before: State, after: State, edit tx: Tx) {
     (_, none) => false
   })
 
-  tx.guard_rule("an analyst records a payment, and its terms never change", payments_stay)
+  kept_payments_stay = tx.keeps_rule("a payment stays, and its terms never change", payments_stay)
+  proved require kept_payments_stay
 
   all_add_up = breakdowns.all_changes(
     before.breakdowns,
@@ -118,7 +144,8 @@ fn guard_payments(before: State, after: State, edit tx: Tx) {
       before.payments,
       (reference, was, now) => was?.tax == now?.tax or adds_up(after, reference),
     )
-  tx.guard_rule("tax and net amounts add up to the dividend", all_add_up)
+  kept_all_add_up = tx.keeps_rule("tax and net amounts add up to the dividend", all_add_up)
+  proved require kept_all_add_up
 }
 
 fn adds_up(state: State, reference: Str) -> Bool {
@@ -151,11 +178,14 @@ fn guard_rechecks(before: State, after: State, edit tx: Tx) {
   })
 
   is_scheduled = papers_are_covered and rates_are_covered
-  tx.guard_rule("a change to the evidence schedules a recheck", is_scheduled)
+  kept_is_scheduled = tx.keeps_rule("a change to the evidence schedules a recheck", is_scheduled)
+  proved require kept_is_scheduled
 
   // So a payment that lands behind a recheck's place doesn't need it.
   saved_as_current = payments.all_changes(before.payments, (_, _, now) => now?.revision == revision)
-  tx.guard_rule("a payment is saved with the latest revision", saved_as_current)
+  kept_saved_as_current =
+    tx.keeps_rule("a payment is saved with the latest revision", saved_as_current)
+  proved require kept_saved_as_current
 
   none_is_skipped = rechecks.all_changes(before.rechecks, (key, was, now) => {
     earlier = was else return now?.done is none
@@ -193,7 +223,8 @@ fn guard_corrections(before: State, after: State, edit tx: Tx) {
   State { payments, corrections, .. } = after
 
   corrections_stay = corrections.all_old_rows(before.corrections, _ => false)
-  tx.guard_rule("a correction is never rewritten", corrections_stay)
+  kept_corrections_stay = tx.keeps_rule("a correction is never rewritten", corrections_stay)
+  proved require kept_corrections_stay
 
   tax_is_accounted_for = corrections.totals_match(
     before.corrections,

@@ -105,6 +105,13 @@ test "only an analyst signs, in their own name and for good" {
   expect not is_allowed("val", state => state.papers.put("validated", unsigned))
 }
 
+test "a signature is never changed or removed" {
+  var signed_again = submitted("ALPHA", certificate("ANN", "DE"))
+  signed_again.decide(:validate, signed("abe"))
+  expect broken_rule("abe", state => state.papers.put("validated", signed_again))
+    == "a signature is never changed or removed"
+}
+
 test "a paper that was returned or revoked is final" {
   reopened = submitted("ALPHA", statement([("ALPHA", 1)]))
   expect not is_allowed("val", state => state.papers.put("returned", reopened))
@@ -252,6 +259,10 @@ test "a recheck starts at its first payment, keeps its scope, and may end after 
 
 fn corrected(issued: [Line]) -> Correction {
   Correction { payment: "P1", at: Moment.epoch(), causes: [], canceled: [line(100, 30)], issued }
+}
+
+test "the revision never goes back" {
+  expect broken_rule("", state => state.revision -= 1) == "the revision never goes back"
 }
 
 test "a correction is never rewritten" {
