@@ -7,9 +7,10 @@ import server/http { Request }
 import server/verbs { Verbs }
 import ../access { FundReader }
 import ../breakdown { Line }
+import ../freshness
 import ../payment { Payment }
 import ../recheck
-import ../state { database }
+import ../state { State, database }
 import ../terms { Code }
 import ./line_view { LineView }
 import ./paging { Page, Paging }
@@ -36,10 +37,10 @@ fn list(reader: FundReader, request: Request, paging: Paging) -> Page<Heading> {
 
 data Totals is Json { gross: Int = 0, tax: Int = 0, net: Int = 0 }
 
-fn Totals.add(edit self, line: Line) {
-  @gross += line.gross
-  @tax += line.tax
-  @net += line.net()
+fn Totals.add(edit self, gross: Int, tax: Int) {
+  @gross += gross
+  @tax += tax
+  @net += gross - tax
 }
 
 data Part is Json {
@@ -51,30 +52,56 @@ data Part is Json {
 }
 
 fn show(reader: FundReader, request: Request, reference: Code) -> Part {
-  database.read(request, state => {
-    paid = error.found(state.payments.get(reference))
-    if not paid.funds.has(reader.fund) { fail error.not_found() }
-
-    var part = Part {
-      payment: Heading(reference, paid),
-      recheck_pending: recheck.is_pending(state, paid),
-    }
-
-    for line in state.lines_of(reference) { part.add(reader.fund, line) }
-    part
-  })
+  database.read(request, state => Part(visible_to(state, reader.fund, reference)))
 }
 
-fn Part.add(edit self, fund: Str, line: Line) {
-  layer = line.branch.find_where(code => code == fund) else return
-  @total.add(line)
-  if line.branch.get(layer + 1) is some(holder) {
-    @funds.get_or_insert(holder, Totals {}).add(line)
-    return
+// All that a fund may know of a payment. Its reply is made from this alone.
+pub type Visible { payment: Heading, recheck_pending: Bool, lines: List<Seen> }
+
+// privacy.stet proves what this keeps from other funds, so only read the State here.
+pub fn visible_to(state: State, fund: Str, reference: Str) -> Visible {
+  claim succeeds == (state.payments.row(reference) is some(stored) and stored.funds.has(fund))
+  claim if succeeds and state.payments.row(reference) is some(stored) {
+    result.recheck_pending == freshness.is_pending(state.rechecks, stored)
   }
+
+  paid = error.found(state.payments.get(reference))
+  if not paid.funds.has(fund) { fail error.not_found() }
+  Visible {
+    payment: Heading(reference, paid),
+    recheck_pending: recheck.is_pending(state, paid),
+    lines: state.lines_of(reference).map(line => seen_by(fund, line)),
+  }
+}
+
+pub type Seen = own(LineView) | passed_on(holder: Text, gross: Int, tax: Int) | nothing
+
+pub fn seen_by(fund: Str, line: Line) -> Seen {
+  layer = line.branch.find_where(code => code == fund) else return :nothing
+  if line.branch.get(layer + 1) is some(holder) { return :passed_on(holder, line.gross, line.tax) }
 
   var view = LineView(line)
   view.branch = [fund]
   if view.uncertified_fund != fund { view.uncertified_fund = none }
-  @lines.push(view)
+  :own(view)
+}
+
+fn Part.new(take visible: Visible) -> Part {
+  Visible { payment, recheck_pending, lines } = take visible
+  var part = Part { payment, recheck_pending }
+  for line in take lines {
+    match take line {
+      :own(view) => {
+        part.total.add(view.gross, view.tax)
+        part.lines.push(view)
+      }
+      :passed_on(holder, gross, tax) => {
+        part.total.add(gross, tax)
+        part.funds.get_or_insert(holder, Totals {}).add(gross, tax)
+      }
+      :nothing => {}
+    }
+  }
+
+  part
 }

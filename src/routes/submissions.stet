@@ -6,9 +6,9 @@ import server/http { Created, Reply, Request, Response }
 import server/verbs { Verbs }
 import ../access { Agent, FundReader }
 import ../circles
-import ../evidence
+import ../evidence { Papers }
 import ../paper { Certificate, Content, Paper, Signature }
-import ../state { database }
+import ../state { State, database }
 import ../statement { Fault, Holding, Statement, Units, max_holders }
 import ../terms { Code, Country, Name, Period }
 import ./paging { Page, Paging }
@@ -97,14 +97,23 @@ fn submit(agent: Agent, request: Request, valid: Period, content: Content) -> Re
 }
 
 fn list(reader: FundReader, request: Request, paging: Paging) -> Page<PaperView> {
-  database.read(request, state => {
-    papers = state.papers.all_with_key(it => it.fund, reader.fund)
-    Page(papers.page(paging.from, paging.limit, (id, paper) => PaperView(id, paper)))
-  })
+  database.read(request, state => papers_of(state.papers, reader.fund, paging))
 }
 
-fn show(reader: FundReader, id: Str) -> PaperView {
-  paper = error.found(database.state().papers.get(id))
-  if paper.fund != reader.fund { fail error.not_found() }
+fn papers_of(papers: Papers, fund: Str, paging: Paging) -> Page<PaperView> {
+  claim every view in result.items { view.fund == fund }
+
+  own = papers.all_with_key(it => it.fund, fund)
+  Page(own.page(paging.from, paging.limit, (id, paper) => PaperView(id, paper)))
+}
+
+fn show(reader: FundReader, id: Str) -> PaperView { paper_of(database.state(), reader.fund, id) }
+
+// privacy.stet proves what this keeps from other funds, so put any new logic here.
+pub fn paper_of(state: State, fund: Str, id: Str) -> PaperView {
+  claim succeeds == (state.papers.row(id) is some(stored) and stored.fund == fund)
+
+  paper = error.found(state.papers.get(id))
+  if paper.fund != fund { fail error.not_found() }
   PaperView.in_full(id, paper)
 }

@@ -1,0 +1,63 @@
+// Proves that the paper or the part of a payment that a fund asks for, or the refusal that it gets,
+// doesn't depend on who another fund's owners are. Nothing calls this code.
+import error
+import ./breakdown { Line }
+import ./paper { Paper }
+import ./routes/fund_payments
+import ./routes/submissions
+import ./state { State }
+
+type Outcome<T> = replied(T) | refused(error.Error)
+
+inline fn outcome<T: Owned>(reply: fn() -> T fails error.Error) -> Outcome<T> {
+  :replied(reply() catch refusal { return :refused(refusal) })
+}
+
+// Adding another fund's paper, or changing one in any way, makes no difference.
+pub fn others_papers_are_hidden(
+  edit state: State,
+  fund: Str,
+  asked: Str,
+  id: Str,
+  take other: Paper,
+) -> ProofOnly<Bool> fails nothing {
+  claim result
+
+  if other.fund == fund or state.papers.get(id)?.fund == fund { return proof_only(true) }
+  paper = outcome(() => submissions.paper_of(state, fund, asked))
+  part = outcome(() => fund_payments.visible_to(state, fund, asked))
+  state.papers.put(id, other)
+  paper_after = outcome(() => submissions.paper_of(state, fund, asked))
+  part_after = outcome(() => fund_payments.visible_to(state, fund, asked))
+  prove identical(paper, paper_after)
+  prove identical(part, part_after)
+  proof_only(identical(paper, paper_after) and identical(part, part_after))
+}
+
+// Changing the owner, the rate or the basis of another fund's line makes no difference. Its amounts
+// may, since a fund sees a total for each fund that it holds for.
+pub fn others_owners_are_hidden(
+  edit state: State,
+  fund: Str,
+  asked: Str,
+  reference: Str,
+  at: Size,
+  other: Line,
+) -> ProofOnly<Bool> fails nothing {
+  claim result
+
+  var lines = state.breakdowns.get(reference) else return proof_only(true)
+  line = lines.get(at) else return proof_only(true)
+  if line.branch.last() == fund { return proof_only(true) }
+  paper = outcome(() => submissions.paper_of(state, fund, asked))
+  part = outcome(() => fund_payments.visible_to(state, fund, asked))
+  spec was = lines
+  lines[at] = Line { ..line, owner: other.owner, percent: other.percent, basis: other.basis }
+  prove identical(fund_payments.seen_by(fund, was[at]), fund_payments.seen_by(fund, lines[at]))
+  state.breakdowns.put(reference, lines)
+  paper_after = outcome(() => submissions.paper_of(state, fund, asked))
+  part_after = outcome(() => fund_payments.visible_to(state, fund, asked))
+  prove identical(paper, paper_after)
+  prove identical(part, part_after)
+  proof_only(identical(paper, paper_after) and identical(part, part_after))
+}
