@@ -22,9 +22,7 @@ pub fn find(papers: Papers, paper: Paper) -> Circle? {
 
   :statement(statement) = paper.content else return none
   days = days_to_try(papers, paper.fund, statement.funds, paper.period)
-  for at, day in days {
-    invariant every i in 0..at { not lead_back(papers, paper.fund, statement.funds, days[i]) }
-
+  for day in days {
     if holder_leading_back(papers, paper.fund, statement.funds, day) is some(holder) {
       return Circle { holder, on: day }
     }
@@ -49,10 +47,6 @@ fn days_to_try(papers: Papers, fund: Str, holders: [Holding], period: Period) ->
     prove every date: Date {
       if period.covers(date) { not lead_back(papers, fund, holders, date) }
     } by {
-      prove is_closed(papers, reached, fund, date) by {
-        closed_on_each_day(papers, reached, fund, period, date)
-      }
-
       none_leads_out(papers, reached, fund, holders, date)
     }
 
@@ -162,7 +156,6 @@ fn holder_leading_back(papers: Papers, fund: Str, holders: [Holding], day: Date)
     invariant every i in 0..at { seen.has(holders[i].code) }
 
     var waiting: List<Text> = [holder.code]
-    proof ownership.leads_to_itself(papers, holder.code, day)
     while waiting.pop() is some(below) {
       invariant not seen.has(fund)
       invariant every i in 0..at { seen.has(holders[i].code) }

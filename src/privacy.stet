@@ -29,8 +29,6 @@ pub fn others_papers_are_hidden(
   state.papers.put(id, other)
   paper_after = outcome(() => submissions.paper_of(state, fund, asked))
   part_after = outcome(() => fund_payments.visible_to(state, fund, asked))
-  prove identical(paper, paper_after)
-  prove identical(part, part_after)
   proof_only(identical(paper, paper_after) and identical(part, part_after))
 }
 
@@ -51,13 +49,9 @@ pub fn others_owners_are_hidden(
   if line.branch.last() == fund { return proof_only(true) }
   paper = outcome(() => submissions.paper_of(state, fund, asked))
   part = outcome(() => fund_payments.visible_to(state, fund, asked))
-  spec was = lines
   lines[at] = Line { ..line, owner: other.owner, percent: other.percent, basis: other.basis }
-  prove identical(fund_payments.seen_by(fund, was[at]), fund_payments.seen_by(fund, lines[at]))
   state.breakdowns.put(reference, lines)
   paper_after = outcome(() => submissions.paper_of(state, fund, asked))
   part_after = outcome(() => fund_payments.visible_to(state, fund, asked))
-  prove identical(paper, paper_after)
-  prove identical(part, part_after)
   proof_only(identical(paper, paper_after) and identical(part, part_after))
 }

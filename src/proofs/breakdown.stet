@@ -114,6 +114,4 @@ proof fn layer_is_complete(
   require has_owners(lines, funds, statement.owners, statement.owners.size)
   require entitlement.units_left_out(statement) == 0 or entitlement.has_line(lines, funds, none)
   claim lines.size >= 1 and entitlement.is_complete(papers, lines, date, funds.size)
-
-  prove entitlement.lists_holders(papers, lines, funds, date)
 }

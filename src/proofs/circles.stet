@@ -116,13 +116,6 @@ proof fn next_day_is_next(day: Date, later: Date) {
   claim day.plus_days(1) is some(next) and day < next <= later
 
   time.epoch_day_is_monotonic(day, later)
-  time.epoch_day_round_trip(day)
-  time.epoch_day_round_trip(later)
-  time.date_round_trip_from_day(time.epoch_day(day) + 1)
-  if day.plus_days(1) is some(next) {
-    time.epoch_day_is_monotonic(day, next)
-    time.epoch_day_is_monotonic(later, next)
-  }
 }
 
 // No statement of the fund starts or stops between the two days, so the same one is in force.

@@ -51,8 +51,6 @@ proof fn still_a_breakdown(a: Papers, b: Papers, table: Rates, dividend: Dividen
   prove every line in lines { entitlement.is_justified(b, table, dividend, line) } by {
     still_justified(a, b, table, dividend, line)
   }
-
-  prove entitlement.is_complete(b, lines, dividend.date, 1)
 }
 
 spec fn is_spared(before: State, after: State, paid: Payment) -> Bool {
@@ -80,18 +78,6 @@ proof fn same_papers(before: State, after: State, paid: Payment, fund: Text) {
   }
 }
 
-proof fn same_rates(before: State, after: State, paid: Payment, table: Rates) {
-  require schedules_for_rates(before, after) and is_spared(before, after, paid)
-  require rates.applies(before.rates, paid.country, paid.dividend.date, table)
-  claim rates.applies(after.rates, paid.country, paid.dividend.date, table)
-
-  prove every from: Date {
-    if from <= paid.dividend.date {
-      identical(before.rates.row((paid.country, from)), after.rates.row((paid.country, from)))
-    }
-  }
-}
-
 proof fn still_current(before: State, after: State, paid: Payment, lines: [Line]) {
   require schedules_for_papers(before, after) and schedules_for_rates(before, after)
   require is_spared(before, after, paid) and has_all_funds(paid.funds, lines)
@@ -106,10 +92,6 @@ proof fn still_current(before: State, after: State, paid: Payment, lines: [Line]
     same_papers(before, after, paid, fund)
   }
 
-  prove every line in lines {
-    agree_on(before.papers, after.papers, line.branch, paid.dividend.date)
-  }
-
   prove every table: Rates {
     if rates.applies(before.rates, paid.country, paid.dividend.date, table)
         and entitlement.is_breakdown(before.papers, table, paid.dividend, lines) {
@@ -117,7 +99,6 @@ proof fn still_current(before: State, after: State, paid: Payment, lines: [Line]
         and entitlement.is_breakdown(after.papers, table, paid.dividend, lines)
     }
   } by {
-    same_rates(before, after, paid, table)
     still_a_breakdown(before.papers, after.papers, table, paid.dividend, lines)
   }
 }
@@ -130,10 +111,8 @@ proof fn payment_stays_fresh(before: State, after: State, reference: Text) {
   if not is_newly_worked_out(after, reference)
       and before.payments.row(reference) is some(paid)
       and before.breakdowns.row(reference) is some(lines) {
-    prove identical(after.payments.row(reference), some(paid))
-    if is_pending(before.rechecks, paid) or not is_spared(before, after, paid) {
-      prove is_pending(after.rechecks, paid)
-    } else {
+    // Otherwise it has a recheck pending, which is an old one that can't have ended or the new one.
+    if not is_pending(before.rechecks, paid) and is_spared(before, after, paid) {
       still_current(before, after, paid, lines)
     }
   }

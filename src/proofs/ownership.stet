@@ -8,8 +8,6 @@ pub proof fn leads_if_within(papers: Papers, fund: Str, goal: Str, date: Date, s
 
 pub proof fn leads_to_itself(papers: Papers, fund: Str, date: Date) {
   claim leads_to(papers, fund, fund, date)
-
-  leads_if_within(papers, fund, fund, date, Steps { count: 0 })
 }
 
 proof fn leads_further_within(
@@ -45,7 +43,6 @@ pub proof fn leads_further(papers: Papers, top: Str, fund: Str, holder: Str, dat
     if leads_within(papers, top, fund, date, steps.count) { leads_to(papers, top, holder, date) }
   } by {
     leads_further_within(papers, top, fund, holder, date, steps.count)
-    leads_if_within(papers, top, holder, date, Steps { count: max(steps.count, 0) + 1 })
   }
 }
 
@@ -92,21 +89,15 @@ proof fn new_path_goes_down(
     or (leads_to(before, from, changed, date) and not leads_to(before, to, changed, date))
   decreases max(steps, 0)
 
-  leads_to_itself(before, from, date)
   if from != to
       and entitlement.holders(after, from, date) is some(statement)
       and statement.funds.first_where(
         holding => leads_within(after, holding.code, to, date, steps - 1)
       ) is some(next) {
     new_path_goes_down(before, after, changed, next.code, to, date, steps - 1)
-    prove entitlement.holds_for_fund(after, from, next.code, date)
     if from != changed {
       if leads_to(before, next.code, changed, date) {
         leads_from_above(before, from, next.code, changed, date)
-      }
-
-      if leads_to(before, next.code, to, date) {
-        leads_from_above(before, from, next.code, to, date)
       }
     }
   }
@@ -124,13 +115,8 @@ proof fn holder_stays_below(
   require entitlement.holds_for_fund(after, fund, holder, date)
   claim not leads_to(after, holder, fund, date)
 
-  leads_to_itself(before, changed, date)
-  if fund != changed {
-    prove entitlement.holds_for_fund(before, fund, holder, date)
-    prove not leads_to(before, holder, fund, date)
-    if leads_to(before, holder, changed, date) {
-      leads_from_above(before, fund, holder, changed, date)
-    }
+  if fund != changed and leads_to(before, holder, changed, date) {
+    leads_from_above(before, fund, holder, changed, date)
   }
 
   prove every steps: Steps { not leads_within(after, holder, fund, date, steps.count) } by {

@@ -74,9 +74,9 @@ pub fn visible_to(state: State, fund: Str, reference: Str) -> Visible {
   }
 }
 
-pub type Seen = own(LineView) | passed_on(holder: Text, gross: Int, tax: Int) | nothing
+type Seen = own(LineView) | passed_on(holder: Text, gross: Int, tax: Int) | nothing
 
-pub fn seen_by(fund: Str, line: Line) -> Seen {
+fn seen_by(fund: Str, line: Line) -> Seen {
   layer = line.branch.find_where(code => code == fund) else return :nothing
   if line.branch.get(layer + 1) is some(holder) { return :passed_on(holder, line.gross, line.tax) }
 
