@@ -14,6 +14,10 @@ SPEC.md is a short brief, so these were decided without the owner. The answer in
   no paper until a newer one is approved: the paper that it replaced doesn't come back.
 - **Can a payment be canceled or changed?** No, so one that's recorded by mistake stays.
 - **Is there a deadline for late papers?** No. A payment of any age is corrected.
+- **May a fund infer anything about another fund's owners?** It never learns who they are. But it sees
+  the total tax of each fund that it holds for, and if that fund has one owner, that gives their rate
+  and so hints at their country. It also sees `recheck_pending` when any fund on the payment has a
+  paper approved or revoked, and `too_many_branches` when the others' holdings use up the limit.
 
 ## Rules that must always hold
 1. Nobody gets a reduced rate unless every certificate along their branch is approved and valid on

@@ -93,22 +93,56 @@ Each line's `basis` says why it has its rate. All but the first bear the default
 
 ## How it's checked
 
-**Proved,** of each breakdown as it's worked out, taking the store library on trust:
+The proofs take the store library on trust, and say nothing of a call that panics, which saves nothing.
+A paper is *in force* on a day if it's the last one submitted of those approved for its subject and
+that day, two different accounts signed it, and it isn't revoked.
+
+**Proved of each breakdown,** as it's worked out and saved (src/entitlement.stet):
 - Its tax and net amounts add up exactly to the dividend.
-- A line has a reduced rate only if statements lead from the paid fund to its owner, and the owner and
-  every fund on the way have a certificate. All of those papers are valid on the payment date, were
-  signed by two different accounts and aren't revoked. The rate is the table's for the certified
-  country. Every other line has the default, and none has more.
+- A line has a reduced rate only if the statements in force lead from the paid fund to its owner, and
+  the owner and every fund on the way have a certificate in force. The rate is the one for the country
+  on that certificate, in the latest table that had begun by the payment date. Every other line has
+  that table's default, and none has more.
 - A line that names an owner has the default only if the table has no rate for their country, or one
-  of those certificates is missing or has a revoked one on that day.
+  of those certificates isn't in force.
 - Each line's tax is its rate, to the nearest minor unit.
+- Wherever a fund's amount is split, every holder on its statement is on a line, and no owner has two
+  lines on one branch. At each layer, a share is less than a minor unit from the exact one. Who gets
+  a cent that's left over is only tested.
+- A fund's amount is left unsplit only if it has no statement in force, is past 12 layers, or the
+  payment has over 20,000 holdings. In that last case, which statements are left is only tested.
 
-**Checked on every change,** which is refused otherwise: only a fund's agent submits its papers, only
-analysts sign them, and neither a paper nor a signature is rewritten. A circular statement isn't
-approved. A saved breakdown adds up to its dividend, a payment's tax is its first tax plus its
-corrections, and a correction is never rewritten.
+**Proved of every route and job,** starting from an empty store. Nothing checks data that an earlier
+version saved.
+- Unless a payment shows `recheck_pending`, its saved lines have the right holders, shares, rates and
+  tax for the papers and tables as they are now, and the bank is shown those (src/freshness.stet).
+  This rests on one rule that's only checked at run time: a recheck doesn't end before it has reached
+  each of its payments. That a recheck does end is only tested.
+- A correction cancels only lines of the breakdown before it, and issues only lines of the one after.
+  The first breakdown with its corrections gives each owner's current gross amount and tax, on each
+  branch (src/ledger.stet). No correction is rewritten or removed.
+- On no day do the statements in force make a fund its own owner (src/ownership.stet). The search for
+  circles finds one just when there is one, and the holder and day that it names are on it.
+- No paper or payment is removed. What a fund submitted, its signatures and a payment's terms never
+  change, and a paper that was returned or revoked is final.
+- Only an admin registers a fund or sets rates.
 
-**Only tested,** mostly against a plain model, with races, crashes and disk faults in simulation:
-which of several papers or rate tables applies, that each holder gets their own share, finding circles,
-that a late paper reaches every payment that it bears on, the lines of a correction, who may see what,
-and the JSON. test/run.stet takes the largest payment through the built server.
+**Proved of what a fund reads** (src/privacy.stet), trusting each route to pass the caller's own fund:
+- When it asks for one paper or one payment, the reply or the refusal is the same whatever another
+  fund's papers say, and whatever owner, rate or basis another fund's line has. That's for given
+  amounts on the saved lines, since a fund sees a total for each fund that it holds for.
+- Its list of papers has only its own.
+
+**Checked on every change,** which is refused otherwise (src/invariants.stet): only a fund's agent
+submits its papers, only analysts sign them or record payments, and only an admin gives a position. A
+recheck passes no payment that still needs it. A payment's tax is its first tax plus its corrections,
+and a correction issues as much as it cancels.
+
+**Only tested:**
+- Against a plain model, with races, crashes and disk faults in simulation: that valid requests are
+  accepted and saved as they were sent, and that rechecks finish.
+- By examples and the access test: who may call each route, the totals that a fund sees, that a
+  circle is reported on its first day, a correction's `causes`, and the JSON.
+- In two worlds that differ in one fund's owners: that other funds are sent the same bytes by every
+  route, including writes and refusals. Timing isn't compared, and NOTES.md says what a fund can infer.
+- test/run.stet takes the largest payment through the built server.
