@@ -1,6 +1,6 @@
 import tasks
 import server/scenarios { wait }
-import ../scenes { Bank, certificate, dividend, open_bank, statement, with_server }
+import ../scenes { Bank, add_fund, certificate, dividend, open_bank, statement, with_server }
 
 with scenarios
 
@@ -47,6 +47,31 @@ test "papers that are approved together make one correction, which names them al
     expect bank.val.get("/payments/P1").json_at("recheck_pending") == "true"
     expect bank.tax_changes("P1") == [-1_200]
     expect bank.val.get("/corrections").int_at("items.0.causes.size") == 2
+  })
+}
+
+test "a correction names the papers of a fund that has just come onto the payment" {
+  with_server(() => {
+    (bank, gamma) = (open_bank(), add_fund("GAMMA"))
+    for i in 0..60 { bank.pay("EARLY-{i}", "2027-01-15") }
+    bank.pay("P1")
+
+    // Gil's certificate is for P1 alone, which is the last payment that comes to pass through
+    // GAMMA.
+    ids = [
+      bank.beta.post("/funds/BETA/statements", statement([("GAMMA", 100)])),
+      gamma.post("/funds/GAMMA/statements", statement([], [("GIL", 100)])),
+      gamma.post("/funds/GAMMA/certificates", certificate(none, "IE")),
+      gamma.post("/funds/GAMMA/certificates", certificate("GIL", "GB", from: "2027-02-01")),
+    ].map(sent => bank.accept(sent))
+
+    expect bank.tax_changes("P1") == [-1_200]
+    made = bank.val.get("/payments/P1/corrections")
+    named = List.filled_by(made.int_at("items.0.causes.size"), i => {
+      made.text_at("items.0.causes.{i}.id")
+    })
+
+    expect named == ids
   })
 }
 
