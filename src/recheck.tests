@@ -1,0 +1,124 @@
+// Papers are approved and revoked while rechecks take their steps, in any order.
+import ./breakdown { Dividend, Line }
+import ./correction { PaperCause }
+import ./paper { Content, Paper }
+import ./rates { Rates }
+import ./samples { approved, certificate, day, days, signed, statement }
+
+// Payments are to F0, one on each day. A fund holds only for the next, so there are no circles.
+type Fund = Int where 0 <= it < 3
+type Day = Int where 0 <= it < 3
+type Says = holds_for_next | holds_for_ann | is_resident | ann_is_resident
+
+type Action = approve(Fund, Says, Day, Day) | revoke(paper: u8) | work_on(recheck: u8)
+type Actions = List<Action> where it.size <= 40
+
+// `moved` has the payments whose breakdown it changed, had they been worked out just then.
+data Change { cause: PaperCause, period: Period, moved: List<Int> }
+
+// A change's place in `changes` is the revision before it.
+type Bank { state: State = State {}, changes: List<Change> = [] }
+
+fn table() -> Rates { Rates { default: 30, reduced: Map.of_pairs([("DE", 15)]) } }
+
+fn dividend_on(on: Int) -> Dividend { Dividend { fund: "F0", date: day(on), gross: 100 } }
+
+fn Bank.right_lines(self, on: Int) -> List<Line> {
+  breakdown.work_out(@state.papers, table(), dividend_on(on))
+}
+
+fn Bank.opened() -> Bank {
+  var bank = Bank {}
+  bank.state.rates.put(("US", day(0)), table())
+  for on in 0..3 {
+    bank.state.breakdowns.put("{on}", bank.right_lines(on))
+    bank.state.payments.put("{on}", Payment {
+      dividend: dividend_on(on),
+      country: "US",
+      currency: "USD",
+      recorded: signed("val"),
+      first_tax: 30,
+      tax: 30,
+      funds: Set.of(["F0"]),
+      revision: 0,
+    })
+  }
+
+  bank
+}
+
+fn content(fund: Fund, says: Says) -> Content {
+  match says {
+    :holds_for_next => statement([("F{fund + 1}", 50)], [("ANN", 50)])
+    :holds_for_ann => statement([], [("ANN", 100)])
+    :is_resident => certificate(none, "LU")
+    :ann_is_resident => certificate("ANN", "DE")
+  }
+}
+
+fn Bank.save(edit self, id: Str, paper: Paper) {
+  earlier = List.filled_by(3, on => @right_lines(on))
+  @state.papers.put(id, paper)
+  cause = PaperCause { fund: paper.fund, id }
+  schedule(edit @state, :paper(cause), paper.period, Moment.epoch())
+  moved = [0, 1, 2].filter(on => @right_lines(on) != earlier[on])
+  @changes.push(Change { cause, period: paper.period, moved })
+}
+
+// A correction has to name each change that moved its payment through a fund that was on it or now
+// is. It may name others for those funds and that day, but none that the payment already reflected.
+fn Bank.work_on(edit self, revision: Int, edit tx: Tx) {
+  before = copy @state
+  step(edit @state, edit tx, revision)
+  for (id, made) in @state.corrections.all().to_list() {
+    if before.corrections.has(id) { continue }
+    was = before.payments.get(made.payment) else panic("it was corrected")
+    lines = before.lines_of(made.payment) + @state.lines_of(made.payment)
+    possible = @changes[was.revision..].filter(change => {
+      change.period.covers(was.dividend.date)
+        and lines.any(line => line.branch.has(change.cause.fund))
+    })
+
+    for change in possible {
+      if change.moved.any(on => "{on}" == made.payment) {
+        expect made.causes.has(:paper(change.cause))
+      }
+    }
+
+    expect made.causes.all(cause => possible.any(change => cause == :paper(change.cause)))
+  }
+}
+
+// The rechecks that the server would run, if their time had come.
+fn Bank.due(self) -> List<Int> { @state.rechecks.all_by(it => it.due.index).keys() }
+
+fn Bank.act(edit self, action: Action, edit tx: Tx) {
+  match action {
+    :approve(fund, says, a, b) => @save(
+      @changes.size.zero_pad(4),
+      approved("F{fund}", content(fund, says), days(min(a, b), max(a, b))),
+    )
+    :revoke(at) => if @state.papers.get(Int(at).zero_pad(4)) is some(stored) {
+      var paper = stored
+      paper.decide(:revoke("Wrong"), signed("val")) catch _ { return }
+      @save(Int(at).zero_pad(4), paper)
+    }
+    :work_on(at) => {
+      due = @due()
+      if not due.is_empty() { @work_on(due[at % due.size], edit tx) }
+    }
+  }
+}
+
+test "in whatever order rechecks run, they all end, and a correction names what moved its money" (
+  actions: Actions,
+) {
+  var bank = Bank.opened(), tx = saved_state.fake_tx("", Moment.epoch())
+  for action in actions { bank.act(action, edit tx) }
+
+  // The newest goes first, which is the opposite of the usual order.
+  while bank.due().max() is some(revision) { bank.work_on(revision, edit tx) }
+
+  expect bank.state.rechecks.size() == 0
+  for on in 0..3 { expect bank.state.lines_of("{on}") == bank.right_lines(on) }
+}
