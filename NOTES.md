@@ -46,8 +46,9 @@ SPEC.md is a short brief, so these were decided without the owner. The answer in
   invites them under another name. Only admins can see to it that nobody has two analyst accounts.
 - A payment may be dated in the future. It's worked out at once, and corrected like any other.
 - A change that moves no money updates the lines' basis, and makes no correction.
-- A correction's `causes` has every change that could have affected the payment since it was last
-  worked out, including any that didn't.
+- A correction's `causes` has each change since the payment became `recheck_pending` that's for its
+  date, and for its country or a fund that was on it or now is. That includes any that moved no money.
+  A paper that was approved earlier, while its fund wasn't on the payment, may be left out.
 - A rate table can be replaced but not removed, and no reduced rate may be over its default.
 - A payment follows funds depth first, in the order of their codes. So at the limit of 20,000
   holdings, it's the statements that come later which get `too_many_branches`.

@@ -12,7 +12,7 @@ pub data PaperCause { fund: Text, id: Text }
 pub data RatesCause { country: Text, from: Date }
 pub Cause is Json { tag = :member("type") }
 
-// `causes` has each change that could have affected the payment since it was last worked out.
+// `causes` has each change that could have affected the payment while its recheck was pending.
 pub data Correction {
   payment: Text,
   at: Moment,

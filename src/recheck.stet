@@ -13,7 +13,13 @@ import ./terms { Period }
 
 // It's for the payments within `period` that pass through the cause's fund, or come from its
 // country. `done` is the date and reference of the last one that it has seen.
-pub data Recheck { cause: Cause, period: Period, due: Moment, done: (Date, Text)? = none }
+pub data Recheck {
+  cause: Cause,
+  period: Period,
+  due: Moment,
+  done: (Date, Text)? = none,
+  is_waiting: Bool = false,  // It has no payments left, but an older recheck hasn't ended.
+}
 
 // By the revision of the evidence that each one's cause made.
 pub type Rechecks = store.Table<Int, Recheck, store.InMemory, RecheckIndexes>
@@ -21,7 +27,9 @@ pub type Rechecks = store.Table<Int, Recheck, store.InMemory, RecheckIndexes>
 pub data RecheckIndexes { due: store.Due }
 
 pub RecheckIndexes is store.Indexes<Int, Recheck> {
-  fn add_keys(edit self, _revision: Int, recheck: Recheck) { @due.add(recheck.due) }
+  fn add_keys(edit self, _revision: Int, recheck: Recheck) {
+    if not recheck.is_waiting { @due.add(recheck.due) }
+  }
 }
 
 // Papers are approved in batches, and other writers wait while a large payment is worked out. With
@@ -34,10 +42,12 @@ pub fn schedule(edit state: State, cause: Cause, period: Period, now: Moment) {
   state.rechecks.insert(state.revision, Recheck { cause, period, due: now + delay })
 }
 
-// The changes that may affect this payment, and that its breakdown doesn't reflect yet.
-pub fn pending_causes(state: State, paid: Payment) -> List<Cause> {
-  state.rechecks.all().after(paid.revision).filter_map(row => {
-    if row.value().covers(paid) { row.value().cause } else { none }
+// The changes that may have taken a payment from `was` to `now`. It may have left some funds, and
+// reached others.
+fn causes_between(rechecks: Rechecks, was: Payment, now: Payment) -> List<Cause> {
+  rechecks.all().after(was.revision).filter_map(row => {
+    recheck = row.value()
+    if recheck.covers(was) or recheck.covers(now) { recheck.cause } else { none }
   })
 }
 
@@ -74,7 +84,7 @@ const payments_per_step = 200
 pub fn step(edit state: State, edit tx: Tx, revision: Int) {
   var recheck = state.rechecks.get(revision) else panic("a recheck that's due is there")
   references = next_payments(state, recheck)
-  if references.is_empty() { return state.rechecks.remove(revision) }
+  if references.is_empty() { return finish(edit state.rechecks, revision) }
 
   for reference in references {
     paid = state.payments.get(reference) else panic("it came from the index")
@@ -88,6 +98,22 @@ pub fn step(edit state: State, edit tx: Tx, revision: Int) {
   recheck.due += 1ms
   state.rechecks.put(revision, recheck)
 }
+
+// Rechecks end in order. An older one may yet bring a payment to this one's fund, and that
+// payment's correction then has to name this one's cause.
+fn finish(edit rechecks: Rechecks, revision: Int) {
+  if oldest(rechecks) != revision {
+    _ = rechecks.update(revision, recheck => recheck.is_waiting = true)
+    return
+  }
+
+  rechecks.remove(revision)
+  if oldest(rechecks) is some(next) {
+    _ = rechecks.update(next, recheck => recheck.is_waiting = false)
+  }
+}
+
+fn oldest(rechecks: Rechecks) -> Int? { rechecks.all().limit(1).keys().first() }
 
 fn next_payments(state: State, recheck: Recheck) -> List<Text> {
   (walk, scope) = match recheck.cause {
@@ -107,9 +133,11 @@ fn rework(edit state: State, edit tx: Tx, reference: Str, paid: Payment) {
     else panic("it had a rate table, and none is removed")
   (was, lines) =
     (state.lines_of(reference), breakdown.work_out(state.papers, in_force, paid.dividend))
+  (tax, funds) = (payment.total_tax(lines), payment.funds_on(lines))
+  reworked = Payment { ..paid, tax, funds, revision: state.revision }
   (canceled, issued) = correction.between(was, lines)
   if not (canceled.is_empty() and issued.is_empty()) {
-    causes = pending_causes(state, paid)
+    causes = causes_between(state.rechecks, paid, reworked)
     state.corrections.insert(tx.new_id(), Correction {
       payment: reference,
       at: tx.now,
@@ -119,7 +147,6 @@ fn rework(edit state: State, edit tx: Tx, reference: Str, paid: Payment) {
     })
   }
 
-  (tax, funds) = (payment.total_tax(lines), payment.funds_on(lines))
-  state.payments.put(reference, Payment { ..paid, tax, funds, revision: state.revision })
+  state.payments.put(reference, reworked)
   if lines != was { state.breakdowns.put(reference, lines) }
 }
