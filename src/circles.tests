@@ -1,3 +1,4 @@
+import tasks
 import ./samples { approved, day, days, signed, statement, submitted, table_of, validated }
 
 fn holds(holder: Str) -> paper.Content { statement([(holder, 1)]) }
@@ -36,6 +37,18 @@ test "a statement may run to the last day that can be written" {
   always_on = Period.starting(day(0))
   papers = [approved("B", holds("A"), always_on)]
   expect circle(papers, submitted("A", holds("B"), always_on))?.on == day(0)
+}
+
+// A change gets about a second, and an approval searches twice.
+test "a statement for a year is searched in time, above funds that report every day" {
+  codes = List.filled_by(50, i => "F{i}")
+  var papers: List<Paper> = [approved("F0", holds("A"))]
+  for code in codes {
+    for on in 0..365 { papers.push(approved(code, statement([]), days(on, on))) }
+  }
+
+  (all, new) = (table_of(papers), submitted("A", statement(codes.map(code => (code[..], 1)))))
+  expect tasks.isolated(limits: tasks.Limits { cpu: :total(500ms) }, () => find(all, new)) is none
 }
 
 type Fund = Int where 0 <= it < 4
