@@ -50,6 +50,6 @@ pub fn approved(fund: Str, content: Content, period: Period = days(0, 364)) -> P
 // The papers are given in the order in which they were submitted.
 pub fn table_of(papers: [Paper]) -> Papers {
   var all: Papers = store.Table()
-  for i, paper in papers { all.put(i.zero_pad(4), paper) }
+  for i, paper in papers { all.put(i.zero_pad(6), paper) }
   all
 }

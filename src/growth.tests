@@ -1,0 +1,79 @@
+// A change that runs out of CPU time saves nothing, and papers are never removed. So work that
+// reads papers has to stay in proportion to their number, however they're spread over funds and
+// days.
+import tasks
+import ./breakdown { Dividend }
+import ./circles
+import ./evidence { Papers }
+import ./paper { Content, Paper }
+import ./rates { Rates }
+import ./samples { approved, certificate, day, days, statement, submitted, table_of }
+import ./terms { Period }
+
+const span = 2_000  // days
+
+// This many papers, which take turns to cover the span. `shift` delays each turn but the first.
+fn history(fund: Str, content: Content, count: Int, shift: Int, is_open: Bool) -> List<Paper> {
+  length = span / count
+  starts = [0] + List.filled_by(count - 1, i => i * length + 1 + shift % length) + [span]
+  List.filled_by(count, i => {
+    period = if is_open {
+      Period.starting(day(starts[i]))
+    } else {
+      days(starts[i], starts[i + 1] - 1)
+    }
+
+    approved(fund, content, period)
+  })
+}
+
+data Bank { papers: Papers, top: Content, funds: Int }
+
+// TOP holds for some funds, which all hold for HUB, which holds for Ann. One of them once named
+// TOP, in a statement that has been replaced. A test runs once for each such bank.
+fn each_bank() -> Bank {
+  (funds, statements) = each((2, 2_000), (40, 100), (2_000, 2))
+  (is_open, mistaken) = each((false, "F0"), (true, "HUB"))
+  codes = List.filled_by(funds, i => "F{i}")
+  top = statement(codes.map(code => (code[..], 1)), total_units: funds)
+
+  var papers: List<Paper> = [
+    approved(mistaken, statement([("TOP", 1)]), days(0, span - 1)),
+    approved("TOP", top),
+    approved("TOP", certificate(none, "LU")),
+  ]
+  for i, code in codes {
+    papers.push(approved(code, certificate(none, "LU")))
+    papers.append(history(code, statement([("HUB", 100)]), statements, i, is_open))
+  }
+
+  for content in [
+    statement([], [("ANN", 100)]),
+    certificate(none, "LU"),
+    certificate("ANN", "DE"),
+  ] {
+    papers.append(history("HUB", content, 500, 0, is_open))
+  }
+
+  Bank { papers: table_of(papers), top, funds }
+}
+
+// A test measures this in steps, so it's the same on every machine.
+fn Bank.limits(self) -> tasks.Limits { tasks.Limits { cpu: :total(20us * @papers.size()) } }
+
+test "the search for a circle takes time in proportion to the papers" {
+  bank = each_bank()
+  new = submitted("TOP", bank.top, days(0, span - 1))
+  expect tasks.isolated(limits: bank.limits(), () => circles.find(bank.papers, new)) is none
+}
+
+test "working out an old payment takes time in proportion to the papers" {
+  bank = each_bank()
+  rates = Rates { default: 30, reduced: Map.of_pairs([("DE", 15)]) }
+  dividend = Dividend { fund: "TOP", date: day(0), gross: 100 * bank.funds }
+  lines = tasks.isolated(limits: bank.limits(), () => {
+    breakdown.work_out(bank.papers, rates, dividend)
+  })
+
+  expect lines.size == bank.funds and lines.all(line => line.tax == 15)
+}
