@@ -3,7 +3,7 @@ part proofs/circles
 
 import time { Date }
 import ./entitlement
-import ./evidence { Papers }
+import ./evidence { History, Papers }
 import ./ownership { Steps, leads_within }
 import ./paper { Circle, Paper }
 import ./statement { Holding }
@@ -21,36 +21,54 @@ pub fn find(papers: Papers, paper: Paper) -> Circle? {
   }
 
   :statement(statement) = paper.content else return none
-  days = days_to_try(papers, paper.fund, statement.funds, paper.period)
-  for day in days {
-    if holder_leading_back(papers, paper.fund, statement.funds, day) is some(holder) {
+  Paper { fund, period, .. } = paper
+
+  // Usually the funds below don't lead back even if dates are ignored, and no day needs trying.
+  reached = funds_below(papers, fund, statement.funds, period)
+  if not reached.has(fund) {
+    prove every date: Date {
+      if period.covers(date) { not lead_back(papers, fund, statement.funds, date) }
+    } by {
+      none_leads_out(papers, reached, fund, statement.funds, date)
+    }
+
+    return none
+  }
+
+  // Each day is searched upward, since few of the funds below are ever above as well.
+  links = Links(papers, reached, fund, period)
+  holders = Set.of(statement.funds.map(holding => holding.code))
+  days = days_to_try(papers, reached, fund, statement.funds, period)
+  for at, day in days {
+    invariant every i in 0..at { not lead_back(papers, fund, statement.funds, days[i]) }
+
+    above = links.funds_above(fund, day)
+    if above.keys().filter(code => holders.has(code)).min() is some(holder) {
       return Circle { holder, on: day }
     }
+
+    proof none_is_above(papers, reached, above, fund, statement.funds, day)
   }
 
   none
 }
 
 // A circle can only begin with the period, or on a day when a statement further down starts or
-// stops applying. Usually those don't lead back to the fund even if their dates are ignored, and
-// then no day needs trying.
-fn days_to_try(papers: Papers, fund: Str, holders: [Holding], period: Period) -> List<Date> {
+// stops applying.
+fn days_to_try(
+  papers: Papers,
+  reached: Set<Text>,
+  fund: Str,
+  holders: [Holding],
+  period: Period,
+) -> List<Date> {
+  proved require is_closed_during(papers, reached, fund, period)
+  proved require every holding in holders { reached.has(holding.code) }
   claim every day in result { period.covers(day) }
   claim every date: Date {
     if period.covers(date) and lead_back(papers, fund, holders, date) {
       any day in result { lead_back(papers, fund, holders, day) }
     }
-  }
-
-  reached = funds_below(papers, fund, holders, period)
-  if not reached.has(fund) {
-    prove every date: Date {
-      if period.covers(date) { not lead_back(papers, fund, holders, date) }
-    } by {
-      none_leads_out(papers, reached, fund, holders, date)
-    }
-
-    return []
   }
 
   days = days_of_change(papers, reached, fund, period)
@@ -142,45 +160,86 @@ fn days_of_change(papers: Papers, reached: Set<Text>, fund: Str, period: Period)
   days
 }
 
-fn holder_leading_back(papers: Papers, fund: Str, holders: [Holding], day: Date) -> Text? {
-  claim if result is some(code) {
-    holders.any(holder => holder.code == code) and ownership.leads_to(papers, code, fund, day)
+// The statements of the funds that were reached, read once for all the days. `named_by` has, for
+// each holder, the funds that name it at some time in the period.
+data Links { papers: read Papers, histories: Map<Text, History>, named_by: Map<Text, List<Text>> }
+
+fn Links.new(papers: Papers, reached: Set<Text>, fund: Str, period: Period) -> Links {
+  claim identical(result.papers, papers) and are_true(result.histories, papers)
+  claim every code in reached {
+    code == fund or has_links_of(result.named_by, papers, code, period)
   }
 
-  claim if result is none { not lead_back(papers, fund, holders, day) }
+  var histories = Map<Text, History>(), named_by = Map<Text, List<Text>>()
+  for code in reached {
+    invariant are_true(histories, papers)
+    invariant every done in reached {
+      done == fund or _rest.has(done) or has_links_of(named_by, papers, done, period)
+    }
 
-  // A fund that one holder has reached needn't be tried for the next.
-  var seen = Set<Text>()
+    if code == fund { continue }
+    histories[code] = History(papers, code)
+    add_links(edit named_by, code, funds_named(papers, code, period))
+  }
+
+  Links { papers, histories, named_by }
+}
+
+fn add_links(edit named_by: Map<Text, List<Text>>, fund: Str, holders: [Text]) {
+  claim every holder in holders { has_link(named_by, fund, holder) }
+  claim keeps_links(old named_by, named_by)
+
   for at, holder in holders {
-    invariant not seen.has(fund) and is_closed(papers, seen, fund, day)
-    invariant every i in 0..at { seen.has(holders[i].code) }
+    invariant every i in 0..at { has_link(named_by, fund, holders[i]) }
+    invariant keeps_links(old named_by, named_by)
 
-    var waiting: List<Text> = [holder.code]
-    while waiting.pop() is some(below) {
-      invariant not seen.has(fund)
-      invariant every i in 0..at { seen.has(holders[i].code) }
-      invariant seen.has(holder.code) or waiting.has(holder.code)
-      invariant every code in waiting { ownership.leads_to(papers, holder.code, code, day) }
-      invariant every code in seen {
-        if entitlement.holders(papers, code, day) is some(statement) {
-          every holding in statement.funds { seen.has(holding.code) or waiting.has(holding.code) }
-        }
+    named_by.get_or_insert(holder, []).push(fund)
+  }
+}
+
+fn Links.holds_for(self, fund: Str, holder: Str, day: Date) -> Bool {
+  proved require are_true(@histories, @papers)
+  claim result == entitlement.holds_for_fund(@papers, fund, holder, day)
+
+  history = @histories.get(fund) else panic("a fund that names a holder has a history")
+  history.statement_on(day) is some(statement)
+    and statement.funds.any(holding => holding.code == holder)
+}
+
+// The fund, and those that lead to it on this day.
+fn Links.funds_above(self, fund: Str, day: Date) -> Set<Text> {
+  proved require are_true(@histories, @papers)
+  claim result.has(fund)
+  claim every code in result { ownership.leads_to(@papers, code, fund, day) }
+  claim every code in result { @has_all_over(result, code, day) }
+
+  var above = Set<Text>(), waiting: List<Text> = [fund]
+  above.add(fund)
+  proof ownership.leads_to_itself(@papers, fund, day)
+  while waiting.pop() is some(below) {
+    invariant above.has(fund) and every code in waiting { above.has(code) }
+    invariant every code in above { ownership.leads_to(@papers, code, fund, day) }
+    invariant every code in above { waiting.has(code) or @has_all_over(above, code, day) }
+
+    naming = @named_by.get(below) else continue
+    for at, over in naming {
+      invariant above.has(fund) and above.has(below) and every code in waiting { above.has(code) }
+      invariant every code in above { ownership.leads_to(@papers, code, fund, day) }
+      invariant every code in above {
+        code == below or waiting.has(code) or @has_all_over(above, code, day)
       }
 
-      if below == fund { return holder.code }
-      if seen.has(below) { continue }
-      seen.add(below)
-      statement = evidence.statement_on(papers, below, day) else continue
-      prove every holding in statement.funds {
-        ownership.leads_to(papers, holder.code, holding.code, day)
-      } by {
-        ownership.leads_further(papers, holder.code, below, holding.code, day)
+      invariant every i in 0..at {
+        above.has(naming[i]) or not entitlement.holds_for_fund(@papers, naming[i], below, day)
       }
 
-      waiting.append(statement.funds.map(holding => holding.code))
+      if not above.has(over) and @holds_for(over, below, day) {
+        proof ownership.leads_from_above(@papers, over, below, fund, day)
+        above.add(over)
+        waiting.push(over)
+      }
     }
   }
 
-  proof none_leads_out(papers, seen, fund, holders, day)
-  none
+  above
 }

@@ -94,6 +94,54 @@ pub fn statement_on(papers: Papers, fund: Str, date: Date) -> Frozen<Statement>?
   statement
 }
 
+// A fund's approved statements, newest first. `statement_on` reads them from the table again at
+// each call, so use this to ask about many days.
+pub type History { spells: List<Spell> }
+
+// There's no statement if it was revoked.
+data Spell { period: Period, statement: Frozen<Statement>? }
+
+pub spec fn History.is_true_to(self, papers: Papers, fund: Str) -> Bool {
+  opaque
+  every date: Date {
+    identical(@statement_on(date)?.value, entitlement.holders(papers, fund, date))
+  }
+}
+
+pub fn History.new(papers: Papers, fund: Str) -> History {
+  claim result.is_true_to(papers, fund)
+
+  subject: Subject = (fund, Kind.statement.name, "")
+  var spells = List<Spell>()
+  for row in papers.all_with_key(it => it.approved, subject).reversed() {
+    invariant every date: Date {
+      match spells.first_where(spell => spell.period.covers(date)) {
+        some(spell) => identical(spell.statement?.value, entitlement.holders(papers, fund, date))
+        none => every id: Text {
+          if papers.row(id) is some(stored) and is_candidate(stored, subject, date) {
+            _rest.rows_left().has(id)
+          }
+        }
+      }
+    }
+
+    paper = row.value()
+    :statement(statement) = paper.content else panic("its subject is a statement's")
+    is_in_force = paper.status() is :approved
+    spells.push(Spell {
+      period: paper.period,
+      statement: if is_in_force { statement } else { none },
+    })
+  }
+
+  History { spells }
+}
+
+pub fn History.statement_on(self, date: Date) -> Frozen<Statement>? {
+  spell = try @spells.first_where(spell => spell.period.covers(date))
+  spell.statement
+}
+
 pub spec fn is_statement_during(paper: Paper, fund: Str, period: Period) -> Bool {
   paper.fund == fund
     and paper.content is :statement(_)

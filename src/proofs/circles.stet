@@ -217,3 +217,103 @@ proof fn some_day_will_do(
 
   prove lead_back(papers, goal, holders, early)
 }
+
+// ## The search upward
+
+spec fn are_true(histories: Map<Text, History>, papers: Papers) -> Bool {
+  every fund, history in histories { history.is_true_to(papers, fund) }
+}
+
+spec fn has_link(named_by: Map<Text, List<Text>>, fund: Str, holder: Str) -> Bool {
+  named_by.get(holder) is some(naming) and naming.has(fund)
+}
+
+spec fn keeps_links(was: Map<Text, List<Text>>, now: Map<Text, List<Text>>) -> Bool {
+  every fund: Text {
+    every holder: Text {
+      if has_link(was, fund, holder) { has_link(now, fund, holder) }
+    }
+  }
+}
+
+spec fn has_links_of(
+  named_by: Map<Text, List<Text>>,
+  papers: Papers,
+  fund: Str,
+  period: Period,
+) -> Bool {
+  every holder: Text {
+    if names(papers, fund, holder, period) { has_link(named_by, fund, holder) }
+  }
+}
+
+// `funds` has each linked fund that holds for this holder on the day.
+spec fn Links.has_all_over(self, funds: Set<Text>, holder: Str, date: Date) -> Bool {
+  every fund: Text {
+    if has_link(@named_by, fund, holder)
+        and entitlement.holds_for_fund(@papers, fund, holder, date) {
+      funds.has(fund)
+    }
+  }
+}
+
+// On this day, `above` has the goal, and each fund that was reached and holds for one that it has.
+spec fn is_closed_upward(
+  papers: Papers,
+  reached: Set<Text>,
+  above: Set<Text>,
+  goal: Str,
+  date: Date,
+) -> Bool {
+  above.has(goal) and every fund in reached {
+    every holder in above {
+      if entitlement.holds_for_fund(papers, fund, holder, date) { above.has(fund) }
+    }
+  }
+}
+
+proof fn stays_outside(
+  papers: Papers,
+  reached: Set<Text>,
+  above: Set<Text>,
+  fund: Text,
+  goal: Str,
+  date: Date,
+  steps: Int,
+) {
+  require is_closed(papers, reached, goal, date)
+  require is_closed_upward(papers, reached, above, goal, date)
+  require reached.has(fund) and not above.has(fund)
+  claim not leads_within(papers, fund, goal, date, steps)
+  decreases max(steps, 0)
+
+  if steps > 0 and entitlement.holders(papers, fund, date) is some(statement) {
+    prove every holding in statement.funds {
+      not leads_within(papers, holding.code, goal, date, steps - 1)
+    } by {
+      stays_outside(papers, reached, above, holding.code, goal, date, steps - 1)
+    }
+  }
+}
+
+proof fn none_is_above(
+  papers: Papers,
+  reached: Set<Text>,
+  above: Set<Text>,
+  goal: Str,
+  holders: [Holding],
+  date: Date,
+) {
+  require is_closed(papers, reached, goal, date)
+  require is_closed_upward(papers, reached, above, goal, date)
+  require every holding in holders { reached.has(holding.code) and not above.has(holding.code) }
+  claim not lead_back(papers, goal, holders, date)
+
+  prove every holding in holders { not ownership.leads_to(papers, holding.code, goal, date) } by {
+    prove every steps: Steps {
+      not leads_within(papers, holding.code, goal, date, steps.count)
+    } by {
+      stays_outside(papers, reached, above, holding.code, goal, date, steps.count)
+    }
+  }
+}

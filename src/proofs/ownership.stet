@@ -46,7 +46,7 @@ pub proof fn leads_further(papers: Papers, top: Str, fund: Str, holder: Str, dat
   }
 }
 
-proof fn leads_from_above(papers: Papers, fund: Str, holder: Str, goal: Str, date: Date) {
+pub proof fn leads_from_above(papers: Papers, fund: Str, holder: Str, goal: Str, date: Date) {
   require entitlement.holds_for_fund(papers, fund, holder, date)
     and leads_to(papers, holder, goal, date)
   claim leads_to(papers, fund, goal, date)

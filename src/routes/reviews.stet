@@ -15,10 +15,14 @@ import ./paper_view { PaperView }
 
 pub fn add_routes(edit router: http.Router<Text>) {
   router.read("GET /papers", list)
-  router.write("POST /papers/:id/validate", validate)
-  router.write("POST /papers/:id/approve", approve)
   router.write("POST /papers/:id/return", send_back)
   router.write("POST /papers/:id/revoke", revoke)
+
+  // These search for a circle, so they get as long as a statement's submission does.
+  router.with(http.Options { cpu: 2s }, group => {
+    group.write("POST /papers/:id/validate", validate)
+    group.write("POST /papers/:id/approve", approve)
+  })
 }
 
 data Queue is http.Query { status: Status = :submitted }
