@@ -3,7 +3,7 @@ part proofs/breakdown
 
 import time { Date }
 import ./entitlement
-import ./evidence { Papers }
+import ./evidence { Papers, Snapshot }
 import ./money { Amount }
 import ./rates { Percent, Rates }
 import ./statement { Holding, Statement, max_holders }
@@ -48,14 +48,19 @@ pub fn work_out(papers: Papers, rates: Rates, dividend: Dividend) -> List<Line> 
   // The harm from the other side: whatever papers there are, nobody bears more than the default.
   claim every line in result { line.percent <= rates.default }
 
-  var room = max_holdings
-  follow(Facts { papers, rates, dividend }, Branch {}, dividend.fund, dividend.gross, edit room)
+  facts = Facts { papers, rates, dividend }
+  var in_force = Snapshot(papers, dividend.date), room = max_holdings
+  follow(facts, edit in_force, Branch {}, dividend.fund, dividend.gross, edit room)
 }
 
 data Facts { papers: read Papers, rates: read Rates, dividend: read Dividend }
 
 spec fn Facts.justify(self, line: Line) -> Bool {
   entitlement.is_justified(@papers, @rates, @dividend, line)
+}
+
+spec fn Facts.agree_with(self, in_force: Snapshot) -> Bool {
+  identical(in_force.papers, @papers) and in_force.date == @dividend.date
 }
 
 data Branch { funds: List<Text> = [], first_uncertified: Text? = none }
@@ -70,18 +75,21 @@ spec fn Branch.is_true_to(self, facts: Facts) -> Bool {
   }
 }
 
-fn Branch.extended(self, facts: Facts, fund: Str) -> Branch {
-  claim result.funds == @funds + [fund]
-  claim if @is_true_to(facts) { result.is_true_to(facts) }
-
-  is_certified = evidence.certificate_on(facts.papers, fund, none, facts.dividend.date) is not none
+fn Branch.extended(self, fund: Str, is_certified: Bool) -> Branch {
   uncertified: Text? = if is_certified { none } else { fund }
   Branch { funds: @funds + [fund], first_uncertified: @first_uncertified else uncertified }
 }
 
 // Returns the lines for what `fund` receives. `room` is how many more holdings may be followed.
-fn follow(facts: Facts, above: Branch, fund: Str, gross: Amount, edit room: Int) -> List<Line> {
-  proved require above.is_true_to(facts)
+fn follow(
+  facts: Facts,
+  edit in_force: Snapshot,
+  above: Branch,
+  fund: Str,
+  gross: Amount,
+  edit room: Int,
+) -> List<Line> {
+  proved require facts.agree_with(in_force) and above.is_true_to(facts)
   proved require entitlement.is_branch(
     facts.papers,
     facts.dividend.fund,
@@ -96,12 +104,13 @@ fn follow(facts: Facts, above: Branch, fund: Str, gross: Amount, edit room: Int)
   claim entitlement.has_no_repeats(result)
   claim room >= old room - facts.holdings_below(fund, above.funds.size)
   claim if is_cut_short(result) { facts.holdings_below(fund, above.funds.size) > old room }
+  claim facts.agree_with(in_force)
   claim terminates
   decreases max(max_layers - above.funds.size, 0)
 
-  branch = above.extended(facts, fund)
-  statement = evidence.statement_on(facts.papers, fund, facts.dividend.date)
-    else return [at_default(facts, branch, none, gross, :no_statement)]
+  branch = above.extended(fund, is_certified: in_force.residence(fund, none) is not none)
+  statement =
+    in_force.statement(fund) else return [at_default(facts, branch, none, gross, :no_statement)]
 
   holdings = statement.funds.size + statement.owners.size
   if branch.funds.size > max_layers or holdings > room {
@@ -116,6 +125,7 @@ fn follow(facts: Facts, above: Branch, fund: Str, gross: Amount, edit room: Int)
   spec depth = branch.funds.size
   for i, holding in statement.funds {
     invariant lines.sum(line => line.gross) == shares.funds[..i].sum()
+    invariant facts.agree_with(in_force)
     invariant every line in lines { facts.justify(line) }
     invariant has_funds(lines, branch.funds, statement.funds, i)
     invariant are_below(lines, branch.funds, statement.funds, i)
@@ -127,7 +137,7 @@ fn follow(facts: Facts, above: Branch, fund: Str, gross: Amount, edit room: Int)
     }
 
     // allow(deep-input): it stops after `max_layers`.
-    below = follow(facts, branch, holding.code, shares.funds[i], edit room)
+    below = follow(facts, edit in_force, branch, holding.code, shares.funds[i], edit room)
     proof joined_is_complete(papers, lines, below, date, depth + 1)
     proof fund_is_added(lines, below, branch.funds, statement.funds, i)
     lines.append(below)
@@ -135,6 +145,7 @@ fn follow(facts: Facts, above: Branch, fund: Str, gross: Amount, edit room: Int)
 
   for i, holding in statement.owners {
     invariant lines.sum(line => line.gross) == shares.funds.sum() + shares.owners[..i].sum()
+    invariant facts.agree_with(in_force)
     invariant every line in lines { facts.justify(line) }
     invariant has_funds(lines, branch.funds, statement.funds, statement.funds.size)
     invariant has_owners(lines, branch.funds, statement.owners, i)
@@ -145,7 +156,7 @@ fn follow(facts: Facts, above: Branch, fund: Str, gross: Amount, edit room: Int)
       holdings + facts.holdings_under(statement.funds, depth) > old room
     }
 
-    line = owner_line(facts, branch, holding.code, shares.owners[i])
+    line = owner_line(facts, edit in_force, branch, holding.code, shares.owners[i])
     proof joined_is_complete(papers, lines, [line], date, depth + 1)
     proof owner_is_added(lines, line, branch.funds, statement, i)
     lines.push(line)
@@ -194,12 +205,18 @@ fn share_out(statement: Statement, gross: Amount) -> Shares {
   }
 }
 
-fn owner_line(facts: Facts, branch: Branch, owner: Code, gross: Amount) -> Line {
-  proved require branch.is_true_to(facts)
+fn owner_line(
+  facts: Facts,
+  edit in_force: Snapshot,
+  branch: Branch,
+  owner: Code,
+  gross: Amount,
+) -> Line {
+  proved require facts.agree_with(in_force) and branch.is_true_to(facts)
   proved require branch.funds.last() is some(last)
     and entitlement.holds_for_owner(facts.papers, last, owner, facts.dividend.date)
   claim result.branch == branch.funds and result.owner == some(owner) and result.gross == gross
-  claim not entitlement.is_unsplit(result)
+  claim not entitlement.is_unsplit(result) and facts.agree_with(in_force)
   claim entitlement.is_right(facts.papers, facts.rates, result, facts.dividend.date)
 
   if branch.first_uncertified is some(fund) {
@@ -207,11 +224,11 @@ fn owner_line(facts: Facts, branch: Branch, owner: Code, gross: Amount) -> Line 
   }
 
   fund = branch.funds.last() else panic("a branch has a fund")
-  certificate = evidence.certificate_on(facts.papers, fund, owner, facts.dividend.date)
+  country = in_force.residence(fund, owner)
     else return at_default(facts, branch, owner, gross, :no_owner_certificate)
-  percent = facts.rates.reduced.get(certificate.country)
-    else return at_default(facts, branch, owner, gross, :no_reduced_rate(certificate.country))
-  taxed(branch, owner, gross, percent, :reduced(certificate.country))
+  percent = facts.rates.reduced.get(country)
+    else return at_default(facts, branch, owner, gross, :no_reduced_rate(country))
+  taxed(branch, owner, gross, percent, :reduced(country))
 }
 
 fn at_default(facts: Facts, branch: Branch, owner: Text?, gross: Amount, basis: Basis) -> Line {

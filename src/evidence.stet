@@ -4,7 +4,7 @@ import server/store
 import ./entitlement
 import ./paper { Certificate, Kind, Paper }
 import ./statement { Statement }
-import ./terms { Code, Period }
+import ./terms { Code, Country, Period }
 
 // A paper's key is its id, so they're in the order in which they were submitted.
 pub type Papers = store.Table<Text, Paper, store.InMemory, PaperIndexes>
@@ -78,7 +78,7 @@ fn in_force(papers: Papers, subject: Subject, date: Date) -> Paper? {
 }
 
 // The certificate of one of a fund's owners, or with none, of the fund itself.
-pub fn certificate_on(papers: Papers, fund: Str, owner: Code?, date: Date) -> Certificate? {
+fn certificate_on(papers: Papers, fund: Str, owner: Code?, date: Date) -> Certificate? {
   claim result?.country == entitlement.residence(papers, fund, owner, date)
 
   paper = try in_force(papers, (fund, Kind.certificate.name, owner else ""), date)
@@ -86,12 +86,49 @@ pub fn certificate_on(papers: Papers, fund: Str, owner: Code?, date: Date) -> Ce
   certificate
 }
 
-pub fn statement_on(papers: Papers, fund: Str, date: Date) -> Frozen<Statement>? {
+fn statement_on(papers: Papers, fund: Str, date: Date) -> Frozen<Statement>? {
   claim identical(result?.value, entitlement.holders(papers, fund, date))
 
   paper = try in_force(papers, (fund, Kind.statement.name, ""), date)
   :statement(statement) = paper.content else panic("its subject is a statement's")
   statement
+}
+
+// What's in force on one day. Finding a paper goes through those that came after it, and a fund may
+// be on thousands of a payment's branches, so each answer is kept.
+pub type Snapshot {
+  pub readonly papers: read Papers,
+  pub readonly date: Date,
+  statements: Map<Text, Frozen<Statement>?> = Map(),
+  residences: Map<(Text, Text?), Country?> = Map(),
+}
+  claim every fund, found in @statements {
+    identical(found?.value, entitlement.holders(@papers, fund, @date))
+  }
+
+  claim every whose, found in @residences {
+    found == entitlement.residence(@papers, whose.0, whose.1, @date)
+  }
+
+pub fn Snapshot.new(papers: Papers, date: Date) -> Snapshot { Snapshot { papers, date } }
+
+pub fn Snapshot.statement(edit self, fund: Str) -> Frozen<Statement>? {
+  claim identical(result?.value, entitlement.holders(@papers, fund, @date))
+
+  if @statements.get(fund) is some(known) { return known }
+  found = statement_on(@papers, fund, @date)
+  @statements[fund] = found
+  found
+}
+
+// The country on the certificate of one of a fund's owners, or with none, of the fund itself.
+pub fn Snapshot.residence(edit self, fund: Str, owner: Code?) -> Country? {
+  claim result == entitlement.residence(@papers, fund, owner, @date)
+
+  if @residences.get((fund, owner)) is some(known) { return known }
+  found = certificate_on(@papers, fund, owner, @date)?.country
+  @residences[(fund, owner)] = found
+  found
 }
 
 // A fund's approved statements, newest first. `statement_on` reads them from the table again at
