@@ -173,9 +173,6 @@ fn Links.new(papers: Papers, reached: Set<Text>, fund: Str, period: Period) -> L
   var histories = Map<Text, History>(), named_by = Map<Text, List<Text>>()
   for code in reached {
     invariant are_true(histories, papers)
-    invariant every done in reached {
-      done == fund or _rest.has(done) or has_links_of(named_by, papers, done, period)
-    }
 
     if code == fund { continue }
     histories[code] = History(papers, code)

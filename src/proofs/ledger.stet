@@ -78,6 +78,8 @@ proof fn owner_is_corrected(was: [Line], now: [Line], branch: [Text], owner: Tex
 
   one_line_has_all(was, now, branch, owner)
   one_line_has_all(now, was, branch, owner)
+
+  // The owner's old line can only be matched by their new one.
   if line_for(was, branch, owner) is some(line) { posting_is_on_its_line(now, line) }
 
   // It works both ways, so the owner's old line is canceled just when the new one differs.
