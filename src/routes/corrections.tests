@@ -1,5 +1,7 @@
+import json
 import tasks
 import server/scenarios { wait }
+import ../samples { holdings }
 import ../scenes { Bank, add_fund, certificate, dividend, open_bank, statement, with_server }
 
 with scenarios
@@ -107,6 +109,36 @@ test "a paper that moves no money makes no correction, but the breakdown says wh
     expect bank.tax_changes("P1").is_empty()
     expect bank.settled("P1").text_at("lines.0.basis") == "no_reduced_rate"
   })
+}
+
+test "a fund that was left unsplit is split once another makes room" {
+  with_server(() => {
+    (bank, gamma) = (open_bank(), add_fund("GAMMA"))
+    for sent in [
+      bank.alpha.post("/funds/ALPHA/statements", statement([("BETA", 50), ("GAMMA", 50)])),
+      bank.beta.post("/funds/BETA/statements", crowded_statement(19_998)),
+      gamma.post("/funds/GAMMA/statements", statement([], [("GIL", 100)])),
+    ] {
+      _ = bank.accept(sent)
+    }
+
+    bank.pay("P1")
+    expect gamma.get("/funds/GAMMA/payments/P1").text_at("lines.0.basis") == "too_many_branches"
+
+    _ = bank.accept(bank.beta.post("/funds/BETA/statements", statement([], [("BO", 100)])))
+    wait(10s)
+    expect gamma.get("/funds/GAMMA/payments/P1").text_at("lines.0.owner") == "GIL"
+  })
+}
+
+fn crowded_statement(owners: Int) -> Text {
+  codes = List.filled_by(owners, i => "N{i}")
+  json.object()
+    .put("total_units", owners)
+    .put("owners", holdings(codes.map(code => (code[..], 1))))
+    .put("from", "2027-01-01")
+    .put("through", "2027-12-31")
+    .finish()
 }
 
 test "a rate table that's backdated corrects the payments from its first day" {
