@@ -3,21 +3,38 @@
 ## Open questions
 SPEC.md is a short brief, so these were decided without the owner. The answer in force follows each.
 
+- **Should an owner with complete papers lose relief because a payment is large?** They do, past
+  20,000 holdings. A fund with 20,000 owners is never split if it's held through another fund, and one
+  fund's growth can take relief from another's owners. No late paper mends that. The alternative is to
+  work out and save a payment in parts.
+- **How much may one fund store?** Up to its daily quota, without any analyst's say, and papers stay
+  in memory for good. The largest 500 statements take about 670 MB. When memory runs short, every
+  fund's writes get 507 until the server is given more. The alternatives are a quota on holders that
+  nobody has reviewed, and keeping papers on disk.
+- **Can one admin grant relief alone?** Yes. They can use their own invitations to be an agent and
+  both analysts, and they set the rates. The alternative is to have a second admin confirm both.
 - **Does a fund need a residence certificate too, or only the owner?** Every fund on the branch needs
   one, including the fund that the bank pays. The owner's country alone chooses the rate.
 - **What if two approved papers cover the same day?** The one that was submitted last counts, on the
   days that it covers, whichever was approved first. That is also how a paper is corrected.
 - **How is tax rounded?** For each owner on each branch, to the nearest minor unit, with a half going
   up. So the total can differ a little from the rate on the whole dividend, and a share of one cent
-  bears no tax at 30%.
+  bears no tax at 30%. Over 20,000 equal owners, $200 bears none, and $2,200 bears $600 and not $660.
 - **What if an approved paper turns out to be false?** One analyst can revoke it. Its days then have
-  no paper until a newer one is approved: the paper that it replaced doesn't come back.
+  no paper until a newer one is approved: the paper that it replaced doesn't come back. One that was
+  submitted before it can still be approved, but has no effect on those days, and nobody is warned.
 - **Can a payment be canceled or changed?** No, so one that's recorded by mistake stays.
+- **Is a fund told of corrections?** No, only the bank is. A fund sees its current part, and if a
+  correction takes it off a payment, it gets 404 for a payment that it could read before.
+- **Should the first breakdown be kept?** Only its total tax is. Its amounts can be worked back from the
+  current lines and the corrections.
 - **Is there a deadline for late papers?** No. A payment of any age is corrected.
 - **May a fund infer anything about another fund's owners?** It never learns who they are. But it sees
   the total tax of each fund that it holds for, and if that fund has one owner, that gives their rate
   and so hints at their country. It also sees `recheck_pending` when any fund on the payment has a
-  paper approved or revoked, and `too_many_branches` when the others' holdings use up the limit.
+  paper approved or revoked, and `too_many_branches` when the others' holdings use up the limit. By
+  naming a fund in a statement, and seeing if that's returned as circular, it learns whether that fund
+  is above it.
 
 ## Rules that must always hold
 1. Nobody gets a reduced rate unless every certificate along their branch is approved and valid on

@@ -80,6 +80,8 @@ An *admin* keeps the people, the funds and the rates. An *analyst* reviews paper
 - Approving or revoking a paper, or setting rates, corrects the payments that it bears on in the
   background, starting five seconds later. Until then they show `"recheck_pending":true`.
 - A statement has at most 20,000 holders. A fund may submit 500 statements and 50,000 certificates a day.
+- The search for a circle reads every approved statement of the funds below. Past a few hundred
+  thousand of those, a statement may be refused with 422 `over_cpu`.
 
 Each line's `basis` says why it has its rate. All but the first bear the default.
 
@@ -117,7 +119,8 @@ version saved.
 - Unless a payment shows `recheck_pending`, its saved lines have the right holders, shares, rates and
   tax for the papers and tables as they are now, and the bank is shown those (src/freshness.stet).
   This rests on one rule that's only checked at run time: a recheck doesn't end before it has reached
-  each of its payments. That a recheck does end is only tested.
+  each of its payments. That a recheck does end is only tested, and so is that a fund which was left
+  as `too_many_branches` is split once there's room.
 - A correction cancels only lines of the breakdown before it, and issues only lines of the one after.
   The first breakdown with its corrections gives each owner's current gross amount and tax, on each
   branch (src/ledger.stet). No correction is rewritten or removed.
@@ -142,7 +145,10 @@ and a correction issues as much as it cancels.
 - Against a plain model, with races, crashes and disk faults in simulation: that valid requests are
   accepted and saved as they were sent, and that rechecks finish.
 - By examples and the access test: who may call each route, the totals that a fund sees, that a
-  circle is reported on its first day, a correction's `causes`, and the JSON.
+  circle is reported on its first day, and the JSON.
+- With rechecks in any order: that a correction's `causes` has the papers that moved its money.
+- On long histories and many funds: that a breakdown and the search for a circle take time in
+  proportion to the papers.
 - In two worlds that differ in one fund's owners: that other funds are sent the same bytes by every
   route, including writes and refusals. Timing isn't compared, and NOTES.md says what a fund can infer.
 - test/run.stet takes the largest payment through the built server.
