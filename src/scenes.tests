@@ -67,6 +67,17 @@ pub fn statement(
     .finish()
 }
 
+// The body of a statement for 2027, whose owners have a unit each.
+pub fn crowded_statement(owners: Int) -> Text {
+  codes = List.filled_by(owners, i => "N{i}")
+  json.object()
+    .put("total_units", owners)
+    .put("owners", holdings(codes.map(code => (code[..], 1))))
+    .put("from", "2027-01-01")
+    .put("through", "2027-12-31")
+    .finish()
+}
+
 // The body of a payment from the US.
 pub fn dividend(
   reference: Str,
@@ -110,9 +121,8 @@ pub fn Bank.settled(self, reference: Str) -> Reply {
   @val.get("/payments/{reference}")
 }
 
-// ALPHA holds 40% for Ann and 60% for BETA, which holds all of that for Bo. The only paper that's
-// missing is Bo's certificate.
-pub fn open_bank() -> Bank {
+// Each fund has its own certificate, and there are no other papers.
+pub fn new_bank() -> Bank {
   (alpha, beta) = (add_fund("ALPHA"), add_fund("BETA"))
   bank = Bank {
     admin: log_in("admin"),
@@ -125,10 +135,18 @@ pub fn open_bank() -> Bank {
   rates = `{"default_percent":30,"reduced_percent":{"DE":15,"GB":10}}`
   expect bank.admin.put("/rates/US/2027-01-01", rates).status() == 200
 
-  _ = bank.accept(alpha.post("/funds/ALPHA/statements", statement([("BETA", 60)], [("ANN", 40)])))
   _ = bank.accept(alpha.post("/funds/ALPHA/certificates", certificate(none, "LU")))
+  _ = bank.accept(beta.post("/funds/BETA/certificates", certificate(none, "IE")))
+  bank
+}
+
+// ALPHA holds 40% for Ann and 60% for BETA, which holds all of that for Bo. The only paper that's
+// missing is Bo's certificate.
+pub fn open_bank() -> Bank {
+  bank = new_bank()
+  Bank { alpha, beta, .. } = bank
+  _ = bank.accept(alpha.post("/funds/ALPHA/statements", statement([("BETA", 60)], [("ANN", 40)])))
   _ = bank.accept(alpha.post("/funds/ALPHA/certificates", certificate("ANN", "DE")))
   _ = bank.accept(beta.post("/funds/BETA/statements", statement([], [("BO", 100)])))
-  _ = bank.accept(beta.post("/funds/BETA/certificates", certificate(none, "IE")))
   bank
 }

@@ -1,8 +1,9 @@
-import json
 import tasks
 import server/scenarios { wait }
-import ../samples { holdings }
-import ../scenes { Bank, add_fund, certificate, dividend, open_bank, statement, with_server }
+import ../scenes {
+  Bank, add_fund, certificate, crowded_statement, dividend, new_bank, open_bank, statement,
+  with_server,
+}
 
 with scenarios
 
@@ -111,6 +112,28 @@ test "a paper that moves no money makes no correction, but the breakdown says wh
   })
 }
 
+test "an owner keeps her relief when another fund's large statement is approved" {
+  with_server(() => {
+    (bank, gamma) = (new_bank(), add_fund("GAMMA"))
+    for sent in [
+      bank.alpha.post("/funds/ALPHA/statements", statement([("BETA", 50), ("GAMMA", 50)])),
+      gamma.post("/funds/GAMMA/statements", statement([], [("ANN", 100)])),
+      gamma.post("/funds/GAMMA/certificates", certificate(none, "IE")),
+      gamma.post("/funds/GAMMA/certificates", certificate("ANN", "DE")),
+    ] {
+      _ = bank.accept(sent)
+    }
+
+    expect bank.val.post("/payments", dividend("P1", gross: 2_000_000)).int_at("tax") == 450_000
+
+    _ = bank.accept(bank.beta.post("/funds/BETA/statements", crowded_statement(19_998)))
+    wait(10s)
+    part = gamma.get("/funds/GAMMA/payments/P1")
+    expect part.int_at("lines.0.tax") == 150_000 and part.text_at("lines.0.basis") == "reduced"
+    expect bank.tax_changes("P1") == [-30] and bank.settled("P1").int_at("tax") == 449_970
+  })
+}
+
 test "a fund that was left unsplit is split once another makes room" {
   with_server(() => {
     (bank, gamma) = (open_bank(), add_fund("GAMMA"))
@@ -129,16 +152,6 @@ test "a fund that was left unsplit is split once another makes room" {
     wait(10s)
     expect gamma.get("/funds/GAMMA/payments/P1").text_at("lines.0.owner") == "GIL"
   })
-}
-
-fn crowded_statement(owners: Int) -> Text {
-  codes = List.filled_by(owners, i => "N{i}")
-  json.object()
-    .put("total_units", owners)
-    .put("owners", holdings(codes.map(code => (code[..], 1))))
-    .put("from", "2027-01-01")
-    .put("through", "2027-12-31")
-    .finish()
 }
 
 test "a rate table that's backdated corrects the payments from its first day" {
