@@ -266,7 +266,7 @@ pub spec fn is_split_within_limits(papers: Papers, dividend: Dividend, lines: [L
   opaque
   every line in lines {
     if line.basis is :too_many_branches {
-      line.branch.size > 12 or holdings_below(papers, dividend.fund, 12, dividend.date) > 20_000
+      line.branch.size > 12 or holdings_below(papers, dividend.fund, 12, dividend.date) > 100_000
     }
   }
 }

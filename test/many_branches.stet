@@ -1,0 +1,26 @@
+// The lines take the most room when each has a branch of its own, which ends in a thirteenth fund.
+// Such a payment is corrected twice, so that a list has to hold one large correction after another.
+import ./bank { Bank, check, holders, start, stop }
+
+fn main() {
+  server = start()
+  bank = Bank.open()
+
+  // Each fund holds for all of the next layer, which makes 9 + 10 + 100 + 99,800 holdings.
+  (upper, lower, ends) = (holders("U", 10), holders("L", 10), holders("E", 998))
+  for fund in ends { bank.register(fund.code) }
+  for fund in lower { _ = bank.add_fund(fund.code, ends, []) }
+  for fund in upper { _ = bank.add_fund(fund.code, lower, []) }
+  bank.pay(bank.add_chain(10, upper), 998_000_000_000_000)
+
+  for percent in [35, 40] {
+    bank.set_default(percent)
+    lines = bank.settled().lines
+    check(lines.size == 99_800, "each branch has a line")
+    check(lines.all(line => line.tax == percent * 100_000_000), "each line bears the new rate")
+  }
+
+  sizes = bank.corrections().map(made => (made.canceled.size, made.issued.size))
+  check(sizes == [(99_800, 99_800), (99_800, 99_800)], "every line was corrected twice")
+  stop(server)
+}
