@@ -5,6 +5,7 @@ import server/store
 import ./breakdown { Line }
 import ./entitlement
 import ./ledger
+import ./packing { PackedLine }
 
 // A change to the evidence: a paper that was approved or revoked, or a rate table that was set.
 pub type Cause = paper(PaperCause) | rates(RatesCause)
@@ -17,8 +18,8 @@ pub data Correction {
   payment: Text,
   at: Moment,
   causes: List<Cause>,
-  canceled: List<Line>,
-  issued: List<Line>,
+  canceled: List<PackedLine>,
+  issued: List<PackedLine>,
 }
 
 // By id, so they're in the order in which they were made.
@@ -55,6 +56,6 @@ fn lines_not_in(lines: [Line], others: [Line]) -> List<Line> {
   lines.filter(line => line.gross > 0 and not kept.has(posting(line)))
 }
 
-fn posting(line: Line) -> (List<Text>, Text?, Int, Int) {
+fn posting(line: Line) -> ([Text], Text?, Int, Int) {
   (line.branch, line.owner, line.gross, line.tax)
 }

@@ -42,7 +42,7 @@ pub spec fn has_all_funds(funds: Set<Text>, lines: [Line]) -> Bool {
 
 spec fn is_fresh_or_pending(state: State, reference: Text) -> Bool {
   paid = state.payments.row(reference) else return true
-  lines = state.breakdowns.row(reference) else return false
+  lines = state.saved_lines(reference) else return false
   paid.revision <= state.revision
     and has_all_funds(paid.funds, lines)
     and (is_pending(state.rechecks, paid) or is_current(state.papers, state.rates, paid, lines))
@@ -143,7 +143,7 @@ spec fn saves_only_current(before: State, after: State) -> Bool {
 
 spec fn is_newly_worked_out(state: State, reference: Text) -> Bool {
   state.payments.row(reference) is some(paid)
-    and state.breakdowns.row(reference) is some(lines)
+    and state.saved_lines(reference) is some(lines)
     and paid.revision == state.revision
     and has_all_funds(paid.funds, lines)
     and is_current(state.papers, state.rates, paid, lines)

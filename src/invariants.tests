@@ -5,6 +5,7 @@ import ./rates { Rates }
 import ./state { Fund }
 import ./breakdown { Dividend, Line }
 import ./correction { Cause, Correction, PaperCause, RatesCause }
+import ./packing { pack }
 import ./payment { Payment }
 import ./paper { Circle, Decision }
 
@@ -147,7 +148,7 @@ fn pay(edit state: State, reference: Str, by: Str, lines: [Line]) {
     revision: state.revision,
   })
 
-  state.breakdowns.put(reference, lines)
+  state.breakdowns.put(reference, pack(lines))
 }
 
 fn mark_current(edit state: State, reference: Str) {
@@ -258,7 +259,13 @@ test "a recheck starts at its first payment, keeps its scope, and may end after 
 }
 
 fn corrected(issued: [Line]) -> Correction {
-  Correction { payment: "P1", at: Moment.epoch(), causes: [], canceled: [line(100, 30)], issued }
+  Correction {
+    payment: "P1",
+    at: Moment.epoch(),
+    causes: [],
+    canceled: pack([line(100, 30)]),
+    issued: pack(issued),
+  }
 }
 
 test "the revision never goes back" {
@@ -272,7 +279,7 @@ test "a correction is never rewritten" {
 fn halve_tax(edit state: State) {
   mark_current(edit state, "P1")
   _ = state.payments.update("P1", paid => paid.tax = 15)
-  state.breakdowns.put("P1", [line(100, 15)])
+  state.breakdowns.put("P1", pack([line(100, 15)]))
 }
 
 test "a payment's tax is its first tax plus its corrections" {

@@ -5,6 +5,7 @@ part proofs/ledger
 import ./breakdown { Line }
 import ./correction { Correction }
 import ./entitlement
+import ./packing { unpacked }
 import ./state { State }
 
 // What's booked at the end of one branch, for one owner or for none.
@@ -38,7 +39,7 @@ pub spec fn corrects(canceled: [Line], issued: [Line], was: [Line], now: [Line])
 
 pub spec fn has_no_repeats(state: State) -> Bool {
   every reference: Text {
-    if state.breakdowns.row(reference) is some(lines) { entitlement.has_no_repeats(lines) }
+    if state.saved_lines(reference) is some(lines) { entitlement.has_no_repeats(lines) }
   }
 }
 
@@ -52,9 +53,9 @@ spec fn added(before: State, after: State, id: Text) -> Correction? {
 spec fn corrections_are_exact(before: State, after: State) -> Bool {
   every id: Text {
     if added(before, after, id) is some(made) {
-      before.breakdowns.row(made.payment) is some(was)
-        and after.breakdowns.row(made.payment) is some(now)
-        and corrects(made.canceled, made.issued, was, now)
+      before.saved_lines(made.payment) is some(was)
+        and after.saved_lines(made.payment) is some(now)
+        and corrects(unpacked(made.canceled), unpacked(made.issued), was, now)
         and every other: Text {
           if added(before, after, other)?.payment == some(made.payment) { other == id }
         }
@@ -64,8 +65,8 @@ spec fn corrections_are_exact(before: State, after: State) -> Bool {
 
 spec fn money_moves_by_correction(before: State, after: State) -> Bool {
   every reference: Text {
-    if before.breakdowns.row(reference) is some(was) {
-      after.breakdowns.row(reference) is some(now)
+    if before.saved_lines(reference) is some(was) {
+      after.saved_lines(reference) is some(now)
         and (identical(was, now)
           or corrects([], [], was, now)
           or any id: Text { added(before, after, id)?.payment == some(reference) })

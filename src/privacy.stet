@@ -2,6 +2,7 @@
 // doesn't depend on who another fund's owners are. Nothing calls this code.
 import error
 import ./breakdown { Line }
+import ./packing
 import ./paper { Paper }
 import ./routes/fund_payments
 import ./routes/submissions
@@ -44,13 +45,14 @@ pub fn others_owners_are_hidden(
 ) -> ProofOnly<Bool> fails nothing {
   claim result
 
-  var lines = state.breakdowns.get(reference) else return proof_only(true)
+  if not state.breakdowns.has(reference) { return proof_only(true) }
+  var lines = state.lines_of(reference)
   line = lines.get(at) else return proof_only(true)
   if line.branch.last() == fund { return proof_only(true) }
   paper = outcome(() => submissions.paper_of(state, fund, asked))
   part = outcome(() => fund_payments.visible_to(state, fund, asked))
   lines[at] = Line { ..line, owner: other.owner, percent: other.percent, basis: other.basis }
-  state.breakdowns.put(reference, lines)
+  state.breakdowns.put(reference, packing.pack(lines))
   paper_after = outcome(() => submissions.paper_of(state, fund, asked))
   part_after = outcome(() => fund_payments.visible_to(state, fund, asked))
   proof_only(identical(paper, paper_after) and identical(part, part_after))

@@ -6,6 +6,7 @@ import server/store
 import ./breakdown
 import ./correction { Cause, Correction }
 import ./freshness
+import ./packing
 import ./payment { Payment }
 import ./rates
 import ./state { State }
@@ -142,11 +143,11 @@ fn rework(edit state: State, edit tx: Tx, reference: Str, paid: Payment) {
       payment: reference,
       at: tx.now,
       causes,
-      canceled,
-      issued,
+      canceled: packing.pack(canceled),
+      issued: packing.pack(issued),
     })
   }
 
   state.payments.put(reference, reworked)
-  if lines != was { state.breakdowns.put(reference, lines) }
+  if lines != was { state.breakdowns.put(reference, packing.pack(lines)) }
 }

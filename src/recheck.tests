@@ -31,7 +31,7 @@ fn Bank.opened() -> Bank {
   var bank = Bank {}
   bank.state.rates.put(("US", day(0)), table())
   for on in 0..3 {
-    bank.state.breakdowns.put("{on}", bank.right_lines(on))
+    bank.state.breakdowns.put("{on}", packing.pack(bank.right_lines(on)))
     bank.state.payments.put("{on}", Payment {
       dividend: dividend_on(on),
       country: "US",

@@ -8,6 +8,7 @@ import ./freshness
 import ./invariants
 import ./ledger
 import ./ownership
+import ./packing { PackedLine }
 import ./payment { Payments }
 import ./rates { RateTables }
 import ./recheck { Rechecks }
@@ -28,7 +29,7 @@ pub type State {
   pub papers: Papers = store.Table(),
   pub rates: RateTables = store.Table(),
   pub payments: Payments = store.Table(),
-  pub breakdowns: store.Table<Text, List<Line>, store.OnDisk> = store.Table(),  // by payment
+  pub breakdowns: store.Table<Text, List<PackedLine>, store.OnDisk> = store.Table(),  // by payment
   pub corrections: Corrections = store.Table(),
   pub rechecks: Rechecks = store.Table(),
   pub revision: Int = 0,  // How many times the evidence has changed.
@@ -46,9 +47,15 @@ pub fn State.is_agent(self, member_id: Str, fund: Str) -> Bool {
   @positions.get(member_id) is some(:agent(own)) and own == fund
 }
 
+pub spec fn State.saved_lines(self, reference: Str) -> [Line]? {
+  packing.unpacked(try @breakdowns.row(reference))
+}
+
 // The current breakdown of a payment that exists.
 pub fn State.lines_of(self, reference: Str) -> List<Line> {
-  @breakdowns.get(reference) else panic("a payment is saved with its breakdown")
+  claim @saved_lines(reference) is some(saved) and identical(result, saved)
+
+  packing.unpack(@breakdowns.get(reference) else panic("a payment is saved with its breakdown"))
 }
 
 pub State is saved_state.Stored {

@@ -110,7 +110,7 @@ proof fn payment_stays_fresh(before: State, after: State, reference: Text) {
 
   if not is_newly_worked_out(after, reference)
       and before.payments.row(reference) is some(paid)
-      and before.breakdowns.row(reference) is some(lines) {
+      and before.saved_lines(reference) is some(lines) {
     // Otherwise it has a recheck pending, which is an old one that can't have ended or the new one.
     if not is_pending(before.rechecks, paid) and is_spared(before, after, paid) {
       still_current(before, after, paid, lines)

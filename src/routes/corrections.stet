@@ -3,9 +3,11 @@ import error
 import json { Json }
 import server/http { Request }
 import server/jobs
+import server/store
 import server/verbs { Verbs }
 import ../access { Banker }
 import ../correction { Cause, Correction }
+import ../packing
 import ../recheck
 import ../state { database }
 import ../terms { Code }
@@ -42,9 +44,14 @@ fn CorrectionView.new(id: Str, made: Correction) -> CorrectionView {
     causes: made.causes,
     tax_change: made.tax_change(),
     net_change: -made.tax_change(),
-    canceled: made.canceled.map(line => LineView(line)),
-    issued: made.issued.map(line => LineView(line)),
+    canceled: packing.unpack(made.canceled).map(line => LineView(line)),
+    issued: packing.unpack(made.issued).map(line => LineView(line)),
   }
+}
+
+// Filling a page reads a row past its end, so corrections stay packed until it's full.
+fn shown(page: store.Page<(Text, Correction)>) -> Page<CorrectionView> {
+  Page { items: page.items.map(((id, made)) => CorrectionView(id, made)), next: page.next }
 }
 
 // `after` is the id of the last correction that the reader has booked.
@@ -53,7 +60,7 @@ data Since is http.Query { after: Text = "" }
 fn list(_: Banker, request: Request, since: Since, paging: Paging) -> Page<CorrectionView> {
   database.read(request, state => {
     all = state.corrections.all().after(since.after)
-    Page(all.page(paging.from, paging.limit, (id, made) => CorrectionView(id, made)))
+    shown(all.page(paging.from, paging.limit, (id, made) => (id, made)))
   })
 }
 
@@ -66,6 +73,6 @@ fn list_for_payment(
   database.read(request, state => {
     if not state.payments.has(reference) { fail error.not_found() }
     own = state.corrections.all_with_key(it => it.payment, reference)
-    Page(own.page(paging.from, paging.limit, (id, made) => CorrectionView(id, made)))
+    shown(own.page(paging.from, paging.limit, (id, made) => (id, made)))
   })
 }

@@ -8,6 +8,7 @@ import ../access { Analyst, Banker }
 import ../breakdown { Dividend }
 import ../freshness
 import ../money { Amount }
+import ../packing
 import ../paper { Signature }
 import ../payment { Payment }
 import ../rates
@@ -99,7 +100,7 @@ fn record(analyst: Analyst, request: Request, new: NewPayment) -> Response {
     }
 
     state.payments.insert(new.reference, paid)
-    state.breakdowns.insert(new.reference, lines)
+    state.breakdowns.insert(new.reference, packing.pack(lines))
     Created(PaymentView(state, new.reference, paid)).respond()
   })
 }
@@ -123,7 +124,7 @@ fn PaymentView.in_full(state: State, reference: Str) -> PaymentView {
   // Unless the reply says that a recheck is pending, its lines are right for today's evidence.
   claim if succeeds and freshness.is_fresh(state) and not result.recheck_pending {
     state.payments.row(reference) is some(paid)
-      and state.breakdowns.row(reference) is some(lines)
+      and state.saved_lines(reference) is some(lines)
       and freshness.is_current(state.papers, state.rates, paid, lines)
       and result.lines is some(views)
       and views.size == lines.size
