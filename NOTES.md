@@ -3,10 +3,6 @@
 ## Open questions
 SPEC.md is a short brief, so these were decided without the owner. The answer in force follows each.
 
-- **Should an owner with complete papers lose relief because a payment is large?** They do, past
-  20,000 holdings. A fund with 20,000 owners is never split if it's held through another fund, and one
-  fund's growth can take relief from another's owners. No late paper mends that. The alternative is to
-  work out and save a payment in parts.
 - **How much may one fund store?** Up to its daily quota, without any analyst's say, and papers stay
   in memory for good. The largest 500 statements take about 670 MB. When memory runs short, every
   fund's writes get 507 until the server is given more. The alternatives are a quota on holders that
@@ -46,6 +42,8 @@ SPEC.md is a short brief, so these were decided without the owner. The answer in
 5. A late paper corrects every payment that it bears on, once. Corrections add up to the difference
    from the first breakdown, and are never rewritten.
 6. A fund sees and submits only its own papers, and is never shown another fund's owners.
+7. Within 12 layers and 100,000 holdings, no owner loses relief because a payment is large, and every
+   payment that's recorded can be read and corrected.
 
 ## Other rules
 - A fund's amount is split by units. Shares are rounded down, and what's left goes to those that lost
@@ -67,5 +65,6 @@ SPEC.md is a short brief, so these were decided without the owner. The answer in
   date, and for its country or a fund that was on it or now is. That includes any that moved no money.
   A paper that was approved earlier, while its fund wasn't on the payment, may be left out.
 - A rate table can be replaced but not removed, and no reduced rate may be over its default.
-- A payment follows funds depth first, in the order of their codes. So at the limit of 20,000
+- A payment follows funds depth first, in the order of their codes. So at the limit of 100,000
   holdings, it's the statements that come later which get `too_many_branches`.
+- A payment that was cut short by the earlier limit of 20,000 holdings stays so until its next recheck.

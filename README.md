@@ -80,6 +80,11 @@ An *admin* keeps the people, the funds and the rates. An *analyst* reviews paper
 - Approving or revoking a paper, or setting rates, corrects the payments that it bears on in the
   background, starting five seconds later. Until then they show `"recheck_pending":true`.
 - A statement has at most 20,000 holders. A fund may submit 500 statements and 50,000 certificates a day.
+- A payment follows up to 12 layers and 100,000 holdings. Each holder on a statement counts once for
+  each branch that reaches that statement.
+- Give the server at least 1 GB of memory (`STET_MEMORY`). The largest correction is 93 MB of JSON, and
+  takes about 550 MB to make or to send. If several are read at once and memory runs short, those
+  reads get 503 or 507, and can be tried again.
 - The search for a circle reads every approved statement of the funds below. Past a few hundred
   thousand of those, a statement may be refused with 422 `over_cpu`.
 
@@ -91,7 +96,7 @@ Each line's `basis` says why it has its rate. All but the first bear the default
 | `no_reduced_rate` | They're complete, but it has none |
 | `no_owner_certificate`, `no_fund_certificate` | The owner, or a fund on the branch, has no certificate in force |
 | `no_statement`, `unallocated` | The fund has no statement in force, or it leaves these units out |
-| `too_many_branches` | The statement is past 12 layers, or past 20,000 holdings for this payment |
+| `too_many_branches` | The statement is past 12 layers, or past 100,000 holdings for this payment |
 
 ## How it's checked
 
@@ -112,7 +117,7 @@ that day, two different accounts signed it, and it isn't revoked.
   lines on one branch. At each layer, a share is less than a minor unit from the exact one. Who gets
   a cent that's left over is only tested.
 - A fund's amount is left unsplit only if it has no statement in force, is past 12 layers, or the
-  payment has over 20,000 holdings. In that last case, which statements are left is only tested.
+  payment has over 100,000 holdings. In that last case, which statements are left is only tested.
 
 **Proved of every route and job,** starting from an empty store. Nothing checks data that an earlier
 version saved.
@@ -151,4 +156,5 @@ and a correction issues as much as it cancels.
   proportion to the papers.
 - In two worlds that differ in one fund's owners: that other funds are sent the same bytes by every
   route, including writes and refusals. Timing isn't compared, and NOTES.md says what a fund can infer.
-- test/run.stet takes the largest payment through the built server.
+- Through the built server, with 1 GB of memory (test/): that the largest payments can be recorded,
+  corrected and read.

@@ -6,12 +6,12 @@ import ./entitlement
 import ./evidence { Papers, Snapshot }
 import ./money { Amount }
 import ./rates { Percent, Rates }
-import ./statement { Holding, Statement, max_holders }
+import ./statement { Holding, Statement }
 import ./terms { Code }
 
 // Branches that part and meet again multiply, so there's a limit on how much is followed.
 pub const max_layers = 12
-pub const max_holdings = max_holders
+pub const max_holdings = 100_000
 
 // `fund` is the one that the bank pays.
 pub data Dividend { fund: Text, date: Date, gross: Amount }

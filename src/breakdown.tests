@@ -107,16 +107,27 @@ test "a fund whose part rounds to nothing still has a line" {
   expect summary(papers) == ["A/B - 0 0 unallocated", "A - 10000 3000 unallocated"]
 }
 
-test "at the limit of 20,000 holdings, only the statement that doesn't fit is left unsplit" {
-  owners = each(19_996, 19_997, 19_998)
-  codes = List.filled_by(owners, i => "N{i}")
-  lines = lines_for([
-    approved("A", statement([("B", 50), ("C", 50)])),
-    approved("B", statement([], codes.map(code => (code[..], 1)), total_units: owners)),
-    approved("C", statement([], [("ANN", 50), ("BO", 50)])),
-  ])
+test "at the limit of 100,000 holdings, only the statement that doesn't fit is left unsplit" {
+  owners = each(19_992, 19_993, 19_994)
+  codes = List.filled_by(20_000, i => "N{i}")
+  held = codes.map(code => (code[..], 1))
+  full = statement([], held, total_units: 20_000)
+  lines = lines_for(
+    ["B1", "B2", "B3", "B4"].map(fund => approved(fund, full)) + [
+      approved("A", statement([
+        ("B1", 10),
+        ("B2", 10),
+        ("B3", 10),
+        ("B4", 10),
+        ("B5", 10),
+        ("C", 50),
+      ])),
+      approved("B5", statement([], held[..owners], total_units: owners)),
+      approved("C", statement([], [("ANN", 50), ("BO", 50)])),
+    ]
+  )
 
   unsplit = lines.filter(line => line.basis is :too_many_branches)
-  expect unsplit.map(line => line.branch.join("/")) == if owners == 19_996 { [] } else { ["A/C"] }
-  expect lines.count(line => line.branch == ["A", "B"]) == owners
+  expect unsplit.map(line => line.branch.join("/")) == if owners == 19_992 { [] } else { ["A/C"] }
+  expect lines.count(line => line.branch == ["A", "B5"]) == owners
 }

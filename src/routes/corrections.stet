@@ -11,7 +11,7 @@ import ../packing
 import ../recheck
 import ../state { database }
 import ../terms { Code }
-import ./line_view { LineView }
+import ./line_view { LineView, room_for_lines }
 import ./paging { Page, Paging }
 
 pub fn add_routes(edit router: http.Router<Text>) {
@@ -19,7 +19,7 @@ pub fn add_routes(edit router: http.Router<Text>) {
     jobs.when_due(database, state => state.rechecks.times(it => it.due), recheck.step)
   })
 
-  router.with(http.Options { cpu: 2s }, group => {
+  router.with(room_for_lines, group => {
     group.read("GET /corrections", list)
     group.read("GET /payments/:reference/corrections", list_for_payment)
   })

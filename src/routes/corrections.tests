@@ -134,23 +134,33 @@ test "an owner keeps her relief when another fund's large statement is approved"
   })
 }
 
-test "a fund that was left unsplit is split once another makes room" {
+// With 19,995 owners in R5, there are 100,000 holdings.
+test "a fund is left unsplit past 100,000 holdings, and is split once another makes room" {
+  set_time_limit(5m)
   with_server(() => {
-    (bank, gamma) = (open_bank(), add_fund("GAMMA"))
-    for sent in [
-      bank.alpha.post("/funds/ALPHA/statements", statement([("BETA", 50), ("GAMMA", 50)])),
-      bank.beta.post("/funds/BETA/statements", crowded_statement(19_998)),
-      gamma.post("/funds/GAMMA/statements", statement([], [("GIL", 100)])),
-    ] {
-      _ = bank.accept(sent)
+    (bank, retail) = (new_bank(), ["R1", "R2", "R3", "R4", "R5"])
+    agents = retail.map(fund => add_fund(fund))
+    _ = bank.accept(
+      bank.alpha.post("/funds/ALPHA/statements", statement(retail.map(fund => (fund, 20))))
+    )
+    for i, fund in retail {
+      owners = if fund == "R5" { 19_995 } else { 20_000 }
+      _ = bank.accept(agents[i].post("/funds/{fund}/statements", crowded_statement(owners)))
     }
 
     bank.pay("P1")
-    expect gamma.get("/funds/GAMMA/payments/P1").text_at("lines.0.basis") == "too_many_branches"
+    paid = bank.val.get("/payments/P1")
+    expect paid.int_at("lines.size") == 99_995 and not paid.body.contains("too_many_branches")
 
-    _ = bank.accept(bank.beta.post("/funds/BETA/statements", statement([], [("BO", 100)])))
+    _ = bank.accept(agents[4].post("/funds/R5/statements", crowded_statement(19_996)))
     wait(10s)
-    expect gamma.get("/funds/GAMMA/payments/P1").text_at("lines.0.owner") == "GIL"
+    expect bank.val.get("/payments/P1").int_at("lines.size") == 80_001
+    part = agents[4].get("/funds/R5/payments/P1")
+    expect part.int_at("lines.size") == 1 and part.text_at("lines.0.basis") == "too_many_branches"
+
+    _ = bank.accept(agents[0].post("/funds/R1/statements", statement([], [("BO", 100)])))
+    wait(10s)
+    expect agents[4].get("/funds/R5/payments/P1").int_at("lines.size") == 19_996
   })
 }
 

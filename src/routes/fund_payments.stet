@@ -12,14 +12,12 @@ import ../payment { Payment }
 import ../recheck
 import ../state { State, database }
 import ../terms { Code }
-import ./line_view { LineView }
+import ./line_view { LineView, room_for_lines }
 import ./paging { Page, Paging }
 
 pub fn add_routes(edit router: http.Router<Text>) {
   router.read("GET /funds/:fund/payments", list)
-  router.with(http.Options { cpu: 2s }, group => {
-    group.read("GET /funds/:fund/payments/:reference", show)
-  })
+  router.with(room_for_lines, group => { group.read("GET /funds/:fund/payments/:reference", show) })
 }
 
 data Heading is Json { reference: Text, date: Date, country: Text, currency: Text }

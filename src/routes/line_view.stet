@@ -1,7 +1,12 @@
 // How a line of a breakdown is shown to the bank.
 import json { Json }
+import server/http
 import ../breakdown { Basis, Line }
 import ../rates { Percent }
+
+// For a route that works out or shows a payment's lines. The largest correction has 200,000 of
+// them, and takes about 550 MB to send.
+pub const room_for_lines = http.Options { cpu: 5s, memory: 768 << 20 }
 
 pub data LineView is Json {
   branch: List<Text>,

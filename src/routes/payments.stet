@@ -15,12 +15,12 @@ import ../rates
 import ../recheck
 import ../state { State, database }
 import ../terms { Code, Country, Currency }
-import ./line_view { LineView }
+import ./line_view { LineView, room_for_lines }
 import ./paging { Page, Paging }
 
 pub fn add_routes(edit router: http.Router<Text>) {
   router.read("GET /payments", list)
-  router.with(http.Options { cpu: 2s }, group => {
+  router.with(room_for_lines, group => {
     group.write("POST /payments", record)
     group.read("GET /payments/:reference", show)
   })
