@@ -1,6 +1,8 @@
 import tasks
-import server/scenarios
-import ../scenes { add_analyst, add_fund, certificate, log_in, statement, with_server }
+import server/scenarios { Reply, kill, start }
+import ../scenes {
+  Bank, add_analyst, add_fund, certificate, dividend, log_in, new_bank, statement, with_server,
+}
 
 with scenarios
 
@@ -93,5 +95,114 @@ test "when both halves of a circle are approved at once, one is returned" {
     }))
 
     expect statuses.sorted() == ["approved", "returned"]
+  })
+}
+
+fn Bank.revoke(self, id: Str) {
+  expect @val.post("/papers/{id}/revoke", `{"reason":"Mistaken"}`).text_at("status") == "revoked"
+}
+
+fn expect_returned(reply: Reply, revoked: Str, on: Str) {
+  expect reply.status() == 200 and reply.text_at("status") == "returned"
+  expect reply.text_at("rejected.reason") == "a later paper was revoked"
+  expect reply.json_at("rejected.revoked")
+    == json.object().put("on", on).put("paper", revoked).finish()
+}
+
+test "a certificate is returned if a later one was revoked, and counts once it's sent again" {
+  with_server(() => {
+    (bank, path) = (new_bank(), "/funds/ALPHA/certificates")
+    _ = bank.accept(bank.alpha.post("/funds/ALPHA/statements", statement([], [("ANN", 100)])))
+    expect bank.val.post("/payments", dividend("P1")).int_at("tax") == 3_000
+    id = bank.alpha.post(path, certificate("ANN", "DE")).text_at("id")
+    mistaken = bank.accept(bank.alpha.post(path, certificate("ANN", "FR")))
+    bank.revoke(mistaken)
+    _ = bank.settled("P1")
+
+    expect_returned(bank.val.post("/papers/{id}/validate", ""), mistaken, "2027-01-01")
+    paid = bank.val.get("/payments/P1")
+    expect paid.int_at("tax") == 3_000 and paid.json_at("recheck_pending") == "false"
+
+    kill()
+    start([])
+    expect_returned(bank.alpha.get("/funds/ALPHA/papers/{id}"), mistaken, "2027-01-01")
+    _ = bank.accept(bank.alpha.post(path, certificate("ANN", "DE")))
+    expect bank.settled("P1").int_at("tax") == 1_500
+    made = bank.val.get("/corrections")
+    expect made.int_at("items.size") == 1 and made.int_at("items.0.tax_change") == -1_500
+  })
+}
+
+// Submits a statement of ALPHA's for June, up to this day, and has it approved.
+fn Bank.accept_june(self, last_day: Int) -> Text {
+  body = statement([], [("BO", 100)], from: "2027-06-01", through: "2027-06-{last_day}")
+  @accept(@alpha.post("/funds/ALPHA/statements", body))
+}
+
+// Submits a statement of ALPHA's for the year, and has Val validate it.
+fn Bank.validate_year(self) -> Text {
+  id = @alpha.post("/funds/ALPHA/statements", statement([("BETA", 100)])).text_at("id")
+  expect @val.post("/papers/{id}/validate", "").text_at("status") == "validated"
+  id
+}
+
+test "a statement is returned at its approval, if a later one for some of its days was revoked" {
+  with_server(() => {
+    bank = new_bank()
+    (id, june) = (bank.validate_year(), bank.accept_june(30))
+    bank.revoke(june)
+    refused = bank.val.post("/papers/{id}/approve", "")
+    expect refused.status() == 403 and refused.text_at("error") == "same_analyst"
+    expect_returned(bank.abe.post("/papers/{id}/approve", ""), june, "2027-06-01")
+  })
+}
+
+test "a revoked statement only stands in the way on days that no later one covers" {
+  last_day = each(20, 30)
+  with_server(() => {
+    bank = new_bank()
+    (id, june) = (bank.validate_year(), bank.accept_june(30))
+    bank.revoke(june)
+    _ = bank.accept_june(last_day)
+    reply = bank.abe.post("/papers/{id}/approve", "")
+    if last_day == 20 {
+      expect_returned(reply, june, "2027-06-21")
+    } else {
+      expect reply.text_at("status") == "approved"
+    }
+  })
+}
+
+test "a statement that's circular too is returned as circular" {
+  with_server(() => {
+    bank = new_bank()
+    id = bank.validate_year()
+    bank.revoke(bank.accept_june(30))
+    _ = bank.accept(bank.beta.post("/funds/BETA/statements", statement([("ALPHA", 100)])))
+    expect bank.abe.post("/papers/{id}/approve", "").json_at("rejected")
+      == `{"reason":"circular ownership","circle":{"holder":"BETA","on":"2027-01-01"}}`
+  })
+}
+
+test "a paper that's approved as a later one is revoked is returned, unless it came first" {
+  with_server(() => {
+    bank = new_bank()
+    (id, june) = (bank.validate_year(), bank.accept_june(30))
+    (approval, revocation) = simulate(
+      only: [],
+      () => tasks.all(
+        () => bank.abe.post("/papers/{id}/approve", ""),
+        () => bank.val.post("/papers/{june}/revoke", `{"reason":"Mistaken"}`),
+      ),
+    )
+
+    if approval.text_at("status") == "approved" {
+      expect approval.text_at("approved.at") <= revocation.text_at("rejected.signed.at")
+    } else {
+      expect_returned(approval, june, "2027-06-01")
+    }
+
+    expect bank.alpha.get("/funds/ALPHA/papers/{id}").text_at("status")
+      == approval.text_at("status")
   })
 }
