@@ -76,6 +76,27 @@ pub spec fn in_force(papers: Papers, fund: Str, topic: Topic, date: Date) -> Pap
   if counts(paper, fund, date) { paper } else { none }
 }
 
+pub spec fn topic_of(paper: Paper) -> Topic {
+  if paper.content is :certificate(certificate) { :residence(certificate.owner) } else { :holders }
+}
+
+// On each of this paper's days, it or another is in force on its topic.
+pub spec fn has_no_gap(papers: Papers, paper: Paper) -> Bool {
+  every date: Date {
+    if paper.period.from <= date <= paper.period.through {
+      in_force(papers, paper.fund, topic_of(paper), date) is not none
+    }
+  }
+}
+
+pub spec fn approvals_leave_no_gap(before: Papers, after: Papers) -> Bool {
+  every id: Text {
+    if after.row(id) is some(now) and now.approved is not none and before.row(id)?.approved is none {
+      has_no_gap(after, now)
+    }
+  }
+}
+
 // The country on the owner's certificate, or with no owner, on the fund's own.
 pub spec fn residence(papers: Papers, fund: Str, owner: Text?, date: Date) -> Text? {
   paper = try in_force(papers, fund, :residence(owner), date)

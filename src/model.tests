@@ -61,6 +61,31 @@ fn Model.is_circular(self, paper: Filed) -> Bool {
   )
 }
 
+fn Says.is_about_same(self, other: Says) -> Bool {
+  match (self, other) {
+    (:resident(whose, _), :resident(others, _)) => whose == others
+    (:holds_for(_), :holds_for(_)) => true
+    else => false
+  }
+}
+
+// Whether, with this paper approved, the last word on one of its days would be a revoked paper's.
+// Papers begin and end on the 15th, so each span is such a day, or the days between two of them.
+fn Model.would_leave_gap(self, at: Int) -> Bool {
+  own = @papers[at]
+  [(1, 1), (1, 2), (2, 2), (2, 3), (3, 3)].any(((first, last)) => {
+    decider = @papers[at + 1..].last_where(paper => {
+      paper.fund == own.fund
+        and paper.says.is_about_same(own.says)
+        and paper.from <= first
+        and last <= paper.through
+        and paper.review is :approved | :revoked
+    })
+
+    own.from <= first and last <= own.through and decider?.review == some(:revoked)
+  })
+}
+
 // A month with a default of 0 has no table of its own.
 fn Model.percent(self, branch: [Fund], owner: Owner?, month: Month) -> Int {
   default = @defaults[..month].last_where(percent => percent > 0) else panic("January has a table")
@@ -196,7 +221,7 @@ fn Model.advance(edit self, bank: Bank, at: Int) {
   } else if paper.review is :waiting {
     _ = bank.val.post("/papers/{paper.id}/validate", "")
     is_approved = bank.abe.post("/papers/{paper.id}/approve", "").status() == 200
-    expect is_approved == not @is_circular(paper)
+    expect is_approved == not (@is_circular(paper) or @would_leave_gap(at))
     @papers[at].review = if is_approved { :approved } else { :returned }
   }
 }
@@ -245,10 +270,15 @@ fn unsent(fund: Fund, says: Says, a: Month, b: Month) -> Filed {
 }
 
 // Every run begins with a payment whose branches part and meet, and whose papers are complete.
+// The first two papers are left waiting, behind later ones that may be revoked.
 fn opening() -> List<Action> {
   var actions: List<Action> = [
     :set_default(1, 30),
     :pay(:alpha, 2, 99_999),
+    :state(:alpha, [0, 10, 0, 20, 20], 1, 3, false),
+    :certify(:alpha, :ann, :gb, 1, 2, false),
+    :certify(:alpha, :ann, :br, 2, 3, true),
+    :advance(2),
     :state(:alpha, [0, 20, 18, 19, 0], 1, 3, true),
     :state(:beta, [0, 0, 16, 7, 20], 1, 3, true),
     :state(:gamma, [0, 0, 0, 20, 13], 1, 3, true),
@@ -270,5 +300,12 @@ test "breakdowns and corrections agree with a plain model" (actions: Actions) wi
     bank = Bank { admin: log_in("admin"), val, abe, alpha: agents[0], beta: agents[1] }
     var model = Model {}
     for action in opening() + actions + [:compare] { model.act(bank, agents, action) }
+
+    // Whatever is still waiting is reviewed last, after all the papers that came later.
+    for at in 0..model.papers.size {
+      if model.papers[at].review is :waiting { model.advance(bank, at) }
+    }
+
+    model.expect_agreement(bank)
   })
 }

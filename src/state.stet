@@ -3,6 +3,7 @@ import server/saved_state { Tx }
 import server/store
 import ./breakdown { Line }
 import ./correction { Corrections }
+import ./entitlement
 import ./evidence { Papers }
 import ./freshness
 import ./invariants
@@ -68,6 +69,9 @@ pub State is saved_state.Stored {
     if not tx.skips_proof {
       // By `safe_change_makes_no_circle`, no fund ever comes to own itself.
       proved require ownership.is_safe_change(before.papers, after.papers)
+
+      // Nobody is told that a paper is approved while one of its days has no paper in force.
+      proved require entitlement.approvals_leave_no_gap(before.papers, after.papers)
 
       // By `safe_change_stays_fresh`, a saved breakdown is right unless a recheck is pending.
       proved require freshness.is_safe_change(before, after)
