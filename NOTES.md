@@ -17,8 +17,7 @@ SPEC.md is a short brief, so these were decided without the owner. The answer in
   up. So the total can differ a little from the rate on the whole dividend, and a share of one cent
   bears no tax at 30%. Over 20,000 equal owners, $200 bears none, and $2,200 bears $600 and not $660.
 - **What if an approved paper turns out to be false?** One analyst can revoke it. Its days then have
-  no paper until a newer one is approved: the paper that it replaced doesn't come back. One that was
-  submitted before it can still be approved, but has no effect on those days, and nobody is warned.
+  no paper until a newer one is approved: the paper that it replaced doesn't come back.
 - **Can a payment be canceled or changed?** No, so one that's recorded by mistake stays.
 - **Is a fund told of corrections?** No, only the bank is. A fund sees its current part, and if a
   correction takes it off a payment, it gets 404 for a payment that it could read before.
@@ -44,6 +43,7 @@ SPEC.md is a short brief, so these were decided without the owner. The answer in
 6. A fund sees and submits only its own papers, and is never shown another fund's owners.
 7. Within 12 layers and 100,000 holdings, no owner loses relief because a payment is large, and every
    payment that's recorded can be read and corrected.
+8. When a paper is approved, each of its days then has a paper in force on its subject.
 
 ## Other rules
 - A fund's amount is split by units. Shares are rounded down, and what's left goes to those that lost
@@ -53,6 +53,8 @@ SPEC.md is a short brief, so these were decided without the owner. The answer in
 - A branch is followed even past a fund that has no certificate, so that its owners are named.
 - A statement is circular if, on any of its days, it and the approved statements lead back to its
   fund. So of two waiting statements that make a circle, the second to be approved is returned.
+- A paper is returned whole, even if a revoked one is in the way on just one of its days. One that's
+  only replaced by a later paper in force is approved, and one that's already approved stays so.
 - Any fund may name any registered fund as a holder, without that fund's consent.
 - A certificate is a record of the paper's details. No scan is stored.
 - A paper that was returned or revoked is final. The fund submits a new one.

@@ -77,6 +77,9 @@ An *admin* keeps the people, the funds and the rates. An *analyst* reviews paper
   Send an `idempotency-key` header to retry a write safely.
 - **Look at a paper's `status` after submitting, validating or approving it.** A circular statement
   comes back with a 2xx, as `returned`, and `rejected.circle` names the holder and the day.
+- Validating or approving also returns a paper if a later one that was revoked would still decide one
+  of its days. `rejected.revoked` has the first such day, `on`, and the revoked `paper`'s id. The fund
+  can submit it again. A statement that's circular too is returned as circular.
 - Approving or revoking a paper, or setting rates, corrects the payments that it bears on in the
   background, starting five seconds later. Until then they show `"recheck_pending":true`.
 - A statement has at most 20,000 holders. A fund may submit 500 statements and 50,000 certificates a day.
@@ -131,6 +134,9 @@ version saved.
   branch (src/ledger.stet). No correction is rewritten or removed.
 - On no day do the statements in force make a fund its own owner (src/ownership.stet). The search for
   circles finds one just when there is one, and the holder and day that it names are on it.
+- When a paper is approved, each of its days then has a paper in force on its subject. The search for
+  a revoked paper in the way finds one just when there is one, and names the first day and the paper
+  that decides it (src/gaps.stet).
 - No paper or payment is removed. What a fund submitted, its signatures and a payment's terms never
   change, and a paper that was returned or revoked is final.
 - Only an admin registers a fund or sets rates.
@@ -152,8 +158,8 @@ and a correction issues as much as it cancels.
 - By examples and the access test: who may call each route, the totals that a fund sees, that a
   circle is reported on its first day, and the JSON.
 - With rechecks in any order: that a correction's `causes` has the papers that moved its money.
-- On long histories and many funds: that a breakdown and the search for a circle take time in
-  proportion to the papers.
+- On long histories and many funds: that a breakdown, and the searches for a circle and for a revoked
+  paper, take time in proportion to the papers.
 - In two worlds that differ in one fund's owners: that other funds are sent the same bytes by every
   route, including writes and refusals. Timing isn't compared, and NOTES.md says what a fund can infer.
 - Through the built server, with 1 GB of memory (test/): that the largest payments can be recorded,

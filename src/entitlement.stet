@@ -89,9 +89,19 @@ pub spec fn has_no_gap(papers: Papers, paper: Paper) -> Bool {
   }
 }
 
+// Even if the paper with this id were approved, a later one that was revoked would decide this day.
+pub spec fn is_gap(papers: Papers, id: Str, paper: Paper, date: Date, revoked: Text) -> Bool {
+  paper.period.from <= date <= paper.period.through
+    and revoked > id
+    and is_latest(papers, revoked, paper.fund, topic_of(paper), date)
+    and papers.row(revoked)?.rejected is not none
+}
+
 pub spec fn approvals_leave_no_gap(before: Papers, after: Papers) -> Bool {
   every id: Text {
-    if after.row(id) is some(now) and now.approved is not none and before.row(id)?.approved is none {
+    if after.row(id) is some(now)
+        and now.approved is not none
+        and before.row(id)?.approved is none {
       has_no_gap(after, now)
     }
   }

@@ -179,6 +179,65 @@ pub fn History.statement_on(self, date: Date) -> Frozen<Statement>? {
   spell.statement
 }
 
+// An approved paper that was submitted after some other on its subject.
+pub data Successor { id: Text, period: Period, is_revoked: Bool }
+
+spec fn Successor.decides(self, papers: Papers, paper: Paper, date: Date) -> Bool {
+  entitlement.is_latest(papers, @id, paper.fund, entitlement.topic_of(paper), date)
+    and @is_revoked == (papers.row(@id)?.rejected is not none)
+}
+
+proof fn same_subject_is_same_topic(a: Paper, b: Paper) {
+  require subject_of(a) == subject_of(b)
+  claim a.fund == b.fund and entitlement.topic_of(a) == entitlement.topic_of(b)
+
+  if a.content is :certificate(first) and b.content is :certificate(second) {
+    if first.owner is some(code) { prove code.size >= 1 }
+    if second.owner is some(code) { prove code.size >= 1 }
+  }
+}
+
+// The successors of the paper with this id, newest first.
+pub fn successors(papers: Papers, id: Str, paper: Paper) -> List<Successor> {
+  claim every date: Date {
+    match result.first_where(later => later.period.covers(date)) {
+      some(later) => later.id > id and later.decides(papers, paper, date)
+      none => every other: Text {
+        if papers.row(other) is some(rival)
+            and entitlement.was_approved(rival, paper.fund, entitlement.topic_of(paper), date) {
+          other <= id
+        }
+      }
+    }
+  }
+
+  subject = subject_of(paper)
+  var found = List<Successor>()
+  for row in papers.all_with_key(it => it.approved, subject).reversed() {
+    invariant every date: Date {
+      match found.first_where(later => later.period.covers(date)) {
+        some(later) => later.id > id and later.decides(papers, paper, date)
+        none => every other: Text {
+          if papers.row(other) is some(rival) and is_candidate(rival, subject, date) {
+            _rest.rows_left().has(other)
+          }
+        }
+      }
+    }
+
+    if row.key() <= id { break }
+    later = row.value()
+    proof same_subject_is_same_topic(later, paper)
+    found.push(Successor {
+      id: row.key(),
+      period: later.period,
+      is_revoked: later.status() is :revoked,
+    })
+  }
+
+  found
+}
+
 pub spec fn is_statement_during(paper: Paper, fund: Str, period: Period) -> Bool {
   paper.fund == fund
     and paper.content is :statement(_)

@@ -5,9 +5,12 @@ import tasks
 import ./breakdown { Dividend }
 import ./circles
 import ./evidence { Papers }
+import ./gaps
 import ./paper { Content, Paper }
 import ./rates { Rates }
-import ./samples { approved, certificate, day, days, statement, submitted, table_of }
+import ./samples {
+  approved, certificate, day, days, revoked, statement, submitted, table_of, validated,
+}
 import ./terms { Period }
 
 const span = 2_000  // days
@@ -76,4 +79,19 @@ test "working out an old payment takes time in proportion to the papers" {
   })
 
   expect lines.size == bank.funds and lines.all(line => line.tax == 15)
+}
+
+test "the search for a gap takes time in proportion to the papers" {
+  (count, content) = (20_000, certificate("ANN", "DE"))
+  waiting = validated("A", content, Period.starting(day(0)))
+
+  // Half of them were revoked. The rest have a day each, and cover those up to the last.
+  step = each(1, 100)
+  mistaken = List.filled_by(count / 2, i => revoked("A", content, days(i * step, count / 2 * step)))
+  mending =
+    List.filled_by(count / 2, i => approved("A", content, days(i * step, (i + 1) * step - 1)))
+  papers = table_of([waiting] + mistaken + mending)
+  limits = tasks.Limits { cpu: :total(20us * count) }
+  gap = tasks.isolated(limits: limits, () => gaps.find(papers, "000000", waiting))
+  expect gap?.on == day(count / 2 * step)
 }

@@ -33,7 +33,10 @@ pub type Remark = Text
 // since their holders are their own business.
 pub data Circle is Json { holder: Text, on: Date }
 
-pub type Rejection = by_analyst(Signature, Remark) | circular(Circle)
+// On this day no paper would be in force, since a later one with this id was revoked.
+pub data Gap is Json { on: Date, paper: Text }
+
+pub type Rejection = by_analyst(Signature, Remark) | circular(Circle) | behind_revoked(Gap)
 
 pub fn Rejection.signature(self) -> Signature? {
   if self is :by_analyst(signed, _) { signed } else { none }
@@ -93,4 +96,10 @@ pub fn Paper.return_as_circular(edit self, circle: Circle) {
   require @status() is :submitted | :validated
 
   @rejected = :circular(circle)
+}
+
+pub fn Paper.return_as_behind_revoked(edit self, gap: Gap) {
+  require @status() is :submitted | :validated
+
+  @rejected = :behind_revoked(gap)
 }

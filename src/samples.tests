@@ -47,6 +47,12 @@ pub fn approved(fund: Str, content: Content, period: Period = days(0, 364)) -> P
   paper
 }
 
+pub fn revoked(fund: Str, content: Content, period: Period = days(0, 364)) -> Paper {
+  var paper = approved(fund, content, period)
+  paper.decide(:revoke("Wrong"), signed("val"))
+  paper
+}
+
 // The papers are given in the order in which they were submitted.
 pub fn table_of(papers: [Paper]) -> Papers {
   var all: Papers = store.Table()

@@ -26,6 +26,10 @@ pub fn Period.starting(from: Date) -> Period {
 
 pub fn Period.covers(self, date: Date) -> Bool { @from <= date <= @through }
 
+pub fn Period.includes(self, other: Period) -> Bool {
+  @from <= other.from and other.through <= @through
+}
+
 pub fn Period.overlaps(self, other: Period) -> Bool {
   @from <= other.through and other.from <= @through
 }

@@ -1,7 +1,7 @@
 // How a paper is shown, both to its fund and to the bank.
 import json { Json }
 import time { Date }
-import ../paper { Certificate, Circle, Kind, Paper, Rejection, Signature, Status }
+import ../paper { Certificate, Circle, Gap, Kind, Paper, Rejection, Signature, Status }
 import ../statement { Statement }
 
 pub data PaperView is Json {
@@ -19,7 +19,12 @@ pub data PaperView is Json {
   rejected: RejectionView?,
 }
 
-pub data RejectionView { reason: Text, signed: Signature? = none, circle: Circle? = none }
+pub data RejectionView {
+  reason: Text,
+  signed: Signature? = none,
+  circle: Circle? = none,
+  revoked: Gap? = none,
+}
 
 pub fn PaperView.new(id: Str, paper: Paper) -> PaperView {
   PaperView {
@@ -48,5 +53,6 @@ fn RejectionView.new(rejection: Rejection) -> RejectionView {
   match rejection {
     :by_analyst(signed, reason) => RejectionView { reason, signed }
     :circular(circle) => RejectionView { reason: "circular ownership", circle }
+    :behind_revoked(gap) => RejectionView { reason: "a later paper was revoked", revoked: gap }
   }
 }

@@ -7,6 +7,7 @@ import ../access { Analyst, Banker }
 import ../circles
 import ../correction { PaperCause }
 import ../evidence { Papers }
+import ../gaps
 import ../paper { Decision, Paper, Refusal, Remark, Signature, Status }
 import ../recheck
 import ../state { database }
@@ -56,7 +57,10 @@ fn review(analyst: Analyst, request: Request, id: Str, decision: Decision) -> Re
   database.write(request, analyst.caller, (state, tx) => {
     stored = error.found(state.papers.get(id))
     signed = Signature { by: tx.user_id, at: tx.now }
-    paper = decided(state.papers, stored, decision, signed) catch refusal { fail to_error(refusal) }
+    paper = decided(state.papers, id, stored, decision, signed) catch refusal {
+      fail to_error(refusal)
+    }
+
     state.papers.put(id, paper)
     if paper.status() is :approved | :revoked {
       recheck.schedule(
@@ -71,14 +75,25 @@ fn review(analyst: Analyst, request: Request, id: Str, decision: Decision) -> Re
   })
 }
 
-// Other statements may have been approved since this one was submitted, so it's checked again at
-// each step forward. If it has become circular, it's returned instead.
-fn decided(papers: Papers, take stored: Paper, decision: Decision, signed: Signature) -> Paper {
+// Other papers may have been approved or revoked since this one was submitted, so it's checked at
+// each step forward. It's returned instead if it has become circular, or would leave a gap.
+fn decided(
+  papers: Papers,
+  id: Str,
+  take stored: Paper,
+  decision: Decision,
+  signed: Signature,
+) -> Paper {
   var paper = stored
   paper.decide(decision, signed)
-  if decision is :validate | :approve and circles.find(papers, paper) is some(circle) {
+  if decision is not :validate | :approve { return paper }
+
+  if circles.find(papers, paper) is some(circle) {
     paper = stored
     paper.return_as_circular(circle)
+  } else if gaps.find(papers, id, paper) is some(gap) {
+    paper = stored
+    paper.return_as_behind_revoked(gap)
   }
 
   paper
