@@ -1,5 +1,8 @@
+import tasks
 import server/scenarios { kill, move_clock, start }
-import ../scenes { add_analyst, add_fund, certificate, log_in, statement, with_server }
+import ../scenes {
+  add_agent, add_analyst, add_fund, certificate, crowded_statement, log_in, statement, with_server,
+}
 
 with scenarios
 
@@ -87,5 +90,52 @@ test "a fund submits at most 500 statements a day" {
 
     move_clock(24h)
     expect alpha.post("/funds/ALPHA/statements", body).status() == 201
+  })
+}
+
+fn is_over_quota(reply: scenarios.Reply) -> Bool {
+  reply.status() == 429 and reply.text_at("error") == "over_quota"
+}
+
+test "a fund's statements list at most 250,000 holders a day, whatever becomes of them" {
+  set_time_limit(120s)
+  with_server(() => {
+    (alpha, beta, val) = (add_fund("ALPHA"), add_fund("BETA"), add_analyst("val"))
+    (path, full) = ("/funds/ALPHA/statements", crowded_statement(20_000))
+    ids = List.filled_by(12, _ => alpha.post(path, full).text_at("id"))
+    expect val.post("/papers/{ids[0]}/return", `{"reason":"No stamp"}`).status() == 200
+    expect is_over_quota(alpha.post(path, crowded_statement(10_001)))
+    expect alpha.post(path, crowded_statement(10_000)).status() == 201
+    expect is_over_quota(alpha.post(path, crowded_statement(1)))
+
+    kill()
+    start([])
+    expect is_over_quota(alpha.post(path, crowded_statement(1)))
+    expect is_over_quota(alpha.post(path, statement([("BETA", 1)])))
+    expect alpha.get("/funds/ALPHA/papers").int_at("items.size") == 13
+    expect alpha.post(path, statement([])).status() == 201
+    expect alpha.post("/funds/ALPHA/certificates", certificate("ANN", "DE")).status() == 201
+    expect beta.post("/funds/BETA/statements", full).status() == 201
+
+    move_clock(24h)
+    expect alpha.post(path, full).status() == 201
+  })
+}
+
+test "when two agents race for the last of a day's holders, one gets them" {
+  set_time_limit(120s)
+  with_server(() => {
+    agents = [add_fund("ALPHA"), add_agent("ALPHA", "amy")]
+    (path, full) = ("/funds/ALPHA/statements", crowded_statement(20_000))
+    for _ in 0..12 { expect agents[0].post(path, full).status() == 201 }
+    expect agents[0].post(path, crowded_statement(9_998)).status() == 201
+
+    // A circular statement is saved as returned, so it counts too.
+    expect agents[0].post(path, statement([("ALPHA", 1)])).text_at("status") == "returned"
+    statuses = simulate(only: [], () => tasks.map_index(2, i => {
+      agents[i].post(path, crowded_statement(1)).status()
+    }))
+
+    expect statuses.sorted() == [201, 429]
   })
 }
