@@ -1,9 +1,10 @@
 // The rules that every change has to pass, whichever route or job made it. The routes refuse a bad
 // request themselves, so these are for the day that one has a bug. Nothing is saved then.
 // A `keeps_rule` is also proved of every route and job.
+import time
 import server/saved_state { Tx }
 import ./circles
-import ./paper { Signature }
+import ./paper { Kind, Paper, Signature }
 import ./recheck { Recheck }
 import ./terms { Period }
 import ./state { State, admin_role }
@@ -66,6 +67,14 @@ fn guard_papers(before: State, after: State, edit tx: Tx) {
 
   tx.guard_rule("only a fund's agent submits its papers", own_papers)
 
+  within_quota = papers.all_changes(before.papers, (_, was, now) => match (was, now) {
+    (none, some(paper)) =>
+      paper.content is :certificate(_) or holders_that_day(after, paper) <= 250_000
+    else => true
+  })
+
+  tx.guard_rule("a fund's statements list at most 250,000 holders a day", within_quota)
+
   papers_stay = papers.all_changes(before.papers, (_, was, now) => match (was, now) {
     (some(first), some(second)) => first.fund == second.fund
       and first.period == second.period
@@ -107,6 +116,15 @@ fn guard_papers(before: State, after: State, edit tx: Tx) {
   })
 
   tx.guard_rule("a circular statement isn't approved", no_circles)
+}
+
+// This counts from the fund's statements themselves, and not from the total that the route reads.
+fn holders_that_day(state: State, paper: Paper) -> Int {
+  key = (paper.fund, Kind.statement.name, time.date(paper.submitted.at))
+  state.papers.all_with_key(it => it.submitted, key).values().sum(sent => {
+    :statement(listed) = sent.content else panic("it was found as a statement")
+    listed.funds.size + listed.owners.size
+  })
 }
 
 // Whether this user may change one of a review's signatures from `was` to `now`.

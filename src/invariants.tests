@@ -81,6 +81,26 @@ test "only a fund's agent submits its papers" {
   expect not is_allowed("admin", state => state.papers.put("2", submitted("ALPHA", content)))
 }
 
+// ALPHA's two statements in `bank()` have a holder each.
+test "a fund's statements list at most 250,000 holders a day" {
+  codes = List.filled_by(20_000, i => "N{i}")
+  held = codes.map(code => (code[..], 1))
+  full = submitted("ALPHA", statement([], held, total_units: 20_000))
+  (funds, owners) = each((0, 9_998), (0, 9_999), (1, 9_998))
+  last = statement(held[..funds], held[..owners], total_units: 20_000)
+  broken = broken_rule("ann", state => {
+    for i in 0..12 { state.papers.put("full {i}", full) }
+    state.papers.put("last", submitted("ALPHA", last))
+  })
+
+  expect broken
+    == if funds + owners == 9_998 {
+      none
+    } else {
+      "a fund's statements list at most 250,000 holders a day"
+    }
+}
+
 test "what was submitted never changes" {
   other = submitted("ALPHA", certificate("ANN", "FR"))
   expect not is_allowed("ann", state => state.papers.put("new", other))
