@@ -3,10 +3,6 @@
 ## Open questions
 SPEC.md is a short brief, so these were decided without the owner. The answer in force follows each.
 
-- **How much may one fund store?** Up to its daily quota, without any analyst's say, and papers stay
-  in memory for good. The largest 500 statements take about 670 MB. When memory runs short, every
-  fund's writes get 507 until the server is given more. The alternatives are a quota on holders that
-  nobody has reviewed, and keeping papers on disk.
 - **Can one admin grant relief alone?** Yes. They can use their own invitations to be an agent and
   both analysts, and they set the rates. The alternative is to have a second admin confirm both.
 - **Does a fund need a residence certificate too, or only the owner?** Every fund on the branch needs
@@ -44,6 +40,7 @@ SPEC.md is a short brief, so these were decided without the owner. The answer in
 7. Within 12 layers and 100,000 holdings, no owner loses relief because a payment is large, and every
    payment that's recorded can be read and corrected.
 8. When a paper is approved, each of its days then has a paper in force on its subject.
+9. No fund submits more than 250,000 holders in a day, even by racing requests or across a restart.
 
 ## Other rules
 - A fund's amount is split by units. Shares are rounded down, and what's left goes to those that lost

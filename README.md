@@ -82,7 +82,11 @@ An *admin* keeps the people, the funds and the rates. An *analyst* reviews paper
   can submit it again. A statement that's circular too is returned as circular.
 - Approving or revoking a paper, or setting rates, corrects the payments that it bears on in the
   background, starting five seconds later. Until then they show `"recheck_pending":true`.
-- A statement has at most 20,000 holders. A fund may submit 500 statements and 50,000 certificates a day.
+- A statement has at most 20,000 holders. A fund may submit 500 statements and 50,000 certificates a day
+  (UTC), and that day's statements may list 250,000 holders in all, even those that are returned. Past
+  any of these, a paper gets 429 `over_quota`, isn't saved and doesn't count.
+- Papers stay in memory. One fund's full day takes about 75 MB: 17 MB for its statements, and the rest
+  for 50,000 certificates with the longest names. Writes get 507 once memory is three quarters full.
 - A payment follows up to 12 layers and 100,000 holdings. Each holder on a statement counts once for
   each branch that reaches that statement.
 - Give the server at least 1 GB of memory (`STET_MEMORY`). The largest correction is 93 MB of JSON, and
@@ -149,8 +153,8 @@ version saved.
 
 **Checked on every change,** which is refused otherwise (src/invariants.stet): only a fund's agent
 submits its papers, only analysts sign them or record payments, and only an admin gives a position. A
-recheck passes no payment that still needs it. A payment's tax is its first tax plus its corrections,
-and a correction issues as much as it cancels.
+fund's statements list at most 250,000 holders a day. A recheck passes no payment that still needs it.
+A payment's tax is its first tax plus its corrections, and a correction issues as much as it cancels.
 
 **Only tested:**
 - Against a plain model, with races, crashes and disk faults in simulation: that valid requests are
@@ -163,4 +167,4 @@ and a correction issues as much as it cancels.
 - In two worlds that differ in one fund's owners: that other funds are sent the same bytes by every
   route, including writes and refusals. Timing isn't compared, and NOTES.md says what a fund can infer.
 - Through the built server, with 1 GB of memory (test/): that the largest payments can be recorded,
-  corrected and read.
+  corrected and read, and that one agent's 500 largest statements don't stop anyone else's writes.

@@ -2,7 +2,7 @@
 import time { Date }
 import server/store
 import ./entitlement
-import ./paper { Certificate, Kind, Paper }
+import ./paper { Certificate, Kind, Paper, daily_holders }
 import ./statement { Statement }
 import ./terms { Code, Country, Period }
 
@@ -13,7 +13,7 @@ pub data PaperIndexes {
   fund: store.Index<Text>,
   status: store.Index<Text>,
   approved: store.Index<Subject>,              // This includes those that were revoked.
-  submitted: store.Index<(Text, Text, Date)>,  // by fund, kind and day, for the quota
+  submitted: store.Index<(Text, Text, Date)>,  // by fund, kind and day, with their holders
 }
 
 pub PaperIndexes is store.Indexes<Text, Paper> {
@@ -21,7 +21,7 @@ pub PaperIndexes is store.Indexes<Text, Paper> {
     @fund.add(paper.fund)
     @status.add(paper.status().name)
     if paper.approved is not none { @approved.add(subject_of(paper)) }
-    @submitted.add(quota_key(paper))
+    @submitted.add_amount(quota_key(paper), paper.content.holders())
   }
 }
 
@@ -262,7 +262,9 @@ fn quota_key(paper: Paper) -> (Text, Text, Date) {
   (paper.fund, paper.content.kind().name, time.date(paper.submitted.at))
 }
 
-// Whether the fund may submit one more paper of this kind today.
+// Whether this paper fits in its fund's quotas for today.
 pub fn has_room_for(papers: Papers, paper: Paper) -> Bool {
-  papers.count_by(it => it.submitted, quota_key(paper)) < paper.content.kind().daily_quota
+  key = quota_key(paper)
+  papers.count_by(it => it.submitted, key) < paper.content.kind().daily_quota
+    and papers.sum_by(it => it.submitted, key) + paper.content.holders() <= daily_holders
 }

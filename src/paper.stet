@@ -17,6 +17,13 @@ pub table Kind | daily_quota: Int {
   statement    | 500
 }
 
+// Papers stay in memory, so there's also a limit on what a fund's statements list in a day.
+pub const daily_holders = 250_000
+
+pub fn Content.holders(self) -> Size {
+  if self is :statement(statement) { statement.funds.size + statement.owners.size } else { 0 }
+}
+
 pub fn Content.kind(self) -> Kind {
   match self {
     :certificate(_) => :certificate
