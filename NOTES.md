@@ -1,31 +1,12 @@
 # Notes
 
 ## Open questions
-SPEC.md is a short brief, so these were decided without the owner. The answer in force follows each.
+The owner has left these as they are for now. The answer in force follows each.
 
-- **Can one admin grant relief alone?** Yes. They can use their own invitations to be an agent and
-  both analysts, and they set the rates. The alternative is to have a second admin confirm both.
-- **Does a fund need a residence certificate too, or only the owner?** Every fund on the branch needs
-  one, including the fund that the bank pays. The owner's country alone chooses the rate.
-- **What if two approved papers cover the same day?** The one that was submitted last counts, on the
-  days that it covers, whichever was approved first. That is also how a paper is corrected.
-- **How is tax rounded?** For each owner on each branch, to the nearest minor unit, with a half going
-  up. So the total can differ a little from the rate on the whole dividend, and a share of one cent
-  bears no tax at 30%. Over 20,000 equal owners, $200 bears none, and $2,200 bears $600 and not $660.
-- **What if an approved paper turns out to be false?** One analyst can revoke it. Its days then have
-  no paper until a newer one is approved: the paper that it replaced doesn't come back.
 - **Can a payment be canceled or changed?** No, so one that's recorded by mistake stays.
 - **Is a fund told of corrections?** No, only the bank is. A fund sees its current part, and if a
   correction takes it off a payment, it gets 404 for a payment that it could read before.
-- **Should the first breakdown be kept?** Only its total tax is. Its amounts can be worked back from the
-  current lines and the corrections.
 - **Is there a deadline for late papers?** No. A payment of any age is corrected.
-- **May a fund infer anything about another fund's owners?** It never learns who they are. But it sees
-  the total tax of each fund that it holds for, and if that fund has one owner, that gives their rate
-  and so hints at their country. It also sees `recheck_pending` when any fund on the payment has a
-  paper approved or revoked, and `too_many_branches` when the others' holdings use up the limit. By
-  naming a fund in a statement, and seeing if that's returned as circular, it learns whether that fund
-  is above it.
 
 ## Rules that must always hold
 1. Nobody gets a reduced rate unless every certificate along their branch is approved and valid on
@@ -43,6 +24,26 @@ SPEC.md is a short brief, so these were decided without the owner. The answer in
 9. No fund submits more than 250,000 holders in a day, even by racing requests or across a restart.
 
 ## Other rules
+- Every fund on a branch needs a residence certificate, including the fund that the bank pays. The
+  owner's country alone chooses the rate.
+- If two approved papers cover the same day, the one that was submitted last counts, on the days that
+  it covers, whichever was approved first. That is also how a paper is corrected.
+- One analyst can revoke an approved paper. Its days then have no paper until a newer one is approved:
+  the paper that it replaced doesn't come back.
+- Tax is rounded for each owner on each branch, to the nearest minor unit, with a half going up. So the
+  total can differ a little from the rate on the whole dividend, and a share of one cent bears no tax
+  at 30%. Over 20,000 equal owners, $200 bears none, and $2,200 bears $600 and not $660.
+- Admins are trusted. One can use their own invitations to be an agent and both analysts, and they set
+  the rates.
+- Papers stay in memory for good, and a fund needs no analyst's say to store them, up to its quotas.
+  When memory runs short, every fund's writes get 507 until the server is given more.
+- Of the first breakdown, only its total tax is kept. Its amounts can be worked back from the current
+  lines and the corrections.
+- A fund never learns who another fund's owners are, but it may infer these things. It sees the total
+  tax of each fund that it holds for, and if that fund has one owner, that gives their rate and so
+  hints at their country. It also sees `recheck_pending` when any fund on the payment has a paper
+  approved or revoked, and `too_many_branches` when the others' holdings use up the limit. By naming a
+  fund in a statement, and seeing if that's returned as circular, it learns whether that fund is above it.
 - A fund's amount is split by units. Shares are rounded down, and what's left goes to those that lost
   the most. Ties go to funds, then owners, each in the order of their codes, then unallocated units.
 - An owner's code means something only within their fund, so someone who holds through two funds
