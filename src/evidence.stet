@@ -190,11 +190,6 @@ spec fn Successor.decides(self, papers: Papers, paper: Paper, date: Date) -> Boo
 proof fn same_subject_is_same_topic(a: Paper, b: Paper) {
   require subject_of(a) == subject_of(b)
   claim a.fund == b.fund and entitlement.topic_of(a) == entitlement.topic_of(b)
-
-  if a.content is :certificate(first) and b.content is :certificate(second) {
-    if first.owner is some(code) { prove code.size >= 1 }
-    if second.owner is some(code) { prove code.size >= 1 }
-  }
 }
 
 // The successors of the paper with this id, newest first.
