@@ -5,7 +5,8 @@ import ./breakdown { Basis, Line }
 import ./money { Amount }
 import ./rates { Percent }
 
-// Its branch is the first `shared` funds of the line before, and then `added`.
+// Its branch is the first `shared` funds of the line before, and then `added`. The limit on those
+// two tells the proofs that the branch fits in a list.
 pub data PackedLine {
   added: List<Text>,
   owner: Text?,
