@@ -1,29 +1,43 @@
 # Notes
 
 ## Open questions
-The owner has left these as they are for now. The answer in force follows each.
+The answer in force follows each.
 
-- **Can a payment be canceled or changed?** No, so one that's recorded by mistake stays.
-- **Is a fund told of corrections?** No, only the bank is. A fund sees its current part, and if a
-  correction takes it off a payment, it gets 404 for a payment that it could read before.
-- **Is there a deadline for late papers?** No. A payment of any age is corrected.
+- **Does the bank see `voided` under `/funds/:fund/payments`?** No. Those routes show everyone what
+  the fund sees, so the bank reads `voided` under `/payments`.
+- **May a filing's totals be JSON numbers, however large?** They are, with every digit. Past 2^53, a
+  client that reads numbers as floats would round them, so `tax` may also be sent in quotes.
+- **Is a fund told of corrections?** The owner has left this for now. Only the bank is. A fund sees its
+  current part, and if a correction takes it off a payment, it gets 404 for a payment that it could
+  read before.
 
 ## Rules that must always hold
 1. Nobody gets a reduced rate unless every certificate along their branch is approved and valid on
-   the payment date.
+   the payment date. A void payment is exempt, and no other is.
 2. Tax and net amounts add up exactly to the dividend, before and after every correction.
 3. No paper counts until one analyst has validated it and a different analyst has approved it, and
    what they signed never changes.
 4. No fund owns itself: a circular ownership statement is returned for correction.
-5. A late paper corrects every payment that it bears on, once. Corrections add up to the difference
-   from the first breakdown, and are never rewritten.
+5. A late paper corrects every payment that it bears on, once, unless that payment is void.
+   Corrections add up to the difference from the first breakdown, and are never rewritten.
 6. A fund sees and submits only its own papers, and is never shown another fund's owners.
 7. Within 12 layers and 100,000 holdings, no owner loses relief because a payment is large, and every
    payment that's recorded can be read and corrected.
 8. When a paper is approved, each of its days then has a paper in force on its subject.
 9. No fund submits more than 250,000 holders in a day, even by racing requests or across a restart.
+10. Every cent is filed once. Just after a filing, each payment that it considers has entries, over all
+    filings, that add up to its gross and to the tax that the papers and rates then give, or to zero if
+    it's void.
+11. A filing never changes. For each country and currency, all that was `due`, less the last
+    `credit_after`, equals all the tax filed.
+12. A void payment never changes again, and it takes an analyst other than its recorder to void it.
 
 ## Other rules
+- Late papers have no deadline, so a payment of any age is corrected, even if it has been filed.
+- A payment's terms can't be changed. A mistaken one is voided, and recorded under a new reference.
+- A payment that's voided before it's filed never has an entry. Nor does a correction that leaves a
+  payment's tax as it was filed, or two that cancel out between filings.
+- Any two capital letters are a country to file with, and any three a currency, even with no payments.
 - Every fund on a branch needs a residence certificate, including the fund that the bank pays. The
   owner's country alone chooses the rate.
 - If two approved papers cover the same day, the one that was submitted last counts, on the days that
