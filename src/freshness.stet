@@ -1,5 +1,6 @@
-// A saved breakdown is right for the papers and rates as they are now, or else its payment has a
-// recheck pending. Only claims use these. `State.rules` has every change meet `is_safe_change`.
+// A saved breakdown is right for the papers and rates as they are now, or else its payment is void
+// or has a recheck pending. Only claims use these. `State.rules` has every change meet
+// `is_safe_change`.
 part proofs/freshness
 
 import time { Date }
@@ -21,6 +22,7 @@ pub spec fn is_current(papers: Papers, tables: RateTables, paid: Payment, lines:
 }
 
 pub spec fn is_for(recheck: Recheck, paid: Payment) -> Bool {
+  if paid.voided is not none { return false }
   recheck.period.from <= paid.dividend.date <= recheck.period.through and match recheck.cause {
     :paper(paper) => paid.funds.has(paper.fund)
     :rates(table) => paid.country == table.country
@@ -42,6 +44,7 @@ pub spec fn has_all_funds(funds: Set<Text>, lines: [Line]) -> Bool {
 
 spec fn is_fresh_or_pending(state: State, reference: Text) -> Bool {
   paid = state.payments.row(reference) else return true
+  if paid.voided is not none { return true }
   lines = state.saved_lines(reference) else return false
   paid.revision <= state.revision
     and has_all_funds(paid.funds, lines)
@@ -138,6 +141,7 @@ spec fn saves_only_current(before: State, after: State) -> Bool {
     (identical(before.payments.row(reference), after.payments.row(reference))
         and identical(before.breakdowns.row(reference), after.breakdowns.row(reference)))
       or is_newly_worked_out(after, reference)
+      or after.payments.row(reference)?.voided is not none
   }
 }
 

@@ -199,8 +199,11 @@ fn guard_rechecks(before: State, after: State, edit tx: Tx) {
   kept_is_scheduled = tx.keeps_rule("a change to the evidence schedules a recheck", is_scheduled)
   proved require kept_is_scheduled
 
-  // So a payment that lands behind a recheck's place doesn't need it.
-  saved_as_current = payments.all_changes(before.payments, (_, _, now) => now?.revision == revision)
+  // So a payment that lands behind a recheck's place doesn't need it. A void one never does.
+  saved_as_current = payments.all_changes(before.payments, (_, _, now) => {
+    now?.revision == revision or now?.voided is not none
+  })
+
   kept_saved_as_current =
     tx.keeps_rule("a payment is saved with the latest revision", saved_as_current)
   proved require kept_saved_as_current
@@ -214,8 +217,9 @@ fn guard_rechecks(before: State, after: State, edit tx: Tx) {
   tx.guard_rule("a recheck passes no payment that still needs it", none_is_skipped)
 }
 
-// Whether the payments between a recheck's old place and its new one all reflect its revision. If
-// it has ended, that's all that it had left. This shares nothing with the recheck's own walk.
+// Whether the payments between a recheck's old place and its new one all reflect its revision or
+// are void. If it has ended, that's all that it had left. This shares nothing with the recheck's
+// own walk.
 fn passed_only_current(state: State, revision: Int, was: Recheck, now: Recheck?) -> Bool {
   (index, scope) = match was.cause {
     :paper(paper) => (state.payments.all_by(it => it.fund), paper.fund)
@@ -231,7 +235,7 @@ fn passed_only_current(state: State, revision: Int, was: Recheck, now: Recheck?)
     place = (row.value().dividend.date, row.key())
     if place.0 > was.period.through { break }
     if now is some(kept) and not (kept.done is some(done) and place <= done) { break }
-    if row.value().revision < revision { return false }
+    if row.value().revision < revision and row.value().voided is none { return false }
   }
 
   true

@@ -1,14 +1,15 @@
 // A dividend that the bank has paid to a fund.
+import json { Json }
 import time { Date }
 import server/store
 import ./breakdown { Dividend, Line }
 import ./freshness
 import ./money { Amount }
-import ./paper { Signature }
+import ./paper { Remark, Signature }
 import ./terms { Country, Currency }
 
-// `country` is where the dividend comes from. The last three fields are about its current
-// breakdown.
+// `country` is where the dividend comes from. `tax`, `funds` and `revision` are about its current
+// breakdown, which stays as it is once the payment is void.
 pub data Payment {
   dividend: Dividend,
   country: Country,
@@ -18,7 +19,12 @@ pub data Payment {
   tax: Amount,
   funds: Set<Text>,  // Every fund that it passes through.
   revision: Int,     // The revision of the evidence that it reflects.
+  voided: Voiding? = none,
 } where tax <= dividend.gross
+
+pub data Voiding is Json { by: Text, at: Moment, reason: Remark }
+
+pub fn Payment.is_void(self) -> Bool { @voided is not none }
 
 pub fn Payment.net(self) -> Amount { @dividend.gross - @tax }
 

@@ -55,6 +55,7 @@ fn causes_between(rechecks: Rechecks, was: Payment, now: Payment) -> List<Cause>
 pub fn is_pending(state: State, paid: Payment) -> Bool {
   claim result == freshness.is_pending(state.rechecks, paid)
 
+  if paid.is_void() { return false }
   for row in state.rechecks.all().reversed() {
     invariant every revision: Int {
       if state.rechecks.row(revision) is some(recheck) and freshness.is_for(recheck, paid) {
@@ -76,7 +77,7 @@ fn Recheck.covers(self, paid: Payment) -> Bool {
   }
 }
 
-// How many payments one step may pass over, because they're already up to date.
+// How many payments one step may pass over, because they're void or already up to date.
 const payments_per_step = 200
 
 // Works out the recheck's next payment again, and saves its place in the same change. A payment
@@ -90,7 +91,7 @@ pub fn step(edit state: State, edit tx: Tx, revision: Int) {
   for reference in references {
     paid = state.payments.get(reference) else panic("it came from the index")
     recheck.done = (paid.dividend.date, reference)
-    if paid.revision < revision {
+    if paid.revision < revision and not paid.is_void() {
       rework(edit state, edit tx, reference, paid)
       break
     }

@@ -112,6 +112,11 @@ pub fn Bank.accept(self, submitted: Reply) -> Text {
   id
 }
 
+// Abe voids a payment, which Val has to have recorded.
+pub fn Bank.void(self, reference: Str) {
+  expect @abe.post("/payments/{reference}/void", `{"reason":"Paid twice"}`).status() == 200
+}
+
 // Returns a payment, once no recheck is pending for it.
 pub fn Bank.settled(self, reference: Str) -> Reply {
   expect becomes_true(

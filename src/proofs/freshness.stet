@@ -54,7 +54,8 @@ proof fn still_a_breakdown(a: Papers, b: Papers, table: Rates, dividend: Dividen
 }
 
 spec fn is_spared(before: State, after: State, paid: Payment) -> Bool {
-  not (new_recheck(before, after) is some(recheck) and is_for(recheck, paid))
+  paid.voided is none
+    and not (new_recheck(before, after) is some(recheck) and is_for(recheck, paid))
 }
 
 proof fn same_papers(before: State, after: State, paid: Payment, fund: Text) {
@@ -109,6 +110,7 @@ proof fn payment_stays_fresh(before: State, after: State, reference: Text) {
   claim is_fresh_or_pending(after, reference)
 
   if not is_newly_worked_out(after, reference)
+      and after.payments.row(reference)?.voided is none
       and before.payments.row(reference) is some(paid)
       and before.saved_lines(reference) is some(lines) {
     // Otherwise it has a recheck pending, which is an old one that can't have ended or the new one.

@@ -20,10 +20,17 @@ pub fn add_routes(edit router: http.Router<Text>) {
   router.with(room_for_lines, group => { group.read("GET /funds/:fund/payments/:reference", show) })
 }
 
-data Heading is Json { reference: Text, date: Date, country: Text, currency: Text }
+// `void` is left out unless it's true. Who voided a payment, and why, is for the bank alone.
+data Heading is Json { reference: Text, date: Date, country: Text, currency: Text, void: Bool? }
 
 fn Heading.new(reference: Str, paid: Payment) -> Heading {
-  Heading { reference, date: paid.dividend.date, country: paid.country, currency: paid.currency }
+  Heading {
+    reference,
+    date: paid.dividend.date,
+    country: paid.country,
+    currency: paid.currency,
+    void: if paid.is_void() { true } else { none },
+  }
 }
 
 fn list(reader: FundReader, request: Request, paging: Paging) -> Page<Heading> {

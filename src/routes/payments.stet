@@ -1,4 +1,4 @@
-// An analyst records a payment, and the bank reads its breakdown.
+// An analyst records a payment, the bank reads its breakdown, and a second analyst may void it.
 import error
 import json { Json }
 import time { Date }
@@ -10,19 +10,23 @@ import ../freshness
 import ../money { Amount }
 import ../packing
 import ../paper { Signature }
-import ../payment { Payment }
+import ../payment { Payment, Voiding }
 import ../rates
 import ../recheck
 import ../state { State, database }
 import ../terms { Code, Country, Currency }
 import ./line_view { LineView, room_for_lines }
 import ./paging { Page, Paging }
+import ./reviews { Grounds }
 
 pub fn add_routes(edit router: http.Router<Text>) {
   router.read("GET /payments", list)
   router.with(room_for_lines, group => {
     group.write("POST /payments", record)
     group.read("GET /payments/:reference", show)
+
+    // Saving a payment takes time for each of its funds, and it may have as many as it has lines.
+    group.write("POST /payments/:reference/void", void)
   })
 }
 
@@ -49,12 +53,14 @@ data PaymentView is Json {
   net: Int,
   first_tax: Int,
   recheck_pending: Bool,
+  void: Bool?,  // This is left out unless it's true.
+  voided: Voiding?,
   lines: List<LineView>? = none,
 }
 
 fn PaymentView.new(state: State, reference: Str, paid: Payment) -> PaymentView {
   Dividend { fund, date, gross } = paid.dividend
-  Payment { country, currency, recorded, tax, first_tax, .. } = paid
+  Payment { country, currency, recorded, tax, first_tax, voided, .. } = paid
   PaymentView {
     reference,
     fund,
@@ -67,6 +73,8 @@ fn PaymentView.new(state: State, reference: Str, paid: Payment) -> PaymentView {
     net: paid.net(),
     first_tax,
     recheck_pending: recheck.is_pending(state, paid),
+    void: if paid.is_void() { true } else { none },
+    voided,
   }
 }
 
@@ -105,6 +113,23 @@ fn record(analyst: Analyst, request: Request, new: NewPayment) -> Response {
   })
 }
 
+fn void(analyst: Analyst, request: Request, reference: Code, grounds: Grounds) -> Response {
+  database.write(request, analyst.caller, (state, tx) => {
+    var paid = error.found(state.payments.get(reference))
+    if paid.is_void() {
+      fail error.conflict("the payment is already void", code: "wrong_status")
+    }
+
+    if paid.recorded.by == tx.user_id {
+      fail error.forbidden("a second analyst has to void it", code: "same_analyst")
+    }
+
+    paid.voided = Voiding { by: tx.user_id, at: tx.now, reason: grounds.reason }
+    state.payments.put(reference, paid)
+    http.json_of(200, PaymentView(state, reference, paid))
+  })
+}
+
 fn list(_: Banker, request: Request, paging: Paging) -> Page<PaymentView> {
   database.read(request, state => {
     Page(state.payments.all().page(paging.from, paging.limit, (reference, paid) => {
@@ -121,8 +146,12 @@ fn show(_: Banker, request: Request, reference: Code) -> PaymentView {
 fn PaymentView.in_full(state: State, reference: Str) -> PaymentView {
   claim fails == (state.payments.row(reference) is none)
 
-  // Unless the reply says that a recheck is pending, its lines are right for today's evidence.
-  claim if succeeds and freshness.is_fresh(state) and not result.recheck_pending {
+  // Unless the reply says that it's void or a recheck is pending, its lines are right for today's
+  // evidence.
+  claim if succeeds
+      and freshness.is_fresh(state)
+      and result.void is none
+      and not result.recheck_pending {
     state.payments.row(reference) is some(paid)
       and state.saved_lines(reference) is some(lines)
       and freshness.is_current(state.papers, state.rates, paid, lines)

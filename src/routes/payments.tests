@@ -1,6 +1,6 @@
 import tasks
-import server/scenarios { power_loss, start }
-import ../scenes { dividend, open_bank, with_server }
+import server/scenarios { power_loss, start, wait }
+import ../scenes { add_analyst, certificate, dividend, open_bank, with_server }
 
 with scenarios
 
@@ -54,5 +54,104 @@ test "when two analysts record the same payment at once, it's recorded once" {
 
     gross = bank.val.get("/payments/P1").int_at("gross")
     expect statuses == if gross == 100 { (201, 409) } else { (409, 201) }
+  })
+}
+
+const grounds = `{"reason":"Paid twice"}`
+
+test "it takes a second analyst and a reason to void a payment, and that's final" {
+  with_server(() => {
+    bank = open_bank()
+    expect bank.val.post("/payments", dividend("P1")).status() == 201
+    for other in [bank.admin, bank.alpha] {
+      expect other.post("/payments/P1/void", grounds).status() == 403
+    }
+
+    own = bank.val.post("/payments/P1/void", grounds)
+    expect own.status() == 403 and own.text_at("error") == "same_analyst"
+    expect bank.abe.post("/payments/P2/void", grounds).status() == 404
+    for body in [`{}`, `{"reason":" "}`] {
+      expect bank.abe.post("/payments/P1/void", body).status() == 400
+    }
+
+    bank.void("P1")
+    for analyst in [bank.val, bank.abe] {
+      again = analyst.post("/payments/P1/void", grounds)
+      expect again.status() == 409 and again.text_at("error") == "wrong_status"
+    }
+
+    expect bank.val.post("/payments", dividend("P1")).text_at("error") == "taken"
+  })
+}
+
+test "everyone sees that a payment is void, and only the bank sees who voided it and why" {
+  with_server(() => {
+    bank = open_bank()
+    for reference in ["P1", "P2"] {
+      expect bank.val.post("/payments", dividend(reference)).status() == 201
+    }
+
+    voided = bank.abe.post("/payments/P1/void", grounds)
+    expect voided.json_at("void") == "true" and not voided.body.contains("lines")
+    expect voided.text_at("voided.reason") == "Paid twice"
+    abe = bank.abe.post("/payments", dividend("P3")).text_at("recorded.by")
+    expect voided.text_at("voided.by") == abe and voided.is_time_near("voided.at", 0s)
+
+    power_loss()
+    start([])
+    expect bank.admin.get("/payments").json_at("items.0") == voided.body
+    expect bank.admin.get("/payments/P1").json_at("voided") == voided.json_at("voided")
+    heading = `{"reference":"P1","date":"2027-02-15","country":"US","currency":"USD","void":true}`
+    expect bank.beta.get("/funds/BETA/payments").json_at("items.0") == heading
+    part = bank.beta.get("/funds/BETA/payments/P1")
+    expect part.json_at("payment") == heading and not part.body.contains("voided")
+
+    for path in ["/payments/P2", "/funds/BETA/payments/P2"] {
+      expect not bank.val.get(path).body.contains("void")
+    }
+  })
+}
+
+test "a void payment stays as it stood, even if a recheck was pending, and others are corrected" {
+  with_server(() => {
+    bank = open_bank()
+    for reference in ["P1", "P2"] {
+      expect bank.val.post("/payments", dividend(reference)).status() == 201
+    }
+
+    lines = bank.val.get("/payments/P1").json_at("lines")
+    _ = bank.accept(bank.beta.post("/funds/BETA/certificates", certificate("BO", "GB")))
+    bank.void("P1")
+    stood = bank.val.get("/payments/P1")
+    expect stood.json_at("recheck_pending") == "false" and stood.json_at("lines") == lines
+    expect bank.beta.get("/funds/BETA/payments/P1").json_at("recheck_pending") == "false"
+    expect bank.settled("P2").int_at("tax") == 1_200
+
+    rates = `{"default_percent":25,"reduced_percent":{}}`
+    expect bank.admin.put("/rates/US/2027-01-01", rates).status() == 200
+    expect bank.val.get("/payments/P1").body == stood.body
+    expect bank.settled("P2").int_at("tax") == 2_500
+    expect bank.val.get("/payments/P1").body == stood.body
+    expect bank.val.get("/payments/P1/corrections").int_at("items.size") == 0
+  })
+}
+
+test "when two analysts void a payment as its recheck falls due, one does, and it then stays" {
+  with_server(() => {
+    (bank, cy) = (open_bank(), add_analyst("cy"))
+    expect bank.val.post("/payments", dividend("P1")).status() == 201
+    _ = bank.accept(bank.beta.post("/funds/BETA/certificates", certificate("BO", "GB")))
+    (first, second) = simulate(only: [], () => {
+      wait(each(4_990ms, 5s, 5_010ms))
+      tasks.all(
+        () => bank.abe.post("/payments/P1/void", grounds),
+        () => cy.post("/payments/P1/void", grounds),
+      )
+    })
+
+    expect (first.status(), second.status()) is (200, 409) | (409, 200)
+    wait(10s)
+    expect bank.val.get("/payments").json_at("items.0")
+      == if first.status() == 200 { first.body } else { second.body }
   })
 }

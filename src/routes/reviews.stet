@@ -43,7 +43,7 @@ fn approve(analyst: Analyst, request: Request, id: Str) -> Response {
   review(analyst, request, id, :approve)
 }
 
-data Grounds is Json { reason: Remark }
+pub data Grounds is Json { reason: Remark }
 
 fn send_back(analyst: Analyst, request: Request, id: Str, grounds: Grounds) -> Response {
   review(analyst, request, id, :send_back(grounds.reason))
