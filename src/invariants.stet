@@ -5,6 +5,7 @@ import time
 import server/saved_state { Tx }
 import ./circles
 import ./paper { Kind, Paper, Signature }
+import ./payment { Payment }
 import ./recheck { Recheck }
 import ./terms { Period }
 import ./state { State, admin_role }
@@ -26,6 +27,7 @@ pub fn guard(before: State, after: State, edit tx: Tx) {
   guard_registers(before, after, edit tx)
   guard_papers(before, after, edit tx)
   guard_payments(before, after, edit tx)
+  guard_voiding(before, after, edit tx)
   guard_rechecks(before, after, edit tx)
   guard_corrections(before, after, edit tx)
 
@@ -171,6 +173,34 @@ fn adds_up(state: State, reference: Str) -> Bool {
   lines = state.breakdowns.get(reference) else return false
   lines.sum(line => line.tax + line.net()) == paid.dividend.gross
     and lines.sum(line => line.tax) == paid.tax
+}
+
+fn guard_voiding(before: State, after: State, edit tx: Tx) {
+  State { payments, breakdowns, corrections, .. } = after
+
+  by_second_analyst = payments.all_changes(before.payments, (_, _, now) => {
+    voided = now?.voided else return true
+    voided.by == tx.user_id and before.is_analyst(tx.user_id) and now?.recorded.by != tx.user_id
+  })
+
+  tx.guard_rule("only a second analyst voids a payment, in their own name", by_second_analyst)
+
+  // This covers the change that voids it too, so it's left as it then stood.
+  void_payments_stay = payments.all_changes(before.payments, (_, was, now) => match (was, now) {
+    (some(first), some(second)) => first.voided is none
+      and (second.voided is none or first == Payment { ..second, voided: none })
+    else => was?.voided is none and now?.voided is none
+  })
+    and breakdowns.all_changes(before.breakdowns, (reference, _, _) => {
+      payments.get(reference)?.voided is none
+    })
+    and corrections.all_changes(before.corrections, (_, _, now) => {
+      made = now else return true
+      payments.get(made.payment)?.voided is none
+    })
+
+  kept_void_payments_stay = tx.keeps_rule("a void payment never changes", void_payments_stay)
+  proved require kept_void_payments_stay
 }
 
 // Together these mean that a recheck stays until it has reached every payment that it's for.

@@ -6,7 +6,7 @@ import ./state { Fund }
 import ./breakdown { Dividend, Line }
 import ./correction { Cause, Correction, PaperCause, RatesCause }
 import ./packing { pack }
-import ./payment { Payment }
+import ./payment { Payment, Voiding }
 import ./paper { Circle, Decision }
 
 fn bank() -> State {
@@ -26,8 +26,10 @@ fn bank() -> State {
   pay(edit state, "P1", "val", [line(100, 30)])
   pay(edit state, "P3", "val", [line(100, 30)])
   state.corrections.put("1", corrected([line(100, 30)]))
+  pay(edit state, "VOID", "val", [line(100, 30)])
+  void(edit state, "VOID", "abe")
 
-  // Rechecks 1 and 2 have yet to reach either payment.
+  // Rechecks 1 and 2 have yet to reach any payment.
   recheck.schedule(edit state, paper_of("ALPHA"), days(0, 0), Moment.epoch())
   recheck.schedule(edit state, rates_of("US"), days(0, 0), Moment.epoch())
   for analyst in ["val", "abe"] { state.positions.put(analyst, :analyst) }
@@ -190,6 +192,44 @@ test "tax and net amounts add up to the dividend" {
   expect not is_allowed("val", state => pay(edit state, "P2", "val", [line(99, 30)]))
   expect not is_allowed("val", state => pay(edit state, "P2", "val", [line(100, 29)]))
   expect not is_allowed("val", state => state.breakdowns.remove("P1"))
+}
+
+fn void(edit state: State, reference: Str, by: Str) {
+  _ = state.payments.update(reference, paid => {
+    paid.voided = Voiding { by, at: Moment.epoch(), reason: "Paid twice" }
+  })
+}
+
+test "only a second analyst voids a payment, in their own name" {
+  expect broken_rule("abe", state => void(edit state, "P1", "abe")) is none
+  for (user_id, name) in [("val", "val"), ("val", "abe"), ("abe", "cy"), ("ann", "ann")] {
+    expect broken_rule(user_id, state => void(edit state, "P1", name))
+      == "only a second analyst voids a payment, in their own name"
+  }
+}
+
+test "a void payment never changes, even as it's voided" {
+  reference = each("VOID", "P1")
+  change = each("revision", "funds", "lines", "correction")
+  broken = broken_rule("abe", state => {
+    void(edit state, reference, "abe")
+    match change {
+      "revision" => mark_current(edit state, reference)
+      "funds" => _ = state.payments.update(reference, paid => paid.funds.add("BETA"))
+      "lines" => state.breakdowns.put(reference, pack([line(60, 18), line(40, 12)]))
+      else =>
+        state.corrections.put("2", Correction { ..corrected([line(100, 30)]), payment: reference })
+    }
+  })
+
+  expect broken == "a void payment never changes"
+}
+
+test "voiding is final" {
+  voided = each<Voiding?>(none, Voiding { by: "abe", at: Moment.epoch(), reason: "Another" })
+  expect broken_rule("abe", state => {
+    _ = state.payments.update("VOID", paid => paid.voided = voided)
+  }) == "a void payment never changes"
 }
 
 test "a change to the evidence schedules a recheck" {

@@ -20,7 +20,9 @@ fn Owner.code(self) -> Text { @name.upper_ascii() }
 type Says = resident(Owner?, Residence) | holds_for([Int; 5])
 type Review = waiting | approved | returned | revoked
 data Filed { id: Text, fund: Fund, says: Says, from: Month, through: Month, review: Review }
-data Paid { fund: Fund, month: Month, gross: Int, first: Map<Text, (Int, Int)> }
+
+// `void` is the breakdown that it had when it was voided.
+data Paid { fund: Fund, month: Month, gross: Int, first: Ledger, void: Ledger? = none }
 
 type Model { papers: List<Filed> = [], paid: List<Paid> = [], defaults: [Int; 3] = [30, 0, 0] }
 
@@ -154,10 +156,16 @@ fn ledger_in(reply: Reply) -> Ledger {
   ledger
 }
 
+fn Model.breakdown(self, paid: Paid) -> Ledger {
+  if paid.void is some(stood) { return stood }
+  var ledger: Ledger = Map()
+  @follow([paid.fund], paid.month, paid.gross, edit ledger)
+  ledger
+}
+
 fn Model.expect_agreement(self, bank: Bank) {
   for i, paid in @paid {
-    var expected: Ledger = Map()
-    @follow([paid.fund], paid.month, paid.gross, edit expected)
+    expected = @breakdown(paid)
     expect ledger_in(bank.settled("P{i}")) == expected
 
     var corrected = paid.first
@@ -180,6 +188,7 @@ type Action =
   | advance(paper: u8)  // This approves one that's waiting, or revokes one that's approved.
   | set_default(Month, Default)
   | pay(Fund, Month, Gross)
+  | void(payment: u8)
   | crash
   | compare
 
@@ -256,6 +265,12 @@ fn Model.act(edit self, bank: Bank, agents: [TestClient], action: Action) {
         gross,
         first: ledger_in(bank.val.get("/payments/{reference}")),
       })
+    }
+    :void(drawn) => {
+      at = drawn % @paid.size
+      status = bank.abe.post("/payments/P{at}/void", `{"reason":"Wrong"}`).status()
+      expect status == if @paid[at].void is none { 200 } else { 409 }
+      if status == 200 { @paid[at].void = ledger_in(bank.val.get("/payments/P{at}")) }
     }
     :crash => {
       kill()

@@ -1,9 +1,11 @@
 // Proves that the paper or the part of a payment that a fund asks for, or the refusal that it gets,
-// doesn't depend on who another fund's owners are. Nothing calls this code.
+// doesn't depend on who another fund's owners are, or on who voided a payment and why. Nothing
+// calls this code.
 import error
 import ./breakdown { Line }
 import ./packing
 import ./paper { Paper }
+import ./payment { Voiding }
 import ./routes/fund_payments
 import ./routes/submissions
 import ./state { State }
@@ -56,4 +58,23 @@ pub fn others_owners_are_hidden(
   paper_after = outcome(() => submissions.paper_of(state, fund, asked))
   part_after = outcome(() => fund_payments.visible_to(state, fund, asked))
   proof_only(identical(paper, paper_after) and identical(part, part_after))
+}
+
+// Changing who voided a payment, when or why makes no difference.
+pub fn voiding_is_hidden(
+  edit state: State,
+  fund: Str,
+  asked: Str,
+  reference: Str,
+  other: Voiding,
+) -> ProofOnly<Bool> fails nothing {
+  claim result
+
+  var paid = state.payments.get(reference) else return proof_only(true)
+  if paid.voided is none { return proof_only(true) }
+  part = outcome(() => fund_payments.visible_to(state, fund, asked))
+  paid.voided = other
+  state.payments.put(reference, paid)
+  part_after = outcome(() => fund_payments.visible_to(state, fund, asked))
+  proof_only(identical(part, part_after))
 }

@@ -65,3 +65,20 @@ test "a fund can't tell that another has submitted an owner's certificate" {
     worlds.also_get(["/funds/ALPHA/papers?limit=1"])
   })
 }
+
+test "a fund can't tell why a payment was voided" {
+  set_time_limit(5m)
+  two_worlds.run(with_server, worlds => {
+    bank = open_bank()
+    expect bank.beta.post("/funds/BETA/certificates", certificate("BO", "GB")).status() == 201
+    expect bank.val.post("/payments", dividend("P1")).status() == 201
+    _ = worlds.secretly_either(
+      owner: bank.abe,
+      outsiders: [bank.alpha, bank.beta, anonymous()],
+      () => bank.abe.post("/payments/P1/void", `{"reason":"Paid twice"}`),
+      () => bank.abe.post("/payments/P1/void", `{"reason":"BETA is under investigation"}`),
+    )
+
+    worlds.also_get(["/funds/ALPHA/payments/P1", "/funds/BETA/payments/P1"])
+  })
+}

@@ -1,7 +1,9 @@
-// Papers are approved and revoked while rechecks take their steps, in any order.
+// Papers are approved and revoked, and payments are voided, while rechecks take their steps, in any
+// order.
 import ./breakdown { Dividend, Line }
 import ./correction { PaperCause }
 import ./paper { Content, Paper }
+import ./payment { Voiding }
 import ./rates { Rates }
 import ./samples { approved, certificate, day, days, signed, statement }
 
@@ -10,14 +12,19 @@ type Fund = Int where 0 <= it < 3
 type Day = Int where 0 <= it < 3
 type Says = holds_for_next | holds_for_ann | is_resident | ann_is_resident
 
-type Action = approve(Fund, Says, Day, Day) | revoke(paper: u8) | work_on(recheck: u8)
+type Action = approve(Fund, Says, Day, Day) | revoke(paper: u8) | void(Day) | work_on(recheck: u8)
 type Actions = List<Action> where it.size <= 40
 
 // `moved` has the payments whose breakdown it changed, had they been worked out just then.
 data Change { cause: PaperCause, period: Period, moved: List<Int> }
 
-// A change's place in `changes` is the revision before it.
-type Bank { state: State = State {}, changes: List<Change> = [] }
+// A change's place in `changes` is the revision before it. `voided` has the lines that each void
+// payment had just then, by its day.
+type Bank {
+  state: State = State {},
+  changes: List<Change> = [],
+  voided: Map<Int, List<Line>> = Map(),
+}
 
 fn table() -> Rates { Rates { default: 30, reduced: Map.of_pairs([("DE", 15)]) } }
 
@@ -103,6 +110,12 @@ fn Bank.act(edit self, action: Action, edit tx: Tx) {
       paper.decide(:revoke("Wrong"), signed("val")) catch _ { return }
       @save(Int(at).zero_pad(4), paper)
     }
+    :void(on) => {
+      _ = @voided.get_or_insert(on, @state.lines_of("{on}"))
+      _ = @state.payments.update("{on}", paid => {
+        paid.voided = Voiding { by: "abe", at: Moment.epoch(), reason: "Paid twice" }
+      })
+    }
     :work_on(at) => {
       due = @due()
       if not due.is_empty() { @work_on(due[at % due.size], edit tx) }
@@ -120,5 +133,7 @@ test "in whatever order rechecks run, they all end, and a correction names what 
   while bank.due().max() is some(revision) { bank.work_on(revision, edit tx) }
 
   expect bank.state.rechecks.size() == 0
-  for on in 0..3 { expect bank.state.lines_of("{on}") == bank.right_lines(on) }
+  for on in 0..3 {
+    expect bank.state.lines_of("{on}") == (bank.voided.get(on) else bank.right_lines(on))
+  }
 }
