@@ -13,6 +13,7 @@ import server/saved_state_disk
 import ./privacy
 import ./routes/accounts
 import ./routes/corrections
+import ./routes/filings
 import ./routes/fund_payments
 import ./routes/funds
 import ./routes/payments
@@ -22,7 +23,7 @@ import ./routes/reviews
 import ./routes/submissions
 import ./state { admin_role, database }
 
-fn add_routes(edit router: http.Router<Text>) {
+fn add_routes(edit router: http.Router<Text>, has_filings: Bool) {
   accounts.add_routes(edit router)
   people.add_routes(edit router)
   funds.add_routes(edit router)
@@ -32,6 +33,7 @@ fn add_routes(edit router: http.Router<Text>) {
   payments.add_routes(edit router)
   corrections.add_routes(edit router)
   fund_payments.add_routes(edit router)
+  if has_filings { filings.add_routes(edit router) }
   router.health("/healthz", () => true)
 }
 
@@ -39,14 +41,17 @@ fn sign_in(request: http.SignInRequest) -> auth.SignIn<Text> {
   members.identify_caller(request, database.members())
 }
 
-fn main() {
+fn main() { serve(has_filings: true) }
+
+// Only privacy.tests leaves the filings out, and it says why.
+pub fn serve(has_filings: Bool) {
   system.private_file_modes()  // so that this machine's other users can't read what it saves
   host = settings.host("HOST") else "127.0.0.1"
   port = settings.port("PORT") else 8080
   http_config = http.Config {
     max_body: 65_536,
     staff_role: admin_role,
-    logged_params: ["id", "fund", "country", "from"],
+    logged_params: ["id", "fund", "country", "currency", "from"],
   }
 
   // Check the settings first, since opening the data may upgrade it, and that can't be undone.
@@ -60,7 +65,7 @@ fn main() {
         http_config,
         sign_in,
         http.coded_errors,
-        add_routes,
+        router => add_routes(edit router, has_filings),
         store: database.upkeep(),
       )
     })

@@ -41,10 +41,11 @@ pub fn funds_on(lines: [Line]) -> Set<Text> {
 // By the bank's own reference.
 pub type Payments = store.Table<Text, Payment, store.InMemory, PaymentIndexes>
 
-// Each key ends with the date and the reference.
+// The keys of the first two end with the date and the reference.
 pub data PaymentIndexes {
   fund: store.Index<(Text, Date, Text)>,
   country: store.Index<(Text, Date, Text)>,
+  filing: store.Index<(Text, Text)>,  // by country and currency
 }
 
 pub PaymentIndexes is store.Indexes<Text, Payment> {
@@ -55,5 +56,6 @@ pub PaymentIndexes is store.Indexes<Text, Payment> {
 
     for fund in payment.funds { @fund.add((fund, payment.dividend.date, reference)) }
     @country.add((payment.country, payment.dividend.date, reference))
+    @filing.add((payment.country, payment.currency))
   }
 }

@@ -2,9 +2,17 @@
 // then call every route, and have to be sent the same bytes in both, even when they're refused.
 import server/scenarios { Reply, TestClient, anonymous }
 import server/two_worlds
-import ./scenes { Bank, add_fund, certificate, dividend, open_bank, statement, with_server }
+import ./main as server
+import ./scenes { Bank, add_fund, certificate, dividend, first_admin, open_bank, statement }
 
 with scenarios
+
+// `two_worlds` tries every word of a scene in every combination of a read's inputs. A filing's
+// reads have three, which is more requests than a test can hold. No fund may call those routes, and
+// routes/filings.tests shows that they give every fund one refusal.
+fn main() { server.serve(has_filings: false) }
+
+fn with_server(scene: fn()) { scenarios.run(main, settings: first_admin, scene) }
 
 // Has BETA's statement approved, with a certificate for its first owner. Returns the statement.
 fn Bank.declare(self, owners: [(Str, Int)], country: Str) -> Reply {
@@ -70,7 +78,6 @@ test "a fund can't tell why a payment was voided" {
   set_time_limit(5m)
   two_worlds.run(with_server, worlds => {
     bank = open_bank()
-    expect bank.beta.post("/funds/BETA/certificates", certificate("BO", "GB")).status() == 201
     expect bank.val.post("/payments", dividend("P1")).status() == 201
     _ = worlds.secretly_either(
       owner: bank.abe,
@@ -78,6 +85,11 @@ test "a fund can't tell why a payment was voided" {
       () => bank.abe.post("/payments/P1/void", `{"reason":"Paid twice"}`),
       () => bank.abe.post("/payments/P1/void", `{"reason":"BETA is under investigation"}`),
     )
+
+    id = bank.beta.post("/funds/BETA/certificates", certificate("BO", "GB")).text_at("id")
+    for agent in [bank.alpha, bank.beta] {
+      expect agent.post("/papers/{id}/return", `{"reason":"Paid twice"}`).status() == 403
+    }
 
     worlds.also_get(["/funds/ALPHA/payments/P1", "/funds/BETA/payments/P1"])
   })
