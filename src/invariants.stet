@@ -22,6 +22,9 @@ pub fn guard(before: State, after: State, edit tx: Tx) {
     corrections: _,
     rechecks: _,
     revision: _,
+    filings: _,
+    entries: _,
+    reported: _,
   } = after
 
   guard_registers(before, after, edit tx)

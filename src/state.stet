@@ -5,6 +5,7 @@ import ./breakdown { Line }
 import ./correction { Corrections }
 import ./entitlement
 import ./evidence { Papers }
+import ./filing { Entry, Filings, Reported }
 import ./freshness
 import ./invariants
 import ./ledger
@@ -34,6 +35,9 @@ pub type State {
   pub corrections: Corrections = store.Table(),
   pub rechecks: Rechecks = store.Table(),
   pub revision: Int = 0,  // How many times the evidence has changed.
+  pub filings: Filings = store.Table(),
+  pub entries: store.Table<filing.Key, List<Entry>, store.OnDisk> = store.Table(),  // by filing
+  pub reported: store.Table<Text, Reported> = store.Table(),  // by payment, once it has been filed
 }
 
 pub State is store.Tables

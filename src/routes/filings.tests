@@ -1,6 +1,8 @@
 import json { Json }
-import server/scenarios { Reply, move_clock }
-import ../scenes { Bank, add_analyst, add_fund, certificate, log_in, statement, with_server }
+import server/scenarios { Reply, TestClient, move_clock, power_loss, start, wait }
+import ../scenes {
+  Bank, add_analyst, add_fund, certificate, dividend, log_in, statement, with_server,
+}
 
 with scenarios
 
@@ -50,6 +52,23 @@ fn Bank.pay(
 
 fn Bank.preview(self, day: Str) -> Reply { @val.get("/filings/US/USD/next?through=2026-{day}") }
 
+fn file_as(analyst: TestClient, day: Str, tax: i128, pair: Str = "US/USD") -> Reply {
+  analyst.post("/filings/{pair}", `{"through":"2026-` + day + `","tax":` + "{tax}}")
+}
+
+fn Bank.file(self, day: Str, tax: i128) -> Reply { file_as(@val, day, tax) }
+
+fn Bank.revoke(self, id: Str) {
+  expect @val.post("/papers/{id}/revoke", `{"reason":"Forged"}`).status() == 200
+}
+
+fn refusal(reply: Reply) -> Text { "{reply.status()} {reply.text_at("error")}" }
+
+// A filing's gross, tax, credit before, amount due and credit after.
+fn totals_of(filing: Reply) -> List<Int> {
+  ["gross", "tax", "credit_before", "due", "credit_after"].map(name => filing.int_at(name))
+}
+
 data SentEntry is Json { payment: Text, kind: Text, gross: Int, tax: Int }
 
 fn entries_of(filing: Reply) -> List<(Text, Text, Int, Int)> {
@@ -70,8 +89,9 @@ test "a preview has one country's payments in one currency, by date and then ref
     bank.void("VOID")
     expect entries_of(bank.preview("01-31")).map(entry => entry.0) == ["Z", "P10", "P9"]
     expect bank.preview("01-15").body
-      == `{"country":"US","currency":"USD","through":"2026-01-15","gross":10000,"tax":3000,`
-        + `"recheck_pending":false,`
+      == `{"country":"US","currency":"USD","number":1,"through":"2026-01-15",`
+        + `"recheck_pending":false,"gross":10000,"tax":3000,`
+        + `"credit_before":0,"due":3000,"credit_after":0,`
         + `"entries":[{"payment":"Z","date":"2026-01-15","kind":"new","gross":10000,"tax":3000}]}`
   })
 }
@@ -92,12 +112,161 @@ test "a fund gets one refusal, whatever it asks about filings and whatever there
   with_server(() => {
     bank = bank_of_2026()
     bank.pay("P1", 10_000, "01-15")
+    expect bank.file("01-15", 3_000).status() == 201
     for pair in ["US/USD", "CH/CHF", "us/dollars"] {
-      for rest in ["/next?through=2026-01-31", "/next?through=2028-01-01", "/next"] {
+      for rest in [
+        "/next?through=2026-01-31", "/next?through=2028-01-01", "/next", "", "/1", "/2",
+      ] {
         refused = bank.alpha.get("/filings/{pair}{rest}")
         expect refused.status() == 403
         expect refused.body == `{"error":"forbidden","message":"only the bank may do that"}`
       }
     }
+  })
+}
+
+// The next six functions follow one another.
+fn Bank.file_january(self) -> Reply {
+  @pay("P1", 10_000, "01-15")
+  @pay("P2", 20_000, "01-31")
+  @pay("P3", 40_000, "02-01")
+  @pay("E1", 10_000, "01-15", currency: "EUR")
+  @pay("S1", 10_000, "01-15", country: "CH")
+  next = @preview("01-31")
+  expect entries_of(next) == [("P1", "new", 10_000, 3_000), ("P2", "new", 20_000, 6_000)]
+  expect totals_of(next) == [30_000, 9_000, 0, 9_000, 0] and not next.body.contains("filed")
+  expect @val.get("/filings/US/USD").int_at("items.size") == 0
+
+  expect refusal(@file("01-31", 8_999)) == "409 changed"
+  first = @file("01-31", 9_000)
+  expect first.status() == 201 and first.int_at("number") == 1
+  expect entries_of(first) == entries_of(next) and totals_of(first) == totals_of(next)
+  expect first.text_at("filed.by") == @val.get("/payments/P1").text_at("recorded.by")
+  expect first.is_time_near("filed.at", 0s) and not first.body.contains("recheck_pending")
+  expect refusal(@file("01-31", 9_000)) == "409 changed"
+
+  euros = file_as(@val, "01-31", 3_000, "US/EUR")
+  expect euros.int_at("number") == 1 and entries_of(euros) == [("E1", "new", 10_000, 3_000)]
+  first
+}
+
+// Returns the id of Ann's certificate.
+fn Bank.file_late_relief(self, first: Reply) -> Text {
+  id = @certify("ANN")
+  expect @preview("02-28").json_at("recheck_pending") == "true"
+  for tax in [12_000, 1_500] { expect refusal(@file("02-28", tax)) == "409 recheck_pending" }
+
+  wait(10s)
+  second = @file("02-28", 1_500)
+  expect entries_of(second) == [
+    ("P1", "correction", 0, -1_500),
+    ("P2", "correction", 0, -3_000),
+    ("P3", "new", 40_000, 6_000),
+  ]
+  expect second.int_at("number") == 2 and totals_of(second) == [40_000, 1_500, 0, 1_500, 0]
+
+  expect @val.get("/filings/US/USD/1").body == first.body
+  power_loss()
+  start([])
+  expect @val.get("/filings/US/USD/1").body == first.body
+  id
+}
+
+fn Bank.file_void_payment(self) {
+  grounds = `{"reason":"Paid twice"}`
+  expect refusal(@val.post("/payments/P3/void", grounds)) == "403 same_analyst"
+  @void("P3")
+  expect refusal(@abe.post("/payments/P3/void", grounds)) == "409 wrong_status"
+  expect refusal(@val.post("/payments", dividend("P3", "A", "2026-02-01"))) == "409 taken"
+  expect @val.get("/payments/P3").int_at("tax") == 6_000
+  expect @val.get("/payments/P3/corrections").int_at("items.size") == 1
+  heading = `{"reference":"P3","date":"2026-02-01","country":"US","currency":"USD","void":true}`
+  expect @alpha.get("/funds/A/payments").json_at("items.4") == heading
+  expect @alpha.get("/funds/A/payments/P3").json_at("payment") == heading
+
+  third = @file("03-31", -6_000)
+  expect entries_of(third) == [("P3", "void", -40_000, -6_000)]
+  expect totals_of(third) == [-40_000, -6_000, 0, 0, 6_000]
+}
+
+fn Bank.file_against_credit(self) {
+  @pay("P4", 10_000, "01-20")
+  @pay("P5", 20_000, "04-10")
+  fourth = @file("04-30", 4_500)
+  expect entries_of(fourth) == [("P4", "late", 10_000, 1_500), ("P5", "new", 20_000, 3_000)]
+  expect totals_of(fourth) == [30_000, 4_500, 6_000, 0, 1_500]
+}
+
+fn Bank.file_revoked_relief(self, certificate_id: Str) {
+  @revoke(certificate_id)
+  expect @val.get("/payments/P3").json_at("recheck_pending") == "false"
+  wait(10s)
+  expect @val.get("/payments/P3/corrections").int_at("items.size") == 1
+
+  fifth = @file("04-30", 9_000)
+  expect entries_of(fifth) == [
+    ("P1", "correction", 0, 1_500),
+    ("P4", "correction", 0, 1_500),
+    ("P2", "correction", 0, 3_000),
+    ("P5", "correction", 0, 3_000),
+  ]
+  expect totals_of(fifth) == [0, 9_000, 1_500, 7_500, 0]
+  listed = @val.get("/filings/US/USD")
+  expect List.filled_by(5, i => listed.int_at("items.{i}.due")).sum() == 18_000
+}
+
+fn Bank.file_nothing(self) {
+  @pay("P6", 10_000, "05-05")
+  id = @certify("ANN")
+  @void("P6")
+  expect @settled("P5").int_at("tax") == 3_000
+  @revoke(id)
+  wait(10s)
+  expect @val.get("/payments/P6").int_at("tax") == 3_000
+  expect @val.get("/payments/P6/corrections").int_at("items.size") == 0
+
+  sixth = @file("05-31", 0)
+  expect sixth.int_at("number") == 6 and sixth.json_at("entries") == "[]"
+  expect totals_of(sixth) == [0, 0, 0, 0, 0]
+  for reply in [@preview("05-30"), @file("05-30", 0)] {
+    expect refusal(reply) == "409 out_of_order"
+  }
+
+  expect @val.get("/filings/US/USD/next?through=2027-01-08").status() == 400
+  expect @val.post("/filings/US/USD", `{"through":"2027-01-08","tax":0}`).status() == 400
+  for number in [7, 0, -1] { expect @val.get("/filings/US/USD/{number}").status() == 404 }
+
+  for rest in ["/next?through=2026-05-31", "", "/6"] {
+    expect @admin.get("/filings/US/USD{rest}").status() == 200
+    expect @alpha.get("/filings/US/USD{rest}").status() == 403
+  }
+
+  for other in [@admin, @alpha] {
+    expect file_as(other, "05-31", 0).status() == 403
+    expect other.post("/payments/P1/void", `{"reason":"Paid twice"}`).status() == 403
+  }
+}
+
+test "six filings report late papers, late payments and void ones, and carry a credit forward" {
+  with_server(() => {
+    bank = bank_of_2026()
+    certificate_id = bank.file_late_relief(bank.file_january())
+    bank.file_void_payment()
+    bank.file_against_credit()
+    bank.file_revoked_relief(certificate_id)
+    bank.file_nothing()
+  })
+}
+
+test "totals past the largest amount are exact" {
+  with_server(() => {
+    bank = bank_of_2026()
+    (gross, tax) = (11_000_000_000_000_000, 3_300_000_000_000_000)
+    for i in 0..11 { bank.pay("P{i}", 1_000_000_000_000_000, "01-15") }
+    first = bank.file("01-31", tax)
+    expect totals_of(first) == [gross, tax, 0, tax, 0] and first.body.contains(`"gross":11000000`)
+
+    for i in 0..11 { bank.void("P{i}") }
+    expect totals_of(bank.file("01-31", -tax)) == [-gross, -tax, 0, 0, tax]
   })
 }
