@@ -33,6 +33,7 @@ pub fn guard(before: State, after: State, edit tx: Tx) {
   guard_voiding(before, after, edit tx)
   guard_rechecks(before, after, edit tx)
   guard_corrections(before, after, edit tx)
+  guard_filings(before, after, edit tx)
 
   revision_rises = after.revision >= before.revision
   kept_revision_rises = tx.keeps_rule("the revision never goes back", revision_rises)
@@ -297,4 +298,30 @@ fn guard_corrections(before: State, after: State, edit tx: Tx) {
   })
 
   tx.guard_rule("a correction issues as much as it cancels", corrections_balance)
+}
+
+fn guard_filings(before: State, after: State, edit tx: Tx) {
+  State { filings, entries, .. } = after
+
+  filed_by_analyst = filings.all_changes(before.filings, (_, was, now) => {
+    was is not none or (now?.filed.by == tx.user_id and before.is_analyst(tx.user_id))
+  })
+
+  tx.guard_rule("only an analyst files, in their own name", filed_by_analyst)
+
+  filings_stay = filings.all_old_rows(before.filings, _ => false)
+    and entries.all_changes(before.entries, (key, _, _) => not before.filings.has(key))
+  kept_filings_stay = tx.keeps_rule("a filing never changes", filings_stay)
+  proved require kept_filings_stay
+
+  in_order = filings.all_changes(before.filings, ((country, currency, number), _, now) => {
+    made = now else return true
+    match before.filings.get((country, currency, number - 1)) {
+      some(previous) => previous.through <= made.through
+        and made.totals.credit_before == previous.totals.credit_after
+      none => number == 1 and made.totals.credit_before == 0
+    }
+  })
+
+  tx.guard_rule("a filing takes up where the previous one left off", in_order)
 }

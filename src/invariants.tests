@@ -5,6 +5,7 @@ import ./rates { Rates }
 import ./state { Fund }
 import ./breakdown { Dividend, Line }
 import ./correction { Cause, Correction, PaperCause, RatesCause }
+import ./filing { Entry, Filing, Totals }
 import ./packing { pack }
 import ./payment { Payment, Voiding }
 import ./paper { Circle, Decision }
@@ -28,6 +29,7 @@ fn bank() -> State {
   state.corrections.put("1", corrected([line(100, 30)]))
   pay(edit state, "VOID", "val", [line(100, 30)])
   void(edit state, "VOID", "abe")
+  file(edit state, 1, "val", through: 1, credit_before: 0)
 
   // Rechecks 1 and 2 have yet to reach any payment.
   recheck.schedule(edit state, paper_of("ALPHA"), days(0, 0), Moment.epoch())
@@ -357,4 +359,40 @@ test "a correction issues as much as it cancels" {
     line(40, 12),
   ])))
   expect not is_allowed("", state => state.corrections.put("2", corrected([line(99, 30)])))
+}
+
+// Saves a filing that leaves a credit of 30.
+fn file(edit state: State, number: Int, by: Str, through: Int = 1, credit_before: Int = 30) {
+  totals = Totals { gross: 0, tax: credit_before - 30, credit_before, due: 0, credit_after: 30 }
+  state.filings.put(("US", "USD", number), Filing {
+    through: day(through),
+    filed: signed(by),
+    totals,
+  })
+
+  state.entries.put(("US", "USD", number), [])
+}
+
+test "only an analyst files, in their own name" {
+  expect broken_rule("val", state => file(edit state, 2, "val")) is none
+  for (user_id, name) in [("abe", "val"), ("ann", "ann"), ("admin", "admin")] {
+    expect broken_rule(user_id, state => file(edit state, 2, name))
+      == "only an analyst files, in their own name"
+  }
+}
+
+test "a filing never changes" {
+  rule = "a filing never changes"
+  key: filing.Key = ("US", "USD", 1)
+  entry = Entry { payment: "P1", date: day(0), kind: :new, gross: 100, tax: 30 }
+  expect broken_rule("val", state => file(edit state, 1, "val", 2, credit_before: 0)) == rule
+  expect broken_rule("val", state => state.filings.remove(key)) == rule
+  expect broken_rule("val", state => state.entries.put(key, [entry])) == rule
+  expect broken_rule("val", state => state.entries.remove(key)) == rule
+}
+
+test "a filing takes up where the previous one left off" {
+  (number, through, credit_before) = each((2, 0, 30), (2, 1, 0), (2, 1, 31), (3, 1, 0), (0, 1, 0))
+  expect broken_rule("val", state => file(edit state, number, "val", through, credit_before))
+    == "a filing takes up where the previous one left off"
 }

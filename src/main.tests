@@ -1,4 +1,5 @@
 // These tests find every route by themselves, including any that's added later.
+import json
 import server/access_test { Customer }
 import server/request_search
 import server/scenarios
@@ -9,7 +10,8 @@ import ./scenes {
 
 with scenarios
 
-// A customer is a fund. It has a payment that was corrected, and a paper at each step of review.
+// A customer is a fund. It has a payment that was corrected and filed, and a paper at each step of
+// review.
 fn set_up_fund(name: Str) -> Customer {
   code = name.upper_ascii()
   (agent, spare) = (add_fund(code), add_agent(code, "{name}-spare"))
@@ -18,6 +20,9 @@ fn set_up_fund(name: Str) -> Customer {
   rates = `{"default_percent":30,"reduced_percent":{"DE":15,"GB":10}}`
   expect bank.admin.put("/rates/US/2027-01-01", rates).status() == 200
   expect val.post("/payments", dividend("{code}-1", fund: code)).status() == 201
+
+  // The search can replay this filing whatever has happened, unlike the one below.
+  expect val.post("/filings/US/EUR", `{"through":"2027-02-28","tax":0}`).status() == 201
 
   (owner, certificates) = ("{code}-OWNER", "/funds/{code}/certificates")
   (left, right) = ("{code}-LEFT", "{code}-RIGHT")
@@ -30,6 +35,9 @@ fn set_up_fund(name: Str) -> Customer {
   expect val.post("/papers/{validated}/validate", "").status() == 200
   expect agent.post(certificates, certificate(owner, "GB")).status() == 201
   _ = bank.settled("{code}-1")
+  tax = val.get("/filings/US/USD/next?through=2027-02-28").int_at("tax")
+  filing = json.object().put("through", "2027-02-28").put("tax", tax).finish()
+  expect val.post("/filings/US/USD", filing).status() == 201
 
   people = bank.admin.get("/people")
   spare_id = people.text_at("items.{people.int_at("items.size") - 3}.id")

@@ -1,4 +1,5 @@
 import json { Json }
+import tasks
 import server/scenarios { Reply, TestClient, move_clock, power_loss, start, wait }
 import ../scenes {
   Bank, add_analyst, add_fund, certificate, dividend, log_in, statement, with_server,
@@ -268,5 +269,89 @@ test "totals past the largest amount are exact" {
 
     for i in 0..11 { bank.void("P{i}") }
     expect totals_of(bank.file("01-31", -tax)) == [-gross, -tax, 0, 0, tax]
+  })
+}
+
+test "only a recheck of a payment that it considers holds up a filing, even one with no entry" {
+  with_server(() => {
+    bank = bank_of_2026()
+    bank.pay("FILED", 10_000, "02-10")
+    bank.pay("LATER", 10_000, "03-01")
+    bank.pay("VOID", 10_000, "02-20")
+    bank.pay("E1", 10_000, "02-20", currency: "EUR")
+    bank.pay("S1", 10_000, "02-20", country: "CH")
+    bank.void("VOID")
+    _ = bank.certify("ANN", from: "02-11")
+    expect bank.file("02-28", 3_000).status() == 201
+
+    _ = bank.certify("ANN", from: "02-10")
+    next = bank.preview("02-28")
+    expect next.json_at("entries") == "[]" and next.json_at("recheck_pending") == "true"
+    expect refusal(bank.file("02-28", 0)) == "409 recheck_pending"
+    expect refusal(bank.file("02-27", 0)) == "409 out_of_order"
+  })
+}
+
+test "a payment is late up to the previous filing's last day, even if that filing was empty" {
+  with_server(() => {
+    bank = bank_of_2026()
+    for day in ["01-31", "02-28"] { expect bank.file(day, 0).status() == 201 }
+    bank.pay("P1", 1, "02-28")
+    bank.pay("P2", 1, "03-01")
+    expect entries_of(bank.file("03-01", 0)) == [("P1", "late", 1, 0), ("P2", "new", 1, 0)]
+
+    bank.void("P1")
+    expect entries_of(bank.file("03-01", 0)) == [("P1", "void", -1, 0)]
+  })
+}
+
+test "filings are listed in pages, oldest first, without their entries" {
+  with_server(() => {
+    bank = bank_of_2026()
+    for _ in 0..11 { expect bank.file("01-31", 0).status() == 201 }
+    for pair in ["US/EUR", "CH/USD"] { expect file_as(bank.val, "01-31", 0, pair).status() == 201 }
+    page = bank.admin.get("/filings/US/USD?limit=9")
+    rest = bank.admin.get("/filings/US/USD?from={page.text_at("next")}")
+    expect List.filled_by(9, i => page.int_at("items.{i}.number")) == [1, 2, 3, 4, 5, 6, 7, 8, 9]
+    expect rest.int_at("items.size") == 2
+    expect rest.json_at("items.1")
+      == bank.admin.get("/filings/US/USD/11").body.replace(`,"entries":[]`, "")
+  })
+}
+
+test "when two analysts file as a payment is voided, every cent is filed once" {
+  with_server(() => {
+    bank = bank_of_2026()
+    for reference in ["P1", "P2"] { bank.pay(reference, 10_000, "01-15") }
+    statuses = simulate(
+      only: [],
+      () => tasks.all(
+        () => file_as(bank.val, "01-31", 6_000).status(),
+        () => file_as(bank.abe, "01-31", 6_000).status(),
+        () => bank.abe.post("/payments/P2/void", `{"reason":"Paid twice"}`).status(),
+      ),
+    )
+
+    expect statuses is (201, 409, 200) | (409, 201, 200) | (409, 409, 200)
+    expect entries_of(bank.preview("01-31"))
+      == if statuses == (409, 409, 200) {
+        [("P1", "new", 10_000, 3_000)]
+      } else {
+        [("P2", "void", -10_000, -3_000)]
+      }
+  })
+}
+
+test "whatever fails, a filing is saved whole or not at all" {
+  set_time_limit(120s)
+  with_server(() => {
+    bank = bank_of_2026()
+    for reference in ["P1", "P2"] { bank.pay(reference, 10_000, "01-15") }
+    reply = simulate(() => bank.file("01-31", 6_000))
+
+    (made, next) = (bank.val.get("/filings/US/USD/1"), bank.preview("01-31"))
+    if reply.end is :status(201) { expect made.body == reply.body }
+    filed = if made.status() == 404 { [] } else { entries_of(made) }
+    expect filed + entries_of(next) == [("P1", "new", 10_000, 3_000), ("P2", "new", 10_000, 3_000)]
   })
 }
