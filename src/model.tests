@@ -1,7 +1,8 @@
 // A slow, plain version of the bank, written from SPEC.md and NOTES.md. It calls none of the
-// server's code. Generated actions are taken in both, and then their payments have to agree.
+// server's code. Generated actions are taken in both, and then their payments and filings have
+// to agree.
 import json { Json }
-import server/scenarios { Reply, TestClient, kill, start }
+import server/scenarios { Reply, TestClient, kill, move_clock, start }
 import ./scenes {
   Bank, add_analyst, add_fund, certificate, dividend, log_in, statement, with_server,
 }
@@ -24,7 +25,15 @@ data Filed { id: Text, fund: Fund, says: Says, from: Month, through: Month, revi
 // `void` is the breakdown that it had when it was voided.
 data Paid { fund: Fund, month: Month, gross: Int, first: Ledger, void: Ledger? = none }
 
-type Model { papers: List<Filed> = [], paid: List<Paid> = [], defaults: [Int; 3] = [30, 0, 0] }
+data SentEntry is Json { payment: Text, date: Text, kind: Text, gross: Int, tax: Int }
+data Report { through: Month, entries: List<SentEntry>, due: Int, body: Text }
+
+type Model {
+  papers: List<Filed> = [],
+  paid: List<Paid> = [],
+  defaults: [Int; 3] = [30, 0, 0],
+  reports: List<Report> = [],
+}
 
 fn Model.latest(self, fund: Fund, month: Month, is_wanted: fn(Says) -> Bool) -> Says? {
   paper = try @papers.last_where(paper => {
@@ -177,6 +186,68 @@ fn Model.expect_agreement(self, bank: Bank) {
 
     expect corrected == expected
   }
+
+  for i, report in @reports {
+    expect bank.val.get("/filings/US/USD/{i + 1}").body == report.body
+  }
+}
+
+// This keeps no running totals, and goes through every earlier entry each time.
+fn Model.entries_through(self, through: Month) -> List<SentEntry> {
+  var entries = List<SentEntry>()
+  for i, paid in @paid {
+    if paid.month > through { continue }
+    payment = "P{i}"
+    earlier = @reports.flat_map(report => report.entries).filter(entry => entry.payment == payment)
+    amounts = if paid.void is none { @breakdown(paid).values() } else { [] }
+    gross = amounts.sum(line => line.0) - earlier.sum(entry => entry.gross)
+    tax = amounts.sum(line => line.1) - earlier.sum(entry => entry.tax)
+    kind = if not earlier.is_empty() {
+      if paid.void is none { "correction" } else { "void" }
+    } else if @reports.any(report => paid.month <= report.through) {
+      "late"
+    } else {
+      "new"
+    }
+
+    if gross != 0 or tax != 0 {
+      entries.push(SentEntry { payment, date: date_in(paid.month), kind, gross, tax })
+    }
+  }
+
+  entries.sorted_by(entry => "{entry.date} {entry.payment}")
+}
+
+// This doesn't wait for rechecks unless it's told to, so a filing of stale tax would be noticed.
+fn Model.file(edit self, bank: Bank, through: Month) {
+  entries = @entries_through(through)
+  (gross, tax) = (entries.sum(entry => entry.gross), entries.sum(entry => entry.tax))
+  body = json.object().put("through", date_in(through)).put("tax", tax).finish()
+  var sent = bank.val.post("/filings/US/USD", body)
+  if @reports.any(report => report.through > through) {
+    expect sent.text_at("error") == "out_of_order"
+    return
+  }
+
+  if sent.status() == 409 {
+    expect sent.text_at("error") == "recheck_pending"
+    for i, paid in @paid {
+      if paid.month <= through { _ = bank.settled("P{i}") }
+    }
+
+    sent = bank.val.post("/filings/US/USD", body)
+  }
+
+  expect json.decode<List<SentEntry>>(sent.json_at("entries")) == entries
+  expect sent.int_at("number") == @reports.size + 1
+  expect sent.int_at("gross") == gross and sent.int_at("tax") == tax
+
+  // The credit is whatever the country has been paid beyond all the tax that was filed.
+  credit = @reports.sum(report => report.due - report.entries.sum(entry => entry.tax))
+  due = if tax > credit { tax - credit } else { 0 }
+  expect sent.int_at("credit_before") == credit and sent.int_at("due") == due
+  expect sent.int_at("credit_after") == credit + due - tax
+  @reports.push(Report { through, entries, due, body: sent.body })
 }
 
 type Gross = Int where 1 <= it <= 100_000
@@ -189,6 +260,7 @@ type Action =
   | set_default(Month, Default)
   | pay(Fund, Month, Gross)
   | void(payment: u8)
+  | file(Month)
   | crash
   | compare
 
@@ -272,6 +344,7 @@ fn Model.act(edit self, bank: Bank, agents: [TestClient], action: Action) {
       expect status == if @paid[at].void is none { 200 } else { 409 }
       if status == 200 { @paid[at].void = ledger_in(bank.val.get("/payments/P{at}")) }
     }
+    :file(through) => @file(bank, through)
     :crash => {
       kill()
       start([])
@@ -304,12 +377,14 @@ fn opening() -> List<Action> {
     actions.push(:certify(fund, :bo, :gb, 1, 3, true))
   }
 
-  actions + [:pay(:alpha, 1, 12_345), :pay(:beta, 3, 777)]
+  actions + [:pay(:alpha, 1, 12_345), :pay(:beta, 3, 777), :file(1)]
 }
 
-test "breakdowns and corrections agree with a plain model" (actions: Actions) with scenarios {
+test "breakdowns, corrections and filings agree with a plain model" (actions: Actions)
+    with scenarios {
   set_time_limit(120s)
   with_server(() => {
+    move_clock(31 * 24h)  // so that March can be filed
     agents = Fund.all.map(fund => add_fund(fund.code()))
     (val, abe) = (add_analyst("val"), add_analyst("abe"))
     bank = Bank { admin: log_in("admin"), val, abe, alpha: agents[0], beta: agents[1] }
@@ -321,6 +396,7 @@ test "breakdowns and corrections agree with a plain model" (actions: Actions) wi
       if model.papers[at].review is :waiting { model.advance(bank, at) }
     }
 
+    model.file(bank, 3)
     model.expect_agreement(bank)
   })
 }
