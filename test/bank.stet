@@ -105,10 +105,10 @@ pub fn Bank.accept(self, submitted: Sent) {
   _ = @abe.post_json<Sent>("/papers/{submitted.id}/approve", `{}`)
 }
 
-pub fn Bank.set_default(self, percent: Int) {
+pub fn Bank.set_default(self, percent: Int, from: Str = "2027-01-01") {
   reduced = json.object().put("DE", 15)
   body = json.object().put("default_percent", percent).object("reduced_percent", reduced).finish()
-  _ = @admin.request("/rates/US/2027-01-01", web.Request { method: "PUT", body: :json(body) })
+  _ = @admin.request("/rates/US/{from}", web.Request { method: "PUT", body: :json(body) })
 }
 
 pub fn Bank.register(self, fund: Str) {
