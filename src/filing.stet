@@ -5,7 +5,7 @@ import server/store
 import ./money { Amount }
 import ./paper { Signature }
 import ./payment { Payment }
-import ./recheck
+import ./pending { Batch }
 import ./state { State }
 
 // The country, the currency and the filing's number, which counts from 1.
@@ -41,11 +41,11 @@ pub fn draft(state: State, country: Str, currency: Str, through: Date) -> Draft?
   previous = state.filings.get((country, currency, count))
   if previous is some(last) and through < last.through { return none }
 
-  var entries = List<Entry>(), recheck_pending = false
+  var entries = List<Entry>(), considered = Batch()
   for row in state.payments.all_with_key(it => it.filing, (country, currency)) {
     (reference, paid) = (row.key(), row.value())
     if paid.dividend.date > through { continue }
-    recheck_pending = recheck_pending or recheck.is_pending(state, paid)
+    considered.add(paid)
     reported = state.reported.get(reference)
     if entry_for(reference, paid, reported, previous?.through) is some(entry) {
       entries.push(entry)
@@ -54,6 +54,7 @@ pub fn draft(state: State, country: Str, currency: Str, through: Date) -> Draft?
 
   entries.sort_by(entry => (entry.date, entry.payment[..]))
   totals = Totals(entries, credit_before: previous?.totals.credit_after else 0)
+  recheck_pending = considered.is_pending(state.rechecks)
   Draft { key: (country, currency, count + 1), through, entries, totals, recheck_pending }
 }
 

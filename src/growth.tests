@@ -4,13 +4,17 @@
 import tasks
 import ./breakdown { Dividend }
 import ./circles
+import ./correction { PaperCause }
 import ./evidence { Papers }
+import ./filing
 import ./gaps
 import ./paper { Content, Paper }
 import ./rates { Rates }
+import ./recheck
 import ./samples {
-  approved, certificate, day, days, revoked, statement, submitted, table_of, validated,
+  approved, certificate, day, days, paid_on, revoked, statement, submitted, table_of, validated,
 }
+import ./state { State }
 import ./terms { Period }
 
 const span = 2_000  // days
@@ -94,4 +98,18 @@ test "the search for a gap takes time in proportion to the papers" {
   limits = tasks.Limits { cpu: :total(20us * count) }
   gap = tasks.isolated(limits: limits, () => gaps.find(papers, "000000", waiting))
   expect gap?.on == day(count / 2 * step)
+}
+
+test "a filing isn't slowed by thousands of rechecks for other payments" {
+  count = 5_000
+  (fund, period) = each(("BETA", days(0, 364)), ("ALPHA", days(365, 729)))
+  var state = State {}
+  for i in 0..count {
+    state.payments.put("P{i}", paid_on(i % 365))
+    recheck.schedule(edit state, :paper(PaperCause { fund, id: "{i}" }), period, Moment.epoch())
+  }
+
+  limits = tasks.Limits { cpu: :total(20us * 2 * count) }
+  draft = tasks.isolated(limits: limits, () => filing.draft(state, "US", "USD", day(364)))
+  expect draft?.entries.size == count and draft?.recheck_pending == false
 }

@@ -1,8 +1,10 @@
 // Plain values that the tests share.
 import time { Date }
 import server/store
+import ./breakdown { Dividend }
 import ./evidence { Papers }
 import ./paper { Certificate, Content, Paper, Signature }
+import ./payment { Payment }
 import ./statement { Holding, Statement }
 import ./terms { Code, Country, Period }
 
@@ -58,4 +60,18 @@ pub fn table_of(papers: [Paper]) -> Papers {
   var all: Papers = store.Table()
   for i, paper in papers { all.put(i.zero_pad(6), paper) }
   all
+}
+
+// A payment of 100 US cents to ALPHA, with a tax of 30.
+pub fn paid_on(number: Int) -> Payment {
+  Payment {
+    dividend: Dividend { fund: "ALPHA", date: day(number), gross: 100 },
+    country: "US",
+    currency: "USD",
+    recorded: signed("val"),
+    first_tax: 30,
+    tax: 30,
+    funds: Set.of(["ALPHA"]),
+    revision: 0,
+  }
 }
