@@ -7,6 +7,7 @@ import ./paper { Signature }
 import ./payment { Payment }
 import ./pending { Batch }
 import ./state { State }
+import ./tax_account
 
 // The country, the currency and the filing's number, which counts from 1.
 pub type Key = (Text, Text, Int)
@@ -37,12 +38,43 @@ pub data Draft {
 
 // Returns none if the previous filing was through a later date.
 pub fn draft(state: State, country: Str, currency: Str, through: Date) -> Draft? {
+  claim if result is some(next) {
+    next.key.0 == country
+      and next.key.1 == currency
+      and next.through == through
+      and tax_account.are_differences(state, next.key, through, next.entries)
+      and tax_account.adds_up(next.totals, next.entries)
+      and tax_account.carries_credit(state.filings, next.key, next.totals)
+      and (next.recheck_pending or tax_account.none_is_pending(state, next.key, through))
+  }
+
   count = state.filings.count_under((country, currency))
-  previous = state.filings.get((country, currency, count))
+  key: Key = (country, currency, count + 1)
+  previous: Filing? = if count == 0 {
+    none
+  } else {
+    state.filings.get((country, currency, count)) else panic("filings are numbered without a gap")
+  }
+
   if previous is some(last) and through < last.through { return none }
 
   var entries = List<Entry>(), considered = Batch()
   for row in state.payments.all_with_key(it => it.filing, (country, currency)) {
+    invariant every reference: Text {
+      if state.payments.row(reference) is some(paid)
+          and tax_account.considers(key, through, paid)
+          and not _rest.rows_left().has(reference) {
+        tax_account.gross_for(entries, reference)
+            == tax_account.gross_of(paid) - tax_account.gross_reported(state, reference)
+          and tax_account.tax_for(entries, reference)
+            == tax_account.tax_of(paid) - tax_account.tax_reported(state, reference)
+          and considered.has(paid)
+      } else {
+        tax_account.gross_for(entries, reference) == 0
+          and tax_account.tax_for(entries, reference) == 0
+      }
+    }
+
     (reference, paid) = (row.key(), row.value())
     if paid.dividend.date > through { continue }
     considered.add(paid)
@@ -55,7 +87,7 @@ pub fn draft(state: State, country: Str, currency: Str, through: Date) -> Draft?
   entries.sort_by(entry => (entry.date, entry.payment[..]))
   totals = Totals(entries, credit_before: previous?.totals.credit_after else 0)
   recheck_pending = considered.is_pending(state.rechecks)
-  Draft { key: (country, currency, count + 1), through, entries, totals, recheck_pending }
+  Draft { key, through, entries, totals, recheck_pending }
 }
 
 // `reported` is none if the payment was never filed.
@@ -96,7 +128,9 @@ fn Totals.new(entries: [Entry], credit_before: i128) -> Totals {
 
 // Call this in the change that made the draft.
 pub fn save(edit state: State, draft: Draft, filed: Signature) {
-  for entry in draft.entries {
+  for at, entry in draft.entries {
+    invariant tax_account.books(old state, state, draft.entries[..at])
+
     was = state.reported.get(entry.payment) else Reported {}
     state.reported.put(entry.payment, Reported {
       gross: was.gross + entry.gross,

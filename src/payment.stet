@@ -54,6 +54,11 @@ pub PaymentIndexes is store.Indexes<Text, Payment> {
     claim every fund in payment.funds { @fund.has((fund, payment.dividend.date, reference)) }
     claim @country.has((payment.country, payment.dividend.date, reference))
 
+    // So does a filing.
+    claim every key: (Text, Text) {
+      @filing.has(key) == ((old @filing).has(key) or key == (payment.country, payment.currency))
+    }
+
     for fund in payment.funds { @fund.add((fund, payment.dividend.date, reference)) }
     @country.add((payment.country, payment.dividend.date, reference))
     @filing.add((payment.country, payment.currency))

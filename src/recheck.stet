@@ -131,6 +131,12 @@ fn next_payments(state: State, recheck: Recheck) -> List<Text> {
 }
 
 fn rework(edit state: State, edit tx: Tx, reference: Str, paid: Payment) {
+  // The saved lines add up, whether or not they were replaced.
+  claim state.breakdowns.row(reference) is some(saved)
+    and saved.sum(line => line.tax + line.net()) == paid.dividend.gross
+    and state.payments.row(reference) is some(now)
+    and saved.sum(line => line.tax) == now.tax
+
   in_force = rates.rates_on(state.rates, paid.country, paid.dividend.date)
     else panic("it had a rate table, and none is removed")
   (was, lines) =

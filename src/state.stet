@@ -14,6 +14,7 @@ import ./packing { PackedLine }
 import ./payment { Payments }
 import ./rates { RateTables }
 import ./recheck { Rechecks }
+import ./tax_account
 import ./terms { Name }
 
 pub const admin_role = 1
@@ -82,6 +83,9 @@ pub State is saved_state.Stored {
 
       // So a payment's first breakdown with its corrections gives each owner's current amounts.
       proved require if ledger.has_no_repeats(before) { ledger.is_safe_change(before, after) }
+
+      // By `every_cent_is_filed_once` and `dues_balance`, each country is paid just its tax.
+      proved require tax_account.is_safe_change(before, after)
     }
   }
 }

@@ -146,6 +146,10 @@ fn show(_: Banker, request: Request, reference: Code) -> PaymentView {
 fn PaymentView.in_full(state: State, reference: Str) -> PaymentView {
   claim fails == (state.payments.row(reference) is none)
 
+  claim if succeeds {
+    (result.void is none) == (state.payments.row(reference)?.voided is none)
+  }
+
   // Unless the reply says that it's void or a recheck is pending, its lines are right for today's
   // evidence.
   claim if succeeds
