@@ -1,6 +1,7 @@
 // The lines take the most room when each has a branch of its own, which ends in a thirteenth fund.
 // Such a payment is corrected twice, so that a list has to hold one large correction after another.
-import ./bank { Bank, check, holders, start, stop }
+// It's then voided.
+import ./bank { Bank, Sent, check, holders, start, stop }
 
 fn main() {
   server = start()
@@ -19,6 +20,10 @@ fn main() {
     check(lines.size == 99_800, "each branch has a line")
     check(lines.all(line => line.tax == percent * 100_000_000), "each line bears the new rate")
   }
+
+  _ = bank.abe.post_json<Sent>("/payments/P1/void", `{"reason":"Paid twice"}`)
+  bank.set_default(45)
+  check(bank.settled().tax == 399_200_000_000_000, "once it's void, it stays as it was")
 
   sizes = bank.corrections().map(made => (made.canceled.size, made.issued.size))
   check(sizes == [(99_800, 99_800), (99_800, 99_800)], "every line was corrected twice")
