@@ -82,3 +82,4 @@ The answer in force follows each.
 - A payment follows funds depth first, in the order of their codes. So at the limit of 100,000
   holdings, it's the statements that come later which get `too_many_branches`.
 - A payment that was cut short by the earlier limit of 20,000 holdings stays so until its next recheck.
+  It's filed as it stands, and a later filing has the correction.

@@ -4,7 +4,8 @@ An HTTP service that reviews claims for reduced withholding tax through layers o
 ownership statements and residence certificates. One analyst validates each, and a second approves it.
 The service follows each dividend down to its individual owners, gives the reduced rate where the
 papers are complete and the default elsewhere, and corrects earlier payments when late papers are
-approved. NOTES.md has the decisions that SPEC.md left open.
+approved. It then files the tax with each country, reporting only what earlier filings haven't.
+NOTES.md has the decisions that SPEC.md left open.
 
 ## Running it
 
@@ -47,8 +48,8 @@ call "$val" GET /corrections   # "tax_change":-1500
 
 ## The API
 
-An *admin* keeps the people, the funds and the rates. An *analyst* reviews papers and records payments.
-*The bank* is either of those. An *agent* works for one fund.
+An *admin* keeps the people, the funds and the rates. An *analyst* reviews papers, records and voids
+payments, and files. *The bank* is either of those. An *agent* works for one fund.
 
 | Route | Who | Body, or what it gives |
 |-|-|-|
@@ -66,9 +67,13 @@ An *admin* keeps the people, the funds and the rates. An *analyst* reviews paper
 | `POST /papers/:id/validate`, `…/approve` | analyst | Gives the paper |
 | `POST /papers/:id/return`, `…/revoke` | analyst | `reason`. Return a paper before its approval, and revoke it after |
 | `POST /payments` | analyst | `reference`, `fund`, `date`, `country`, `currency`, `gross` |
+| `POST /payments/:reference/void` | an analyst other than its recorder | `reason`. Gives the payment without `lines` |
 | `GET /payments`, `GET /payments/:reference` | the bank | The second has the current breakdown's `lines` |
 | `GET /corrections?after=ID`, `GET /payments/:reference/corrections` | the bank | Oldest first, each with the lines that it `canceled` and `issued` |
 | `GET /funds/:fund/payments`, `…/payments/:reference` | its agent, the bank | The fund's current part: its own owners, and a total for each fund that it holds for |
+| `GET /filings/:country/:currency/next?through=DATE` | the bank | The next filing, with `recheck_pending` in place of `filed`. It saves nothing |
+| `POST /filings/:country/:currency` | analyst | `through`, and the `tax` that the preview showed. Gives the filing |
+| `GET /filings/:country/:currency`, `…/:number` | the bank | Oldest first. Only the second has `entries` |
 | `GET /healthz` | anyone | |
 
 - Amounts are whole minor units, such as cents, up to 10^15. Percentages have up to four decimals.
@@ -105,6 +110,37 @@ Each line's `basis` says why it has its rate. All but the first bear the default
 | `no_statement`, `unallocated` | The fund has no statement in force, or it leaves these units out |
 | `too_many_branches` | The statement is past 12 layers, or past 100,000 holdings for this payment |
 
+### Voiding
+A void payment keeps its amounts, lines and corrections as they stood, even if a recheck was pending.
+It's never corrected again, never shows `recheck_pending`, and its reference stays taken. It has
+`"void":true` wherever it's shown, and under `/payments` also `voided`, with `by`, `at` and `reason`.
+Its recorder gets 403 `same_analyst`, and once it's void every analyst gets 409 `wrong_status`.
+
+### Filings
+A filing considers one country's payments in one currency that are dated up to its `through`. It has an
+entry for each whose gross or tax differs from what was already filed for it, with a void payment
+counting as zero. An entry has `payment`, `date`, those differences as `gross` and `tax`, and a `kind`.
+Entries go by date, and then by reference.
+
+| `kind` | Meaning |
+|-|-|
+| `new` | It was never filed |
+| `late` | The same, but it's dated on or before the previous filing's `through` |
+| `correction` | It was filed, and its tax has changed |
+| `void` | It was filed, and has since been voided |
+
+- A filing has `country`, `currency`, `number`, `through`, `filed`, `entries`, and their totals `gross`
+  and `tax`. Totals may be negative or past 10^15, so read them as integers of any size, not as floats.
+- `credit_before` is the previous filing's `credit_after`. Any `tax` over it is `due`, and any credit
+  that's left is `credit_after`. **Pay the country `due`,** not `tax`.
+- The refusals come in this order, and the first two apply to previews too: 400 if `through` is after
+  today (UTC), 409 `out_of_order` if it's before the previous filing's, 409 `recheck_pending` if a
+  payment that it considers shows that, and 409 `changed` if `tax` isn't the filing's.
+- A reply over 1 MiB, which is about 12,000 entries, isn't kept for its `idempotency-key`. A retry then
+  gets 409 `already_done`, and the filing can be read by its number.
+- Other writes wait while a filing is made. That took 0.1 s for 50,000 entries, and 1.2 s for 400,000
+  out of 700,000 payments, with 1 GB.
+
 ## How it's checked
 
 The proofs take the store library on trust, and say nothing of a call that panics, which saves nothing.
@@ -128,11 +164,19 @@ that day, two different accounts signed it, and it isn't revoked.
 
 **Proved of every route and job,** starting from an empty store. Nothing checks data that an earlier
 version saved.
-- Unless a payment shows `recheck_pending`, its saved lines have the right holders, shares, rates and
-  tax for the papers and tables as they are now, and the bank is shown those (src/freshness.stet).
-  This rests on one rule that's only checked at run time: a recheck doesn't end before it has reached
-  each of its payments. That a recheck does end is only tested, and so is that a fund which was left
-  as `too_many_branches` is split once there's room.
+- Unless a payment is void or shows `recheck_pending`, its saved lines have the right holders, shares,
+  rates and tax for the papers and tables as they are now, and the bank is shown those
+  (src/freshness.stet). This rests on one rule that's only checked at run time: a recheck doesn't end
+  before it has reached each of its payments. That a recheck does end is only tested, and so is that a
+  fund which was left as `too_many_branches` is split once there's room.
+- Just after a filing is saved, each payment that it considers has entries, over all filings, that add
+  up to its gross and its tax, or to zero if it's void (src/tax_account.stet). None of them has a
+  recheck pending, so by the rule above, that's the tax that the papers and rates then give. A filing
+  moves no other payment's amounts, and its totals are its entries' sums.
+- A saved filing and its entries never change. For each country and currency, all that was `due`, less
+  the last `credit_after`, is all the tax filed. Neither is negative, and in each filing one is 0.
+- Voiding changes nothing else about a payment. From then on its row and its lines never change, and
+  it gets no correction.
 - A correction cancels only lines of the breakdown before it, and issues only lines of the one after.
   The first breakdown with its corrections gives each owner's current gross amount and tax, on each
   branch (src/ledger.stet). No correction is rewritten or removed.
@@ -149,22 +193,28 @@ version saved.
 - When it asks for one paper or one payment, the reply or the refusal is the same whatever another
   fund's papers say, and whatever owner, rate or basis another fund's line has. That's for given
   amounts on the saved lines, since a fund sees a total for each fund that it holds for.
+- When it asks for one payment, the reply is the same whoever voided it, when or why.
 - Its list of papers has only its own.
 
 **Checked on every change,** which is refused otherwise (src/invariants.stet): only a fund's agent
-submits its papers, only analysts sign them or record payments, and only an admin gives a position. A
-fund's statements list at most 250,000 holders a day. A recheck passes no payment that still needs it.
-A payment's tax is its first tax plus its corrections, and a correction issues as much as it cancels.
+submits its papers, only analysts sign them, record payments or file, only a second analyst voids a
+payment, and only an admin gives a position. A fund's statements list at most 250,000 holders a day. A
+recheck passes no payment that still needs it. A payment's tax is its first tax plus its corrections,
+and a correction issues as much as it cancels. A filing's `through` is never before the previous one's.
 
 **Only tested:**
 - Against a plain model, with races, crashes and disk faults in simulation: that valid requests are
-  accepted and saved as they were sent, and that rechecks finish.
+  accepted and saved as they were sent, that rechecks finish, and that a filing has just the right
+  entries, with their kinds, dates and order.
 - By examples and the access test: who may call each route, the totals that a fund sees, that a
-  circle is reported on its first day, and the JSON.
+  circle is reported on its first day, the order of a filing's refusals, that other payments' rechecks
+  don't hold one up, and the JSON.
 - With rechecks in any order: that a correction's `causes` has the papers that moved its money.
 - On long histories and many funds: that a breakdown, and the searches for a circle and for a revoked
-  paper, take time in proportion to the papers.
-- In two worlds that differ in one fund's owners: that other funds are sent the same bytes by every
-  route, including writes and refusals. Timing isn't compared, and NOTES.md says what a fund can infer.
+  paper, take time in proportion to the papers, and that waiting rechecks don't slow a filing.
+- In two worlds that differ in one fund's owners, or in why a payment was voided: that other funds are
+  sent the same bytes by every route, including writes and refusals. That leaves out `/filings`, where
+  a fund is only ever refused. Timing isn't compared, and NOTES.md says what a fund can infer.
 - Through the built server, with 1 GB of memory (test/): that the largest payments can be recorded,
-  corrected and read, and that one agent's 500 largest statements don't stop anyone else's writes.
+  corrected and read, that one agent's 500 largest statements don't stop anyone else's writes, and that
+  50,000 payments are filed once by two analysts at the same time, even with totals past 64 bits.
