@@ -3,13 +3,13 @@
 ## Open questions
 The answer in force follows each.
 
-- **Does the bank see `voided` under `/funds/:fund/payments`?** No. Those routes show everyone what
-  the fund sees, so the bank reads `voided` under `/payments`.
-- **May a filing's totals be JSON numbers, however large?** They are, with every digit. Past 2^53, a
-  client that reads numbers as floats would round them, so `tax` may also be sent in quotes.
-- **Is a fund told of corrections?** The owner has left this for now. Only the bank is. A fund sees its
-  current part, and if a correction takes it off a payment, it gets 404 for a payment that it could
-  read before.
+- **May a fund be told that another fund's paper caused its correction?** No, by rule 6. Its `causes`
+  has only its own papers and the rate tables, so it may be empty, or leave out what moved the money.
+- **How does a fund's correction show the funds that it holds for?** In one more field, `funds`, with
+  the change in each one's total. Their lines, or even the sum of those that were canceled, would show
+  their owners' amounts.
+- **Is a fund told when the same money reaches the same holders by other branches?** No. Its lines may
+  then be split in another way with no item, so it should book corrections by holder, and not by line.
 
 ## Rules that must always hold
 1. Nobody gets a reduced rate unless every certificate along their branch is approved and valid on
@@ -31,12 +31,17 @@ The answer in force follows each.
 11. A filing never changes. For each country and currency, all that was `due`, less the last
     `credit_after`, equals all the tax filed.
 12. A void payment never changes again, and it takes an analyst other than its recorder to void it.
+13. A fund's first tax and net amount for a payment, or zero if it wasn't on it, plus the changes in its
+    list of corrections, are its current ones.
+14. A fund that keeps asking with `after` gets each of its corrections once, and an item never changes.
 
 ## Other rules
 - Late papers have no deadline, so a payment of any age is corrected, even if it has been filed.
 - A payment's terms can't be changed. A mistaken one is voided, and recorded under a new reference.
 - A payment that's voided before it's filed never has an entry. Nor does a correction that leaves a
   payment's tax as it was filed, or two that cancel out between filings.
+- The bank reads `voided` under `/payments` only. Under `/funds`, everyone sees what the fund sees.
+- A filing's totals are JSON numbers with every digit, and its `tax` may also be sent in quotes.
 - Any two capital letters are a country to file with, and any three a currency, even with no payments.
 - Every fund on a branch needs a residence certificate, including the fund that the bank pays. The
   owner's country alone chooses the rate.
@@ -78,6 +83,7 @@ The answer in force follows each.
 - A correction's `causes` has each change since the payment became `recheck_pending` that's for its
   date, and for its country or a fund that was on it or now is. That includes any that moved no money.
   A paper that was approved earlier, while its fund wasn't on the payment, may be left out.
+- A fund that a correction takes off a payment gets 404 for that payment, but keeps its corrections.
 - A rate table can be replaced but not removed, and no reduced rate may be over its default.
 - A payment follows funds depth first, in the order of their codes. So at the limit of 100,000
   holdings, it's the statements that come later which get `too_many_branches`.
