@@ -4,6 +4,7 @@ import time { Date }
 import server/store
 import ./breakdown { Line }
 import ./entitlement
+import ./flows
 import ./ledger
 import ./packing { PackedLine }
 
@@ -25,10 +26,14 @@ pub data Correction {
 // By id, so they're in the order in which they were made.
 pub type Corrections = store.Table<Text, Correction, store.OnDisk, CorrectionIndexes>
 
-pub data CorrectionIndexes { payment: store.Index<Text> }
+// `fund` is worked out from the lines, so it also finds corrections that an earlier version saved.
+pub data CorrectionIndexes { payment: store.Index<Text>, fund: store.Index<Text> }
 
 pub CorrectionIndexes is store.Indexes<Text, Correction> {
-  fn add_keys(edit self, _id: Text, correction: Correction) { @payment.add(correction.payment) }
+  fn add_keys(edit self, _id: Text, correction: Correction) {
+    @payment.add(correction.payment)
+    for fund in flows.funds_changed(correction.canceled, correction.issued) { @fund.add(fund) }
+  }
 }
 
 // This is negative for a refund.

@@ -1,7 +1,7 @@
 // Plain values that the tests share.
 import time { Date }
 import server/store
-import ./breakdown { Dividend }
+import ./breakdown { Dividend, Line }
 import ./evidence { Papers }
 import ./paper { Certificate, Content, Paper, Signature }
 import ./payment { Payment }
@@ -74,4 +74,10 @@ pub fn paid_on(number: Int) -> Payment {
     funds: Set.of(["ALPHA"]),
     revision: 0,
   }
+}
+
+// A line whose branch is written as "A/B".
+pub fn line_on(path: Str, owner: Text?, gross: Int, tax: Int) -> Line {
+  branch: List<Text> = path.split('/').map(fund => copy fund)
+  Line { branch, owner, gross, percent: 30, tax, basis: :no_owner_certificate }
 }
