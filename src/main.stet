@@ -14,6 +14,7 @@ import ./privacy
 import ./routes/accounts
 import ./routes/corrections
 import ./routes/filings
+import ./routes/fund_corrections
 import ./routes/fund_payments
 import ./routes/funds
 import ./routes/payments
@@ -33,6 +34,7 @@ fn add_routes(edit router: http.Router<Text>, has_filings: Bool) {
   payments.add_routes(edit router)
   corrections.add_routes(edit router)
   fund_payments.add_routes(edit router)
+  fund_corrections.add_routes(edit router)
   if has_filings { filings.add_routes(edit router) }
   router.health("/healthz", () => true)
 }

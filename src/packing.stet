@@ -95,3 +95,18 @@ pub fn unpack(packed: [PackedLine]) -> List<Line> {
 
   lines
 }
+
+// This is `unpack(packed).map(view)`, without a copy of the branch for each line.
+pub fn map_unpacked<T: Owned>(packed: [PackedLine], view: fn(Line) -> T) -> List<T> {
+  var views = List<T>(), branch = List<Text>()
+  for saved in packed {
+    PackedLine { added, owner, gross, percent, tax, basis, shared } = saved
+    branch.truncate(shared)
+    branch.extend(added)
+    line = Line { branch, owner, gross, percent, tax, basis }
+    views.push(view(line))
+    branch = take line.branch
+  }
+
+  views
+}

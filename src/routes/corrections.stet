@@ -55,7 +55,7 @@ fn shown(page: store.Page<(Text, Correction)>) -> Page<CorrectionView> {
 }
 
 // `after` is the id of the last correction that the reader has booked.
-data Since is http.Query { after: Text = "" }
+pub data Since is http.Query { after: Text = "" }
 
 fn list(_: Banker, request: Request, since: Since, paging: Paging) -> Page<CorrectionView> {
   database.read(request, state => {

@@ -6,13 +6,12 @@ import time { Date }
 import server/http { Request }
 import server/verbs { Verbs }
 import ../access { FundReader }
-import ../breakdown { Line }
 import ../freshness
 import ../payment { Payment }
 import ../recheck
 import ../state { State, database }
 import ../terms { Code }
-import ./line_view { LineView, room_for_lines }
+import ./line_view { LineView, Seen, room_for_lines, seen_by }
 import ./paging { Page, Paging }
 
 pub fn add_routes(edit router: http.Router<Text>) {
@@ -77,18 +76,6 @@ pub fn visible_to(state: State, fund: Str, reference: Str) -> Visible {
     recheck_pending: recheck.is_pending(state, paid),
     lines: state.lines_of(reference).map(line => seen_by(fund, line)),
   }
-}
-
-type Seen = own(LineView) | passed_on(holder: Text, gross: Int, tax: Int) | nothing
-
-fn seen_by(fund: Str, line: Line) -> Seen {
-  layer = line.branch.find_where(code => code == fund) else return :nothing
-  if line.branch.get(layer + 1) is some(holder) { return :passed_on(holder, line.gross, line.tax) }
-
-  var view = LineView(line)
-  view.branch = [fund]
-  if view.uncertified_fund != fund { view.uncertified_fund = none }
-  :own(view)
 }
 
 fn Part.new(take visible: Visible) -> Part {

@@ -1,4 +1,4 @@
-// How a line of a breakdown is shown to the bank.
+// How a line of a breakdown is shown to the bank, and to a fund.
 import json { Json }
 import server/http
 import ../breakdown { Basis, Line }
@@ -52,4 +52,32 @@ pub table name_of(basis: Basis) -> Str {
   :no_statement           => "no_statement"
   :unallocated            => "unallocated"
   :too_many_branches      => "too_many_branches"
+}
+
+pub type Seen = own(LineView) | passed_on(holder: Text, gross: Int, tax: Int) | nothing
+
+pub fn seen_by(fund: Str, line: Line) -> Seen {
+  layer = line.branch.find_where(code => code == fund) else return :nothing
+  if line.branch.get(layer + 1) is some(holder) { return :passed_on(holder, line.gross, line.tax) }
+
+  var view = LineView(line)
+  view.branch = [fund]
+  if view.uncertified_fund != fund { view.uncertified_fund = none }
+  :own(view)
+}
+
+pub fn Seen.gross(self) -> Int {
+  match self {
+    :own(view) => view.gross
+    :passed_on(_, gross, _) => gross
+    :nothing => 0
+  }
+}
+
+pub fn Seen.tax(self) -> Int {
+  match self {
+    :own(view) => view.tax
+    :passed_on(_, _, tax) => tax
+    :nothing => 0
+  }
 }

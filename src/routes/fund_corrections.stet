@@ -1,0 +1,143 @@
+// A fund reads what each correction changed in its own part of a payment. As in that part, it isn't
+// shown the funds above it, or anything below the funds that it holds for.
+import json { Json }
+import server/http { Request }
+import server/verbs { Verbs }
+import ../access { FundReader }
+import ../correction { Cause, Correction }
+import ../flows { Flow, Holder }
+import ../packing
+import ../state { database }
+import ./corrections { Since }
+import ./line_view { LineView, Seen, room_for_lines, seen_by }
+import ./paging { Page, Paging }
+
+pub fn add_routes(edit router: http.Router<Text>) {
+  router.with(room_for_lines, group => { group.read("GET /funds/:fund/corrections", list) })
+}
+
+fn list(reader: FundReader, request: Request, since: Since, paging: Paging) -> Page<Item> {
+  database.read(request, state => {
+    own = state.corrections.all_with_key(it => it.fund, reader.fund).after(since.after)
+    Page(own.page(paging.from, paging.limit, (id, made) => {
+      currency =
+        state.payments.read(made.payment, paid => paid.currency) else panic("no payment is removed")
+      Item(id, currency, visible_to(reader.fund, made))
+    }))
+  })
+}
+
+// All that a fund's item may be made from.
+pub type Visible {
+  payment: Text,
+  at: Moment,
+  causes: List<Cause>,
+  canceled: List<Seen>,
+  issued: List<Seen>,
+}
+
+pub fn visible_to(fund: Str, made: Correction) -> Visible {
+  Visible {
+    payment: made.payment,
+    at: made.at,
+    causes: made.causes.filter(cause => may_see(fund, cause)),
+    canceled: packing.map_unpacked(made.canceled, line => seen_by(fund, line)),
+    issued: packing.map_unpacked(made.issued, line => seen_by(fund, line)),
+  }
+}
+
+fn may_see(fund: Str, cause: Cause) -> Bool {
+  match cause {
+    :paper(paper) => paper.fund == fund
+    :rates(_) => true
+  }
+}
+
+data Change is Json { gross_change: Int, tax_change: Int, net_change: Int }
+
+fn Change.new(flow: Flow) -> Change {
+  Change { gross_change: flow.gross, tax_change: flow.tax, net_change: flow.gross - flow.tax }
+}
+
+// `funds` is left out unless the total of a fund that this one holds for has changed.
+data Item is Json {
+  id: Text,
+  payment: Text,
+  currency: Text,
+  at: Moment,
+  causes: List<Cause>,
+  tax_change: Int,
+  net_change: Int,
+  canceled: List<LineView>,
+  issued: List<LineView>,
+  funds: Map<Text, Change>?,
+}
+
+fn Item.new(id: Str, currency: Str, take visible: Visible) -> Item {
+  Visible { payment, at, causes, canceled, issued } = take visible
+  changed = changes_by_holder(canceled, issued)
+  tax_change = issued.sum(line => line.tax()) - canceled.sum(line => line.tax())
+  gross_change = issued.sum(line => line.gross()) - canceled.sum(line => line.gross())
+  funds = changes_by_fund(changed)
+  Item {
+    id,
+    payment,
+    currency,
+    at,
+    causes,
+    tax_change,
+    net_change: gross_change - tax_change,
+    canceled: own_lines_not_in(canceled, issued, changed),
+    issued: own_lines_not_in(issued, canceled, changed),
+    funds: if funds.is_empty() { none } else { funds },
+  }
+}
+
+// It has only the holders whose money has changed.
+fn changes_by_holder(canceled: [Seen], issued: [Seen]) -> Map<Holder, Flow> {
+  var changes = Map<Holder, Flow>()
+  for (lines, sign) in [(canceled, -1), (issued, 1)] {
+    for line in lines {
+      holder: Holder = match line {
+        :own(view) => :owner(view.owner)
+        :passed_on(fund, _, _) => :fund(fund)
+        :nothing => continue
+      }
+
+      changes.get_or_insert(holder, Flow {})
+        .add(Flow { gross: line.gross(), tax: line.tax() }, sign)
+    }
+  }
+
+  changes.retain((_, flow) => not flow.is_zero())
+  changes
+}
+
+// These go by code. The order in which they were met would show whose lines were canceled.
+fn changes_by_fund(changed: Map<Holder, Flow>) -> Map<Text, Change> {
+  funds: List<(Text, Change)> = changed.filter_map((holder, flow) => {
+    if holder is :fund(code) { (code, Change(flow)) } else { none }
+  })
+
+  Map.of_pairs(funds.sorted_by(((code, _)) => code[..]))
+}
+
+// A fund isn't shown the branches above it, so a line that only moved to another one is left out.
+// It may have several lines that look alike, and each of `others` matches just one.
+fn own_lines_not_in(lines: [Seen], others: [Seen], changed: Map<Holder, Flow>) -> List<LineView> {
+  var unmatched = Map<(Text?, Int, Int), Int>(), kept = List<LineView>()
+  for other in others {
+    if other is :own(view) { unmatched.increment((view.owner, view.gross, view.tax)) }
+  }
+
+  for line in lines {
+    :own(view) = line else continue
+    if edit unmatched.get((view.owner, view.gross, view.tax)) is some(count) and count > 0 {
+      count -= 1
+    } else if changed.has(:owner(view.owner)) {
+      kept.push(view)
+    }
+  }
+
+  kept
+}
