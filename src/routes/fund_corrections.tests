@@ -1,6 +1,9 @@
-import server/scenarios { Reply, anonymous, kill, start, wait }
+import tasks
+import server/scenarios { Reply, TestClient, anonymous, kill, start, wait }
+import ../breakdown { Line }
+import ../samples { line_on }
 import ../scenes {
-  Bank, add_analyst, add_fund, certificate, dividend, log_in, statement, with_server,
+  Bank, add_analyst, add_fund, certificate, dividend, log_in, open_bank, statement, with_server,
 }
 
 with scenarios
@@ -137,5 +140,148 @@ test "each fund is told of its corrections, in the ticket's seven cases" {
     bank.list_is_paged()
     bank.items_outlast_voiding()
     bank.others_are_refused()
+  })
+}
+
+fn Bank.pay(self, reference: Str = "P1") {
+  expect @val.post("/payments", dividend(reference)).status() == 201
+}
+
+test "a fund is told only the change in the total of a fund that it holds for" {
+  with_server(() => {
+    bank = open_bank()
+    bank.pay()
+    id = bank.accept(bank.beta.post("/funds/BETA/certificates", certificate("BO", "GB")))
+    [above] = bank.items_of("ALPHA") else panic("ALPHA has one item")
+    expect above.changes() == (-1_200, 1_200) and above.moves() == " to "
+    expect above.causes.is_empty()
+    expect bank.list_of("ALPHA").json_at("items.0.funds")
+      == `{"BETA":{"gross_change":0,"tax_change":-1200,"net_change":1200}}`
+
+    [own] = bank.items_of("BETA") else panic("BETA has one item")
+    expect own.moves() == "(BO, 6000, 1800) to (BO, 6000, 600)"
+    expect own.causes == [paper("BETA", id)]
+    expect not bank.list_of("BETA").body.contains("ALPHA")
+  })
+}
+
+test "a fund that loses relief to a fund above is told so, but not which one" {
+  with_server(() => {
+    bank = open_bank()
+    _ = bank.accept(bank.beta.post("/funds/BETA/certificates", certificate("BO", "GB")))
+    id = bank.accept(bank.alpha.post("/funds/ALPHA/certificates", certificate(none, "LU")))
+    bank.pay()
+    expect bank.val.post("/papers/{id}/revoke", `{"reason":"Forged"}`).status() == 200
+    listed = bank.list_of("BETA")
+    expect listed.text_at("items.0.issued.0.basis") == "no_fund_certificate"
+    for hidden in ["ALPHA", "ANN", id[..]] { expect not listed.body.contains(hidden) }
+  })
+}
+
+test "a fund is told when it's put on a payment, and when it's taken off" {
+  with_server(() => {
+    (bank, gamma) = (open_bank(), add_fund("GAMMA"))
+    bank.pay()
+    moved = statement([("GAMMA", 60)], [("ANN", 40)])
+    _ = bank.accept(bank.alpha.post("/funds/ALPHA/statements", moved))
+    [on] = bank.items_of("GAMMA") else panic("GAMMA has one item")
+    expect on.moves() == " to (-, 6000, 1800)" and on.changes() == (1_800, 4_200)
+    expect gamma.get("/funds/GAMMA/payments/P1").int_at("total.net") == 4_200
+
+    [off] = bank.items_of("BETA") else panic("BETA has one item")
+    expect off.moves() == "(BO, 6000, 1800) to " and off.changes() == (-1_800, -4_200)
+    expect bank.beta.get("/funds/BETA/payments/P1").status() == 404
+
+    above = bank.list_of("ALPHA")
+    expect above.int_at("items.0.net_change") == 0
+    expect above.int_at("items.0.funds.BETA.gross_change") == -6_000
+    expect above.int_at("items.0.funds.GAMMA.gross_change") == 6_000
+  })
+}
+
+test "a fund isn't told when money only moves below it, or comes to it by other branches" {
+  with_server(() => {
+    (bank, gamma) = (open_bank(), add_fund("GAMMA"))
+    bank.pay()
+    _ = bank.accept(bank.beta.post("/funds/BETA/statements", statement([], [("CY", 100)])))
+    expect bank.list_of("ALPHA").body == `{"items":[]}` and bank.items_of("BETA").size == 1
+
+    _ = bank.accept(gamma.post("/funds/GAMMA/statements", statement([("BETA", 100)])))
+    split = statement([("BETA", 20), ("GAMMA", 40)], [("ANN", 40)])
+    _ = bank.accept(bank.alpha.post("/funds/ALPHA/statements", split))
+    expect bank.items_of("ALPHA").size == 1 and bank.items_of("BETA").size == 1
+  })
+}
+
+fn item_for(fund: Str, canceled: [Line], issued: [Line]) -> Item {
+  made = Correction {
+    payment: "P1",
+    at: Moment.epoch(),
+    causes: [],
+    canceled: packing.pack(canceled),
+    issued: packing.pack(issued),
+  }
+
+  Item("1", "USD", visible_to(fund, made))
+}
+
+test "an item leaves out a line that only changed branches, and an owner whose money is the same" {
+  was = [
+    line_on("A/F", "ANN", 100, 30),
+    line_on("A/F", "BO", 100, 30),
+    line_on("A/B/F", "ANN", 100, 30),
+  ]
+  now = [
+    line_on("A/C/F", "ANN", 100, 30),
+    line_on("A/C/F", "BO", 60, 18),
+    line_on("A/D/F", "BO", 40, 12),
+  ]
+  item = item_for("F", was, now)
+  expect item.moves() == "(ANN, 100, 30) to " and item.changes() == (-30, -70)
+}
+
+test "an owner isn't mistaken for a fund that has the same code" {
+  item = item_for("A", [line_on("A", "B", 100, 30)], [line_on("A/B", "B", 100, 30)])
+  expect item.moves() == "(B, 100, 30) to " and item.funds?.get("B")?.net_change == 70
+}
+
+test "the order of the funds doesn't show whose lines were canceled" {
+  now = [line_on("A/B", "BO", 50, 15), line_on("A/C", "CY", 50, 15)]
+  expect item_for("A", [line_on("A/C", "CY", 100, 30)], now).funds?.keys() == ["B", "C"]
+}
+
+// Asks once for the item after the last one that it has. A request that fails adds nothing.
+fn ask_for_next(agent: TestClient, fund: Str, edit booked: List<Item>) {
+  reply = agent.get("/funds/{fund}/corrections?limit=1&after={booked.last()?.id else ""}")
+  if reply.end is :status(200) { booked.append(items_in(reply)) }
+}
+
+fn keep_asking(agent: TestClient, fund: Str) -> List<Item> {
+  var booked = List<Item>()
+  for _ in 0..6 {
+    ask_for_next(agent, fund, edit booked)
+    wait(1ms)
+  }
+
+  booked
+}
+
+test "whatever fails, funds that ask while corrections are made get each of theirs once" {
+  set_time_limit(5m)
+  with_server(() => {
+    (bank, references) = (open_bank(), ["P1", "P2", "P3"])
+    for reference in references { bank.pay(reference) }
+    _ = bank.accept(bank.beta.post("/funds/BETA/certificates", certificate("BO", "GB")))
+    wait(5s - 2ms)
+    (alphas, betas) = simulate(() => {
+      tasks.all(() => keep_asking(bank.alpha, "ALPHA"), () => keep_asking(bank.beta, "BETA"))
+    })
+
+    for reference in references { _ = bank.settled(reference) }
+    for (agent, fund, early) in [(bank.alpha, "ALPHA", alphas), (bank.beta, "BETA", betas)] {
+      var booked = copy early
+      for _ in references { ask_for_next(agent, fund, edit booked) }
+      expect booked.size == 3 and booked == bank.items_of(fund)
+    }
   })
 }
