@@ -150,7 +150,7 @@ fn Model.follow(self, branch: [Fund], month: Month, gross: Int, edit ledger: Led
 }
 
 data SentLine is Json { branch: List<Text>, owner: Text?, gross: Int, tax: Int, net: Int }
-data SentCorrection is Json { canceled: List<SentLine>, issued: List<SentLine> }
+data SentCorrection is Json { id: Text, canceled: List<SentLine>, issued: List<SentLine> }
 
 fn book_all(edit ledger: Ledger, lines: [SentLine], sign: Int = 1) {
   for line in lines {
@@ -172,7 +172,63 @@ fn Model.breakdown(self, paid: Paid) -> Ledger {
   ledger
 }
 
+// What a fund passes to each of its holders, by whatever branch it came.
+fn part_of(ledger: Ledger, fund: Fund) -> Ledger {
+  var part: Ledger = Map()
+  for key, (gross, tax) in ledger {
+    (path, owner) = key.cut(' ')
+    branch: List<Text> = path.split('/').map(code => copy code)
+    at = branch.find(fund.code()) else continue
+    holder: Text? = if at == branch.size - 1 { owner } else { none }
+    book(edit part, branch[at..].first_items(2), holder, gross, tax)
+  }
+
+  part
+}
+
+fn tax_in(ledger: Ledger) -> Int { ledger.values().sum(((_, tax)) => tax) }
+fn net_in(ledger: Ledger) -> Int { ledger.values().sum(((gross, tax)) => gross - tax) }
+
+// One of the bank's corrections, as the whole breakdown before it and after it.
+data Step { id: Text, payment: Text, was: Ledger, now: Ledger }
+
+data SentChange is Json { gross_change: Int, tax_change: Int, net_change: Int }
+
+data SentItem is Json {
+  id: Text,
+  payment: Text,
+  tax_change: Int,
+  net_change: Int,
+  canceled: List<SentLine>,
+  issued: List<SentLine>,
+  funds: Map<Text, SentChange> = Map(),
+}
+
+// A fund has an item for just the steps that changed its part, and can book each one.
+fn expect_told(bank: Bank, fund: Fund, steps: [Step]) {
+  own = steps.filter(step => part_of(step.was, fund) != part_of(step.now, fund))
+  sent = bank.val.get("/funds/{fund.code()}/corrections?limit=1000").json_at("items")
+  items = json.decode<List<SentItem>>(sent)
+  expect items.map(item => (item.id, item.payment)) == own.map(step => (step.id, step.payment))
+  for i, item in items {
+    (was, now) = (part_of(own[i].was, fund), part_of(own[i].now, fund))
+    expect tax_in(was) + item.tax_change == tax_in(now)
+    expect net_in(was) + item.net_change == net_in(now)
+
+    var booked = was
+    book_all(edit booked, item.canceled, -1)
+    book_all(edit booked, item.issued)
+    for holder, change in item.funds {
+      expect change.tax_change + change.net_change == change.gross_change
+      book(edit booked, [fund.code(), holder], none, change.gross_change, change.tax_change)
+    }
+
+    expect booked == now
+  }
+}
+
 fn Model.expect_agreement(self, bank: Bank) {
+  var steps = List<Step>()
   for i, paid in @paid {
     expected = @breakdown(paid)
     expect ledger_in(bank.settled("P{i}")) == expected
@@ -180,12 +236,17 @@ fn Model.expect_agreement(self, bank: Bank) {
     var corrected = paid.first
     sent = bank.val.get("/payments/P{i}/corrections").json_at("items")
     for made in json.decode<List<SentCorrection>>(sent) {
+      was = copy corrected
       book_all(edit corrected, made.canceled, -1)
       book_all(edit corrected, made.issued)
+      steps.push(Step { id: made.id, payment: "P{i}", was, now: corrected })
     }
 
     expect corrected == expected
   }
+
+  steps.sort_by(step => step.id[..])
+  for fund in Fund.all { expect_told(bank, fund, steps) }
 
   for i, report in @reports {
     expect bank.val.get("/filings/US/USD/{i + 1}").body == report.body
