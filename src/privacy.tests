@@ -57,7 +57,31 @@ test "neither the fund above nor the fund below can tell who a fund's owners are
       for reference in ["P1", "P2"] {
         expect agent.get("/funds/{fund}/payments/{reference}").status() == 200
       }
+
+      expect agent.get("/funds/{fund}/corrections").int_at("items.size") == 1
     }
+  })
+}
+
+// Either way, BETA's tax falls by 360.
+test "the fund above can't tell which of a fund's owners was refunded, or how much they hold" {
+  set_time_limit(5m)
+  two_worlds.run(with_server, worlds => {
+    bank = open_bank()
+    owners = statement([], [("CY", 40), ("DI", 30)])
+    _ = bank.accept(bank.beta.post("/funds/BETA/statements", owners))
+    expect bank.val.post("/payments", dividend("P1")).status() == 201
+    _ = bank.accept(
+      worlds.secretly_either(
+        owner: bank.beta,
+        outsiders: [bank.alpha],
+        () => bank.beta.post("/funds/BETA/certificates", certificate("CY", "DE")),
+        () => bank.beta.post("/funds/BETA/certificates", certificate("DI", "GB")),
+      )
+    )
+
+    _ = bank.settled("P1")
+    expect bank.alpha.get("/funds/ALPHA/corrections").int_at("items.0.tax_change") == -360
   })
 }
 
