@@ -187,3 +187,17 @@ pub fn Bank.corrections(self) -> List<Correction> {
 
   all
 }
+
+// Reads every page of a fund's corrections.
+pub fn Bank.corrections_of(self, fund: Str) -> List<Correction> {
+  var all = List<Correction>(), from: Text? = ""
+  options = web.Request { max_body: largest_reply }
+  while from is some(cursor) {
+    reply = @val.request("/funds/{fund}/corrections?from={cursor}", options)
+    page = reply.parse_json<Corrections>()
+    all.append(page.items)
+    from = page.next
+  }
+
+  all
+}

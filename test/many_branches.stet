@@ -12,7 +12,8 @@ fn main() {
   for fund in ends { bank.register(fund.code) }
   for fund in lower { _ = bank.add_fund(fund.code, ends, []) }
   for fund in upper { _ = bank.add_fund(fund.code, lower, []) }
-  bank.pay(bank.add_chain(10, upper), 998_000_000_000_000)
+  top = bank.add_chain(10, upper)
+  bank.pay(top, 998_000_000_000_000)
 
   for percent in [35, 40] {
     bank.set_default(percent)
@@ -27,5 +28,10 @@ fn main() {
 
   sizes = bank.corrections().map(made => (made.canceled.size, made.issued.size))
   check(sizes == [(99_800, 99_800), (99_800, 99_800)], "every line was corrected twice")
+
+  totals = bank.corrections_of(top).map(made => (made.issued.size, made.tax_change))
+  check(totals == List.filled(2, (0, 49_900_000_000_000)), "the top fund is told just the totals")
+  own = bank.corrections_of(ends[0].code).map(made => (made.issued.size, made.tax_change))
+  check(own == List.filled(2, (100, 50_000_000_000)), "a last fund is told of each of its lines")
   stop(server)
 }

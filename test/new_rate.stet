@@ -1,5 +1,5 @@
 // A new rate changes every line of a payment with nearly 100,000 owners. The payment and its
-// correction can be read, before and after a restart.
+// correction can be read, by the bank and the funds, before and after a restart.
 import ./bank { Bank, check, holders, restart, start, stop }
 
 fn check_corrected(bank: Bank) {
@@ -8,6 +8,11 @@ fn check_corrected(bank: Bank) {
   [made] = bank.corrections() else panic("it isn't so that there's one correction")
   check(made.tax_change == 4_997_500_000_000, "the correction has the difference")
   check(made.canceled.size == 99_950 and made.issued.size == 99_950, "every line was corrected")
+  for fund in holders("R", 5) {
+    [own] = bank.corrections_of(fund.code) else panic("it isn't so that each fund is told once")
+    check(own.tax_change == 999_500_000_000, "each fund has a fifth of the difference")
+    check(own.canceled.size == 19_990 and own.issued.size == 19_990, "each fund sees its owners")
+  }
 }
 
 fn main() {
