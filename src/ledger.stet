@@ -17,6 +17,19 @@ pub spec fn tax_for(lines: [Line], branch: [Text], owner: Text?) -> Int {
   lines.sum(line => if line.branch == branch and line.owner == owner { line.tax } else { 0 })
 }
 
+// What passes through a fund, on all its branches.
+pub spec fn gross_through(lines: [Line], fund: Str) -> Int {
+  lines.sum(line => if line.branch.has(fund) { line.gross } else { 0 })
+}
+
+pub spec fn tax_through(lines: [Line], fund: Str) -> Int {
+  lines.sum(line => if line.branch.has(fund) { line.tax } else { 0 })
+}
+
+pub spec fn net_through(lines: [Line], fund: Str) -> Int {
+  gross_through(lines, fund) - tax_through(lines, fund)
+}
+
 // It cancels only lines of `was`, and issues only lines of `now`. That takes each owner's gross
 // amount and tax, on each branch, from what they were to what they are now.
 pub spec fn corrects(canceled: [Line], issued: [Line], was: [Line], now: [Line]) -> Bool {

@@ -97,9 +97,15 @@ pub fn unpack(packed: [PackedLine]) -> List<Line> {
 }
 
 // This is `unpack(packed).map(view)`, without a copy of the branch for each line.
-pub fn map_unpacked<T: Owned>(packed: [PackedLine], view: fn(Line) -> T) -> List<T> {
+pub fn map_unpacked<T: Owned>(packed: [PackedLine], view: pure fn(Line) -> T) -> List<T> {
+  claim result.size == packed.size
+  claim every i, line in unpacked(packed) { identical(result[i], view(line)) }
+
   var views = List<T>(), branch = List<Text>()
-  for saved in packed {
+  for i, saved in packed {
+    invariant branch == branch_at(packed, i - 1) and views.size == i
+    invariant every done in 0..i { identical(views[done], view(unpacked(packed)[done])) }
+
     PackedLine { added, owner, gross, percent, tax, basis, shared } = saved
     branch.truncate(shared)
     branch.extend(added)

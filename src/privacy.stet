@@ -1,11 +1,13 @@
-// Proves that the paper or the part of a payment that a fund asks for, or the refusal that it gets,
-// doesn't depend on who another fund's owners are, or on who voided a payment and why. Nothing
-// calls this code.
+// Proves that the paper, the part of a payment or the correction that a fund is shown, or the
+// refusal that it gets, doesn't depend on who another fund's owners are, or on who voided a payment
+// and why. Nothing calls this code.
 import error
 import ./breakdown { Line }
+import ./correction { Correction }
 import ./packing
 import ./paper { Paper }
 import ./payment { Voiding }
+import ./routes/fund_corrections
 import ./routes/fund_payments
 import ./routes/submissions
 import ./state { State }
@@ -58,6 +60,26 @@ pub fn others_owners_are_hidden(
   paper_after = outcome(() => submissions.paper_of(state, fund, asked))
   part_after = outcome(() => fund_payments.visible_to(state, fund, asked))
   proof_only(identical(paper, paper_after) and identical(part, part_after))
+}
+
+// The same goes for a line that a correction cancels or issues.
+pub fn others_corrected_owners_are_hidden(
+  fund: Str,
+  take made: Correction,
+  is_issued: Bool,
+  at: Size,
+  other: Line,
+) -> ProofOnly<Bool> {
+  claim result
+
+  var lines = packing.unpack(if is_issued { made.issued } else { made.canceled })
+  line = lines.get(at) else return proof_only(true)
+  if line.branch.last() == fund { return proof_only(true) }
+  item = fund_corrections.visible_to(fund, made)
+  lines[at] = Line { ..line, owner: other.owner, percent: other.percent, basis: other.basis }
+  if is_issued { made.issued = packing.pack(lines) } else { made.canceled = packing.pack(lines) }
+  item_after = fund_corrections.visible_to(fund, made)
+  proof_only(identical(item, item_after))
 }
 
 // Changing who voided a payment, when or why makes no difference.

@@ -108,3 +108,96 @@ pub proof fn moved_lines_correct(was: [Line], now: [Line]) {
     }
   }
 }
+
+spec fn all_but(lines: [Line], branch: [Text], owner: Text?) -> [Line] {
+  lines.filter(line => line.branch != branch or line.owner != owner)
+}
+
+proof fn owner_is_set_apart(lines: [Line], branch: [Text], owner: Text?, fund: Str) {
+  claim gross_through(lines, fund) - gross_through(all_but(lines, branch, owner), fund)
+    == if branch.has(fund) { gross_for(lines, branch, owner) } else { 0 }
+  claim tax_through(lines, fund) - tax_through(all_but(lines, branch, owner), fund)
+    == if branch.has(fund) { tax_for(lines, branch, owner) } else { 0 }
+  decreases lines.size
+
+  if lines.last() is some(last) {
+    rest = lines[..lines.size - 1]
+    owner_is_set_apart(rest, branch, owner, fund)
+    prove lines == rest + [last]
+    prove all_but(lines, branch, owner)
+      == all_but(rest, branch, owner) + all_but([last], branch, owner)
+  }
+}
+
+proof fn others_stay(lines: [Line], gone: Line, branch: [Text], owner: Text?) {
+  claim gross_for(all_but(lines, gone.branch, gone.owner), branch, owner)
+    == if gone.branch == branch and gone.owner == owner {
+      0
+    } else {
+      gross_for(lines, branch, owner)
+    }
+
+  claim tax_for(all_but(lines, gone.branch, gone.owner), branch, owner)
+    == if gone.branch == branch and gone.owner == owner { 0 } else { tax_for(lines, branch, owner) }
+  decreases lines.size
+
+  if lines.last() is some(last) {
+    rest = lines[..lines.size - 1]
+    others_stay(rest, gone, branch, owner)
+    prove lines == rest + [last]
+    prove all_but(lines, gone.branch, gone.owner)
+      == all_but(rest, gone.branch, gone.owner) + all_but([last], gone.branch, gone.owner)
+  }
+}
+
+spec fn book_the_same(a: [Line], b: [Line]) -> Bool {
+  every branch: List<Text> {
+    every owner: Text? {
+      gross_for(a, branch, owner) == gross_for(b, branch, owner)
+        and tax_for(a, branch, owner) == tax_for(b, branch, owner)
+    }
+  }
+}
+
+// A fund's total is a sum over owners and branches, so this sets them apart one at a time.
+proof fn same_for_each_fund(a: [Line], b: [Line], fund: Str) {
+  require book_the_same(a, b)
+  claim gross_through(a, fund) == gross_through(b, fund)
+  claim tax_through(a, fund) == tax_through(b, fund)
+  decreases a.size + b.size
+
+  if (a + b).first() is some(gone) {
+    rest_of_a = all_but(a, gone.branch, gone.owner)
+    rest_of_b = all_but(b, gone.branch, gone.owner)
+    owner_is_set_apart(a, gone.branch, gone.owner, fund)
+    owner_is_set_apart(b, gone.branch, gone.owner, fund)
+    prove every branch: List<Text> {
+      every owner: Text? {
+        gross_for(rest_of_a, branch, owner) == gross_for(rest_of_b, branch, owner)
+          and tax_for(rest_of_a, branch, owner) == tax_for(rest_of_b, branch, owner)
+      }
+    } by {
+      others_stay(a, gone, branch, owner)
+      others_stay(b, gone, branch, owner)
+    }
+
+    same_for_each_fund(rest_of_a, rest_of_b, fund)
+  }
+}
+
+pub proof fn fund_is_corrected(
+  canceled: [Line],
+  issued: [Line],
+  was: [Line],
+  now: [Line],
+  fund: Str,
+) {
+  claim if corrects(canceled, issued, was, now) {
+    tax_through(was, fund) - tax_through(canceled, fund) + tax_through(issued, fund)
+        == tax_through(now, fund)
+      and net_through(was, fund) - net_through(canceled, fund) + net_through(issued, fund)
+        == net_through(now, fund)
+  }
+
+  if corrects(canceled, issued, was, now) { same_for_each_fund(was + issued, now + canceled, fund) }
+}

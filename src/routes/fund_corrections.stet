@@ -4,9 +4,11 @@ import json { Json }
 import server/http { Request }
 import server/verbs { Verbs }
 import ../access { FundReader }
+import ../breakdown { Line }
 import ../correction { Cause, Correction }
 import ../flows { Flow, Holder }
-import ../packing
+import ../ledger { net_through, tax_through }
+import ../packing { PackedLine, unpacked }
 import ../state { database }
 import ./corrections { Since }
 import ./line_view { LineView, Seen, room_for_lines, seen_by }
@@ -22,9 +24,25 @@ fn list(reader: FundReader, request: Request, since: Since, paging: Paging) -> P
     Page(own.page(paging.from, paging.limit, (id, made) => {
       currency =
         state.payments.read(made.payment, paid => paid.currency) else panic("no payment is removed")
-      Item(id, currency, visible_to(reader.fund, made))
+      item_of(reader.fund, id, currency, made)
     }))
   })
+}
+
+fn item_of(fund: Str, id: Str, currency: Str, made: Correction) -> Item {
+  // It takes the fund's total from the breakdown before the correction to the one after.
+  claim every was: List<Line> {
+    every now: List<Line> {
+      if ledger.corrects(unpacked(made.canceled), unpacked(made.issued), was, now) {
+        tax_through(was, fund) + result.tax_change == tax_through(now, fund)
+          and net_through(was, fund) + result.net_change == net_through(now, fund)
+      }
+    }
+  } by {
+    ledger.fund_is_corrected(unpacked(made.canceled), unpacked(made.issued), was, now, fund)
+  }
+
+  Item(id, currency, visible_to(fund, made))
 }
 
 // All that a fund's item may be made from.
@@ -36,14 +54,25 @@ pub type Visible {
   issued: List<Seen>,
 }
 
+// privacy.stet proves what this keeps from other funds.
 pub fn visible_to(fund: Str, made: Correction) -> Visible {
+  claim every cause in result.causes { not (cause is :paper(paper) and paper.fund != fund) }
+
   Visible {
     payment: made.payment,
     at: made.at,
     causes: made.causes.filter(cause => may_see(fund, cause)),
-    canceled: packing.map_unpacked(made.canceled, line => seen_by(fund, line)),
-    issued: packing.map_unpacked(made.issued, line => seen_by(fund, line)),
+    canceled: all_seen_by(fund, made.canceled),
+    issued: all_seen_by(fund, made.issued),
   }
+}
+
+fn all_seen_by(fund: Str, packed: [PackedLine]) -> List<Seen> {
+  claim line_view.has_total_of(result, unpacked(packed), fund)
+
+  seen = packing.map_unpacked(packed, line => seen_by(fund, line))
+  proof line_view.seen_lines_add_up(seen, unpacked(packed), fund)
+  seen
 }
 
 fn may_see(fund: Str, cause: Cause) -> Bool {

@@ -222,7 +222,7 @@ fn item_for(fund: Str, canceled: [Line], issued: [Line]) -> Item {
     issued: packing.pack(issued),
   }
 
-  Item("1", "USD", visible_to(fund, made))
+  item_of(fund, "1", "USD", made)
 }
 
 test "an item leaves out a line that only changed branches, and an owner whose money is the same" {

@@ -69,16 +69,28 @@ pub fn visible_to(state: State, fund: Str, reference: Str) -> Visible {
     result.recheck_pending == freshness.is_pending(state.rechecks, stored)
   }
 
+  claim if succeeds {
+    state.saved_lines(reference) is some(saved)
+      and line_view.has_total_of(result.lines, saved, fund)
+  }
+
   paid = error.found(state.payments.get(reference))
   if not paid.funds.has(fund) { fail error.not_found() }
+  all = state.lines_of(reference)
+  lines = all.map(line => seen_by(fund, line))
+  proof line_view.seen_lines_add_up(lines, all, fund)
   Visible {
     payment: Heading(reference, paid),
     recheck_pending: recheck.is_pending(state, paid),
-    lines: state.lines_of(reference).map(line => seen_by(fund, line)),
+    lines,
   }
 }
 
 fn Part.new(take visible: Visible) -> Part {
+  claim result.total.gross == (old visible).lines.sum(line => line.gross())
+  claim result.total.tax == (old visible).lines.sum(line => line.tax())
+  claim result.total.tax + result.total.net == result.total.gross
+
   Visible { payment, recheck_pending, lines } = take visible
   var part = Part { payment, recheck_pending }
   for line in take lines {

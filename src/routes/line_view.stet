@@ -2,6 +2,7 @@
 import json { Json }
 import server/http
 import ../breakdown { Basis, Line }
+import ../ledger
 import ../rates { Percent }
 
 // For a route that works out or shows a payment's lines. The largest correction has 200,000 of
@@ -57,6 +58,8 @@ pub table name_of(basis: Basis) -> Str {
 pub type Seen = own(LineView) | passed_on(holder: Text, gross: Int, tax: Int) | nothing
 
 pub fn seen_by(fund: Str, line: Line) -> Seen {
+  claim result.has_money_of(line, fund)
+
   layer = line.branch.find_where(code => code == fund) else return :nothing
   if line.branch.get(layer + 1) is some(holder) { return :passed_on(holder, line.gross, line.tax) }
 
@@ -79,5 +82,24 @@ pub fn Seen.tax(self) -> Int {
     :own(view) => view.tax
     :passed_on(_, _, tax) => tax
     :nothing => 0
+  }
+}
+
+pub spec fn Seen.has_money_of(self, line: Line, fund: Str) -> Bool {
+  (@gross(), @tax()) == if line.branch.has(fund) { (line.gross, line.tax) } else { (0, 0) }
+}
+
+pub spec fn has_total_of(seen: [Seen], lines: [Line], fund: Str) -> Bool {
+  seen.sum(line => line.gross()) == ledger.gross_through(lines, fund)
+    and seen.sum(line => line.tax()) == ledger.tax_through(lines, fund)
+}
+
+pub proof fn seen_lines_add_up(seen: [Seen], lines: [Line], fund: Str) {
+  require seen.size == lines.size and every i, line in lines { seen[i].has_money_of(line, fund) }
+  claim has_total_of(seen, lines, fund)
+  decreases lines.size
+
+  if lines.size > 0 {
+    seen_lines_add_up(seen[..lines.size - 1], lines[..lines.size - 1], fund)
   }
 }
