@@ -123,9 +123,6 @@ proof fn owner_is_set_apart(lines: [Line], branch: [Text], owner: Text?, fund: S
   if lines.last() is some(last) {
     rest = lines[..lines.size - 1]
     owner_is_set_apart(rest, branch, owner, fund)
-    prove lines == rest + [last]
-    prove all_but(lines, branch, owner)
-      == all_but(rest, branch, owner) + all_but([last], branch, owner)
   }
 }
 
@@ -144,9 +141,6 @@ proof fn others_stay(lines: [Line], gone: Line, branch: [Text], owner: Text?) {
   if lines.last() is some(last) {
     rest = lines[..lines.size - 1]
     others_stay(rest, gone, branch, owner)
-    prove lines == rest + [last]
-    prove all_but(lines, gone.branch, gone.owner)
-      == all_but(rest, gone.branch, gone.owner) + all_but([last], gone.branch, gone.owner)
   }
 }
 
