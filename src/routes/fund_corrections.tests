@@ -106,6 +106,9 @@ fn Bank.list_is_paged(self) {
   expect not rest.body.contains(`"next"`)
   expect items_in(@alpha.get("/funds/A/corrections?after={all[0].id}")) == all[1..]
   expect @alpha.get("/funds/A/corrections?after={all[2].id}").body == `{"items":[]}`
+
+  newer = "/funds/A/corrections?limit=1&after={all[0].id}"
+  expect items_in(@alpha.get("{newer}&from={@alpha.get(newer).text_at("next")}")) == all[2..]
 }
 
 fn Bank.items_outlast_voiding(self) {
