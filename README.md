@@ -71,6 +71,7 @@ payments, and files. *The bank* is either of those. An *agent* works for one fun
 | `GET /payments`, `GET /payments/:reference` | the bank | The second has the current breakdown's `lines` |
 | `GET /corrections?after=ID`, `GET /payments/:reference/corrections` | the bank | Oldest first, each with the lines that it `canceled` and `issued` |
 | `GET /funds/:fund/payments`, `…/payments/:reference` | its agent, the bank | The fund's current part: its own owners, and a total for each fund that it holds for |
+| `GET /funds/:fund/corrections?after=ID` | its agent, the bank | Oldest first, each correction that changed the money in the fund's part |
 | `GET /filings/:country/:currency/next?through=DATE` | the bank | The next filing, with `recheck_pending` in place of `filed`. It saves nothing |
 | `POST /filings/:country/:currency` | analyst | `through`, and the `tax` that the preview showed. Gives the filing |
 | `GET /filings/:country/:currency`, `…/:number` | the bank | Oldest first. Only the second has `entries` |
@@ -109,6 +110,25 @@ Each line's `basis` says why it has its rate. All but the first bear the default
 | `no_owner_certificate`, `no_fund_certificate` | The owner, or a fund on the branch, has no certificate in force |
 | `no_statement`, `unallocated` | The fund has no statement in force, or it leaves these units out |
 | `too_many_branches` | The statement is past 12 layers, or past 100,000 holdings for this payment |
+
+### A fund's corrections
+A fund has an item for each correction that changed the gross amount or the tax of one of its holders,
+or of its money that has no known owner. That includes one that put it on a payment or took it off, and
+those of a payment that has since been voided. To get what's new, pass the last `id` as `after`.
+
+| Field | Meaning |
+|-|-|
+| `id`, `payment`, `at` | As in the bank's list |
+| `currency` | The payment's |
+| `tax_change`, `net_change` | The changes in the fund's `total`. Their sum is the change in its gross |
+| `canceled`, `issued` | The fund's own lines, as its part shows them. Each one's `basis` says why it has its rate |
+| `funds` | By code, the `gross_change`, `tax_change` and `net_change` of each fund that it holds for. It has only those that changed, and is left out if none did |
+| `causes` | The bank's causes that are rate tables or the fund's own papers. Another fund's paper is never shown, so this may be empty |
+
+- As in the bank's list, a page of large items may end before `limit`, so go by `next`.
+- Each item is made from the whole correction, which takes about 40 ms for the largest. A request has
+  30 s, so keep the default `limit` if there are hundreds of those.
+- The first start on data from an earlier version indexes its corrections, at about the same speed.
 
 ### Voiding
 A void payment keeps its amounts, lines and corrections as they stood, even if a recheck was pending.
@@ -180,6 +200,9 @@ version saved.
 - A correction cancels only lines of the breakdown before it, and issues only lines of the one after.
   The first breakdown with its corrections gives each owner's current gross amount and tax, on each
   branch (src/ledger.stet). No correction is rewritten or removed.
+- The `tax_change` and `net_change` of a fund's item take its `total` from what it was before that
+  correction to what it is after (src/routes/fund_corrections.stet). Which corrections are in its list
+  is only tested, and so are an item's lines and `funds`.
 - On no day do the statements in force make a fund its own owner (src/ownership.stet). The search for
   circles finds one just when there is one, and the holder and day that it names are on it.
 - When a paper is approved, each of its days then has a paper in force on its subject. The search for
@@ -195,6 +218,8 @@ version saved.
   amounts on the saved lines, since a fund sees a total for each fund that it holds for.
 - When it asks for one payment, the reply is the same whoever voided it, when or why.
 - Its list of papers has only its own.
+- An item in its list of corrections has no other fund's paper among its `causes`. For given amounts,
+  it's the same whatever owner, rate or basis another fund's line in that correction has.
 
 **Checked on every change,** which is refused otherwise (src/invariants.stet): only a fund's agent
 submits its papers, only analysts sign them, record payments or file, only a second analyst voids a
@@ -205,10 +230,11 @@ and a correction issues as much as it cancels. A filing's `through` is never bef
 **Only tested:**
 - Against a plain model, with races, crashes and disk faults in simulation: that valid requests are
   accepted and saved as they were sent, that rechecks finish, and that a filing has just the right
-  entries, with their kinds, dates and order.
-- By examples and the access test: who may call each route, the totals that a fund sees, that a
-  circle is reported on its first day, the order of a filing's refusals, that other payments' rechecks
-  don't hold one up, and the JSON.
+  entries, with their kinds, dates and order. Also that a fund's list has just its own corrections, with
+  each holder's change, and that asking with `after` gives each of them once, unchanged.
+- By examples and the access test: who may call each route, the totals that a fund sees for other
+  funds, that a circle is reported on its first day, the order of a filing's refusals, that other
+  payments' rechecks don't hold one up, and the JSON.
 - With rechecks in any order: that a correction's `causes` has the papers that moved its money.
 - On long histories and many funds: that a breakdown, and the searches for a circle and for a revoked
   paper, take time in proportion to the papers, and that waiting rechecks don't slow a filing.
