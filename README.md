@@ -163,16 +163,21 @@ Entries go by date, and then by reference.
 
 ## How it's checked
 
-The proofs take the store library on trust, and say nothing of a call that panics, which saves nothing.
-A paper is *in force* on a day if it's the last one submitted of those approved for its subject and
-that day, two different accounts signed it, and it isn't revoked.
+The proofs take the store library on trust. They don't promise that a request succeeds: it may panic,
+which saves nothing, or run out of time or memory. They're about what's worked out and saved. How a
+reply shows that is only tested, unless a rule below says what's shown.
+
+A paper's *subject* is one fund's holders, or the residence of one fund or owner. Of the papers that were
+ever approved for a subject and a day, the last one submitted is *in force*, unless it has been revoked.
+Two different accounts have signed it. A *recheck* is the background work that corrects payments after
+the papers or rates change.
 
 **Proved of each breakdown,** as it's worked out and saved (src/entitlement.stet):
 - Its tax and net amounts add up exactly to the dividend.
 - A line has a reduced rate only if the statements in force lead from the paid fund to its owner, and
   the owner and every fund on the way have a certificate in force. The rate is the one for the country
-  on that certificate, in the latest table that had begun by the payment date. Every other line has
-  that table's default, and none has more.
+  on the owner's certificate, in the latest table that had begun by the payment date. Every other line
+  has that table's default, and none has more.
 - A line that names an owner has the default only if the table has no rate for their country, or one
   of those certificates isn't in force.
 - Each line's tax is its rate, to the nearest minor unit.
@@ -184,8 +189,8 @@ that day, two different accounts signed it, and it isn't revoked.
 
 **Proved of every route and job,** starting from an empty store. Nothing checks data that an earlier
 version saved.
-- Unless a payment is void or shows `recheck_pending`, its saved lines have the right holders, shares,
-  rates and tax for the papers and tables as they are now, and the bank is shown those
+- Unless a payment is void or shows `recheck_pending`, its lines have the right holders, shares, rates
+  and tax for the papers and tables as they are now. `GET /payments/:reference` shows those
   (src/freshness.stet). This rests on one rule that's only checked at run time: a recheck doesn't end
   before it has reached each of its payments. That a recheck does end is only tested, and so is that a
   fund which was left as `too_many_branches` is split once there's room.
@@ -200,26 +205,27 @@ version saved.
 - A correction cancels only lines of the breakdown before it, and issues only lines of the one after.
   The first breakdown with its corrections gives each owner's current gross amount and tax, on each
   branch (src/ledger.stet). No correction is rewritten or removed.
-- The `tax_change` and `net_change` of a fund's item take its `total` from what it was before that
-  correction to what it is after (src/routes/fund_corrections.stet). Which corrections are in its list
-  is only tested, and so are an item's lines and `funds`.
+- In a fund's list of corrections, each item's `tax_change` and `net_change` are just how much that
+  correction changed the fund's `total` (src/routes/fund_corrections.stet). Which corrections are
+  listed is only tested, and so are an item's lines and `funds`.
 - On no day do the statements in force make a fund its own owner (src/ownership.stet). The search for
-  circles finds one just when there is one, and the holder and day that it names are on it.
+  circles misses none and invents none, and the holder and day that it names are on the circle.
 - When a paper is approved, each of its days then has a paper in force on its subject. The search for
-  a revoked paper in the way finds one just when there is one, and names the first day and the paper
-  that decides it (src/gaps.stet).
+  a revoked paper in the way misses none and invents none. It names the first such day, and that paper
+  (src/gaps.stet).
 - No paper or payment is removed. What a fund submitted, its signatures and a payment's terms never
   change, and a paper that was returned or revoked is final.
 - Only an admin registers a fund or sets rates.
 
 **Proved of what a fund reads** (src/privacy.stet), trusting each route to pass the caller's own fund:
-- When it asks for one paper or one payment, the reply or the refusal is the same whatever another
-  fund's papers say, and whatever owner, rate or basis another fund's line has. That's for given
-  amounts on the saved lines, since a fund sees a total for each fund that it holds for.
+- It's shown only its own papers: in its list of them, when it asks for one, and among a correction's
+  `causes`.
+- Its part of a payment has nothing from another fund's papers but their effects. Those show in its
+  amounts, its lines' `basis` and `recheck_pending`, so it can tell if a fund above has no certificate.
+- In a payment or a correction, it's never shown the owner, rate or basis of another fund's line. The
+  rest is only tested: that it sees one total for each fund that it holds for, and not each owner's
+  amount, and that no other fund on the branch is named.
 - When it asks for one payment, the reply is the same whoever voided it, when or why.
-- Its list of papers has only its own.
-- An item in its list of corrections has no other fund's paper among its `causes`. For given amounts,
-  it's the same whatever owner, rate or basis another fund's line in that correction has.
 
 **Checked on every change,** which is refused otherwise (src/invariants.stet): only a fund's agent
 submits its papers, only analysts sign them, record payments or file, only a second analyst voids a
