@@ -92,6 +92,21 @@ pub spec fn is_safe_change(before: State, after: State) -> Bool {
     and saves_only_current(before, after)
 }
 
+// A payment is pending for, and its correction names, only the rechecks that cover its date.
+pub spec fn tables_keep_to_their_days(before: State, after: State) -> Bool {
+  every revision: Int {
+    if before.rechecks.row(revision) is none
+        and after.rechecks.row(revision) is some(new)
+        and new.cause is :rates(table) {
+      every date: Date {
+        if new.period.from <= date <= new.period.through {
+          rates.lasts_to(after.rates, table.country, table.from, date)
+        }
+      }
+    }
+  }
+}
+
 spec fn new_recheck(before: State, after: State) -> Recheck? {
   if after.revision > before.revision { after.rechecks.row(after.revision) } else { none }
 }

@@ -13,11 +13,15 @@ pub data Rates { default: Percent, reduced: Map<Country, Percent> }
 pub type RateTables = store.Table<(Text, Date), Rates>
 
 // A country's table applies until its next one begins.
+pub spec fn lasts_to(tables: RateTables, source: Str, from: Date, date: Date) -> Bool {
+  from <= date and every next: Date {
+    if from < next <= date { tables.row((source, next)) is none }
+  }
+}
+
 pub spec fn applies(tables: RateTables, source: Str, date: Date, rates: Rates) -> Bool {
   any from: Date {
-    from <= date and identical(tables.row((source, from)), some(rates)) and every next: Date {
-      if from < next <= date { tables.row((source, next)) is none }
-    }
+    identical(tables.row((source, from)), some(rates)) and lasts_to(tables, source, from, date)
   }
 }
 

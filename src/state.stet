@@ -81,6 +81,9 @@ pub State is saved_state.Stored {
       // By `safe_change_stays_fresh`, a saved breakdown is right unless a recheck is pending.
       proved require freshness.is_safe_change(before, after)
 
+      // A rate table bears only on the payments whose dates it applies to.
+      proved require freshness.tables_keep_to_their_days(before, after)
+
       // So a payment's first breakdown with its corrections gives each owner's current amounts.
       proved require if ledger.has_no_repeats(before) { ledger.is_safe_change(before, after) }
 
