@@ -34,6 +34,7 @@ The answer in force follows each.
 13. A fund's first tax and net amount for a payment, or zero if it wasn't on it, plus the changes in its
     list of corrections, are its current ones.
 14. A fund that keeps asking with `after` gets each of its corrections once, and an item never changes.
+15. A rate table bears only on the payments whose dates it applies to.
 
 ## Other rules
 - Late papers have no deadline, so a payment of any age is corrected, even if it has been filed.
@@ -82,6 +83,7 @@ The answer in force follows each.
 - A change that moves no money updates the lines' basis, and makes no correction.
 - A correction's `causes` has each change since the payment became `recheck_pending` that's for its
   date, and for its country or a fund that was on it or now is. That includes any that moved no money.
+  A rate table is for the days that it applied to when it was set.
   A paper that was approved earlier, while its fund wasn't on the payment, may be left out.
 - A fund that a correction takes off a payment gets 404 for that payment, but keeps its corrections.
 - A rate table can be replaced but not removed, and no reduced rate may be over its default.

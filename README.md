@@ -215,7 +215,8 @@ version saved.
   (src/gaps.stet).
 - No paper or payment is removed. What a fund submitted, its signatures and a payment's terms never
   change, and a paper that was returned or revoked is final.
-- Only an admin registers a fund or sets rates.
+- Only an admin registers a fund or sets rates. A table's recheck is for just the days that it applies
+  to when it's set, so it makes no other payment pending. That `causes` goes by those days is only tested.
 
 **Proved of what a fund reads** (src/privacy.stet), trusting each route to pass the caller's own fund:
 - It's shown only its own papers: in its list of them, when it asks for one, and among a correction's

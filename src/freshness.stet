@@ -137,7 +137,9 @@ spec fn schedules_for_rates(before: State, after: State) -> Bool {
           and recheck.cause is :rates(cause)
           and cause.country == country
           and every date: Date {
-            if from <= date { recheck.period.from <= date <= recheck.period.through }
+            if rates.lasts_to(before.rates, country, from, date) {
+              recheck.period.from <= date <= recheck.period.through
+            }
           })
     }
   }

@@ -6,8 +6,8 @@ import server/saved_state { Tx }
 import ./circles
 import ./paper { Kind, Paper, Signature }
 import ./payment { Payment }
+import ./rates { days_of }
 import ./recheck { Recheck }
-import ./terms { Period }
 import ./state { State, admin_role }
 
 pub fn guard(before: State, after: State, edit tx: Tx) {
@@ -226,7 +226,7 @@ fn guard_rechecks(before: State, after: State, edit tx: Tx) {
     new is some(made)
       and made.cause is :rates(cause)
       and cause.country == country
-      and made.period == Period.starting(from)
+      and made.period == days_of(rates, country, from)
   })
 
   is_scheduled = papers_are_covered and rates_are_covered

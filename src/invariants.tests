@@ -3,6 +3,7 @@
 import ./samples { certificate, day, days, signed, statement, submitted, validated }
 import ./rates { Rates }
 import ./state { Fund }
+import ./terms { Period }
 import ./breakdown { Dividend, Line }
 import ./correction { Cause, Correction, PaperCause, RatesCause }
 import ./filing { Entry, Filing, Totals }
@@ -272,6 +273,16 @@ test "a rate table's recheck is for its own country, from its first day on" {
   })
 
   expect broken == if is_right { none } else { "a change to the evidence schedules a recheck" }
+}
+
+test "a rate table's recheck ends where the next table begins" {
+  last = each(-2, -1, 0)
+  broken = broken_rule("admin", state => {
+    state.rates.put(("US", day(-9)), Rates { default: 0, reduced: Map() })
+    recheck.schedule(edit state, rates_of("US"), days(-9, last), Moment.epoch())
+  })
+
+  expect broken == if last == -1 { none } else { "a change to the evidence schedules a recheck" }
 }
 
 test "a payment is saved with the latest revision" {

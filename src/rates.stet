@@ -1,7 +1,7 @@
 // The bank's tables of withholding rates.
 import time { Date }
 import server/store
-import ./terms { Country }
+import ./terms { Country, Period }
 
 pub type Percent = Decimal(4) where 0 <= it <= 100
 
@@ -45,4 +45,25 @@ pub fn rates_on(tables: RateTables, source: Str, date: Date) -> Rates? {
   }
 
   none
+}
+
+// The days that a table from this date applies to.
+pub fn days_of(tables: RateTables, source: Str, from: Date) -> Period {
+  claim every date: Date { result.covers(date) == lasts_to(tables, source, from, date) }
+
+  var days = Period.starting(from)
+  for row in tables.all().under(source) {
+    invariant days.from == from and every date: Date {
+      days.covers(date) == (from <= date and every next: Date {
+        if from < next <= date and tables.row((source, next)) is not none {
+          _rest.rows_left().has((source, next))
+        }
+      })
+    }
+
+    next = row.key().1
+    if from < next <= days.through { days = days.before(next) }
+  }
+
+  days
 }

@@ -24,6 +24,13 @@ pub fn Period.starting(from: Date) -> Period {
   Period { from, through: Date { year: 9999, month: 12, day: 31 } }
 }
 
+pub fn Period.before(self, day: Date) -> Period {
+  require @from < day
+  claim result.from == @from and every date: Date { (date <= result.through) == (date < day) }
+
+  Period { from: @from, through: day.plus_days(-1) else panic("`from` is an earlier day") }
+}
+
 pub fn Period.covers(self, date: Date) -> Bool { @from <= date <= @through }
 
 pub fn Period.includes(self, other: Period) -> Bool {

@@ -6,10 +6,10 @@ import server/http { Request, Response, Staff }
 import server/verbs { Verbs }
 import ../access { Banker }
 import ../correction { RatesCause }
-import ../rates { Percent, Rates }
+import ../rates { Percent, Rates, days_of }
 import ../recheck
 import ../state { database }
-import ../terms { Country, Period }
+import ../terms { Country }
 import ./paging { Page, Paging }
 
 pub fn add_routes(edit router: http.Router<Text>) {
@@ -44,12 +44,8 @@ fn put(
   rates = Rates { default: new.default_percent, reduced: new.reduced_percent }
   database.write(request, admin, (state, tx) => {
     state.rates.put((country, from), rates)
-    recheck.schedule(
-      edit state,
-      :rates(RatesCause { country, from }),
-      Period.starting(from),
-      tx.now,
-    )
+    days = days_of(state.rates, country, from)
+    recheck.schedule(edit state, :rates(RatesCause { country, from }), days, tx.now)
     http.json_of(200, RatesView(country, from, rates))
   })
 }
