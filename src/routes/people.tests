@@ -1,4 +1,9 @@
-import server/scenarios { anonymous }
+import json { Json }
+import server/members
+import server/saved_state
+import server/saved_state_disk
+import server/scenarios { Reply, TestClient, anonymous, start }
+import ../main as server
 import ../scenes { add_analyst, add_fund, join, log_in, with_server }
 
 with scenarios
@@ -29,7 +34,7 @@ test "a lost invitation can be replaced, but not by one to another position" {
 test "only the bank sees its people and its funds" {
   with_server(() => {
     (agent, analyst) = (add_fund("ALPHA"), add_analyst("val"))
-    expect analyst.get("/people").int_at("items.size") == 2
+    expect analyst.get("/people").int_at("items.size") == 3
     expect analyst.get("/funds").json_at("items") == `[{"code":"ALPHA","name":"Fund ALPHA"}]`
     expect agent.get(each("/people", "/funds")).status() == 403
   })
@@ -38,10 +43,10 @@ test "only the bank sees its people and its funds" {
 test "someone who is dismissed is shut out, even if they hadn't joined yet" {
   with_server(() => {
     (admin, analyst) = (log_in("admin"), add_analyst("val"))
-    id = admin.get("/people").text_at("items.0.id")
+    id = admin.get("/people").text_at("items.1.id")
     expect admin.delete("/people/{id}").status() == 204
     expect analyst.get("/people").status() == 401
-    expect admin.get("/people").text_at("items.0.standing") == "dismissed"
+    expect admin.get("/people").text_at("items.1.standing") == "dismissed"
 
     invited = admin.post("/analysts", `{"name":"abe"}`)
     expect admin.delete("/people/{invited.text_at("id")}").status() == 204
@@ -56,5 +61,129 @@ test "a new password ends the old sessions" {
     expect changed.status() == 200
     expect first.get("/people").status() == 401
     expect anonymous().post("/login", `{"name":"val","password":"a longer one"}`).status() == 200
+  })
+}
+
+fn as_admin(name: Str) -> List<Text> { ["ADMIN_NAME={name}", "ADMIN_PASSWORD={name} password"] }
+
+fn try_login(name: Str) -> Reply {
+  anonymous()
+    .post("/login", json.object().put("name", name).put("password", "{name} password").finish())
+}
+
+data Listed is Json { id: Text, name: Text, position: Text, standing: Text }
+
+fn people(reader: TestClient) -> List<Listed> {
+  json.decode<List<Listed>>(reader.get("/people").json_at("items"))
+}
+
+fn roll(reader: TestClient) -> List<Text> {
+  people(reader).map(person => "{person.name} {person.position} {person.standing}")
+}
+
+fn send_away(by: TestClient, name: Str) -> Int {
+  person = people(by).first_where(listed => listed.name == name) else panic("everyone is listed")
+  by.delete("/people/{person.id}").status()
+}
+
+test "a newer admin dismisses an older one, whose work stays" {
+  with_server(() => {
+    (first, val) = (log_in("admin"), add_analyst("val"))
+    rates = `{"default_percent":30,"reduced_percent":{"DE":15}}`
+    expect first.put("/rates/US/2026-01-01", rates).status() == 200
+    (tables, code) =
+      (val.get("/rates").body, first.post("/analysts", `{"name":"abe"}`).text_at("code"))
+
+    start(as_admin("nia"))
+    nia = log_in("nia")
+    listed: List<Text> = [
+      "admin admin active",
+      "val analyst active",
+      "abe analyst invited",
+      "nia admin active",
+    ]
+    expect roll(val) == listed
+    for (client, name) in [
+      (first, "nia"),
+      (first, "admin"),
+      (nia, "nia"),
+      (val, "admin"),
+      (val, "nia"),
+    ] {
+      expect send_away(client, name) == 403
+    }
+
+    expect roll(val) == listed and send_away(nia, "admin") == 204
+    expect join(code, "abe password").status() == 204
+    abe = log_in("abe")
+    expect send_away(nia, "abe") == 204
+
+    for _ in 0..2 {
+      expect roll(val)[0] == "admin admin dismissed"
+      refused = first.put("/rates/US/2026-01-01", `{"default_percent":0,"reduced_percent":{}}`)
+      expect refused.status() == 401 and refused.body == abe.get("/rates").body
+      expect try_login("admin").status() == 403 and try_login("admin").body == try_login("abe").body
+      expect nia.get("/rates").body == tables and val.get("/rates").body == tables
+      start(as_admin("admin"))
+    }
+
+    expect nia.post("/funds", `{"code":"A","name":"A"}`).status() == 201
+    expect nia.delete("/people/nobody").status() == 404
+  })
+}
+
+test "a newer admin signs in as the first does, and can't take an older one's account" {
+  with_server(() => {
+    start(as_admin("nia"))
+    expect try_login("nia").int_at("role") == 1
+    nia = log_in("nia")
+    expect nia.post("/analysts", `{"name":"admin"}`).status() == 409
+    changed = nia.put("/password", `{"password":"nia password","new_password":"a longer one"}`)
+    expect changed.int_at("role") == 1
+  })
+}
+
+test "the list of people comes in pages, with the admins among them" {
+  with_server(() => {
+    val = add_analyst("val")
+    start(as_admin("nia"))
+    first = val.get("/people?limit=2")
+    rest = val.get("/people?limit=2&from={first.text_at("next")}")
+    expect first.int_at("items.size") == 2 and first.text_at("items.1.name") == "val"
+    expect rest.int_at("items.size") == 1 and rest.text_at("items.0.name") == "nia"
+    expect not rest.contains(`"next"`)
+    expect val.get("/people?limit=2&from=mangled").body == first.body
+  })
+}
+
+// Earlier versions gave every admin the role 1.
+fn main() {
+  with saved_state.Store = saved_state_disk.open(database) {
+    members.add_admin_from_env("ONE", "ONE_PASSWORD", database, 1)
+    members.add_admin_from_env("TWO", "TWO_PASSWORD", database, 1)
+  }
+
+  server.serve(has_filings: true)
+}
+
+const early_admins: [Str] = [
+  "ONE=one",
+  "ONE_PASSWORD=one password",
+  "TWO=two",
+  "TWO_PASSWORD=two password",
+]
+
+test "admins from an earlier version count as added together" {
+  scenarios.run(main, settings: early_admins, () => {
+    start(as_admin("three"))
+    (one, two, three) = (log_in("one"), log_in("two"), log_in("three"))
+    expect roll(one) == ["one admin active", "two admin active", "three admin active"]
+    expect [
+      send_away(one, "two"),
+      send_away(two, "one"),
+      send_away(one, "three"),
+      send_away(two, "three"),
+    ] == [403, 403, 403, 403]
+    expect send_away(three, "one") == 204 and send_away(three, "two") == 204
   })
 }
