@@ -1,4 +1,5 @@
 import json { Json }
+import tasks
 import server/members
 import server/saved_state
 import server/saved_state_disk
@@ -185,5 +186,58 @@ test "admins from an earlier version count as added together" {
       send_away(two, "three"),
     ] == [403, 403, 403, 403]
     expect send_away(three, "one") == 204 and send_away(three, "two") == 204
+  })
+}
+
+// A start names one of four admins, who may have been added before. The analyst is never dismissed.
+type Admin = admin | bea | cai | dev
+type Action = start_as(Admin) | dismiss(by: Admin, whom: Admin) | all_dismiss_all
+type Actions = List<Action> where it.size <= 8
+
+test "just the admins whom no later one has dismissed can act, and one always can" (
+  actions: Actions,
+) {
+  set_time_limit(120s)
+  with_server(() => {
+    val = add_analyst("val")
+    var added: List<Admin> = [:admin]
+    var clients: List<TestClient> = [log_in("admin")]
+    var gone = Set<Int>()
+    opening: List<Action> = [:start_as(:cai), :start_as(:bea)]
+    for action in opening + actions {
+      ids = people(val).filter(person => person.position == "admin").map(person => person.id)
+      match action {
+        :start_as(named) => {
+          start(as_admin(named.name))
+          if not added.has(named) {
+            added.push(named)
+            clients.push(log_in(named.name))
+          }
+        }
+        :dismiss(by, whom) => if added.find(by) is some(from) and added.find(whom) is some(to) {
+          status = clients[from].delete("/people/{ids[to]}").status()
+          expect status == if gone.has(from) { 401 } else if to < from { 204 } else { 403 }
+          if status == 204 { _ = gone.add(to) }
+        }
+        :all_dismiss_all => {
+          count = added.size
+          _ = tasks.map_index(
+            count * count,
+            i => clients[i / count].delete("/people/{ids[i % count]}"),
+          )
+          for at in 0..count - 1 { _ = gone.add(at) }
+        }
+      }
+
+      admins = people(val).filter(person => person.position == "admin")
+      expect admins.map(person => person.name) == added.map(named => copy named.name)
+      expect admins.any(person => person.standing == "active")
+      for at, client in clients {
+        expect admins[at].standing == if gone.has(at) { "dismissed" } else { "active" }
+        status =
+          client.put("/rates/US/2026-01-01", `{"default_percent":0,"reduced_percent":{}}`).status()
+        expect status == if gone.has(at) { 401 } else { 200 }
+      }
+    }
   })
 }
