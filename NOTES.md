@@ -35,6 +35,7 @@ The answer in force follows each.
     list of corrections, are its current ones.
 14. A fund that keeps asking with `after` gets each of its corrections once, and an item never changes.
 15. A rate table bears only on the payments whose dates it applies to.
+16. A dismissed admin can do nothing, and there's always an admin who isn't dismissed.
 
 ## Other rules
 - Late papers have no deadline, so a payment of any age is corrected, even if it has been filed.

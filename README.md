@@ -46,6 +46,16 @@ call "$val" GET /payments/P1   # "tax":1500, "first_tax":3000
 call "$val" GET /corrections   # "tax_change":-1500
 ```
 
+### Replacing an admin
+1. Restart the server with an `ADMIN_NAME` that nobody has had, and that admin's `ADMIN_PASSWORD`. If
+   the password is too weak, the server logs a warning and starts without them.
+2. Sign in as the new admin, find the former one in `GET /people`, and `DELETE /people/:id`.
+
+The former admin's tokens and password then stop working, and starting with their name doesn't bring
+them back. What they set up stays, and so do the people whom they invited, so look through those too.
+Admins whom a version without this added count as added together, and it takes a newer one to dismiss
+any of them.
+
 ## The API
 
 An *admin* keeps the people, the funds and the rates. An *analyst* reviews papers, records and voids
@@ -56,10 +66,10 @@ payments, and files. *The bank* is either of those. An *agent* works for one fun
 | `POST /join`, `POST /login` | anyone | `code` or `name`, and `password`. A login gives a bearer `token` |
 | `POST /logout`, `PUT /password` | signed in | For the second, `password` and `new_password` |
 | `POST /analysts`, `POST /funds/:fund/agents` | admin | `name`. Gives the `code` to join with |
-| `DELETE /people/:id` | admin | Dismisses someone |
+| `DELETE /people/:id` | admin | Dismisses someone. For oneself, or an admin who wasn't added earlier, it's 403 |
 | `POST /funds` | admin | `code`, `name` |
 | `PUT /rates/:country/:from` | admin | `default_percent`, and `reduced_percent` by country of residence. It applies until that country's next table |
-| `GET /people`, `GET /funds`, `GET /rates` | the bank | |
+| `GET /people`, `GET /funds`, `GET /rates` | the bank | A person's `position` is `admin`, `analyst` or `agent` |
 | `POST /funds/:fund/statements` | its agent | `from`, `through`, `total_units`, and `funds` and `owners`, which are lists of `code` and `units` |
 | `POST /funds/:fund/certificates` | its agent | `from`, `through`, `name`, `country`, `serial`, and `owner` unless it's the fund's own |
 | `GET /funds/:fund/papers`, `…/papers/:id` | its agent, the bank | Only the second has a statement's holders |
@@ -242,6 +252,8 @@ and a correction issues as much as it cancels. A filing's `through` is never bef
 - By examples and the access test: who may call each route, the totals that a fund sees for other
   funds, that a circle is reported on its first day, the order of a filing's refusals, that other
   payments' rechecks don't hold one up, and the JSON.
+- Against a plain list, over restarts and racing dismissals: that an admin can dismiss just the earlier
+  ones, who can then do nothing, and that one admin always remains.
 - With rechecks in any order: that a correction's `causes` has the papers that moved its money.
 - On long histories and many funds: that a breakdown, and the searches for a circle and for a revoked
   paper, take time in proportion to the papers, and that waiting rechecks don't slow a filing.

@@ -59,7 +59,7 @@ pub fn serve(has_filings: Bool) {
   // Check the settings first, since opening the data may upgrade it, and that can't be undone.
   http_config.validate(host)
   with saved_state.Store = saved_state_disk.open(database) {
-    members.add_admin_from_env("ADMIN_NAME", "ADMIN_PASSWORD", database, admin_role)
+    people.add_admin_from_env()
     cores.each(config.core_count(port), _ => {
       http.serve(
         host,

@@ -17,6 +17,7 @@ import ./recheck { Rechecks }
 import ./tax_account
 import ./terms { Name }
 
+// This is the first admin's role, and each later one has a higher one.
 pub const admin_role = 1
 
 // An intermediary that the bank deals with.

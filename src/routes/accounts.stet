@@ -2,10 +2,10 @@
 import json { Json }
 import server/account { Password }
 import server/http { Anyone, NoLimit, Request, Response, SignedIn }
-import server/members
+import server/members { Member }
 import server/password_reset
 import server/verbs { Verbs }
-import ../state { database }
+import ../state { admin_role, database }
 
 pub fn add_routes(edit router: http.Router<Text>) {
   router.write("POST /logout", log_out)
@@ -32,7 +32,12 @@ fn join(_: Anyone<NoLimit>, request: Request, joining: Joining) -> Response {
 }
 
 fn log_in(_: Anyone<NoLimit>, request: Request) -> Response {
-  members.log_in_by_name(request, database)
+  members.log_in(request, members.login_in(request, "name"), database, (_, member) => shown(member))
+}
+
+// Every admin is shown with the same role, since theirs differ only to keep them in order.
+fn shown(member: Member) -> Response {
+  Member { ..member, role: min(member.role, admin_role) }.to_response()
 }
 
 fn log_out(caller: SignedIn<Text>, request: Request) -> Response {
@@ -43,6 +48,6 @@ data Passwords is Json { password: Password, new_password: Password }
 
 fn change_password(caller: SignedIn<Text>, request: Request, sent: Passwords) -> Response {
   members.new_password(request, caller, sent.password, sent.new_password, database, (_, member) => {
-    member.to_response()
+    shown(member)
   })
 }

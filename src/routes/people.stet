@@ -1,13 +1,14 @@
 // An admin invites analysts and funds' agents, and dismisses them. Each chooses their own password.
+// Admins are added as the server starts, and one may dismiss those who were added before them.
 import error
 import json { Json }
 import server/auth
 import server/http { Request, Response, Staff }
-import server/members
+import server/members { Member }
 import server/password_reset
 import server/verbs { Verbs }
 import ../access { Banker }
-import ../state { database, Position }
+import ../state { Position, admin_role, database }
 import ./paging { Page, Paging }
 
 pub fn add_routes(edit router: http.Router<Text>) {
@@ -15,6 +16,13 @@ pub fn add_routes(edit router: http.Router<Text>) {
   router.write("POST /funds/:fund/agents", invite_agent)
   router.read("GET /people", list)
   router.write("DELETE /people/:id", dismiss)
+}
+
+// The library lets staff dismiss only those with a lower role, so each admin gets a higher one than
+// anyone before. It adds nobody for a name that it has had already.
+pub fn add_admin_from_env() {
+  highest = database.members().list().items.map(member => member.role).max() else 0
+  members.add_admin_from_env("ADMIN_NAME", "ADMIN_PASSWORD", database, max(highest + 1, admin_role))
 }
 
 data Invitee is Json { name: Text }
@@ -45,29 +53,38 @@ fn invite(admin: Staff<Text>, request: Request, name: Str, position: Position) -
 type Standing = invited | active | dismissed
 data Person is Json { id: Text, name: Text, position: Text, fund: Text?, standing: Standing }
 
-fn list(_: Banker, paging: Paging) -> Page<Person> {
-  (positions, accounts) = (database.state().positions.all(), database.members())
-  Page(positions.page(paging.from, paging.limit, (id, position) => {
-    member = accounts.get(id) else panic("a member is never removed")
-    standing: Standing = if member.disabled {
-      :dismissed
-    } else if member.invited {
-      :invited
-    } else {
-      :active
-    }
+fn Person.new(member: Member, held: Position?) -> Person {
+  standing: Standing = if member.disabled {
+    :dismissed
+  } else if member.invited {
+    :invited
+  } else {
+    :active
+  }
 
-    match position {
-      :analyst => Person { id, name: member.name, position: "analyst", fund: none, standing }
-      :agent(fund) => Person { id, name: member.name, position: "agent", fund, standing }
-    }
-  }))
+  Member { id, name, .. } = member
+  match held {
+    some(:analyst) => Person { id, name, position: "analyst", fund: none, standing }
+    some(:agent(fund)) => Person { id, name, position: "agent", fund, standing }
+    none => Person { id, name, position: "admin", fund: none, standing }
+  }
+}
+
+fn list(_: Banker, paging: Paging) -> Page<Person> {
+  page = database.members().list(after: paging.from, limit: paging.limit)
+
+  // This is read second, so it has the position of everyone on the page who was invited.
+  state = database.state()
+  Page {
+    items: page.items.map(member => Person(member, state.positions.get(member.id))),
+    next: page.next,
+  }
 }
 
 // The account is kept, so that it's always known who signed a paper.
 fn dismiss(admin: Staff<Text>, request: Request, id: Str) -> Response {
-  database.write(request, admin, (state, tx) => {
-    if not state.positions.has(id) { fail error.not_found() }
+  database.write(request, admin, (_, tx) => {
+    if tx.members.get(id) is none { fail error.not_found() }
     members.disable(edit tx, id, members.as_staff(admin), database)
     http.empty(204)
   })
