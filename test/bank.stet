@@ -22,7 +22,7 @@ pub fn check(holds: Bool, what: Str) {
 
 // Starts the server with the memory that README.md asks for, and waits until it says that it's
 // ready.
-pub fn start() -> exec.Child {
+pub fn start(folder: Str = "data") -> exec.Child {
   program = settings.program("PROGRAM") else panic("PROGRAM isn't set")
   options = exec.Start {
     output: :pipe,
@@ -31,6 +31,7 @@ pub fn start() -> exec.Child {
     env: [
       exec.Variable { name: "ADMIN_NAME", value: "admin" },
       exec.Variable { name: "ADMIN_PASSWORD", value: password },
+      exec.Variable { name: "DATA", value: folder },
       exec.Variable { name: "STET_MEMORY", value: "1G" },
     ],
   }
@@ -75,7 +76,7 @@ pub fn holders(prefix: Str, count: Int) -> List<Holding> {
 
 pub fn statement(funds: [Holding], owners: [Holding]) -> Text {
   json.object()
-    .put("from", "2027-01-01")
+    .put("from", "2020-01-01")
     .put("through", "2027-12-31")
     .put("total_units", (funds + owners).sum(holding => holding.units))
     .put("funds", copy funds)
@@ -84,7 +85,7 @@ pub fn statement(funds: [Holding], owners: [Holding]) -> Text {
 }
 
 pub fn certificate(owner: Text?) -> Text {
-  var body = json.object().put("from", "2027-01-01").put("through", "2027-12-31")
+  var body = json.object().put("from", "2020-01-01").put("through", "2027-12-31")
   if owner is some(code) { body = body.put("owner", code) }
   body.put("name", "A name").put("country", "DE").put("serial", "1").finish()
 }
@@ -139,17 +140,32 @@ pub fn Bank.add_chain(self, length: Int, lowest: [Holding]) -> Text {
   chain[0].code
 }
 
-// Records the payment P1.
-pub fn Bank.pay(self, fund: Str, gross: Int) {
-  body = json.object()
-    .put("reference", "P1")
+// The body of a payment from the US.
+pub fn dividend(reference: Str, fund: Str, gross: Int, date: Str, currency: Str = "USD") -> Text {
+  json.object()
+    .put("reference", reference)
     .put("fund", fund)
-    .put("date", "2027-02-15")
+    .put("date", date)
     .put("country", "US")
-    .put("currency", "USD")
+    .put("currency", currency)
     .put("gross", gross)
     .finish()
-  _ = @val.post_json<Sent>("/payments", body)
+}
+
+// Records the payment P1.
+pub fn Bank.pay(self, fund: Str, gross: Int) {
+  _ = @val.post_json<Sent>("/payments", dividend("P1", fund, gross, "2027-02-15"))
+}
+
+pub data Entry is Json { payment: Text, kind: Text, gross: Int, tax: Int }
+pub data Filing is Json { number: Int, tax: Int, entries: List<Entry> }
+
+// Makes the filing that the preview shows.
+pub fn Bank.file(self, currency: Str, through: Str) -> Filing {
+  preview = @val.get_json<Filing>("/filings/US/{currency}/next?through={through}")
+  body = json.object().put("through", through).put("tax", preview.tax).finish()
+  check(@val.post_json<Filing>("/filings/US/{currency}", body) == preview, "the preview is filed")
+  preview
 }
 
 const largest_reply = 100_000_000
