@@ -6,9 +6,10 @@ import ./breakdown { Dividend }
 import ./circles
 import ./correction { PaperCause }
 import ./evidence { Papers }
-import ./filing
+import ./filing { Reported }
 import ./gaps
 import ./paper { Content, Paper }
+import ./payment { Payment }
 import ./rates { Rates }
 import ./recheck
 import ./samples {
@@ -112,4 +113,28 @@ test "a filing isn't slowed by thousands of rechecks for other payments" {
   limits = tasks.Limits { cpu: :total(20us * 2 * count) }
   draft = tasks.isolated(limits: limits, () => filing.draft(state, "US", "USD", day(364)))
   expect draft?.entries.size == count and draft?.recheck_pending == false
+}
+
+// Nobody can ask for a filing that considers fewer payments, or fewer of their funds.
+test "a filing takes memory for its entries, and not for what was filed or the funds on the way" {
+  (payments, funds) = each((40_000, 1), (400, 400), (8, 20_000))
+  (period, is_pending) =
+    each<(Period?, Bool)>((none, false), (days(-9, -1), false), (days(7, 7), true))
+  codes = List.filled_by(funds, i => "F{i}")
+  var state = State {}
+  for i in 0..payments {
+    state.payments.put("P{i}", Payment { ..paid_on(i), funds: Set.of(codes) })
+    if i > 0 { state.reported.put("P{i}", Reported { gross: 100, tax: 30 }) }
+  }
+
+  if period is some(covered) {
+    for fund in codes {
+      recheck.schedule(edit state, :paper(PaperCause { fund, id: "1" }), covered, Moment.epoch())
+    }
+  }
+
+  // This leaves room for one payment's funds.
+  limits = tasks.Limits { memory: (1 << 20) + 800 * funds }
+  draft = tasks.isolated(limits: limits, () => filing.draft(state, "US", "USD", day(payments)))
+  expect draft?.entries.size == 1 and draft?.recheck_pending == is_pending
 }
