@@ -169,7 +169,8 @@ Entries go by date, and then by reference.
 - A reply over 1 MiB, which is about 12,000 entries, isn't kept for its `idempotency-key`. A retry then
   gets 409 `already_done`, and the filing can be read by its number.
 - Other writes wait while a filing is made. That took 0.1 s for 50,000 entries, and 1.2 s for 400,000
-  out of 700,000 payments, with 1 GB.
+  out of 700,000 payments, with 1 GB. It takes memory for its entries, at about 550 bytes each, and none
+  for the payments already filed or the funds that they pass through.
 
 ## How it's checked
 
@@ -256,10 +257,12 @@ and a correction issues as much as it cancels. A filing's `through` is never bef
   ones, who can then do nothing, and that one admin always remains.
 - With rechecks in any order: that a correction's `causes` has the papers that moved its money.
 - On long histories and many funds: that a breakdown, and the searches for a circle and for a revoked
-  paper, take time in proportion to the papers, and that waiting rechecks don't slow a filing.
+  paper, take time in proportion to the papers, and that waiting rechecks don't slow a filing. Also
+  that a filing's memory doesn't grow with its payments' funds, or with those that were filed.
 - In two worlds that differ in one fund's owners, or in why a payment was voided: that other funds are
   sent the same bytes by every route, including writes and refusals. That leaves out `/filings`, where
   a fund is only ever refused. Timing isn't compared, and NOTES.md says what a fund can infer.
 - Through the built server, with 1 GB of memory (test/): that the largest payments can be recorded,
   corrected and read, that one agent's 500 largest statements don't stop anyone else's writes, and that
-  50,000 payments are filed once by two analysts at the same time, even with totals past 64 bits.
+  50,000 payments are filed once by two analysts at the same time, even with totals past 64 bits. Also
+  that 140 payments through 20,000 funds are filed, day by day or all at once.

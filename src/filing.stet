@@ -58,7 +58,7 @@ pub fn draft(state: State, country: Str, currency: Str, through: Date) -> Draft?
 
   if previous is some(last) and through < last.through { return none }
 
-  var entries = List<Entry>(), considered = Batch()
+  var entries = List<Entry>(), considered = Batch(state.rechecks)
   for row in state.payments.all_with_key(it => it.filing, (country, currency)) {
     invariant every reference: Text {
       if state.payments.row(reference) is some(paid)
@@ -86,7 +86,7 @@ pub fn draft(state: State, country: Str, currency: Str, through: Date) -> Draft?
 
   entries.sort_by(entry => (entry.date, entry.payment[..]))
   totals = Totals(entries, credit_before: previous?.totals.credit_after else 0)
-  recheck_pending = considered.is_pending(state.rechecks)
+  recheck_pending = considered.is_pending()
   Draft { key, through, entries, totals, recheck_pending }
 }
 

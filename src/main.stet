@@ -43,6 +43,9 @@ fn sign_in(request: http.SignInRequest) -> auth.SignIn<Text> {
   members.identify_caller(request, database.members())
 }
 
+// A filing is one change, however many entries it has.
+const store_options = saved_state.Options { max_change_bytes: system.no_limit }
+
 fn main() { serve(has_filings: true) }
 
 // Only privacy.tests leaves the filings out, and it says why.
@@ -58,7 +61,7 @@ pub fn serve(has_filings: Bool) {
 
   // Check the settings first, since opening the data may upgrade it, and that can't be undone.
   http_config.validate(host)
-  with saved_state.Store = saved_state_disk.open(database) {
+  with saved_state.Store = saved_state_disk.open(database, store_options) {
     people.add_admin_from_env()
     cores.each(config.core_count(port), _ => {
       http.serve(

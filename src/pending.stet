@@ -14,17 +14,42 @@ fn scope_of(recheck: Recheck) -> Scope {
   }
 }
 
-// It keeps the oldest revision that one of its payments reflects, for each scope and day.
-pub type Batch { oldest: Map<Scope, Map<Date, Int>> = Map() }
+// For each scope that has a recheck, it notes the oldest revision that a payment of each day
+// reflects. There may be millions of those, so it checks and drops its notes as they pile up.
+pub type Batch {
+  pub readonly rechecks: read Rechecks,
+  scopes: Set<Scope>,
+  oldest: Map<Scope, Map<Date, Int>> = Map(),
+  notes: Int = 0,
+  was_pending: Bool = false,  // for the notes that it has dropped
+}
+  claim every revision: Int {
+    if @rechecks.row(revision) is some(recheck) { @scopes.has(scope_of(recheck)) }
+  }
 
-pub fn Batch.new() -> Batch { Batch {} }
+pub fn Batch.new(rechecks: Rechecks) -> Batch {
+  var scopes = Set<Scope>()
+  for row in rechecks.all() {
+    invariant every revision: Int {
+      if rechecks.row(revision) is some(recheck) and not _rest.rows_left().has(revision) {
+        scopes.has(scope_of(recheck))
+      }
+    }
+
+    _ = scopes.add(scope_of(row.value()))
+  }
+
+  Batch { rechecks, scopes }
+}
 
 spec fn Batch.reaches(self, scope: Scope, date: Date, revision: Int) -> Bool {
-  @oldest.get(scope) is some(days) and days.get(date) is some(oldest) and oldest <= revision
+  not @scopes.has(scope)
+    or (@oldest.get(scope) is some(days) and days.get(date) is some(oldest) and oldest <= revision)
 }
 
 pub spec fn Batch.has(self, paid: Payment) -> Bool {
-  paid.voided is not none
+  @was_pending
+    or not freshness.is_pending(@rechecks, paid)
     or (@reaches(:country(paid.country), paid.dividend.date, paid.revision)
       and every fund in paid.funds { @reaches(:fund(fund), paid.dividend.date, paid.revision) })
 }
@@ -45,29 +70,39 @@ pub fn Batch.add(edit self, paid: Payment) {
     if (old self).has(other) { @has(other) }
   }
 
-  if paid.is_void() { return }
+  if paid.is_void() or @was_pending or @rechecks.size() == 0 { return }
   @note(:country(paid.country), paid.dividend.date, paid.revision)
   for fund in paid.funds { @note(:fund(fund), paid.dividend.date, paid.revision) }
+
+  // A check reads every recheck, so it waits for at least as many notes.
+  if @notes > @rechecks.size() {
+    @was_pending = @is_pending()
+    @oldest = Map()
+    @notes = 0
+  }
 }
 
 fn Batch.note(edit self, scope: Scope, date: Date, revision: Int) {
   claim @reaches(scope, date, revision) and @includes(old self)
 
+  if not @scopes.has(scope) { return }
   edit days = @oldest.get_or_insert(scope, Map())
+  if not days.has(date) { @notes += 1 }
   days[date] = min(days.get(date) else revision, revision)
 }
 
-pub fn Batch.is_pending(self, rechecks: Rechecks) -> Bool {
+pub fn Batch.is_pending(self) -> Bool {
   claim every paid: Payment {
-    if @has(paid) and freshness.is_pending(rechecks, paid) { result }
+    if @has(paid) and freshness.is_pending(@rechecks, paid) { result }
   }
 
-  for row in rechecks.all() {
+  if @was_pending { return true }
+  for row in @rechecks.all() {
     invariant every paid: Payment {
       every revision: Int {
         if @has(paid)
             and revision > paid.revision
-            and rechecks.row(revision) is some(recheck)
+            and @rechecks.row(revision) is some(recheck)
             and freshness.is_for(recheck, paid) {
           _rest.rows_left().has(revision)
         }

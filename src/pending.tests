@@ -15,7 +15,7 @@ test "a batch has a recheck pending just when one of its payments does" (
   payments: List<Paid>,
   changes: List<Change>,
 ) {
-  var state = State {}, batch = Batch(), expected = false
+  var state = State {}
   for change in changes.first_items(3) {
     cause: Cause = if change.is_paper {
       :paper(PaperCause { fund: change.name.code(), id: "1" })
@@ -27,6 +27,7 @@ test "a batch has a recheck pending just when one of its payments does" (
     recheck.schedule(edit state, cause, period, Moment.epoch())
   }
 
+  var batch = Batch(state.rechecks), expected = false
   for drawn in payments {
     var paid = paid_on(drawn.on)
     paid.country = drawn.country.code()
@@ -38,6 +39,6 @@ test "a batch has a recheck pending just when one of its payments does" (
 
     batch.add(paid)
     expected = expected or recheck.is_pending(state, paid)
-    expect batch.is_pending(state.rechecks) == expected
+    expect batch.is_pending() == expected
   }
 }

@@ -1,6 +1,7 @@
 // An analyst files the tax with each country, and the bank reads the filings.
 import error
 import json { Json }
+import system
 import time { Date }
 import server/http { Request, Response }
 import server/verbs { Verbs }
@@ -14,8 +15,9 @@ import ./paging { Page, Paging }
 pub fn add_routes(edit router: http.Router<Text>) {
   router.read("GET /filings/:country/:currency", list)
 
-  // A filing may have an entry for each of a country's payments in one currency.
-  router.with(http.Options { cpu: 5s }, group => {
+  // A filing reads each of a country's payments in one currency, and may have an entry for each.
+  // There's no asking for less, so its limits are the server's own.
+  router.with(http.Options { cpu: 60s, memory: system.no_limit }, group => {
     group.read("GET /filings/:country/:currency/next", preview)
     group.write("POST /filings/:country/:currency", file)
     group.read("GET /filings/:country/:currency/:number", show)
