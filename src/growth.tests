@@ -2,18 +2,21 @@
 // reads papers has to stay in proportion to their number, however they're spread over funds and
 // days.
 import tasks
+import server/saved_state
 import ./breakdown { Dividend }
 import ./circles
 import ./correction { PaperCause }
 import ./evidence { Papers }
 import ./filing { Reported }
 import ./gaps
+import ./packing
 import ./paper { Content, Paper }
 import ./payment { Payment }
 import ./rates { Rates }
 import ./recheck
 import ./samples {
-  approved, certificate, day, days, paid_on, revoked, statement, submitted, table_of, validated,
+  approved, certificate, day, days, line_on, paid_on, revoked, statement, submitted, table_of,
+  validated,
 }
 import ./state { State }
 import ./terms { Period }
@@ -137,4 +140,75 @@ test "a filing takes memory for its entries, and not for what was filed or the f
   limits = tasks.Limits { memory: (1 << 20) + 800 * funds }
   draft = tasks.isolated(limits: limits, () => filing.draft(state, "US", "USD", day(payments)))
   expect draft?.entries.size == 1 and draft?.recheck_pending == is_pending
+}
+
+// Takes the steps that the server would, in turns.
+fn work_off(state: State) -> State {
+  var now = copy state, tx = saved_state.fake_tx("", Moment.epoch() + 1h)
+  while now.rechecks.size() > 0 {
+    for revision in now.rechecks.all_by(it => it.due.index).keys() {
+      if now.rechecks.get(revision)?.is_waiting != false { continue }
+      recheck.step(edit now, edit tx, revision)
+    }
+  }
+
+  now
+}
+
+// The fund has no statement for these, and they're spread over 100 days.
+fn add_payments(edit state: State, fund: Str, count: Int) {
+  for i in 0..count {
+    var paid = paid_on(i % 100)
+    (paid.dividend.fund, paid.funds) = (fund, Set.of([copy fund]))
+    state.payments.put("{fund}{i}", paid)
+    state.breakdowns.put("{fund}{i}", packing.pack([line_on(fund, none, 100, 30)]))
+  }
+}
+
+type Days = same | one_each | sliding | nested
+
+fn Days.of_paper(self, i: Int) -> Period {
+  match self {
+    :same => days(0, 364)
+    :one_each => days(i % 100, i % 100)
+    :sliding => days(i % 100, i % 100 + i / 100)
+    :nested => days(-i, 100 + i)
+  }
+}
+
+// ALPHA's papers move no money. BETA's statement comes last, and corrects each of its payments.
+test "rechecks take time in proportion to the papers and the payments, and not their product" {
+  set_time_limit(120s)
+  (count, spread) = (1_500, each(Days.all))
+  var state = State {}
+  state.rates.put(("US", day(0)), Rates { default: 30, reduced: Map() })
+  for fund in ["ALPHA", "BETA"] { add_payments(edit state, fund, count) }
+  for i in 0..count {
+    cause = PaperCause { fund: "ALPHA", id: "{i}" }
+    recheck.schedule(edit state, :paper(cause), spread.of_paper(i), Moment.epoch())
+  }
+
+  late = PaperCause { fund: "BETA", id: "late" }
+  state.papers.put("late", approved("BETA", statement([], [("BO", 100)])))
+  recheck.schedule(edit state, :paper(late), days(0, 364), Moment.epoch())
+
+  limits = tasks.Limits { cpu: :total(500us * count) }
+  made = tasks.isolated(limits: limits, () => work_off(state).corrections.all().values())
+  expect made.size == count and made.all(correction => correction.causes == [:paper(late)])
+}
+
+test "asking if a payment is pending isn't slowed by thousands of rechecks for other funds" {
+  (count, funds) = (5_000, each(1, 5_000))
+  var state = State {}
+  for i in 0..count {
+    cause = PaperCause { fund: "F{i % funds}", id: "{i}" }
+    recheck.schedule(edit state, :paper(cause), days(0, 364), Moment.epoch())
+  }
+
+  payments = List.filled_by(count, i => paid_on(i % 365))
+  limits = tasks.Limits { cpu: :total(20us * 2 * count) }
+  expect not tasks.isolated(
+    limits: limits,
+    () => payments.any(paid => recheck.is_pending(state, paid)),
+  )
 }
