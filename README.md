@@ -258,11 +258,13 @@ and a correction issues as much as it cancels. A filing's `through` is never bef
 - With rechecks in any order: that a correction's `causes` has the papers that moved its money.
 - On long histories and many funds: that a breakdown, and the searches for a circle and for a revoked
   paper, take time in proportion to the papers, and that waiting rechecks don't slow a filing. Also
-  that a filing's memory doesn't grow with its payments' funds, or with those that were filed.
+  that rechecks take time for their papers plus their payments, and that a filing's memory doesn't grow
+  with its payments' funds, or with those that were filed.
 - In two worlds that differ in one fund's owners, or in why a payment was voided: that other funds are
   sent the same bytes by every route, including writes and refusals. That leaves out `/filings`, where
   a fund is only ever refused. Timing isn't compared, and NOTES.md says what a fund can infer.
 - Through the built server, with 1 GB of memory (test/): that the largest payments can be recorded,
   corrected and read, that one agent's 500 largest statements don't stop anyone else's writes, and that
   50,000 payments are filed once by two analysts at the same time, even with totals past 64 bits. Also
-  that 140 payments through 20,000 funds are filed, day by day or all at once.
+  that 140 payments through 20,000 funds are filed, day by day or all at once, and that two funds
+  are up to date within a minute of 20,000 approvals for one with 20,000 payments.

@@ -7,7 +7,7 @@ import ./circles
 import ./paper { Kind, Paper, Signature }
 import ./payment { Payment }
 import ./rates { days_of }
-import ./recheck { Recheck }
+import ./recheck { Recheck, Sweep }
 import ./state { State, admin_role }
 
 pub fn guard(before: State, after: State, edit tx: Tx) {
@@ -243,33 +243,68 @@ fn guard_rechecks(before: State, after: State, edit tx: Tx) {
   proved require kept_saved_as_current
 
   none_is_skipped = rechecks.all_changes(before.rechecks, (key, was, now) => {
-    earlier = was else return now?.done is none
-    (now is none or (now?.cause == earlier.cause and now?.period == earlier.period))
-      and passed_only_current(after, key, earlier, now)
+    earlier = was else return now?.done is none and now?.sweep is none and not has_finished(now)
+    keeps_its_task(revision, key, earlier, now)
+      and (earlier.is_finished
+        or is_swept_by_another(before, after, key, earlier)
+        or passed_only_current(after, key, earlier, now))
   })
 
   tx.guard_rule("a recheck passes no payment that still needs it", none_is_skipped)
 }
 
+fn has_finished(recheck: Recheck?) -> Bool { recheck?.is_finished else true }
+
+// It may take on more than its own payments, but then has to begin again.
+fn keeps_its_task(latest: Int, revision: Int, was: Recheck, now: Recheck?) -> Bool {
+  kept = now else return true
+  kept.cause == was.cause
+    and kept.period == was.period
+    and (kept.sweep == was.sweep
+      or (kept.sweep is some(sweep)
+        and kept.done is none
+        and sweep.period.includes(kept.period)
+        and revision <= sweep.revision <= latest))
+}
+
+// Whether this change finishes the first recheck in the same scope, which had taken this one on.
+fn is_swept_by_another(before: State, after: State, revision: Int, recheck: Recheck) -> Bool {
+  [(key, first)] = before.rechecks
+      .all_with_key(it => it.unfinished, recheck.scope())
+      .limit(1)
+      .to_list()[..]
+    else return false
+  key != revision
+    and has_finished(after.rechecks.get(key))
+    and first.sweep is some(sweep)
+    and sweep.period.includes(recheck.period)
+    and revision <= sweep.revision
+}
+
 // Whether the payments between a recheck's old place and its new one all reflect its revision or
-// are void. If it has ended, that's all that it had left. This shares nothing with the recheck's
+// are void. If it has finished, that's all that it had left. This shares nothing with the recheck's
 // own walk.
-fn passed_only_current(state: State, revision: Int, was: Recheck, now: Recheck?) -> Bool {
+fn passed_only_current(state: State, key: Int, was: Recheck, now: Recheck?) -> Bool {
   (index, scope) = match was.cause {
     :paper(paper) => (state.payments.all_by(it => it.fund), paper.fund)
     :rates(table) => (state.payments.all_by(it => it.country), table.country)
   }
 
+  Sweep { period, revision } = (was.sweep else Sweep { period: was.period, revision: key })
   ahead = match was.done {
     some((date, reference)) => index.under(scope).after((scope, date, reference))
-    none => index.under(scope).from((scope, was.period.from))
+    none => index.under(scope).from((scope, period.from))
   }
 
   for row in ahead {
-    place = (row.value().dividend.date, row.key())
-    if place.0 > was.period.through { break }
-    if now is some(kept) and not (kept.done is some(done) and place <= done) { break }
-    if row.value().revision < revision and row.value().voided is none { return false }
+    (date, is_behind) =
+      row.read(paid => (paid.dividend.date, paid.revision < revision and paid.voided is none))
+    if date > period.through { break }
+    if not has_finished(now) and not (now?.done is some(done) and (date, row.key()) <= done) {
+      break
+    }
+
+    if is_behind { return false }
   }
 
   true

@@ -1,7 +1,9 @@
 // These tests break each rule on purpose. The routes never do, so nothing else
 // would notice if a rule were weakened.
-import ./samples { certificate, day, days, signed, statement, submitted, validated }
+import time { Date }
+import ./samples { certificate, day, days, paid_on, signed, statement, submitted, validated }
 import ./rates { Rates }
+import ./recheck { Sweep }
 import ./state { Fund }
 import ./terms { Period }
 import ./breakdown { Dividend, Line }
@@ -41,7 +43,10 @@ fn bank() -> State {
 
 // Returns the rule that stops this user from making this edit to `bank()`, if one does.
 fn broken_rule(user_id: Str, make_edit: fn(edit State)) -> Text? {
-  before = bank()
+  rule_broken_from(bank(), user_id, make_edit)
+}
+
+fn rule_broken_from(before: State, user_id: Str, make_edit: fn(edit State)) -> Text? {
   role = if user_id == "admin" { admin_role } else { 0 }
   var after = copy before, tx = saved_state.fake_tx(user_id, Moment.epoch(), role)
   make_edit(edit after)
@@ -329,6 +334,50 @@ test "a recheck starts at its first payment, keeps its scope, and may end after 
     for reference in ["P1", "P3"] { mark_current(edit state, reference) }
     state.rechecks.remove(1)
   })
+}
+
+const skipping_rule = "a recheck passes no payment that still needs it"
+
+test "a recheck's sweep has its own payments and starts at the first, and nothing is planned ahead" {
+  (period, revision, done, is_right) = each<(Period, Int, (Date, Text)?, Bool)>(
+    (days(0, 9), 2, none, true),
+    (days(1, 9), 2, none, false),
+    (days(0, 9), 0, none, false),
+    (days(0, 9), 3, none, false),
+    (days(-9, 9), 2, (day(-1), "P1"), false),
+  )
+  broken = broken_rule("", state => {
+    _ = state.rechecks.update(1, it => (it.sweep, it.done) = (Sweep { period, revision }, done))
+  })
+
+  expect broken == if is_right { none } else { skipping_rule }
+}
+
+// Recheck 1 sweeps ALPHA's days 0 to 5 up to the revision 4. The payment X is on some day, and
+// reflects some revision. The others are up to date.
+test "a recheck is finished only once its own payments are current, even by another's sweep" {
+  (on, reflects, finished, is_right) = each<(Int, Int, List<Int>, Bool)>(
+    (5, 4, [1, 3], true),
+    (5, 3, [1], false),
+    (5, 2, [3], false),
+    (6, 3, [1, 3], true),
+    (6, 3, [1, 4], false),
+    (5, 4, [1, 5], false),
+    (0, 1, [2], false),
+  )
+  var before = bank()
+  for period in [days(0, 5), days(0, 6), days(0, 5)] {
+    recheck.schedule(edit before, paper_of("ALPHA"), period, Moment.epoch())
+  }
+
+  _ = before.rechecks.update(1, it => it.sweep = Sweep { period: days(0, 5), revision: 4 })
+  for reference in ["P1", "P3"] { mark_current(edit before, reference) }
+  before.payments.put("X", Payment { ..paid_on(on), revision: reflects })
+  broken = rule_broken_from(before, "", state => {
+    for key in finished { _ = state.rechecks.update(key, it => it.is_finished = true) }
+  })
+
+  expect broken == if is_right { none } else { skipping_rule }
 }
 
 fn corrected(issued: [Line]) -> Correction {

@@ -3,16 +3,7 @@
 import time { Date }
 import ./freshness
 import ./payment { Payment }
-import ./recheck { Recheck, Rechecks }
-
-type Scope = fund(Text) | country(Text)
-
-fn scope_of(recheck: Recheck) -> Scope {
-  match recheck.cause {
-    :paper(paper) => :fund(paper.fund)
-    :rates(table) => :country(table.country)
-  }
-}
+import ./recheck { Rechecks, Scope, scopes_in }
 
 // For each scope that has a recheck, it notes the oldest revision that a payment of each day
 // reflects. There may be millions of those, so it checks and drops its notes as they pile up.
@@ -24,23 +15,10 @@ pub type Batch {
   was_pending: Bool = false,  // for the notes that it has dropped
 }
   claim every revision: Int {
-    if @rechecks.row(revision) is some(recheck) { @scopes.has(scope_of(recheck)) }
+    if @rechecks.row(revision) is some(recheck) { @scopes.has(recheck.scope()) }
   }
 
-pub fn Batch.new(rechecks: Rechecks) -> Batch {
-  var scopes = Set<Scope>()
-  for row in rechecks.all() {
-    invariant every revision: Int {
-      if rechecks.row(revision) is some(recheck) and not _rest.rows_left().has(revision) {
-        scopes.has(scope_of(recheck))
-      }
-    }
-
-    _ = scopes.add(scope_of(row.value()))
-  }
-
-  Batch { rechecks, scopes }
-}
+pub fn Batch.new(rechecks: Rechecks) -> Batch { Batch { rechecks, scopes: scopes_in(rechecks) } }
 
 spec fn Batch.reaches(self, scope: Scope, date: Date, revision: Int) -> Bool {
   not @scopes.has(scope)
@@ -50,8 +28,8 @@ spec fn Batch.reaches(self, scope: Scope, date: Date, revision: Int) -> Bool {
 pub spec fn Batch.has(self, paid: Payment) -> Bool {
   @was_pending
     or not freshness.is_pending(@rechecks, paid)
-    or (@reaches(:country(paid.country), paid.dividend.date, paid.revision)
-      and every fund in paid.funds { @reaches(:fund(fund), paid.dividend.date, paid.revision) })
+    or (@reaches(Scope { country: paid.country }, paid.dividend.date, paid.revision)
+      and every fund in paid.funds { @reaches(Scope { fund }, paid.dividend.date, paid.revision) })
 }
 
 spec fn Batch.includes(self, other: Batch) -> Bool {
@@ -71,8 +49,8 @@ pub fn Batch.add(edit self, paid: Payment) {
   }
 
   if paid.is_void() or @was_pending or @rechecks.size() == 0 { return }
-  @note(:country(paid.country), paid.dividend.date, paid.revision)
-  for fund in paid.funds { @note(:fund(fund), paid.dividend.date, paid.revision) }
+  @note(Scope { country: paid.country }, paid.dividend.date, paid.revision)
+  for fund in paid.funds { @note(Scope { fund }, paid.dividend.date, paid.revision) }
 
   // A check reads every recheck, so it waits for at least as many notes.
   if @notes > @rechecks.size() {
@@ -110,7 +88,7 @@ pub fn Batch.is_pending(self) -> Bool {
     }
 
     (revision, recheck) = (row.key(), row.value())
-    days = @oldest.get(scope_of(recheck)) else continue
+    days = @oldest.get(recheck.scope()) else continue
     if days.any((date, oldest) => oldest < revision and recheck.period.covers(date)) { return true }
   }
 

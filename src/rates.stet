@@ -54,11 +54,12 @@ pub fn days_of(tables: RateTables, source: Str, from: Date) -> Period {
   var days = Period.starting(from)
   for row in tables.all().under(source) {
     invariant days.from == from and every date: Date {
-      days.covers(date) == (from <= date and every next: Date {
-        if from < next <= date and tables.row((source, next)) is not none {
-          _rest.rows_left().has((source, next))
-        }
-      })
+      days.covers(date)
+        == (from <= date and every next: Date {
+          if from < next <= date and tables.row((source, next)) is not none {
+            _rest.rows_left().has((source, next))
+          }
+        })
     }
 
     next = row.key().1

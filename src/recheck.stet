@@ -12,24 +12,46 @@ import ./rates
 import ./state { State }
 import ./terms { Period }
 
-// It's for the payments within `period` that pass through the cause's fund, or come from its
-// country. `done` is the date and reference of the last one that it has seen.
+// It's for the payments within `period` that are in its scope. `done` is the date and reference of
+// the last one that it has seen.
 pub data Recheck {
   cause: Cause,
   period: Period,
   due: Moment,
   done: (Date, Text)? = none,
-  is_waiting: Bool = false,  // It has no payments left, but an older recheck hasn't ended.
+  is_waiting: Bool = false,   // It takes no step until an older recheck wakes it.
+  is_finished: Bool = false,  // It has no payments left.
+  sweep: Sweep? = none,       // It has none until it starts.
 }
+
+// The payments that pass through one fund, or that come from one country.
+pub data Scope is Ordered { fund: Text = "", country: Text = "" }
+
+pub fn Recheck.scope(self) -> Scope {
+  match @cause {
+    :paper(paper) => Scope { fund: paper.fund }
+    :rates(table) => Scope { country: table.country }
+  }
+}
+
+// A scope's rechecks take turns, and each does the work of as many later ones as it can. It brings
+// the payments within `period` up to `revision`, which finishes every recheck that's within both.
+pub data Sweep { period: Period, revision: Int }
 
 // By the revision of the evidence that each one's cause made.
 pub type Rechecks = store.Table<Int, Recheck, store.InMemory, RecheckIndexes>
 
-pub data RecheckIndexes { due: store.Due }
+pub data RecheckIndexes {
+  due: store.Due,
+  scope: store.Index<Scope>,
+  unfinished: store.Index<Scope>,
+}
 
 pub RecheckIndexes is store.Indexes<Int, Recheck> {
   fn add_keys(edit self, _revision: Int, recheck: Recheck) {
     if not recheck.is_waiting { @due.add(recheck.due) }
+    @scope.add(recheck.scope())
+    if not recheck.is_finished { @unfinished.add(recheck.scope()) }
   }
 }
 
@@ -43,22 +65,78 @@ pub fn schedule(edit state: State, cause: Cause, period: Period, now: Moment) {
   state.rechecks.insert(state.revision, Recheck { cause, period, due: now + delay })
 }
 
-// The changes that may have taken a payment from `was` to `now`. It may have left some funds, and
-// reached others.
+// The scopes that may have a recheck for this payment. Either its funds or the rechecks may be
+// thousands, so this goes through whichever are fewer.
+fn scopes_around(rechecks: Rechecks, paid: Payment) -> Set<Scope> {
+  claim every revision: Int {
+    if rechecks.row(revision) is some(recheck) and freshness.is_for(recheck, paid) {
+      result.has(recheck.scope())
+    }
+  }
+
+  if rechecks.size() <= paid.funds.size { return scopes_in(rechecks) }
+  var scopes = Set.of([Scope { country: paid.country }])
+  for fund in paid.funds { _ = scopes.add(Scope { fund }) }
+  scopes
+}
+
+pub fn scopes_in(rechecks: Rechecks) -> Set<Scope> {
+  claim every revision: Int {
+    if rechecks.row(revision) is some(recheck) { result.has(recheck.scope()) }
+  }
+
+  var scopes = Set<Scope>()
+  for row in rechecks.all() {
+    invariant every revision: Int {
+      if rechecks.row(revision) is some(recheck) and not _rest.rows_left().has(revision) {
+        scopes.has(recheck.scope())
+      }
+    }
+
+    _ = scopes.add(row.value().scope())
+  }
+
+  scopes
+}
+
+// The changes that may have taken a payment from `was` to `now`, oldest first. It may have left
+// some funds, and reached others.
 fn causes_between(rechecks: Rechecks, was: Payment, now: Payment) -> List<Cause> {
-  rechecks.all().after(was.revision).filter_map(row => {
-    recheck = row.value()
-    if recheck.covers(was) or recheck.covers(now) { recheck.cause } else { none }
-  })
+  var causes = List<(Int, Cause)>()
+  for scope in scopes_around(rechecks, was).union(scopes_around(rechecks, now)) {
+    for row in rechecks.all_with_key(it => it.scope, scope).after(was.revision) {
+      recheck = row.value()
+      if recheck.covers(was) or recheck.covers(now) { causes.push((row.key(), recheck.cause)) }
+    }
+  }
+
+  causes.sorted_by(((revision, _)) => revision).map(((_, cause)) => cause)
 }
 
 pub fn is_pending(state: State, paid: Payment) -> Bool {
   claim result == freshness.is_pending(state.rechecks, paid)
 
-  if paid.is_void() { return false }
-  for row in state.rechecks.all().reversed() {
+  not paid.is_void()
+    and scopes_around(state.rechecks, paid).any(scope => is_pending_in(state.rechecks, scope, paid))
+}
+
+fn is_pending_in(rechecks: Rechecks, scope: Scope, paid: Payment) -> Bool {
+  require paid.voided is none
+  claim if result { freshness.is_pending(rechecks, paid) }
+  claim every revision: Int {
+    if revision > paid.revision
+        and rechecks.row(revision) is some(recheck)
+        and recheck.scope() == scope
+        and freshness.is_for(recheck, paid) {
+      result
+    }
+  }
+
+  for row in rechecks.all_with_key(it => it.scope, scope).reversed() {
     invariant every revision: Int {
-      if state.rechecks.row(revision) is some(recheck) and freshness.is_for(recheck, paid) {
+      if rechecks.row(revision) is some(recheck)
+          and recheck.scope() == scope
+          and freshness.is_for(recheck, paid) {
         _rest.rows_left().has(revision)
       }
     }
@@ -80,63 +158,120 @@ fn Recheck.covers(self, paid: Payment) -> Bool {
 // How many payments one step may pass over, because they're void or already up to date.
 const payments_per_step = 200
 
+// How many other rechecks one step may take on, finish or remove.
+const rechecks_per_step = 5_000
+
 // Works out the recheck's next payment again, and saves its place in the same change. A payment
 // that comes to pass through the fund behind that place is safe to miss, since it was worked out
 // after the cause.
 pub fn step(edit state: State, edit tx: Tx, revision: Int) {
   var recheck = state.rechecks.get(revision) else panic("a recheck that's due is there")
-  references = next_payments(state, recheck)
-  if references.is_empty() { return finish(edit state.rechecks, revision) }
+  if recheck.is_finished { return remove_finished(edit state.rechecks, tx.now) }
+  if next_in(state.rechecks, recheck.scope()) != revision {
+    recheck.is_waiting = true
+    return state.rechecks.put(revision, recheck)
+  }
 
+  recheck.due += 1us
+  sweep = recheck.sweep else {
+    recheck.sweep = plan_sweep(state.rechecks, revision, recheck, tx.now)
+    recheck.done = none  // An earlier version may have left it partway through its own period.
+    return state.rechecks.put(revision, recheck)
+  }
+
+  references = next_payments(state, recheck, sweep.period)
   for reference in references {
-    paid = state.payments.get(reference) else panic("it came from the index")
-    recheck.done = (paid.dividend.date, reference)
-    if paid.revision < revision and not paid.is_void() {
-      rework(edit state, edit tx, reference, paid)
+    (date, is_behind) = state.payments.read(reference, paid => {
+      (paid.dividend.date, paid.revision < sweep.revision and not paid.is_void())
+    }) else panic("it came from the index")
+
+    recheck.done = (date, reference)
+    if is_behind {
+      rework(edit state, edit tx, reference)
       break
     }
   }
 
-  recheck.due += 1ms
   state.rechecks.put(revision, recheck)
+  if references.is_empty() { finish(edit state.rechecks, recheck.scope(), sweep, tx.now) }
 }
 
-// Rechecks end in order. An older one may yet bring a payment to this one's fund, and that
-// payment's correction then has to name this one's cause.
-fn finish(edit rechecks: Rechecks, revision: Int) {
-  if oldest(rechecks) != revision {
-    _ = rechecks.update(revision, recheck => recheck.is_waiting = true)
-    return
+// The recheck whose turn it is.
+fn next_in(rechecks: Rechecks, scope: Scope) -> Int? {
+  rechecks.all_with_key(it => it.unfinished, scope).limit(1).keys().first()
+}
+
+// It takes on only those that are due, and no day that none of them is for.
+fn plan_sweep(rechecks: Rechecks, revision: Int, first: Recheck, now: Moment) -> Sweep {
+  var sweep = Sweep { period: first.period, revision }
+  queue = rechecks.all_with_key(it => it.unfinished, first.scope())
+  for row in queue.after(revision).limit(rechecks_per_step) {
+    later = row.value()
+    if later.due > now { break }
+    if later.period.overlaps(sweep.period) {
+      sweep = Sweep { period: sweep.period.joined(later.period), revision: row.key() }
+    }
   }
 
-  rechecks.remove(revision)
-  if oldest(rechecks) is some(next) {
-    _ = rechecks.update(next, recheck => recheck.is_waiting = false)
+  sweep
+}
+
+fn finish(edit rechecks: Rechecks, scope: Scope, sweep: Sweep, now: Moment) {
+  queue = rechecks.all_with_key(it => it.unfinished, scope).through(sweep.revision)
+  for (revision, recheck) in queue.to_list() {
+    if sweep.period.includes(recheck.period) {
+      _ = rechecks.update(revision, it => (it.is_finished, it.is_waiting) = (true, true))
+    }
   }
+
+  if next_in(rechecks, scope) is some(next) { wake(edit rechecks, next, now) }
+  remove_finished(edit rechecks, now)
+}
+
+// Rechecks end in order. An older one may yet bring a payment to a later one's fund, and that
+// payment's correction then has to name the later one's cause.
+fn remove_finished(edit rechecks: Rechecks, now: Moment) {
+  for _ in 0..rechecks_per_step {
+    revision = oldest(rechecks) else break
+    if rechecks.get(revision)?.is_finished != true { break }
+    rechecks.remove(revision)
+  }
+
+  if oldest(rechecks) is some(next) { wake(edit rechecks, next, now) }
 }
 
 fn oldest(rechecks: Rechecks) -> Int? { rechecks.all().limit(1).keys().first() }
 
-fn next_payments(state: State, recheck: Recheck) -> List<Text> {
-  (walk, scope) = match recheck.cause {
+// The server is slow to notice a time that it has already passed.
+fn wake(edit rechecks: Rechecks, revision: Int, now: Moment) {
+  _ = rechecks.update(revision, recheck => {
+    if recheck.is_waiting {
+      (recheck.is_waiting, recheck.due) = (false, max(recheck.due, now))
+    }
+  })
+}
+
+fn next_payments(state: State, recheck: Recheck, period: Period) -> List<Text> {
+  (walk, code) = match recheck.cause {
     :paper(paper) => (state.payments.all_by(it => it.fund), paper.fund)
     :rates(table) => (state.payments.all_by(it => it.country), table.country)
   }
 
-  (date, reference) = recheck.done else (recheck.period.from, "")
-  walk.after((scope, date, reference))
-    .through((scope, recheck.period.through))
+  (date, reference) = recheck.done else (period.from, "")
+  walk.after((code, date, reference))
+    .through((code, period.through))
     .limit(payments_per_step)
     .keys()
 }
 
-fn rework(edit state: State, edit tx: Tx, reference: Str, paid: Payment) {
+fn rework(edit state: State, edit tx: Tx, reference: Str) {
   // The saved lines add up, whether or not they were replaced.
   claim state.breakdowns.row(reference) is some(saved)
-    and saved.sum(line => line.tax + line.net()) == paid.dividend.gross
     and state.payments.row(reference) is some(now)
+    and saved.sum(line => line.tax + line.net()) == now.dividend.gross
     and saved.sum(line => line.tax) == now.tax
 
+  paid = state.payments.get(reference) else panic("no payment is removed")
   in_force = rates.rates_on(state.rates, paid.country, paid.dividend.date)
     else panic("it had a rate table, and none is removed")
   (was, lines) =

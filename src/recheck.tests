@@ -77,6 +77,8 @@ fn Bank.save(edit self, id: Str, paper: Paper) {
 fn Bank.work_on(edit self, revision: Int, edit tx: Tx) {
   before = copy @state
   step(edit @state, edit tx, revision)
+  saved_state.run_rules(before, @state, edit tx)
+  expect tx.broken_rule is none
   for (id, made) in @state.corrections.all().to_list() {
     if before.corrections.has(id) { continue }
     was = before.payments.get(made.payment) else panic("it was corrected")
@@ -126,7 +128,7 @@ fn Bank.act(edit self, action: Action, edit tx: Tx) {
 test "in whatever order rechecks run, they all end, and a correction names what moved its money" (
   actions: Actions,
 ) {
-  var bank = Bank.opened(), tx = saved_state.fake_tx("", Moment.epoch())
+  var bank = Bank.opened(), tx = saved_state.fake_tx("", Moment.epoch() + 1h)
   for action in actions { bank.act(action, edit tx) }
 
   // The newest goes first, which is the opposite of the usual order.
@@ -136,4 +138,19 @@ test "in whatever order rechecks run, they all end, and a correction names what 
   for on in 0..3 {
     expect bank.state.lines_of("{on}") == (bank.voided.get(on) else bank.right_lines(on))
   }
+}
+
+test "rechecks that an earlier version left waiting or partway still end" {
+  var bank = Bank.opened(), tx = saved_state.fake_tx("", Moment.epoch() + 1h)
+  for says in [Says.holds_for_ann, :is_resident, :ann_is_resident] {
+    bank.act(:approve(0, says, 0, 2), edit tx)
+  }
+
+  rework(edit bank.state, edit tx, "0")
+  _ = bank.state.rechecks.update(each(1, 2, 3), recheck => recheck.done = (day(0), "0"))
+  _ = bank.state.rechecks.update(each(2, 3), recheck => recheck.is_waiting = true)
+  while bank.due().max() is some(revision) { bank.work_on(revision, edit tx) }
+
+  expect bank.state.rechecks.size() == 0
+  for on in 0..3 { expect bank.state.lines_of("{on}") == bank.right_lines(on) }
 }

@@ -41,6 +41,14 @@ pub fn Period.overlaps(self, other: Period) -> Bool {
   @from <= other.through and other.from <= @through
 }
 
+// From the earlier start to the later end.
+pub fn Period.joined(self, other: Period) -> Period {
+  Period {
+    from: if other.from < @from { other.from } else { @from },
+    through: if other.through > @through { other.through } else { @through },
+  }
+}
+
 test is_code {
   "ALPHA-1"               => true
   "5493001KJTIIGC8Y1R12"  => true

@@ -213,3 +213,17 @@ test "whatever fails, an approval that's saved corrects each payment once" {
     }
   })
 }
+
+test "a paper isn't worked on before its own delay, even behind an earlier one for its fund" {
+  with_server(() => {
+    bank = open_bank()
+    wait(10s)
+    _ = bank.accept(bank.beta.post("/funds/BETA/certificates", certificate("CY", "GB")))
+    bank.pay("P1")
+    wait(4s)
+    _ = bank.accept(bank.beta.post("/funds/BETA/certificates", certificate("BO", "DE")))
+    wait(3s)
+    _ = bank.accept(bank.beta.post("/funds/BETA/certificates", certificate("BO", "GB")))
+    expect bank.tax_changes("P1") == [-1_200]
+  })
+}
