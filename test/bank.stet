@@ -10,7 +10,7 @@ const password = "a long password"
 pub data Holding is Json { code: Text, units: Int }
 pub data Line is Json { gross: Int, tax: Int, net: Int, basis: Text }
 pub data Payment is Json { tax: Int, first_tax: Int, recheck_pending: Bool, lines: List<Line> }
-pub data Correction is Json { tax_change: Int, canceled: List<Line>, issued: List<Line> }
+pub data Correction is Json { payment: Text, tax_change: Int, canceled: List<Line>, issued: List<Line> }
 pub data Sent is Json { id: Text = "", code: Text = "", token: Text = "" }
 data Corrections is Json { items: List<Correction>, next: Text? }
 data Progress is Json { recheck_pending: Bool }
@@ -41,9 +41,9 @@ pub fn start(folder: Str = "data") -> exec.Child {
   server
 }
 
-pub fn restart(edit server: exec.Child) {
+pub fn restart(edit server: exec.Child, folder: Str = "data") {
   _ = exec.stop(server, :kill, 0s)
-  server = start()
+  server = start(folder)
 }
 
 pub fn stop(server: exec.Child) {
@@ -65,6 +65,13 @@ fn join(invited: Sent, name: Str) -> web.Client {
   body = json.object().put("code", invited.code).put("password", password).finish()
   _ = anonymous().request("/join", web.Request { method: "POST", body: :json(body) })
   log_in(name)
+}
+
+// Returns whether the server had room for it.
+pub fn offer(client: web.Client, path: Url, body: Str) -> Bool {
+  status = client.send(path, web.Request { method: "POST", body: :json(body) }).status()
+  check(status == 201 or status == 507, "it's saved, or refused for lack of room")
+  status == 201
 }
 
 fn named(name: Str) -> Text { json.object().put("name", name).finish() }
@@ -116,11 +123,16 @@ pub fn Bank.register(self, fund: Str) {
   _ = @admin.post_json<Sent>("/funds", json.object().put("code", fund).put("name", fund).finish())
 }
 
-// Registers a fund, has its certificate and its statement approved, and returns its agent.
-pub fn Bank.add_fund(self, fund: Str, funds: [Holding], owners: [Holding]) -> web.Client {
+// Registers a fund, and returns its agent.
+pub fn Bank.add_agent(self, fund: Str) -> web.Client {
   @register(fund)
   name = fund.lower_ascii()
-  agent = join(@admin.post_json<Sent>("/funds/{fund}/agents", named(name)), name)
+  join(@admin.post_json<Sent>("/funds/{fund}/agents", named(name)), name)
+}
+
+// The same, with its certificate and its statement approved.
+pub fn Bank.add_fund(self, fund: Str, funds: [Holding], owners: [Holding]) -> web.Client {
+  agent = @add_agent(fund)
   @accept(agent.post_json<Sent>("/funds/{fund}/certificates", certificate(none)))
   @accept(agent.post_json<Sent>("/funds/{fund}/statements", statement(funds, owners)))
   agent
@@ -168,12 +180,12 @@ pub fn Bank.file(self, currency: Str, through: Str) -> Filing {
   preview
 }
 
-const largest_reply = 100_000_000
+pub const largest_reply = 100_000_000
 
-// Returns P1, once no recheck is pending for it.
+// Returns P1, once no recheck is pending for the first payments.
 pub fn Bank.settled(self) -> Payment {
   for _ in 0..120 {
-    if not @val.get_json<Payments>("/payments").items[0].recheck_pending {
+    if not @val.get_json<Payments>("/payments?limit=2").items.any(paid => paid.recheck_pending) {
       reply = @val.request("/payments/P1", web.Request { max_body: largest_reply })
       return reply.parse_json<Payment>()
     }
@@ -184,33 +196,20 @@ pub fn Bank.settled(self) -> Payment {
   panic("the recheck didn't finish")
 }
 
-// Reads every page of P1's corrections by both routes, which have to agree.
+// Reads P1's corrections by both routes, which have to agree.
 pub fn Bank.corrections(self) -> List<Correction> {
-  var all = List<Correction>(), from: Text? = ""
-  var own_from = ""
-  options = web.Request { max_body: largest_reply }
-  while from is some(cursor) {
-    page = @val.request("/corrections?from={cursor}", options).parse_json<Corrections>()
-    own = @val.request(
-      "/payments/P1/corrections?from={own_from}",
-      options,
-    ).parse_json<Corrections>()
-    check(page.items == own.items, "both routes give the same corrections")
-    all.append(page.items)
-    from = page.next
-    own_from = own.next else ""
-  }
-
-  all
+  own = @all_pages("/payments/P1/corrections")
+  check(@all_pages("/corrections").filter(made => made.payment == "P1") == own, "both routes give the same corrections")
+  own
 }
 
-// Reads every page of a fund's corrections.
-pub fn Bank.corrections_of(self, fund: Str) -> List<Correction> {
+pub fn Bank.corrections_of(self, fund: Str) -> List<Correction> { @all_pages("/funds/{fund}/corrections") }
+
+fn Bank.all_pages(self, path: Url) -> List<Correction> {
   var all = List<Correction>(), from: Text? = ""
   options = web.Request { max_body: largest_reply }
   while from is some(cursor) {
-    reply = @val.request("/funds/{fund}/corrections?from={cursor}", options)
-    page = reply.parse_json<Corrections>()
+    page = @val.request("{path}?from={cursor}", options).parse_json<Corrections>()
     all.append(page.items)
     from = page.next
   }
