@@ -1,15 +1,7 @@
 # Notes
 
 ## Open questions
-The answer in force follows each.
-
-- **May a fund be told that another fund's paper caused its correction?** No, by rule 6. Its `causes`
-  has only its own papers and the rate tables, so it may be empty, or leave out what moved the money.
-- **How does a fund's correction show the funds that it holds for?** In one more field, `funds`, with
-  the change in each one's total. Their lines, or even the sum of those that were canceled, would show
-  their owners' amounts.
-- **Is a fund told when the same money reaches the same holders by other branches?** No. Its lines may
-  then be split in another way with no item, so it should book corrections by holder, and not by line.
+None.
 
 ## Rules that must always hold
 1. Nobody gets a reduced rate unless every certificate along their branch is approved and valid on
@@ -22,7 +14,7 @@ The answer in force follows each.
    Corrections add up to the difference from the first breakdown, and are never rewritten.
 6. A fund sees and submits only its own papers, and is never shown another fund's owners.
 7. Within 12 layers and 100,000 holdings, no owner loses relief because a payment is large, and every
-   payment that's recorded can be read and corrected.
+   payment that's recorded can be read, corrected and filed, whatever other funds have submitted.
 8. When a paper is approved, each of its days then has a paper in force on its subject.
 9. No fund submits more than 250,000 holders in a day, even by racing requests or across a restart.
 10. Every cent is filed once. Just after a filing, each payment that it considers has entries, over all
@@ -57,7 +49,7 @@ The answer in force follows each.
 - Admins are trusted. One can use their own invitations to be an agent and both analysts, and they set
   the rates.
 - Papers stay in memory for good, and a fund needs no analyst's say to store them, up to its quotas.
-  When memory runs short, every fund's writes get 507 until the server is given more.
+  When memory runs short, every fund's papers get 507 until the server is given more.
 - Of the first breakdown, only its total tax is kept. Its amounts can be worked back from the current
   lines and the corrections.
 - A fund never learns who another fund's owners are, but it may infer these things. It sees the total
@@ -86,6 +78,12 @@ The answer in force follows each.
   date, and for its country or a fund that was on it or now is. That includes any that moved no money.
   A rate table is for the days that it applied to when it was set.
   A paper that was approved earlier, while its fund wasn't on the payment, may be left out.
+- A fund is never told that another fund's paper caused its correction, so its `causes` may leave out
+  what moved the money.
+- A fund's correction has only totals for the funds that it holds for. Their lines, or even the sum of
+  those that were canceled, would show their owners' amounts.
+- A fund isn't told when the same money reaches the same holders by other branches. Its lines may then
+  be split in another way with no item, so it should book corrections by holder, and not by line.
 - A fund that a correction takes off a payment gets 404 for that payment, but keeps its corrections.
 - A rate table can be replaced but not removed, and no reduced rate may be over its default.
 - A payment follows funds depth first, in the order of their codes. So at the limit of 100,000

@@ -101,13 +101,8 @@ payments, and files. *The bank* is either of those. An *agent* works for one fun
 - A statement has at most 20,000 holders. A fund may submit 500 statements and 50,000 certificates a day
   (UTC), and that day's statements may list 250,000 holders in all, even those that are returned. Past
   any of these, a paper gets 429 `over_quota`, isn't saved and doesn't count.
-- Papers stay in memory. One fund's full day takes about 75 MB: 17 MB for its statements, and the rest
-  for 50,000 certificates with the longest names. Writes get 507 once memory is three quarters full.
 - A payment follows up to 12 layers and 100,000 holdings. Each holder on a statement counts once for
   each branch that reaches that statement.
-- Give the server at least 1 GB of memory (`STET_MEMORY`). The largest correction is 93 MB of JSON, and
-  takes about 550 MB to make or to send. If several are read at once and memory runs short, those
-  reads get 503 or 507, and can be tried again.
 - The search for a circle reads every approved statement of the funds below. Past a few hundred
   thousand of those, a statement may be refused with 422 `over_cpu`.
 
@@ -120,6 +115,23 @@ Each line's `basis` says why it has its rate. All but the first bear the default
 | `no_owner_certificate`, `no_fund_certificate` | The owner, or a fund on the branch, has no certificate in force |
 | `no_statement`, `unallocated` | The fund has no statement in force, or it leaves these units out |
 | `too_many_branches` | The statement is past 12 layers, or past 100,000 holdings for this payment |
+
+### Memory
+Give the server at least 1 GB (`STET_MEMORY`). Papers and payments stay in memory.
+
+- One fund's full day takes about 75 MB: 17 MB for its statements, and the rest for 50,000 certificates
+  with the longest names. A payment takes about 600 bytes, and 115 more for each fund on it. So 1 GB
+  holds 700,000 small payments, or 200 that each pass through 20,000 funds.
+- The largest correction is 93 MB of JSON, and takes about 200 MB to make or to send, or up to 370 MB if
+  it's about 200,000 funds. If several are read at once and memory runs short, those reads get 503 or
+  507, and can be tried again.
+- **New papers and payments get 507 once they'd use the room that's kept for that.** With 1 GB, that's
+  when half is in use. In general it's three quarters of the limit, less 256 MB, and less 1 KB for each
+  registered fund up to 200,000. Below 1 GB, the room shrinks in proportion.
+- What's still to come counts as in use: 256 bytes for each paper that awaits review, and 32 for each
+  holder submitted since the last start. So for a moment does a large correction that's being made or sent.
+- Other writes go on until memory is three quarters full. A store that an earlier version filled past
+  the new mark opens, but may need more memory for its largest corrections.
 
 ### A fund's corrections
 A fund has an item for each correction that changed the gross amount or the tax of one of its holders,
@@ -268,3 +280,7 @@ and a correction issues as much as it cancels. A filing's `through` is never bef
   50,000 payments are filed once by two analysts at the same time, even with totals past 64 bits. Also
   that 140 payments through 20,000 funds are filed, day by day or all at once, and that two funds
   are up to date within a minute of 20,000 approvals for one with 20,000 payments.
+- In the same way, with memory filled until the server refuses: that the largest payment is still
+  corrected, and shown to the bank and the funds. The amounts of room are measured, and not proved. To
+  try every shape and filling, build slow/full_memory.stet, and run it in an empty folder with `PROGRAM`,
+  `PORT` and `URL` set to the built server, a free port and its address.

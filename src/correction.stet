@@ -6,7 +6,7 @@ import ./breakdown { Line }
 import ./entitlement
 import ./flows
 import ./ledger
-import ./packing { PackedLine }
+import ./packing { PackedLine, unpacked }
 
 // A change to the evidence: a paper that was approved or revoked, or a rate table that was set.
 pub type Cause = paper(PaperCause) | rates(RatesCause)
@@ -41,24 +41,35 @@ pub fn Correction.tax_change(self) -> Int {
   @issued.sum(line => Int(line.tax)) - @canceled.sum(line => Int(line.tax))
 }
 
-// Returns the lines to cancel and the lines to issue, when a breakdown changes.
-pub fn between(was: [Line], now: [Line]) -> (List<Line>, List<Line>) {
-  claim if entitlement.has_no_repeats(was) and entitlement.has_no_repeats(now) {
-    ledger.corrects(result.0, result.1, was, now)
+// Returns the lines to cancel and the lines to issue, when a breakdown changes. Just one of the two
+// is unpacked at a time.
+pub fn between(
+  take was: List<PackedLine>,
+  now: [PackedLine],
+) -> (List<PackedLine>, List<PackedLine>) {
+  claim if entitlement.has_no_repeats(unpacked(old was))
+      and entitlement.has_no_repeats(unpacked(now)) {
+    ledger.corrects(unpacked(result.0), unpacked(result.1), unpacked(old was), unpacked(now))
   }
 
-  proof ledger.moved_lines_correct(was, now)
-  (lines_not_in(was, now), lines_not_in(now, was))
+  proof ledger.moved_lines_correct(unpacked(was), unpacked(now))
+  canceled = lines_not_in(was, packing.unpack(now))
+  earlier = packing.unpack(was)
+  _ = take was
+  (canceled, lines_not_in(now, earlier))
 }
 
 // Returns the lines whose money `others` doesn't have. A line whose basis alone differs isn't one
 // of them, and nor is one with nothing in it.
-fn lines_not_in(lines: [Line], others: [Line]) -> List<Line> {
-  claim identical(result, ledger.moved(lines, others))
+fn lines_not_in(lines: [PackedLine], others: [Line]) -> List<PackedLine> {
+  claim identical(unpacked(result), ledger.moved(unpacked(lines), others))
 
   kept = Set.of(others.map(line => posting(line)))
-  prove every line in lines { kept.has(posting(line)) == ledger.has_posting(others, line) }
-  lines.filter(line => line.gross > 0 and not kept.has(posting(line)))
+  prove every line in unpacked(lines) {
+    kept.has(posting(line)) == ledger.has_posting(others, line)
+  }
+
+  packing.filter_unpacked(lines, line => line.gross > 0 and not kept.has(posting(line)))
 }
 
 fn posting(line: Line) -> ([Text], Text?, Int, Int) {

@@ -11,7 +11,7 @@ pub type Papers = store.Table<Text, Paper, store.InMemory, PaperIndexes>
 
 pub data PaperIndexes {
   fund: store.Index<Text>,
-  status: store.Index<Text>,
+  status: store.Index<Text>,                   // with their holders
   approved: store.Index<Subject>,              // This includes those that were revoked.
   submitted: store.Index<(Text, Text, Date)>,  // by fund, kind and day, with their holders
 }
@@ -19,7 +19,7 @@ pub data PaperIndexes {
 pub PaperIndexes is store.Indexes<Text, Paper> {
   fn add_keys(edit self, _id: Text, paper: Paper) {
     @fund.add(paper.fund)
-    @status.add(paper.status().name)
+    @status.add_amount(paper.status().name, paper.content.holders())
     if paper.approved is not none { @approved.add(subject_of(paper)) }
     @submitted.add_amount(quota_key(paper), paper.content.holders())
   }

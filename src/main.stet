@@ -10,6 +10,7 @@ import server/http
 import server/members
 import server/saved_state
 import server/saved_state_disk
+import ./headroom
 import ./privacy
 import ./routes/accounts
 import ./routes/corrections
@@ -63,16 +64,19 @@ pub fn serve(has_filings: Bool) {
   http_config.validate(host)
   with saved_state.Store = saved_state_disk.open(database, store_options) {
     people.add_admin_from_env()
+    loaded = headroom.Loaded(database.state().papers)
     cores.each(config.core_count(port), _ => {
-      http.serve(
-        host,
-        port,
-        http_config,
-        sign_in,
-        http.coded_errors,
-        router => add_routes(edit router, has_filings),
-        store: database.upkeep(),
-      )
+      with settings.Given = settings.give(loaded) {
+        http.serve(
+          host,
+          port,
+          http_config,
+          sign_in,
+          http.coded_errors,
+          router => add_routes(edit router, has_filings),
+          store: database.upkeep(),
+        )
+      }
     })
   }
 }

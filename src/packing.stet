@@ -96,6 +96,15 @@ pub fn unpack(packed: [PackedLine]) -> List<Line> {
   lines
 }
 
+// It reuses the branch of the line before.
+inline fn unpacked_after(take previous: List<Text>, saved: PackedLine) -> Line {
+  PackedLine { added, owner, gross, percent, tax, basis, shared } = saved
+  var branch = previous
+  branch.truncate(shared)
+  branch.extend(added)
+  Line { branch, owner, gross, percent, tax, basis }
+}
+
 // This is `unpack(packed).map(view)`, without a copy of the branch for each line.
 pub fn map_unpacked<T: Owned>(packed: [PackedLine], view: pure fn(Line) -> T) -> List<T> {
   claim result.size == packed.size
@@ -106,13 +115,86 @@ pub fn map_unpacked<T: Owned>(packed: [PackedLine], view: pure fn(Line) -> T) ->
     invariant branch == branch_at(packed, i - 1) and views.size == i
     invariant every done in 0..i { identical(views[done], view(unpacked(packed)[done])) }
 
-    PackedLine { added, owner, gross, percent, tax, basis, shared } = saved
-    branch.truncate(shared)
-    branch.extend(added)
-    line = Line { branch, owner, gross, percent, tax, basis }
+    line = unpacked_after(branch, saved)
     views.push(view(line))
     branch = take line.branch
   }
 
   views
+}
+
+// This is `pack(unpack(packed).filter(keeps))`, with one line unpacked at a time.
+pub fn filter_unpacked(packed: [PackedLine], keeps: pure fn(Line) -> Bool) -> List<PackedLine> {
+  claim identical(unpacked(result), unpacked(packed).filter(keeps))
+
+  var kept = List<PackedLine>(), branch = List<Text>(), last_kept = List<Text>()
+  for i, saved in packed {
+    invariant branch == branch_at(packed, i - 1) and last_kept == branch_at(kept, kept.size - 1)
+    invariant identical(unpacked(kept), unpacked(packed)[..i].filter(keeps))
+
+    line = unpacked_after(branch, saved)
+    prove identical(unpacked(packed)[..i + 1], unpacked(packed)[..i] + [line])
+    if keeps(line) {
+      next = packed_after(last_kept, line)
+      proof line_is_added(kept, next, line)
+      last_kept.truncate(next.shared)
+      last_kept.extend(next.added)
+      kept.push(next)
+    }
+
+    branch = take line.branch
+  }
+
+  kept
+}
+
+inline fn packed_after(previous: [Text], line: Line) -> PackedLine {
+  Line { branch, owner, gross, percent, tax, basis } = line
+  shared = funds_in_common(previous, branch)
+  PackedLine { added: branch[shared..], owner, gross, percent, tax, basis, shared }
+}
+
+proof fn line_is_added(packed: [PackedLine], next: PackedLine, line: Line) {
+  require branch_at(packed, packed.size - 1).first_items(next.shared) + next.added == line.branch
+  require identical(
+    (next.owner, next.gross, next.percent, next.tax, next.basis),
+    (line.owner, line.gross, line.percent, line.tax, line.basis),
+  )
+  claim branch_at(packed + [next], packed.size) == line.branch
+  claim identical(unpacked(packed + [next]), unpacked(packed) + [line])
+
+  prove every at in -1..packed.size { branch_at(packed + [next], at) == branch_at(packed, at) } by {
+    earlier_branch_stays(packed, next, at)
+  }
+}
+
+proof fn earlier_branch_stays(packed: [PackedLine], next: PackedLine, at: Int) {
+  require -1 <= at < packed.size
+  claim branch_at(packed + [next], at) == branch_at(packed, at)
+  decreases at + 1
+
+  if at >= 0 { earlier_branch_stays(packed, next, at - 1) }
+}
+
+// Each line's text, with commas between.
+pub spec fn joined(lines: [Line], text_of: pure fn(Line) -> Text) -> [u8] {
+  last = lines.last() else return []
+  if lines.size == 1 { return text_of(last).bytes }
+  joined(lines[..lines.size - 1], text_of) + [','] + text_of(last).bytes
+}
+
+// It unpacks one line at a time.
+pub fn join_unpacked(packed: [PackedLine], edit out: Text, text_of: pure fn(Line) -> Text) {
+  claim out.bytes == (old out).bytes + joined(unpacked(packed), text_of)
+
+  var branch = List<Text>()
+  for i, saved in packed {
+    invariant branch == branch_at(packed, i - 1)
+    invariant out.bytes == (old out).bytes + joined(unpacked(packed)[..i], text_of)
+
+    line = unpacked_after(branch, saved)
+    if i > 0 { out.add(",") }
+    out.add(text_of(line))
+    branch = take line.branch
+  }
 }

@@ -16,3 +16,10 @@ test "lines that were saved whole are read as they were" {
   whole = sample().flat_map(each_line => pack([each_line]))
   expect whole.all(saved => saved.shared == 0) and unpack(whole) == sample()
 }
+
+test "filtering packed lines gives what filtering them unpacked does" {
+  (depth, packed) = (each(1, 3), pack(sample()))
+  fund = each("B", "C", "D")
+  kept = filter_unpacked(packed, one => one.branch.has(fund) or one.branch.size == depth)
+  expect kept == pack(sample().filter(one => one.branch.has(fund) or one.branch.size == depth))
+}

@@ -3,9 +3,12 @@ import json { Json }
 import time { Date }
 import server/store
 import ./breakdown { Dividend, Line }
+import ./evidence { Papers }
 import ./freshness
 import ./money { Amount }
+import ./packing { PackedLine }
 import ./paper { Remark, Signature }
+import ./rates { Rates }
 import ./terms { Country, Currency }
 
 // `country` is where the dividend comes from. `tax`, `funds` and `revision` are about its current
@@ -28,9 +31,15 @@ pub fn Payment.is_void(self) -> Bool { @voided is not none }
 
 pub fn Payment.net(self) -> Amount { @dividend.gross - @tax }
 
-pub fn total_tax(lines: [Line]) -> Amount { lines.sum(line => line.tax) }
+// What's saved of a breakdown, which takes five times the memory before it's packed.
+pub data Worked { lines: List<PackedLine>, tax: Amount, funds: Set<Text> }
 
-pub fn funds_on(lines: [Line]) -> Set<Text> {
+pub fn Worked.new(papers: Papers, rates: Rates, dividend: Dividend) -> Worked {
+  lines = breakdown.work_out(papers, rates, dividend)
+  Worked { lines: packing.pack(lines), tax: lines.sum(line => line.tax), funds: funds_on(lines) }
+}
+
+fn funds_on(lines: [Line]) -> Set<Text> {
   claim freshness.has_all_funds(result, lines)
 
   var funds = Set<Text>()

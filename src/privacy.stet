@@ -50,7 +50,7 @@ pub fn others_owners_are_hidden(
   claim result
 
   if not state.breakdowns.has(reference) { return proof_only(true) }
-  var lines = state.lines_of(reference)
+  var lines = packing.unpack(state.packed_lines(reference))
   line = lines.get(at) else return proof_only(true)
   if line.branch.last() == fund { return proof_only(true) }
   paper = outcome(() => submissions.paper_of(state, fund, asked))

@@ -7,7 +7,7 @@ import ./breakdown
 import ./correction { Cause, Correction }
 import ./freshness
 import ./packing
-import ./payment { Payment }
+import ./payment { Payment, Worked }
 import ./rates
 import ./state { State }
 import ./terms { Period }
@@ -274,22 +274,19 @@ fn rework(edit state: State, edit tx: Tx, reference: Str) {
   paid = state.payments.get(reference) else panic("no payment is removed")
   in_force = rates.rates_on(state.rates, paid.country, paid.dividend.date)
     else panic("it had a rate table, and none is removed")
-  (was, lines) =
-    (state.lines_of(reference), breakdown.work_out(state.papers, in_force, paid.dividend))
-  (tax, funds) = (payment.total_tax(lines), payment.funds_on(lines))
+  Worked { lines, tax, funds } = take Worked(state.papers, in_force, paid.dividend)
   reworked = Payment { ..paid, tax, funds, revision: state.revision }
-  (canceled, issued) = correction.between(was, lines)
-  if not (canceled.is_empty() and issued.is_empty()) {
-    causes = causes_between(state.rechecks, paid, reworked)
-    state.corrections.insert(tx.new_id(), Correction {
-      payment: reference,
-      at: tx.now,
-      causes,
-      canceled: packing.pack(canceled),
-      issued: packing.pack(issued),
-    })
+  was = state.packed_lines(reference)
+  if lines != was {
+    (canceled, issued) = correction.between(was, lines)
+    if not (canceled.is_empty() and issued.is_empty()) {
+      causes = causes_between(state.rechecks, paid, reworked)
+      made = Correction { payment: reference, at: tx.now, causes, canceled, issued }
+      state.corrections.insert(tx.new_id(), made)
+    }
+
+    state.breakdowns.put(reference, lines)
   }
 
   state.payments.put(reference, reworked)
-  if lines != was { state.breakdowns.put(reference, packing.pack(lines)) }
 }

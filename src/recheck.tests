@@ -28,6 +28,8 @@ type Bank {
 
 fn table() -> Rates { Rates { default: 30, reduced: Map.of_pairs([("DE", 15)]) } }
 
+fn State.lines_of(self, reference: Str) -> List<Line> { packing.unpack(@packed_lines(reference)) }
+
 fn dividend_on(on: Int) -> Dividend { Dividend { fund: "F0", date: day(on), gross: 100 } }
 
 fn Bank.right_lines(self, on: Int) -> List<Line> {

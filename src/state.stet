@@ -59,10 +59,10 @@ pub spec fn State.saved_lines(self, reference: Str) -> [Line]? {
 }
 
 // The current breakdown of a payment that exists.
-pub fn State.lines_of(self, reference: Str) -> List<Line> {
-  claim @saved_lines(reference) is some(saved) and identical(result, saved)
+pub fn State.packed_lines(self, reference: Str) -> List<PackedLine> {
+  claim identical(@breakdowns.row(reference), some(result))
 
-  packing.unpack(@breakdowns.get(reference) else panic("a payment is saved with its breakdown"))
+  @breakdowns.get(reference) else panic("a payment is saved with its breakdown")
 }
 
 pub State is saved_state.Stored {

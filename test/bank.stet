@@ -10,7 +10,14 @@ const password = "a long password"
 pub data Holding is Json { code: Text, units: Int }
 pub data Line is Json { gross: Int, tax: Int, net: Int, basis: Text }
 pub data Payment is Json { tax: Int, first_tax: Int, recheck_pending: Bool, lines: List<Line> }
-pub data Correction is Json { payment: Text, tax_change: Int, canceled: List<Line>, issued: List<Line> }
+
+pub data Correction is Json {
+  payment: Text,
+  tax_change: Int,
+  canceled: List<Line>,
+  issued: List<Line>,
+}
+
 pub data Sent is Json { id: Text = "", code: Text = "", token: Text = "" }
 data Corrections is Json { items: List<Correction>, next: Text? }
 data Progress is Json { recheck_pending: Bool }
@@ -199,11 +206,16 @@ pub fn Bank.settled(self) -> Payment {
 // Reads P1's corrections by both routes, which have to agree.
 pub fn Bank.corrections(self) -> List<Correction> {
   own = @all_pages("/payments/P1/corrections")
-  check(@all_pages("/corrections").filter(made => made.payment == "P1") == own, "both routes give the same corrections")
+  check(
+    @all_pages("/corrections").filter(made => made.payment == "P1") == own,
+    "both routes give the same corrections",
+  )
   own
 }
 
-pub fn Bank.corrections_of(self, fund: Str) -> List<Correction> { @all_pages("/funds/{fund}/corrections") }
+pub fn Bank.corrections_of(self, fund: Str) -> List<Correction> {
+  @all_pages("/funds/{fund}/corrections")
+}
 
 fn Bank.all_pages(self, path: Url) -> List<Correction> {
   var all = List<Correction>(), from: Text? = ""

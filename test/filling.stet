@@ -1,9 +1,10 @@
-// Fills the memory until the server refuses more. The payment P1 then has to be corrected, and shown
-// to the bank and the funds, before and after a restart.
+// Fills the memory until the server refuses more. The payment P1 then has to be corrected, and
+// shown to the bank and the funds, before and after a restart.
 import tasks
 import web
 import ./bank {
-  Bank, Holding, Sent, certificate, check, dividend, holders, largest_reply, offer, restart, start, statement, stop,
+  Bank, Holding, Sent, certificate, check, dividend, holders, largest_reply, offer, restart, start,
+  statement, stop,
 }
 
 // Each has 100,000 holdings, under ten or eleven layers of funds.
@@ -25,7 +26,12 @@ fn set_up(bank: Bank, shape: Shape) -> List<Sent> {
     :shared_owners => {
       agent = bank.add_fund(hub[0].code, [], holders("O", 19_990))
       for fund in retail { _ = bank.add_fund(fund.code, hub, []) }
-      late.push(agent.post_json<Sent>("/funds/{hub[0].code}/statements", statement([], holders("N", 19_990))))
+      late.push(
+        agent.post_json<Sent>(
+          "/funds/{hub[0].code}/statements",
+          statement([], holders("N", 19_990)),
+        )
+      )
     }
     :own_funds => for i, fund in retail {
       (was, now) = (holders("E{i}", 19_990), holders("G{i}", 19_990))
@@ -35,7 +41,10 @@ fn set_up(bank: Bank, shape: Shape) -> List<Sent> {
     }
   }
 
-  bank.pay(bank.add_chain(if shape is :shared_owners { 10 } else { 11 }, retail), 999_500_000_000_000)
+  bank.pay(
+    bank.add_chain(if shape is :shared_owners { 10 } else { 11 }, retail),
+    999_500_000_000_000,
+  )
   late
 }
 
@@ -51,8 +60,13 @@ fn fill(bank: Bank, filler: Filler) {
   for fund in holders("X", 100) {
     agent = bank.add_agent(fund.code)
     saved = match filler {
-      :statements => tasks.map_index(15, _ => offer(agent, "/funds/{fund.code}/statements", statement([], many)))
-      :certificates => tasks.map_index(50_000, max_tasks: 64, _ => offer(agent, "/funds/{fund.code}/certificates", certificate("ANN")))
+      :statements =>
+        tasks.map_index(15, _ => offer(agent, "/funds/{fund.code}/statements", statement([], many)))
+      :certificates => tasks.map_index(
+        50_000,
+        max_tasks: 64,
+        _ => offer(agent, "/funds/{fund.code}/certificates", certificate("ANN")),
+      )
       :wide_payments => tasks.map_index(64, i => {
         offer(bank.val, "/payments", dividend("X{fund.code[18..]}-{i}", "W", 100, "2020-01-01"))
       })
@@ -66,7 +80,10 @@ fn fill(bank: Bank, filler: Filler) {
 
 fn check_shown(bank: Bank, shape: Shape, percent: Int, corrections: Int) {
   check(bank.settled().tax == percent * 9_995_000_000_000, "it bears the new rate")
-  check(bank.corrections().map(made => made.issued.size) == List.filled(corrections, 99_950), "every line was corrected")
+  check(
+    bank.corrections().map(made => made.issued.size) == List.filled(corrections, 99_950),
+    "every line was corrected",
+  )
   for prefix in ["F", if shape is :shared_owners { "H" } else { "R" }] {
     fund = holders(prefix, 1)[0].code
     check(bank.corrections_of(fund).size == corrections, "its funds are told")

@@ -1,9 +1,8 @@
 // The server makes corrections by itself, and the bank reads them, oldest first.
 import error
 import json { Json }
-import server/http { Request }
+import server/http { Request, Response }
 import server/jobs
-import server/store
 import server/verbs { Verbs }
 import ../access { Banker }
 import ../correction { Cause, Correction }
@@ -11,7 +10,7 @@ import ../packing
 import ../recheck
 import ../state { database }
 import ../terms { Code }
-import ./line_view { LineView, room_for_lines }
+import ./line_view { LineViews, room_for_lines }
 import ./paging { Page, Paging }
 
 pub fn add_routes(edit router: http.Router<Text>) {
@@ -32,8 +31,8 @@ data CorrectionView is Json {
   causes: List<Cause>,
   tax_change: Int,
   net_change: Int,
-  canceled: List<LineView>,
-  issued: List<LineView>,
+  canceled: LineViews,
+  issued: LineViews,
 }
 
 fn CorrectionView.new(id: Str, made: Correction) -> CorrectionView {
@@ -44,35 +43,33 @@ fn CorrectionView.new(id: Str, made: Correction) -> CorrectionView {
     causes: made.causes,
     tax_change: made.tax_change(),
     net_change: -made.tax_change(),
-    canceled: packing.unpack(made.canceled).map(line => LineView(line)),
-    issued: packing.unpack(made.issued).map(line => LineView(line)),
+    canceled: LineViews { lines: made.canceled },
+    issued: LineViews { lines: made.issued },
   }
 }
 
-// Filling a page reads a row past its end, so corrections stay packed until it's full.
-fn shown(page: store.Page<(Text, Correction)>) -> Page<CorrectionView> {
-  Page { items: page.items.map(((id, made)) => CorrectionView(id, made)), next: page.next }
+// A text that grew by doubling could take half as much again, and the server then copies it.
+fn respond(take page: Page<CorrectionView>) -> Response {
+  var body = ""
+  body.reserve(page.items.sum(item => item.canceled.max_bytes() + item.issued.max_bytes()))
+  json.encode_to(page, edit body)
+  http.json(200, body)
 }
 
 // `after` is the id of the last correction that the reader has booked.
 pub data Since is http.Query { after: Text = "" }
 
-fn list(_: Banker, request: Request, since: Since, paging: Paging) -> Page<CorrectionView> {
-  database.read(request, state => {
+fn list(_: Banker, request: Request, since: Since, paging: Paging) -> Response {
+  respond(database.read(request, state => {
     all = state.corrections.all().after(since.after)
-    shown(all.page(paging.from, paging.limit, (id, made) => (id, made)))
-  })
+    Page(all.page(paging.from, paging.limit, (id, made) => CorrectionView(id, made)))
+  }))
 }
 
-fn list_for_payment(
-  _: Banker,
-  request: Request,
-  reference: Code,
-  paging: Paging,
-) -> Page<CorrectionView> {
-  database.read(request, state => {
+fn list_for_payment(_: Banker, request: Request, reference: Code, paging: Paging) -> Response {
+  respond(database.read(request, state => {
     if not state.payments.has(reference) { fail error.not_found() }
     own = state.corrections.all_with_key(it => it.payment, reference)
-    shown(own.page(paging.from, paging.limit, (id, made) => (id, made)))
-  })
+    Page(own.page(paging.from, paging.limit, (id, made) => CorrectionView(id, made)))
+  }))
 }

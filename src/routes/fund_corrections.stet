@@ -11,21 +11,33 @@ import ../ledger { net_through, tax_through }
 import ../packing { PackedLine, unpacked }
 import ../state { database }
 import ./corrections { Since }
-import ./line_view { LineView, Seen, room_for_lines, seen_by }
+import ./line_view { LineView, Seen, all_seen_by, room_for_lines }
 import ./paging { Page, Paging }
 
 pub fn add_routes(edit router: http.Router<Text>) {
   router.with(room_for_lines, group => { group.read("GET /funds/:fund/corrections", list) })
 }
 
+// A page is full well before it has this many lines.
+const overfull = 40_000
+
 fn list(reader: FundReader, request: Request, since: Since, paging: Paging) -> Page<Item> {
   database.read(request, state => {
     own = state.corrections.all_with_key(it => it.fund, reader.fund).after(since.after)
-    Page(own.page(paging.from, paging.limit, (id, made) => {
+    var lines = 0
+    page = own.page<Item?>(paging.from, paging.limit, (id, made) => {
+      // The store asks for one more item than it keeps, and there's no room for two of the largest.
+      if lines >= overfull { return some(none) }
       currency =
         state.payments.read(made.payment, paid => paid.currency) else panic("no payment is removed")
-      item_of(reader.fund, id, currency, made)
-    }))
+      item = item_of(reader.fund, id, currency, made)
+      lines += item.canceled.size + item.issued.size
+      some(some(item))
+    })
+
+    var items = List<Item>()
+    for item in take page.items { items.push(item else panic("a full page takes no more")) }
+    Page { items, next: page.next }
   })
 }
 
@@ -67,14 +79,6 @@ pub fn visible_to(fund: Str, made: Correction) -> Visible {
   }
 }
 
-fn all_seen_by(fund: Str, packed: [PackedLine]) -> List<Seen> {
-  claim line_view.has_total_of(result, unpacked(packed), fund)
-
-  seen = packing.map_unpacked(packed, line => seen_by(fund, line))
-  proof line_view.seen_lines_add_up(seen, unpacked(packed), fund)
-  seen
-}
-
 fn may_see(fund: Str, cause: Cause) -> Bool {
   match cause {
     :paper(paper) => paper.fund == fund
@@ -108,6 +112,7 @@ fn Item.new(id: Str, currency: Str, take visible: Visible) -> Item {
   tax_change = issued.sum(line => line.tax()) - canceled.sum(line => line.tax())
   gross_change = issued.sum(line => line.gross()) - canceled.sum(line => line.gross())
   funds = changes_by_fund(changed)
+  (canceled_counts, issued_counts) = (count_own(canceled), count_own(issued))
   Item {
     id,
     payment,
@@ -116,8 +121,8 @@ fn Item.new(id: Str, currency: Str, take visible: Visible) -> Item {
     causes,
     tax_change,
     net_change: gross_change - tax_change,
-    canceled: own_lines_not_in(canceled, issued, changed),
-    issued: own_lines_not_in(issued, canceled, changed),
+    canceled: own_lines_not_in(canceled, issued_counts, changed),
+    issued: own_lines_not_in(issued, canceled_counts, changed),
     funds: if funds.is_empty() { none } else { funds },
   }
 }
@@ -151,16 +156,28 @@ fn changes_by_fund(changed: Map<Holder, Flow>) -> Map<Text, Change> {
   Map.of_pairs(funds.sorted_by(((code, _)) => code[..]))
 }
 
-// A fund isn't shown the branches above it, so a line that only moved to another one is left out.
-// It may have several lines that look alike, and each of `others` matches just one.
-fn own_lines_not_in(lines: [Seen], others: [Seen], changed: Map<Holder, Flow>) -> List<LineView> {
-  var unmatched = Map<(Text?, Int, Int), Int>(), kept = List<LineView>()
-  for other in others {
-    if other is :own(view) { unmatched.increment((view.owner, view.gross, view.tax)) }
+// How many lines there are with each owner, gross amount and tax.
+type Counts = Map<(Text?, Int, Int), Int>
+
+fn count_own(lines: [Seen]) -> Counts {
+  var counts: Counts = Map()
+  for line in lines {
+    if line is :own(view) { counts.increment((view.owner, view.gross, view.tax)) }
   }
 
-  for line in lines {
-    :own(view) = line else continue
+  counts
+}
+
+// A fund isn't shown the branches above it, so a line that only moved to another one is left out.
+// It may have several lines that look alike, and each of `others` matches just one.
+fn own_lines_not_in(
+  take lines: List<Seen>,
+  take others: Counts,
+  changed: Map<Holder, Flow>,
+) -> List<LineView> {
+  var unmatched = others, kept = List<LineView>()
+  for line in take lines {
+    :own(view) = take line else continue
     if edit unmatched.get((view.owner, view.gross, view.tax)) is some(count) and count > 0 {
       count -= 1
     } else if changed.has(:owner(view.owner)) {

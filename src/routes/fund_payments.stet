@@ -11,7 +11,7 @@ import ../payment { Payment }
 import ../recheck
 import ../state { State, database }
 import ../terms { Code }
-import ./line_view { LineView, Seen, room_for_lines, seen_by }
+import ./line_view { LineView, Seen, all_seen_by, room_for_lines }
 import ./paging { Page, Paging }
 
 pub fn add_routes(edit router: http.Router<Text>) {
@@ -76,13 +76,10 @@ pub fn visible_to(state: State, fund: Str, reference: Str) -> Visible {
 
   paid = error.found(state.payments.get(reference))
   if not paid.funds.has(fund) { fail error.not_found() }
-  all = state.lines_of(reference)
-  lines = all.map(line => seen_by(fund, line))
-  proof line_view.seen_lines_add_up(lines, all, fund)
   Visible {
     payment: Heading(reference, paid),
     recheck_pending: recheck.is_pending(state, paid),
-    lines,
+    lines: all_seen_by(fund, state.packed_lines(reference)),
   }
 }
 

@@ -1,12 +1,14 @@
 // How a line of a breakdown is shown to the bank, and to a fund.
+import format
 import json { Json }
 import server/http
 import ../breakdown { Basis, Line }
 import ../ledger
+import ../packing { PackedLine, unpacked }
 import ../rates { Percent }
 
 // For a route that works out or shows a payment's lines. The largest correction has 200,000 of
-// them, and takes about 550 MB to send.
+// them, and takes about 200 MB to send.
 pub const room_for_lines = http.Options { cpu: 5s, memory: 768 << 20 }
 
 pub data LineView is Json {
@@ -31,6 +33,8 @@ pub spec fn LineView.shows(self, line: Line) -> Bool {
 }
 
 pub fn LineView.new(line: Line) -> LineView {
+  claim result.shows(line)
+
   Line { branch, owner, gross, percent, tax, basis } = line
   LineView {
     branch,
@@ -44,6 +48,35 @@ pub fn LineView.new(line: Line) -> LineView {
     uncertified_fund: if basis is :no_fund_certificate(fund) { fund } else { none },
   }
 }
+
+// In JSON, this is a list of LineView. It's written a line at a time, since all of those would take
+// twice the memory of their text.
+pub data LineViews { lines: List<PackedLine> }
+
+pub LineViews is Json {
+  fn put_to(self, edit out: json.Out, _depth: format.Levels) {
+    out.put_json(text => @write_to(edit text))
+  }
+
+  fn get_from<I: format.Reader of json.In>(edit _input: I, _depth: format.Levels) -> LineViews? {
+    none
+  }
+}
+
+// Its JSON is no longer than this, since a code has at most 20 bytes.
+pub fn LineViews.max_bytes(self) -> Int {
+  @lines.sum(line => 220 + 23 * (line.shared + line.added.size))
+}
+
+fn LineViews.write_to(self, edit out: Text) {
+  claim out.bytes == (old out).bytes + ['['] + packing.joined(unpacked(@lines), json_of) + [']']
+
+  out.add("[")
+  packing.join_unpacked(@lines, edit out, json_of)
+  out.add("]")
+}
+
+fn json_of(line: Line) -> Text { json.encode(LineView(line)) }
 
 pub table name_of(basis: Basis) -> Str {
   :reduced(_)             => "reduced"
@@ -67,6 +100,15 @@ pub fn seen_by(fund: Str, line: Line) -> Seen {
   view.branch = [fund]
   if view.uncertified_fund != fund { view.uncertified_fund = none }
   :own(view)
+}
+
+pub fn all_seen_by(fund: Str, packed: [PackedLine]) -> List<Seen> {
+  claim identical(result, unpacked(packed).map(line => seen_by(fund, line)))
+  claim has_total_of(result, unpacked(packed), fund)
+
+  seen = packing.map_unpacked(packed, line => seen_by(fund, line))
+  proof seen_lines_add_up(seen, unpacked(packed), fund)
+  seen
 }
 
 pub fn Seen.gross(self) -> Int {

@@ -7,15 +7,16 @@ import server/verbs { Verbs }
 import ../access { Analyst, Banker }
 import ../breakdown { Dividend }
 import ../freshness
+import ../headroom { Headroom }
 import ../money { Amount }
 import ../packing
 import ../paper { Signature }
-import ../payment { Payment, Voiding }
+import ../payment { Payment, Voiding, Worked }
 import ../rates
 import ../recheck
 import ../state { State, database }
 import ../terms { Code, Country, Currency }
-import ./line_view { LineView, room_for_lines }
+import ./line_view { LineViews, room_for_lines }
 import ./paging { Page, Paging }
 import ./reviews { Grounds }
 
@@ -55,7 +56,7 @@ data PaymentView is Json {
   recheck_pending: Bool,
   void: Bool?,  // This is left out unless it's true.
   voided: Voiding?,
-  lines: List<LineView>? = none,
+  lines: LineViews? = none,
 }
 
 fn PaymentView.new(state: State, reference: Str, paid: Payment) -> PaymentView {
@@ -79,6 +80,7 @@ fn PaymentView.new(state: State, reference: Str, paid: Payment) -> PaymentView {
 }
 
 fn record(analyst: Analyst, request: Request, new: NewPayment) -> Response {
+  headroom = Headroom.measure(database.state())
   database.write(request, analyst.caller, (state, tx) => {
     if state.payments.has(new.reference) {
       fail error.conflict("a payment has that reference", code: "taken")
@@ -94,8 +96,7 @@ fn record(analyst: Analyst, request: Request, new: NewPayment) -> Response {
     in_force = rates.rates_on(state.rates, new.country, new.date)
       else fail error.conflict("that country has no rate table for that date", code: "no_rates")
     dividend = Dividend { fund: new.fund, date: new.date, gross: new.gross }
-    lines = breakdown.work_out(state.papers, in_force, dividend)
-    tax = payment.total_tax(lines)
+    Worked { lines, tax, funds } = take Worked(state.papers, in_force, dividend)
     paid = Payment {
       dividend,
       country: new.country,
@@ -103,12 +104,13 @@ fn record(analyst: Analyst, request: Request, new: NewPayment) -> Response {
       recorded: Signature { by: tx.user_id, at: tx.now },
       first_tax: tax,
       tax,
-      funds: payment.funds_on(lines),
+      funds,
       revision: state.revision,
     }
 
     state.payments.insert(new.reference, paid)
-    state.breakdowns.insert(new.reference, packing.pack(lines))
+    state.breakdowns.insert(new.reference, lines)
+    headroom.check(state)
     Created(PaymentView(state, new.reference, paid)).respond()
   })
 }
@@ -160,10 +162,9 @@ fn PaymentView.in_full(state: State, reference: Str) -> PaymentView {
       and state.saved_lines(reference) is some(lines)
       and freshness.is_current(state.papers, state.rates, paid, lines)
       and result.lines is some(views)
-      and views.size == lines.size
-      and every i, line in lines { views[i].shows(line) }
+      and identical(packing.unpacked(views.lines), lines)
   }
 
   view = PaymentView(state, reference, error.found(state.payments.get(reference)))
-  PaymentView { ..view, lines: state.lines_of(reference).map(line => LineView(line)) }
+  PaymentView { ..view, lines: LineViews { lines: state.packed_lines(reference) } }
 }

@@ -7,6 +7,7 @@ import server/verbs { Verbs }
 import ../access { Agent, FundReader }
 import ../circles
 import ../evidence { Papers }
+import ../headroom { Headroom }
 import ../paper { Certificate, Content, Paper, Signature }
 import ../state { State, database }
 import ../statement { Fault, Holding, Statement, Units, max_holders }
@@ -82,6 +83,7 @@ fn period(from: Date, through: Date) -> Period {
 }
 
 fn submit(agent: Agent, request: Request, valid: Period, content: Content) -> Response {
+  headroom = Headroom.measure(database.state())
   database.write(request, agent.caller, (state, tx) => {
     submitted = Signature { by: tx.user_id, at: tx.now }
     var paper = Paper(agent.fund, valid, content, submitted)
@@ -92,6 +94,7 @@ fn submit(agent: Agent, request: Request, valid: Period, content: Content) -> Re
     if circles.find(state.papers, paper) is some(circle) { paper.return_as_circular(circle) }
     id = tx.new_id()
     state.papers.insert(id, paper)
+    headroom.check(state)
     Created(PaperView(id, paper)).respond()
   })
 }
