@@ -18,11 +18,17 @@ pub fn add_routes(edit router: http.Router<Text>) {
   router.write("DELETE /people/:id", dismiss)
 }
 
-// The library lets staff dismiss only those with a lower role, so each admin gets a higher one than
-// anyone before. It adds nobody for a name that it has had already.
+// The library lets staff dismiss only those with a lower role, so a new admin gets a higher one
+// than anyone before. It adds nobody for a name that it has had, and warns unless they have that
+// role.
 pub fn add_admin_from_env() {
-  highest = database.members().list().items.map(member => member.role).max() else 0
-  members.add_admin_from_env("ADMIN_NAME", "ADMIN_PASSWORD", database, max(highest + 1, admin_role))
+  admins = database.members().list().items.filter(member => member.role >= admin_role)
+  role = match admins.first_where(admin => admin.name == Env.get("ADMIN_NAME")) {
+    some(named) => named.role
+    none => admins.map(admin => admin.role + 1).max() else admin_role
+  }
+
+  members.add_admin_from_env("ADMIN_NAME", "ADMIN_PASSWORD", database, role)
 }
 
 data Invitee is Json { name: Text }

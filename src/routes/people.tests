@@ -3,7 +3,7 @@ import tasks
 import server/members
 import server/saved_state
 import server/saved_state_disk
-import server/scenarios { Reply, TestClient, anonymous, start }
+import server/scenarios { Reply, TestClient, anonymous, checkpoint, start }
 import ../main as server
 import ../scenes { add_analyst, add_fund, join, log_in, with_server }
 
@@ -239,5 +239,18 @@ test "just the admins whom no later one has dismissed can act, and one always ca
         expect status == if gone.has(at) { 401 } else { 200 }
       }
     }
+  })
+}
+
+test "a restart warns that the admin can't be added only if that name isn't a working admin's" {
+  with_server(() => {
+    start(as_admin("nia"))
+    since = checkpoint()
+    for name in ["admin", "nia"] { start(as_admin(name)) }
+    expect not since.was_logged("WARNING")
+
+    expect send_away(log_in("nia"), "admin") == 204
+    start(as_admin("admin"))
+    expect since.was_logged("WARNING: no working admin")
   })
 }
