@@ -1,7 +1,12 @@
 # Notes
 
 ## Open questions
-None.
+The answer in force follows each.
+
+- **May an approval be refused for lack of memory?** Yes, by rule 7, if its statement would add more
+  funds to payments than there's room for. Two ways round that are left: new papers or payments that
+  take the room before the rechecks have, and a change that brings many payments back within 100,000
+  holdings. Their corrections may then need more memory. Closing both takes moving payments' funds to disk.
 
 ## Rules that must always hold
 1. Nobody gets a reduced rate unless every certificate along their branch is approved and valid on

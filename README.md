@@ -104,7 +104,8 @@ payments, and files. *The bank* is either of those. An *agent* works for one fun
 - A payment follows up to 12 layers and 100,000 holdings. Each holder on a statement counts once for
   each branch that reaches that statement.
 - The search for a circle reads every approved statement of the funds below. Past a few hundred
-  thousand of those, a statement may be refused with 422 `over_cpu`.
+  thousand of those, a statement may be refused with 422 `over_cpu`. That can come at about a thousand,
+  if funds have changed places over the years.
 
 Each line's `basis` says why it has its rate. All but the first bear the default.
 
@@ -130,6 +131,9 @@ Give the server at least 1 GB (`STET_MEMORY`). Papers and payments stay in memor
   registered fund up to 200,000. Below 1 GB, the room shrinks in proportion.
 - What's still to come counts as in use: 256 bytes for each paper that awaits review, and 32 for each
   holder submitted since the last start. So for a moment does a large correction that's being made or sent.
+- Approving a statement that lists funds gets 507 too, if adding them to the payments that it bears on
+  would take over 32 MB of that room. It stays `validated`. Where that's close, other writes may wait
+  some seconds while the funds are counted.
 - Other writes go on until memory is three quarters full. A store that an earlier version filled past
   the new mark opens, but may need more memory for its largest corrections.
 
@@ -267,6 +271,7 @@ and a correction issues as much as it cancels. A filing's `through` is never bef
   payments' rechecks don't hold one up, and the JSON.
 - Against a plain list, over restarts and racing dismissals: that an admin can dismiss just the earlier
   ones, who can then do nothing, and that one admin always remains.
+- On drawn statements: that the funds which an approval is expected to add are those that it does add.
 - With rechecks in any order: that a correction's `causes` has the papers that moved its money.
 - On long histories and many funds: that a breakdown, and the searches for a circle and for a revoked
   paper, take time in proportion to the papers, and that waiting rechecks don't slow a filing. Also

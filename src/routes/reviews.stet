@@ -8,6 +8,7 @@ import ../circles
 import ../correction { PaperCause }
 import ../evidence { Papers }
 import ../gaps
+import ../headroom { Headroom }
 import ../paper { Decision, Paper, Refusal, Remark, Signature, Status }
 import ../recheck
 import ../state { database }
@@ -19,11 +20,11 @@ pub fn add_routes(edit router: http.Router<Text>) {
   router.write("POST /papers/:id/return", send_back)
   router.write("POST /papers/:id/revoke", revoke)
 
-  // These search for a circle, so they get as long as a statement's submission does.
-  router.with(http.Options { cpu: 2s }, group => {
-    group.write("POST /papers/:id/validate", validate)
-    group.write("POST /papers/:id/approve", approve)
-  })
+  // This searches for a circle, so it gets as long as a statement's submission does.
+  router.with(http.Options { cpu: 2s }, group => { group.write("POST /papers/:id/validate", validate) })
+
+  // So does this, which may also have to count the funds that it would add to each payment.
+  router.with(http.Options { cpu: 60s }, group => { group.write("POST /papers/:id/approve", approve) })
 }
 
 data Queue is http.Query { status: Status = :submitted }
@@ -54,6 +55,7 @@ fn revoke(analyst: Analyst, request: Request, id: Str, grounds: Grounds) -> Resp
 }
 
 fn review(analyst: Analyst, request: Request, id: Str, decision: Decision) -> Response {
+  headroom = Headroom.measure(database.state())
   database.write(request, analyst.caller, (state, tx) => {
     stored = error.found(state.papers.get(id))
     signed = Signature { by: tx.user_id, at: tx.now }
@@ -69,6 +71,10 @@ fn review(analyst: Analyst, request: Request, id: Str, decision: Decision) -> Re
         paper.period,
         tx.now,
       )
+    }
+
+    if paper.status() is :approved and paper.content is :statement(held) and not held.funds.is_empty() {
+      headroom.check_late_funds(state)
     }
 
     http.json_of(200, PaperView(id, paper))
