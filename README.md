@@ -122,7 +122,7 @@ Give the server at least 1 GB (`STET_MEMORY`). Papers and payments stay in memor
 
 - One fund's full day takes about 75 MB: 17 MB for its statements, and the rest for 50,000 certificates
   with the longest names. A payment takes about 600 bytes, and 115 more for each fund on it. So 1 GB
-  holds 700,000 small payments, or 200 that each pass through 20,000 funds.
+  holds 700,000 small payments, or 150 that each pass through 20,000 funds.
 - The largest correction is 93 MB of JSON, and takes about 200 MB to make or to send, or up to 370 MB if
   it's about 200,000 funds. If several are read at once and memory runs short, those reads get 503 or
   507, and can be tried again.
@@ -130,7 +130,7 @@ Give the server at least 1 GB (`STET_MEMORY`). Papers and payments stay in memor
   when half is in use. In general it's three quarters of the limit, less 256 MB, and less 1 KB for each
   registered fund up to 200,000. Below 1 GB, the room shrinks in proportion.
 - What's still to come counts as in use: 256 bytes for each paper that awaits review, and 32 for each
-  holder submitted since the last start. So for a moment does a large correction that's being made or sent.
+  holder submitted since the last start. A large correction counts too, while it's being made or sent.
 - Approving a statement that lists funds gets 507 too, if adding them to the payments that it bears on
   would take over 32 MB of that room. It stays `validated`. Where that's close, other writes may wait
   some seconds while the funds are counted.

@@ -19,7 +19,7 @@ fn approve(bank: Bank, paper: Sent) -> Int {
   bank.abe.send("/papers/{paper.id}/approve", web.Request { method: "POST" }).status() else 0
 }
 
-// With 1 GB, there's room for about 200 payments through these funds.
+// With 1 GB, there's room for under 200 payments through these funds.
 fn main() {
   server = start()
   bank = Bank.open()

@@ -48,10 +48,14 @@ fn CorrectionView.new(id: Str, made: Correction) -> CorrectionView {
   }
 }
 
+fn CorrectionView.max_bytes(self) -> Int {
+  500 + 100 * @causes.size + @canceled.max_bytes() + @issued.max_bytes()
+}
+
 // A text that grew by doubling could take half as much again, and the server then copies it.
 fn respond(take page: Page<CorrectionView>) -> Response {
   var body = ""
-  body.reserve(page.items.sum(item => item.canceled.max_bytes() + item.issued.max_bytes()))
+  body.reserve(page.items.sum(item => item.max_bytes()))
   json.encode_to(page, edit body)
   http.json(200, body)
 }

@@ -21,10 +21,14 @@ pub fn add_routes(edit router: http.Router<Text>) {
   router.write("POST /papers/:id/revoke", revoke)
 
   // This searches for a circle, so it gets as long as a statement's submission does.
-  router.with(http.Options { cpu: 2s }, group => { group.write("POST /papers/:id/validate", validate) })
+  router.with(http.Options { cpu: 2s }, group => {
+    group.write("POST /papers/:id/validate", validate)
+  })
 
   // So does this, which may also have to count the funds that it would add to each payment.
-  router.with(http.Options { cpu: 60s }, group => { group.write("POST /papers/:id/approve", approve) })
+  router.with(http.Options { cpu: 60s }, group => {
+    group.write("POST /papers/:id/approve", approve)
+  })
 }
 
 data Queue is http.Query { status: Status = :submitted }
@@ -73,7 +77,9 @@ fn review(analyst: Analyst, request: Request, id: Str, decision: Decision) -> Re
       )
     }
 
-    if paper.status() is :approved and paper.content is :statement(held) and not held.funds.is_empty() {
+    if paper.status() is :approved
+        and paper.content is :statement(held)
+        and not held.funds.is_empty() {
       headroom.check_late_funds(state)
     }
 
