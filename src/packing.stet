@@ -163,17 +163,7 @@ proof fn line_is_added(packed: [PackedLine], next: PackedLine, line: Line) {
   claim branch_at(packed + [next], packed.size) == line.branch
   claim identical(unpacked(packed + [next]), unpacked(packed) + [line])
 
-  prove every at in -1..packed.size { branch_at(packed + [next], at) == branch_at(packed, at) } by {
-    earlier_branch_stays(packed, next, at)
-  }
-}
-
-proof fn earlier_branch_stays(packed: [PackedLine], next: PackedLine, at: Int) {
-  require -1 <= at < packed.size
-  claim branch_at(packed + [next], at) == branch_at(packed, at)
-  decreases at + 1
-
-  if at >= 0 { earlier_branch_stays(packed, next, at - 1) }
+  prove every at in -1..packed.size { branch_at(packed + [next], at) == branch_at(packed, at) }
 }
 
 // Each line's text, with commas between.
