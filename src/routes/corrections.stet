@@ -1,7 +1,7 @@
 // The server makes corrections by itself, and the bank reads them, oldest first.
 import error
 import json { Json }
-import server/http { Request, Response }
+import server/http { Request, Stream }
 import server/jobs
 import server/verbs { Verbs }
 import ../access { Banker }
@@ -19,8 +19,8 @@ pub fn add_routes(edit router: http.Router<Text>) {
   })
 
   router.with(room_for_lines, group => {
-    group.read("GET /corrections", list)
-    group.read("GET /payments/:reference/corrections", list_for_payment)
+    group.stream("GET /corrections", list)
+    group.stream("GET /payments/:reference/corrections", list_for_payment)
   })
 }
 
@@ -52,28 +52,43 @@ fn CorrectionView.max_bytes(self) -> Int {
   500 + 100 * @causes.size + @canceled.max_bytes() + @issued.max_bytes()
 }
 
-// A text that grew by doubling could take half as much again, and the server then copies it.
-fn respond(take page: Page<CorrectionView>) -> Response {
+// A whole response would be copied as it's sent, and a text that grew by doubling could take half
+// as much again.
+fn send(edit out: Stream, take page: Page<CorrectionView>) {
   var body = ""
   body.reserve(page.items.sum(item => item.max_bytes()))
   json.encode_to(page, edit body)
-  http.json(200, body)
+  _ = take page
+  out.send_with(http.json(200, ""), to => {
+    to.set_length(body.size)
+    for chunk in body.bytes.chunks(1 << 16) { to.add(chunk) }
+  })
 }
 
 // `after` is the id of the last correction that the reader has booked.
 pub data Since is http.Query { after: Text = "" }
 
-fn list(_: Banker, request: Request, since: Since, paging: Paging) -> Response {
-  respond(database.read(request, state => {
+fn list(_: Banker, edit out: Stream, request: Request, since: Since, paging: Paging) {
+  page = database.read(request, state => {
     all = state.corrections.all().after(since.after)
     Page(all.page(paging.from, paging.limit, (id, made) => CorrectionView(id, made)))
-  }))
+  })
+
+  send(edit out, page)
 }
 
-fn list_for_payment(_: Banker, request: Request, reference: Code, paging: Paging) -> Response {
-  respond(database.read(request, state => {
+fn list_for_payment(
+  _: Banker,
+  edit out: Stream,
+  request: Request,
+  reference: Code,
+  paging: Paging,
+) {
+  page = database.read(request, state => {
     if not state.payments.has(reference) { fail error.not_found() }
     own = state.corrections.all_with_key(it => it.payment, reference)
     Page(own.page(paging.from, paging.limit, (id, made) => CorrectionView(id, made)))
-  }))
+  })
+
+  send(edit out, page)
 }
