@@ -14,14 +14,14 @@ test "new papers and payments are refused as any other write is when memory is f
     bank = open_bank()
     paying = bank.val.with_header("idempotency-key", "first")
     paid = paying.post("/payments", dividend("P1"))
-    id = bank.beta.post("/funds/BETA/certificates", certificate("BO", "GB")).text_at("id")
+    id = bank.agent("BETA").post("/funds/BETA/certificates", certificate("BO", "GB")).text_at("id")
 
     runtime.simulate_memory_shortage(true)
     usual = bank.val.post("/papers/{id}/validate", "")
     expect usual.status() == 507
     for refused in [
       bank.val.post("/payments", dividend("P2")),
-      bank.beta.post("/funds/BETA/certificates", certificate("CY", "GB")),
+      bank.agent("BETA").post("/funds/BETA/certificates", certificate("CY", "GB")),
     ] {
       expect refused.status() == 507 and refused.body == usual.body
     }
@@ -30,7 +30,7 @@ test "new papers and payments are refused as any other write is when memory is f
     expect bank.val.post("/payments", dividend("P1")).status() == 409
 
     runtime.simulate_memory_shortage(false)
-    expect bank.val.post("/payments", dividend("P2")).status() == 201
+    bank.pay("P2")
   })
 }
 

@@ -4,8 +4,7 @@ import server/access_test { Customer }
 import server/request_search
 import server/scenarios
 import ./scenes {
-  Bank, add_agent, add_analyst, add_fund, certificate, dividend, log_in, register, statement,
-  with_server,
+  Bank, add_agent, add_analyst, add_fund, certificate, log_in, register, with_server,
 }
 
 with scenarios
@@ -16,10 +15,10 @@ fn set_up_fund(name: Str) -> Customer {
   code = name.upper_ascii()
   (agent, spare) = (add_fund(code), add_agent(code, "{name}-spare"))
   (val, abe) = (add_analyst("{name}-val"), add_analyst("{name}-abe"))
-  bank = Bank { admin: log_in("admin"), val, abe, alpha: agent, beta: spare }
-  rates = `{"default_percent":30,"reduced_percent":{"DE":15,"GB":10}}`
-  expect bank.admin.put("/rates/US/2027-01-01", rates).status() == 200
-  expect val.post("/payments", dividend("{code}-1", fund: code)).status() == 201
+  agents = Map.of_pairs([(code, agent)])
+  bank = Bank { admin: log_in("admin"), val, abe, agents, year: 2027 }
+  bank.set_default(30, from: "2027-01-01")
+  bank.pay("{code}-1", fund: code)
 
   // The search can replay this filing whatever has happened, unlike the one below.
   expect val.post("/filings/US/EUR", `{"through":"2027-02-28","tax":0}`).status() == 201
@@ -27,10 +26,9 @@ fn set_up_fund(name: Str) -> Customer {
   (owner, certificates) = ("{code}-OWNER", "/funds/{code}/certificates")
   (left, right) = ("{code}-LEFT", "{code}-RIGHT")
   for below in [left, right] { register(bank.admin, below) }
-  held = statement([(left[..], 10), (right[..], 10)], [(owner[..], 50), ("NO-PAPERS", 10)])
-  _ = bank.accept(agent.post("/funds/{code}/statements", held))
-  _ = bank.accept(agent.post(certificates, certificate(none, "LU")))
-  _ = bank.accept(agent.post(certificates, certificate(owner, "DE")))
+  _ = bank.declare(code, [(left[..], 10), (right[..], 10)], [(owner[..], 50), ("NO-PAPERS", 10)])
+  _ = bank.certify(code, none, "LU")
+  _ = bank.certify(code, owner, "DE")
   validated = agent.post(certificates, certificate(owner, "FR")).text_at("id")
   expect val.post("/papers/{validated}/validate", "").status() == 200
   expect agent.post(certificates, certificate(owner, "GB")).status() == 201

@@ -2,10 +2,8 @@
 // server's code. Generated actions are taken in both, and then their payments and filings have
 // to agree.
 import json { Json }
-import server/scenarios { Reply, TestClient, kill, move_clock, start }
-import ./scenes {
-  Bank, add_analyst, add_fund, certificate, dividend, log_in, statement, with_server,
-}
+import server/scenarios { Reply, kill, move_clock, start }
+import ./scenes { Bank, certificate, statement, with_server }
 
 // There are few of each thing, so that actions often meet.
 type Fund = alpha | beta | gamma
@@ -329,8 +327,9 @@ type Actions = List<Action> where it.size <= 24
 
 fn date_in(month: Month) -> Text { "2027-0{month}-15" }
 
-fn Model.submit(edit self, bank: Bank, agent: TestClient, take paper: Filed, is_accepted: Bool) {
+fn Model.submit(edit self, bank: Bank, take paper: Filed, is_accepted: Bool) {
   (from, through) = (date_in(paper.from), date_in(paper.through))
+  agent = bank.agent(paper.fund.code())
   sent = match paper.says {
     :resident(owner, country) => agent.post(
       "/funds/{paper.fund.code()}/certificates",
@@ -358,7 +357,7 @@ fn Model.submit(edit self, bank: Bank, agent: TestClient, take paper: Filed, is_
 fn Model.advance(edit self, bank: Bank, at: Int) {
   paper = @papers[at]
   if paper.review is :approved {
-    expect bank.val.post("/papers/{paper.id}/revoke", `{"reason":"Wrong"}`).status() == 200
+    bank.revoke(paper.id)
     @papers[at].review = :revoked
   } else if paper.review is :waiting {
     _ = bank.val.post("/papers/{paper.id}/validate", "")
@@ -368,10 +367,10 @@ fn Model.advance(edit self, bank: Bank, at: Int) {
   }
 }
 
-fn Model.act(edit self, bank: Bank, agents: [TestClient], action: Action) {
+fn Model.act(edit self, bank: Bank, action: Action) {
   match action {
     :certify(fund, owner, country, a, b, is_accepted) =>
-      @submit(bank, agents[Int(fund)], unsent(fund, :resident(owner, country), a, b), is_accepted)
+      @submit(bank, unsent(fund, :resident(owner, country), a, b), is_accepted)
     :state(fund, units, a, b, is_accepted) => {
       // An odd count stands for no holding of a fund, or most statements would be circular.
       var held = [0; 5]
@@ -379,19 +378,16 @@ fn Model.act(edit self, bank: Bank, agents: [TestClient], action: Action) {
         held[i] = if i < 3 and count % 2 == 1 { 0 } else { count }
       }
 
-      @submit(bank, agents[Int(fund)], unsent(fund, :holds_for(held), a, b), is_accepted)
+      @submit(bank, unsent(fund, :holds_for(held), a, b), is_accepted)
     }
     :advance(at) => @advance(bank, at % @papers.size)
     :set_default(month, percent) => {
-      rates = `{"reduced_percent":{"DE":15,"GB":10},"default_percent":` + "{percent}}"
-      expect bank.admin.put("/rates/US/2027-0{month}-01", rates).status() == 200
+      bank.set_default(percent, from: "2027-0{month}-01")
       @defaults[month - 1] = percent
     }
     :pay(fund, month, gross) => {
       reference = "P{@paid.size}"
-      expect bank.val.post("/payments", dividend(reference, fund.code(), date_in(month), gross))
-          .status()
-        == 201
+      bank.pay(reference, fund.code(), date_in(month), gross)
       @paid.push(Paid {
         fund,
         month,
@@ -446,11 +442,9 @@ test "breakdowns, corrections and filings agree with a plain model" (actions: Ac
   set_time_limit(120s)
   with_server(() => {
     move_clock(31 * 24h)  // so that March can be filed
-    agents = Fund.all.map(fund => add_fund(fund.code()))
-    (val, abe) = (add_analyst("val"), add_analyst("abe"))
-    bank = Bank { admin: log_in("admin"), val, abe, alpha: agents[0], beta: agents[1] }
+    bank = Bank(["ALPHA", "BETA", "GAMMA"], year: 2027)
     var model = Model {}
-    for action in opening() + actions + [:compare] { model.act(bank, agents, action) }
+    for action in opening() + actions + [:compare] { model.act(bank, action) }
 
     // Whatever is still waiting is reviewed last, after all the papers that came later.
     for at in 0..model.papers.size {

@@ -78,30 +78,53 @@ pub fn crowded_statement(owners: Int) -> Text {
     .finish()
 }
 
-// The body of a payment from the US.
+// The body of a payment.
 pub fn dividend(
   reference: Str,
   fund: Str = "ALPHA",
   date: Str = "2027-02-15",
   gross: Int = 10_000,
+  country: Str = "US",
+  currency: Str = "USD",
 ) -> Text {
   json.object()
     .put("reference", reference)
     .put("fund", fund)
     .put("date", date)
-    .put("country", "US")
-    .put("currency", "USD")
+    .put("country", country)
+    .put("currency", currency)
     .put("gross", gross)
     .finish()
 }
 
-// The analysts are Val and Abe, and `alpha` and `beta` are those funds' agents.
+// The analysts are Val and Abe. `agents` is by fund, and `year` is the one that papers cover.
 pub data Bank {
   admin: TestClient,
   val: TestClient,
   abe: TestClient,
-  alpha: TestClient,
-  beta: TestClient,
+  agents: Map<Text, TestClient>,
+  year: Int,
+}
+
+// The funds have no papers, and the US has a default of 30% from the start of the year.
+pub fn Bank.new(funds: [Str], year: Int) -> Bank {
+  var agents = Map<Text, TestClient>()
+  for fund in funds { agents[fund] = add_fund(fund) }
+  (val, abe) = (add_analyst("val"), add_analyst("abe"))
+  bank = Bank { admin: log_in("admin"), val, abe, agents, year }
+  bank.set_default(30, from: "{year}-01-01")
+  bank
+}
+
+pub fn Bank.agent(self, fund: Str) -> TestClient {
+  @agents.get(fund) else panic("the bank was made with that fund")
+}
+
+// Sets a rate table, whose reduced rates are 15% for DE and 10% for GB.
+pub fn Bank.set_default(self, percent: Int, from: Str, country: Str = "US") {
+  reduced = json.object().put("DE", 15).put("GB", 10)
+  rates = json.object().put("default_percent", percent).object("reduced_percent", reduced).finish()
+  expect @admin.put("/rates/{country}/{from}", rates).status() == 200
 }
 
 // Validates and approves the paper that was just submitted, and returns its id.
@@ -110,6 +133,37 @@ pub fn Bank.accept(self, submitted: Reply) -> Text {
   expect @val.post("/papers/{id}/validate", "").text_at("status") == "validated"
   expect @abe.post("/papers/{id}/approve", "").text_at("status") == "approved"
   id
+}
+
+// Has a certificate approved, for the year or from some day to its end, and returns its id.
+pub fn Bank.certify(self, fund: Str, owner: Str?, country: Str, from: Text? = none) -> Text {
+  body = certificate(owner, country, from else "{@year}-01-01", "{@year}-12-31")
+  @accept(@agent(fund).post("/funds/{fund}/certificates", body))
+}
+
+// Has a statement of 100 units approved for the year, and returns its id.
+pub fn Bank.declare(self, fund: Str, funds: [(Str, Int)], owners: [(Str, Int)] = []) -> Text {
+  body = statement(funds, owners, "{@year}-01-01", "{@year}-12-31")
+  @accept(@agent(fund).post("/funds/{fund}/statements", body))
+}
+
+pub fn Bank.revoke(self, id: Str) {
+  revoked = @val.post("/papers/{id}/revoke", `{"reason":"Forged"}`)
+  expect revoked.status() == 200 and revoked.text_at("status") == "revoked"
+}
+
+// Val records a payment.
+pub fn Bank.pay(
+  self,
+  reference: Str,
+  fund: Str = "ALPHA",
+  date: Str = "2027-02-15",
+  gross: Int = 10_000,
+  country: Str = "US",
+  currency: Str = "USD",
+) {
+  body = dividend(reference, fund, date, gross, country, currency)
+  expect @val.post("/payments", body).status() == 201
 }
 
 // Abe voids a payment, which Val has to have recorded.
@@ -126,32 +180,20 @@ pub fn Bank.settled(self, reference: Str) -> Reply {
   @val.get("/payments/{reference}")
 }
 
-// Each fund has its own certificate, and there are no other papers.
-pub fn new_bank() -> Bank {
-  (alpha, beta) = (add_fund("ALPHA"), add_fund("BETA"))
-  bank = Bank {
-    admin: log_in("admin"),
-    val: add_analyst("val"),
-    abe: add_analyst("abe"),
-    alpha,
-    beta,
-  }
-
-  rates = `{"default_percent":30,"reduced_percent":{"DE":15,"GB":10}}`
-  expect bank.admin.put("/rates/US/2027-01-01", rates).status() == 200
-
-  _ = bank.accept(alpha.post("/funds/ALPHA/certificates", certificate(none, "LU")))
-  _ = bank.accept(beta.post("/funds/BETA/certificates", certificate(none, "IE")))
+// ALPHA and BETA have their own certificates for 2027, and there are no other papers.
+pub fn certified_bank(other_funds: [Str] = []) -> Bank {
+  bank = Bank(["ALPHA", "BETA"] + other_funds, year: 2027)
+  _ = bank.certify("ALPHA", none, "LU")
+  _ = bank.certify("BETA", none, "IE")
   bank
 }
 
-// ALPHA holds 40% for Ann and 60% for BETA, which holds all of that for Bo. The only paper that's
-// missing is Bo's certificate.
-pub fn open_bank() -> Bank {
-  bank = new_bank()
-  Bank { alpha, beta, .. } = bank
-  _ = bank.accept(alpha.post("/funds/ALPHA/statements", statement([("BETA", 60)], [("ANN", 40)])))
-  _ = bank.accept(alpha.post("/funds/ALPHA/certificates", certificate("ANN", "DE")))
-  _ = bank.accept(beta.post("/funds/BETA/statements", statement([], [("BO", 100)])))
+// ALPHA holds 40% for Ann and 60% for BETA, which holds all of that for Bo. The only paper that
+// they lack is Bo's certificate.
+pub fn open_bank(other_funds: [Str] = []) -> Bank {
+  bank = certified_bank(other_funds)
+  _ = bank.declare("ALPHA", [("BETA", 60)], [("ANN", 40)])
+  _ = bank.certify("ALPHA", "ANN", "DE")
+  _ = bank.declare("BETA", [], [("BO", 100)])
   bank
 }

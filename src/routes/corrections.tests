@@ -1,15 +1,10 @@
 import tasks
 import server/scenarios { wait }
 import ../scenes {
-  Bank, add_fund, certificate, crowded_statement, dividend, new_bank, open_bank, statement,
-  with_server,
+  Bank, certificate, crowded_statement, dividend, certified_bank, open_bank, statement, with_server,
 }
 
 with scenarios
-
-fn Bank.pay(self, reference: Str, date: Str = "2027-02-15") {
-  expect @val.post("/payments", dividend(reference, date: date)).status() == 201
-}
 
 fn Bank.tax_changes(self, reference: Str) -> List<Int> {
   _ = @settled(reference)
@@ -21,9 +16,9 @@ test "a late certificate corrects the payments on its own days, and revoking it 
   with_server(() => {
     bank = open_bank()
     dates = ["2027-01-31", "2027-02-01", "2027-02-28", "2027-03-01"]
-    for i, date in dates { bank.pay("P{i}", date) }
+    for i, date in dates { bank.pay("P{i}", date: date) }
     late = certificate("BO", "GB", from: "2027-02-01", through: "2027-02-28")
-    id = bank.accept(bank.beta.post("/funds/BETA/certificates", late))
+    id = bank.accept(bank.agent("BETA").post("/funds/BETA/certificates", late))
     expect [0, 1, 2, 3].map(i => bank.settled("P{i}").int_at("tax")) == [2_400, 1_200, 1_200, 2_400]
 
     made = bank.val.get("/corrections")
@@ -34,7 +29,7 @@ test "a late certificate corrects the payments on its own days, and revoking it 
     rest = bank.val.get("/corrections?after={made.text_at("items.0.id")}")
     expect rest.int_at("items.size") == 1 and rest.text_at("items.0.payment") == "P2"
 
-    expect bank.val.post("/papers/{id}/revoke", `{"reason":"Forged"}`).status() == 200
+    bank.revoke(id)
     expect bank.tax_changes("P1") == [-1_200, 1_200] and bank.tax_changes("P0").is_empty()
   })
 }
@@ -43,9 +38,7 @@ test "papers that are approved together make one correction, which names them al
   with_server(() => {
     bank = open_bank()
     bank.pay("P1")
-    for country in ["DE", "GB"] {
-      _ = bank.accept(bank.beta.post("/funds/BETA/certificates", certificate("BO", country)))
-    }
+    for country in ["DE", "GB"] { _ = bank.certify("BETA", "BO", country) }
 
     expect bank.val.get("/payments/P1").json_at("recheck_pending") == "true"
     expect bank.tax_changes("P1") == [-1_200]
@@ -55,18 +48,18 @@ test "papers that are approved together make one correction, which names them al
 
 test "a correction names the papers of a fund that has just come onto the payment" {
   with_server(() => {
-    (bank, gamma) = (open_bank(), add_fund("GAMMA"))
-    for i in 0..60 { bank.pay("EARLY-{i}", "2027-01-15") }
+    bank = open_bank(other_funds: ["GAMMA"])
+    for i in 0..60 { bank.pay("EARLY-{i}", date: "2027-01-15") }
     bank.pay("P1")
 
     // Gil's certificate is for P1 alone, which is the last payment that comes to pass through
     // GAMMA.
     ids = [
-      bank.beta.post("/funds/BETA/statements", statement([("GAMMA", 100)])),
-      gamma.post("/funds/GAMMA/statements", statement([], [("GIL", 100)])),
-      gamma.post("/funds/GAMMA/certificates", certificate(none, "IE")),
-      gamma.post("/funds/GAMMA/certificates", certificate("GIL", "GB", from: "2027-02-01")),
-    ].map(sent => bank.accept(sent))
+      bank.declare("BETA", [("GAMMA", 100)]),
+      bank.declare("GAMMA", [], [("GIL", 100)]),
+      bank.certify("GAMMA", none, "IE"),
+      bank.certify("GAMMA", "GIL", "GB", from: "2027-02-01"),
+    ]
 
     expect bank.tax_changes("P1") == [-1_200]
     made = bank.val.get("/payments/P1/corrections")
@@ -82,7 +75,7 @@ test "a recheck passes over payments that are up to date, and reaches the ones b
   with_server(() => {
     bank = open_bank()
     bank.pay("OLD")
-    _ = bank.accept(bank.beta.post("/funds/BETA/certificates", certificate("BO", "GB")))
+    _ = bank.certify("BETA", "BO", "GB")
     _ = tasks.map_index(250, i => bank.val.post("/payments", dividend("NEW-{i}")))
     expect bank.val.get("/payments/OLD").json_at("recheck_pending") == "true"
     expect bank.tax_changes("OLD") == [-1_200]
@@ -94,9 +87,7 @@ test "a late statement moves money between owners, even if the tax is the same" 
   with_server(() => {
     bank = open_bank()
     bank.pay("P1")
-    _ = bank.accept(
-      bank.beta.post("/funds/BETA/statements", statement([], [("BO", 50), ("CY", 50)]))
-    )
+    _ = bank.declare("BETA", [], [("BO", 50), ("CY", 50)])
     expect bank.tax_changes("P1") == [0]
     expect bank.val.get("/corrections").text_at("items.0.issued.1.owner") == "CY"
   })
@@ -106,7 +97,7 @@ test "a paper that moves no money makes no correction, but the breakdown says wh
   with_server(() => {
     bank = open_bank()
     bank.pay("P1")
-    _ = bank.accept(bank.beta.post("/funds/BETA/certificates", certificate("BO", "BR")))
+    _ = bank.certify("BETA", "BO", "BR")
     expect bank.tax_changes("P1").is_empty()
     expect bank.settled("P1").text_at("lines.0.basis") == "no_reduced_rate"
   })
@@ -114,21 +105,16 @@ test "a paper that moves no money makes no correction, but the breakdown says wh
 
 test "an owner keeps her relief when another fund's large statement is approved" {
   with_server(() => {
-    (bank, gamma) = (new_bank(), add_fund("GAMMA"))
-    for sent in [
-      bank.alpha.post("/funds/ALPHA/statements", statement([("BETA", 50), ("GAMMA", 50)])),
-      gamma.post("/funds/GAMMA/statements", statement([], [("ANN", 100)])),
-      gamma.post("/funds/GAMMA/certificates", certificate(none, "IE")),
-      gamma.post("/funds/GAMMA/certificates", certificate("ANN", "DE")),
-    ] {
-      _ = bank.accept(sent)
-    }
-
+    bank = certified_bank(other_funds: ["GAMMA"])
+    _ = bank.declare("ALPHA", [("BETA", 50), ("GAMMA", 50)])
+    _ = bank.declare("GAMMA", [], [("ANN", 100)])
+    _ = bank.certify("GAMMA", none, "IE")
+    _ = bank.certify("GAMMA", "ANN", "DE")
     expect bank.val.post("/payments", dividend("P1", gross: 2_000_000)).int_at("tax") == 450_000
 
-    _ = bank.accept(bank.beta.post("/funds/BETA/statements", crowded_statement(19_998)))
+    _ = bank.accept(bank.agent("BETA").post("/funds/BETA/statements", crowded_statement(19_998)))
     wait(10s)
-    part = gamma.get("/funds/GAMMA/payments/P1")
+    part = bank.agent("GAMMA").get("/funds/GAMMA/payments/P1")
     expect part.int_at("lines.0.tax") == 150_000 and part.text_at("lines.0.basis") == "reduced"
     expect bank.tax_changes("P1") == [-30] and bank.settled("P1").int_at("tax") == 449_970
   })
@@ -138,37 +124,35 @@ test "an owner keeps her relief when another fund's large statement is approved"
 test "a fund is left unsplit past 100,000 holdings, and is split once another makes room" {
   set_time_limit(5m)
   with_server(() => {
-    (bank, retail) = (new_bank(), ["R1", "R2", "R3", "R4", "R5"])
-    agents = retail.map(fund => add_fund(fund))
-    _ = bank.accept(
-      bank.alpha.post("/funds/ALPHA/statements", statement(retail.map(fund => (fund, 20))))
-    )
-    for i, fund in retail {
+    retail: [Str] = ["R1", "R2", "R3", "R4", "R5"]
+    bank = certified_bank(other_funds: retail)
+    _ = bank.declare("ALPHA", retail.map(fund => (fund, 20)))
+    for fund in retail {
       owners = if fund == "R5" { 19_995 } else { 20_000 }
-      _ = bank.accept(agents[i].post("/funds/{fund}/statements", crowded_statement(owners)))
+      _ = bank.accept(bank.agent(fund).post("/funds/{fund}/statements", crowded_statement(owners)))
     }
 
     bank.pay("P1")
     paid = bank.val.get("/payments/P1")
     expect paid.int_at("lines.size") == 99_995 and not paid.body.contains("too_many_branches")
 
-    _ = bank.accept(agents[4].post("/funds/R5/statements", crowded_statement(19_996)))
+    _ = bank.accept(bank.agent("R5").post("/funds/R5/statements", crowded_statement(19_996)))
     wait(10s)
     expect bank.val.get("/payments/P1").int_at("lines.size") == 80_001
-    part = agents[4].get("/funds/R5/payments/P1")
+    part = bank.agent("R5").get("/funds/R5/payments/P1")
     expect part.int_at("lines.size") == 1 and part.text_at("lines.0.basis") == "too_many_branches"
 
-    _ = bank.accept(agents[0].post("/funds/R1/statements", statement([], [("BO", 100)])))
+    _ = bank.declare("R1", [], [("BO", 100)])
     wait(10s)
-    expect agents[4].get("/funds/R5/payments/P1").int_at("lines.size") == 19_996
+    expect bank.agent("R5").get("/funds/R5/payments/P1").int_at("lines.size") == 19_996
   })
 }
 
 test "a rate table that's backdated corrects the payments from its first day" {
   with_server(() => {
     bank = open_bank()
-    bank.pay("P1", "2027-01-31")
-    bank.pay("P2", "9999-12-31")
+    bank.pay("P1", date: "2027-01-31")
+    bank.pay("P2", date: "9999-12-31")
     rates = `{"default_percent":25,"reduced_percent":{}}`
     expect bank.admin.put("/rates/US/2027-02-01", rates).status() == 200
     expect bank.tax_changes("P1").is_empty() and bank.tax_changes("P2") == [-500]
@@ -178,7 +162,7 @@ test "a rate table that's backdated corrects the payments from its first day" {
 test "a payment that's recorded as a paper is approved gets the relief either way" {
   with_server(() => {
     bank = open_bank()
-    late = bank.beta.post("/funds/BETA/certificates", certificate("BO", "GB"))
+    late = bank.agent("BETA").post("/funds/BETA/certificates", certificate("BO", "GB"))
     _ = simulate(
       only: [],
       () => tasks.all(
@@ -198,7 +182,7 @@ test "whatever fails, an approval that's saved corrects each payment once" {
   with_server(() => {
     bank = open_bank()
     for reference in ["P1", "P2"] { bank.pay(reference) }
-    id = bank.beta.post("/funds/BETA/certificates", certificate("BO", "GB")).text_at("id")
+    id = bank.agent("BETA").post("/funds/BETA/certificates", certificate("BO", "GB")).text_at("id")
     expect bank.val.post("/papers/{id}/validate", "").status() == 200
     reply = simulate(() => {
       sent = bank.abe.post("/papers/{id}/approve", "")
@@ -206,7 +190,7 @@ test "whatever fails, an approval that's saved corrects each payment once" {
       sent
     })
 
-    is_approved = bank.beta.get("/funds/BETA/papers/{id}").text_at("status") == "approved"
+    is_approved = bank.agent("BETA").get("/funds/BETA/papers/{id}").text_at("status") == "approved"
     if reply.end is :status(200) { expect is_approved }
     for reference in ["P1", "P2"] {
       expect bank.tax_changes(reference) == if is_approved { [-1_200] } else { [] }
@@ -218,12 +202,12 @@ test "a paper isn't worked on before its own delay, even behind an earlier one f
   with_server(() => {
     bank = open_bank()
     wait(10s)
-    _ = bank.accept(bank.beta.post("/funds/BETA/certificates", certificate("CY", "GB")))
+    _ = bank.certify("BETA", "CY", "GB")
     bank.pay("P1")
     wait(4s)
-    _ = bank.accept(bank.beta.post("/funds/BETA/certificates", certificate("BO", "DE")))
+    _ = bank.certify("BETA", "BO", "DE")
     wait(3s)
-    _ = bank.accept(bank.beta.post("/funds/BETA/certificates", certificate("BO", "GB")))
+    _ = bank.certify("BETA", "BO", "GB")
     expect bank.tax_changes("P1") == [-1_200]
   })
 }

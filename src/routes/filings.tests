@@ -1,56 +1,22 @@
 import json { Json }
 import tasks
 import server/scenarios { Reply, TestClient, move_clock, power_loss, start, wait }
-import ../scenes {
-  Bank, add_analyst, add_fund, certificate, dividend, log_in, statement, with_server,
-}
+import ../scenes { Bank, dividend, with_server }
 
 with scenarios
 
-// Today is 2027-01-07. The US and CH have a default of 30%, and 15% for DE. The fund A, whose agent
-// is `alpha`, holds for Ann alone, and she has no certificate.
-fn bank_of_2026() -> Bank {
+// Today is 2027-01-07. The US and CH have a default of 30%. The fund A holds for Ann alone, and she
+// has no certificate.
+fn bank_to_file() -> Bank {
   move_clock(-53 * 24h)
-  agent = add_fund("A")
-  (val, abe) = (add_analyst("val"), add_analyst("abe"))
-  bank = Bank { admin: log_in("admin"), val, abe, alpha: agent, beta: agent }
-  for country in ["US", "CH"] {
-    rates = `{"default_percent":30,"reduced_percent":{"DE":15}}`
-    expect bank.admin.put("/rates/{country}/2026-01-01", rates).status() == 200
-  }
-
-  held = statement([], [("ANN", 100)], "2026-01-01", "2026-12-31")
-  _ = bank.accept(agent.post("/funds/A/statements", held))
-  _ = bank.certify(none)
+  bank = Bank(["A"], year: 2026)
+  bank.set_default(30, from: "2026-01-01", country: "CH")
+  _ = bank.declare("A", [], [("ANN", 100)])
+  _ = bank.certify("A", none, "DE")
   bank
 }
 
-fn Bank.certify(self, owner: Str?, from: Str = "01-01") -> Text {
-  @accept(
-    @alpha.post("/funds/A/certificates", certificate(owner, "DE", "2026-{from}", "2026-12-31"))
-  )
-}
-
 // Each `day` is a month and a day of 2026.
-fn Bank.pay(
-  self,
-  reference: Str,
-  gross: Int,
-  day: Str,
-  country: Str = "US",
-  currency: Str = "USD",
-) {
-  body = json.object()
-    .put("reference", reference)
-    .put("fund", "A")
-    .put("date", "2026-{day}")
-    .put("country", country)
-    .put("currency", currency)
-    .put("gross", gross)
-    .finish()
-  expect @val.post("/payments", body).status() == 201
-}
-
 fn Bank.preview(self, day: Str) -> Reply { @val.get("/filings/US/USD/next?through=2026-{day}") }
 
 fn file_as(analyst: TestClient, day: Str, tax: i128, pair: Str = "US/USD") -> Reply {
@@ -58,10 +24,6 @@ fn file_as(analyst: TestClient, day: Str, tax: i128, pair: Str = "US/USD") -> Re
 }
 
 fn Bank.file(self, day: Str, tax: i128) -> Reply { file_as(@val, day, tax) }
-
-fn Bank.revoke(self, id: Str) {
-  expect @val.post("/papers/{id}/revoke", `{"reason":"Forged"}`).status() == 200
-}
 
 fn refusal(reply: Reply) -> Text { "{reply.status()} {reply.text_at("error")}" }
 
@@ -79,14 +41,14 @@ fn entries_of(filing: Reply) -> List<(Text, Text, Int, Int)> {
 
 test "a preview has one country's payments in one currency, by date and then reference" {
   with_server(() => {
-    bank = bank_of_2026()
+    bank = bank_to_file()
     for (reference, day) in [("P9", "01-31"), ("P10", "01-31"), ("Z", "01-15"), ("A", "02-01")] {
-      bank.pay(reference, 10_000, day)
+      bank.pay(reference, "A", "2026-{day}", 10_000)
     }
 
-    bank.pay("E1", 10_000, "01-15", currency: "EUR")
-    bank.pay("S1", 10_000, "01-15", country: "CH")
-    bank.pay("VOID", 10_000, "01-15")
+    bank.pay("E1", "A", "2026-01-15", 10_000, currency: "EUR")
+    bank.pay("S1", "A", "2026-01-15", 10_000, country: "CH")
+    bank.pay("VOID", "A", "2026-01-15", 10_000)
     bank.void("VOID")
     expect entries_of(bank.preview("01-31")).map(entry => entry.0) == ["Z", "P10", "P9"]
     expect bank.preview("01-15").body
@@ -99,10 +61,10 @@ test "a preview has one country's payments in one currency, by date and then ref
 
 test "a preview is for the bank, and goes no further than today" {
   with_server(() => {
-    bank = bank_of_2026()
+    bank = bank_to_file()
     path = "/filings/US/USD/next"
     expect bank.admin.get("{path}?through=2027-01-07").status() == 200
-    expect bank.alpha.get("{path}?through=2027-01-07").status() == 403
+    expect bank.agent("A").get("{path}?through=2027-01-07").status() == 403
     for query in ["?through=2027-01-08", "?through=9999-12-31", "?through=soon", ""] {
       expect bank.val.get(path + query).status() == 400
     }
@@ -111,14 +73,14 @@ test "a preview is for the bank, and goes no further than today" {
 
 test "a fund gets one refusal, whatever it asks about filings and whatever there is to see" {
   with_server(() => {
-    bank = bank_of_2026()
-    bank.pay("P1", 10_000, "01-15")
+    bank = bank_to_file()
+    bank.pay("P1", "A", "2026-01-15", 10_000)
     expect bank.file("01-15", 3_000).status() == 201
     for pair in ["US/USD", "CH/CHF", "us/dollars"] {
       for rest in [
         "/next?through=2026-01-31", "/next?through=2028-01-01", "/next", "", "/1", "/2",
       ] {
-        refused = bank.alpha.get("/filings/{pair}{rest}")
+        refused = bank.agent("A").get("/filings/{pair}{rest}")
         expect refused.status() == 403
         expect refused.body == `{"error":"forbidden","message":"only the bank may do that"}`
       }
@@ -128,11 +90,11 @@ test "a fund gets one refusal, whatever it asks about filings and whatever there
 
 // The next six functions follow one another.
 fn Bank.file_january(self) -> Reply {
-  @pay("P1", 10_000, "01-15")
-  @pay("P2", 20_000, "01-31")
-  @pay("P3", 40_000, "02-01")
-  @pay("E1", 10_000, "01-15", currency: "EUR")
-  @pay("S1", 10_000, "01-15", country: "CH")
+  @pay("P1", "A", "2026-01-15", 10_000)
+  @pay("P2", "A", "2026-01-31", 20_000)
+  @pay("P3", "A", "2026-02-01", 40_000)
+  @pay("E1", "A", "2026-01-15", 10_000, currency: "EUR")
+  @pay("S1", "A", "2026-01-15", 10_000, country: "CH")
   next = @preview("01-31")
   expect entries_of(next) == [("P1", "new", 10_000, 3_000), ("P2", "new", 20_000, 6_000)]
   expect totals_of(next) == [30_000, 9_000, 0, 9_000, 0] and not next.body.contains("filed")
@@ -153,7 +115,7 @@ fn Bank.file_january(self) -> Reply {
 
 // Returns the id of Ann's certificate.
 fn Bank.file_late_relief(self, first: Reply) -> Text {
-  id = @certify("ANN")
+  id = @certify("A", "ANN", "DE")
   expect @preview("02-28").json_at("recheck_pending") == "true"
   for tax in [12_000, 1_500] { expect refusal(@file("02-28", tax)) == "409 recheck_pending" }
 
@@ -182,8 +144,8 @@ fn Bank.file_void_payment(self) {
   expect @val.get("/payments/P3").int_at("tax") == 6_000
   expect @val.get("/payments/P3/corrections").int_at("items.size") == 1
   heading = `{"reference":"P3","date":"2026-02-01","country":"US","currency":"USD","void":true}`
-  expect @alpha.get("/funds/A/payments").json_at("items.4") == heading
-  expect @alpha.get("/funds/A/payments/P3").json_at("payment") == heading
+  expect @agent("A").get("/funds/A/payments").json_at("items.4") == heading
+  expect @agent("A").get("/funds/A/payments/P3").json_at("payment") == heading
 
   third = @file("03-31", -6_000)
   expect entries_of(third) == [("P3", "void", -40_000, -6_000)]
@@ -191,8 +153,8 @@ fn Bank.file_void_payment(self) {
 }
 
 fn Bank.file_against_credit(self) {
-  @pay("P4", 10_000, "01-20")
-  @pay("P5", 20_000, "04-10")
+  @pay("P4", "A", "2026-01-20", 10_000)
+  @pay("P5", "A", "2026-04-10", 20_000)
   fourth = @file("04-30", 4_500)
   expect entries_of(fourth) == [("P4", "late", 10_000, 1_500), ("P5", "new", 20_000, 3_000)]
   expect totals_of(fourth) == [30_000, 4_500, 6_000, 0, 1_500]
@@ -217,8 +179,8 @@ fn Bank.file_revoked_relief(self, certificate_id: Str) {
 }
 
 fn Bank.file_nothing(self) {
-  @pay("P6", 10_000, "05-05")
-  id = @certify("ANN")
+  @pay("P6", "A", "2026-05-05", 10_000)
+  id = @certify("A", "ANN", "DE")
   @void("P6")
   expect @settled("P5").int_at("tax") == 3_000
   @revoke(id)
@@ -239,10 +201,10 @@ fn Bank.file_nothing(self) {
 
   for rest in ["/next?through=2026-05-31", "", "/6"] {
     expect @admin.get("/filings/US/USD{rest}").status() == 200
-    expect @alpha.get("/filings/US/USD{rest}").status() == 403
+    expect @agent("A").get("/filings/US/USD{rest}").status() == 403
   }
 
-  for other in [@admin, @alpha] {
+  for other in [@admin, @agent("A")] {
     expect file_as(other, "05-31", 0).status() == 403
     expect other.post("/payments/P1/void", `{"reason":"Paid twice"}`).status() == 403
   }
@@ -250,7 +212,7 @@ fn Bank.file_nothing(self) {
 
 test "six filings report late papers, late payments and void ones, and carry a credit forward" {
   with_server(() => {
-    bank = bank_of_2026()
+    bank = bank_to_file()
     certificate_id = bank.file_late_relief(bank.file_january())
     bank.file_void_payment()
     bank.file_against_credit()
@@ -261,9 +223,9 @@ test "six filings report late papers, late payments and void ones, and carry a c
 
 test "totals past the largest amount are exact" {
   with_server(() => {
-    bank = bank_of_2026()
+    bank = bank_to_file()
     (gross, tax) = (11_000_000_000_000_000, 3_300_000_000_000_000)
-    for i in 0..11 { bank.pay("P{i}", 1_000_000_000_000_000, "01-15") }
+    for i in 0..11 { bank.pay("P{i}", "A", "2026-01-15", 1_000_000_000_000_000) }
     first = bank.file("01-31", tax)
     expect totals_of(first) == [gross, tax, 0, tax, 0] and first.body.contains(`"gross":11000000`)
 
@@ -274,17 +236,17 @@ test "totals past the largest amount are exact" {
 
 test "only a recheck of a payment that it considers holds up a filing, even one with no entry" {
   with_server(() => {
-    bank = bank_of_2026()
-    bank.pay("FILED", 10_000, "02-10")
-    bank.pay("LATER", 10_000, "03-01")
-    bank.pay("VOID", 10_000, "02-20")
-    bank.pay("E1", 10_000, "02-20", currency: "EUR")
-    bank.pay("S1", 10_000, "02-20", country: "CH")
+    bank = bank_to_file()
+    bank.pay("FILED", "A", "2026-02-10", 10_000)
+    bank.pay("LATER", "A", "2026-03-01", 10_000)
+    bank.pay("VOID", "A", "2026-02-20", 10_000)
+    bank.pay("E1", "A", "2026-02-20", 10_000, currency: "EUR")
+    bank.pay("S1", "A", "2026-02-20", 10_000, country: "CH")
     bank.void("VOID")
-    _ = bank.certify("ANN", from: "02-11")
+    _ = bank.certify("A", "ANN", "DE", from: "2026-02-11")
     expect bank.file("02-28", 3_000).status() == 201
 
-    _ = bank.certify("ANN", from: "02-10")
+    _ = bank.certify("A", "ANN", "DE", from: "2026-02-10")
     next = bank.preview("02-28")
     expect next.json_at("entries") == "[]" and next.json_at("recheck_pending") == "true"
     expect refusal(bank.file("02-28", 0)) == "409 recheck_pending"
@@ -294,10 +256,10 @@ test "only a recheck of a payment that it considers holds up a filing, even one 
 
 test "a payment is late up to the previous filing's last day, even if that filing was empty" {
   with_server(() => {
-    bank = bank_of_2026()
+    bank = bank_to_file()
     for day in ["01-31", "02-28"] { expect bank.file(day, 0).status() == 201 }
-    bank.pay("P1", 1, "02-28")
-    bank.pay("P2", 1, "03-01")
+    bank.pay("P1", "A", "2026-02-28", 1)
+    bank.pay("P2", "A", "2026-03-01", 1)
     expect entries_of(bank.file("03-01", 0)) == [("P1", "late", 1, 0), ("P2", "new", 1, 0)]
 
     bank.void("P1")
@@ -307,7 +269,7 @@ test "a payment is late up to the previous filing's last day, even if that filin
 
 test "filings are listed in pages, oldest first, without their entries" {
   with_server(() => {
-    bank = bank_of_2026()
+    bank = bank_to_file()
     for _ in 0..11 { expect bank.file("01-31", 0).status() == 201 }
     for pair in ["US/EUR", "CH/USD"] { expect file_as(bank.val, "01-31", 0, pair).status() == 201 }
     page = bank.admin.get("/filings/US/USD?limit=9")
@@ -321,8 +283,8 @@ test "filings are listed in pages, oldest first, without their entries" {
 
 test "when two analysts file as a payment is voided, every cent is filed once" {
   with_server(() => {
-    bank = bank_of_2026()
-    for reference in ["P1", "P2"] { bank.pay(reference, 10_000, "01-15") }
+    bank = bank_to_file()
+    for reference in ["P1", "P2"] { bank.pay(reference, "A", "2026-01-15", 10_000) }
     statuses = simulate(
       only: [],
       () => tasks.all(
@@ -345,8 +307,8 @@ test "when two analysts file as a payment is voided, every cent is filed once" {
 test "whatever fails, a filing is saved whole or not at all" {
   set_time_limit(120s)
   with_server(() => {
-    bank = bank_of_2026()
-    for reference in ["P1", "P2"] { bank.pay(reference, 10_000, "01-15") }
+    bank = bank_to_file()
+    for reference in ["P1", "P2"] { bank.pay(reference, "A", "2026-01-15", 10_000) }
     reply = simulate(() => bank.file("01-31", 6_000))
 
     (made, next) = (bank.val.get("/filings/US/USD/1"), bank.preview("01-31"))

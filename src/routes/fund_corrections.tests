@@ -1,10 +1,8 @@
 import tasks
-import server/scenarios { Reply, TestClient, anonymous, kill, start, wait }
+import server/scenarios { Reply, anonymous, kill, start, wait }
 import ../breakdown { Line }
 import ../samples { line_on }
-import ../scenes {
-  Bank, add_analyst, add_fund, certificate, dividend, log_in, open_bank, statement, with_server,
-}
+import ../scenes { Bank, open_bank, statement, with_server }
 
 with scenarios
 
@@ -28,38 +26,9 @@ fn Item.changes(self) -> (Int, Int) { (@tax_change, @net_change) }
 
 fn paper(fund: Str, id: Str) -> Cause { :paper(correction.PaperCause { fund, id }) }
 
-// The ticket's funds are A and B, and its papers are for 2026.
-fn Bank.send(self, fund: Str, kind: Str, body: Str) -> Text {
-  agent = if fund == "A" { @alpha } else { @beta }
-  @accept(agent.post("/funds/{fund}/{kind}", body))
-}
-
-fn Bank.certify(self, fund: Str, owner: Str?, country: Str) -> Text {
-  @send(fund, "certificates", certificate(owner, country, "2026-01-01", "2026-12-31"))
-}
-
-fn Bank.declare(self, fund: Str, owners: [(Str, Int)]) -> Text {
-  @send(fund, "statements", statement([], owners, "2026-01-01", "2026-12-31"))
-}
-
-fn Bank.set_default(self, percent: Int) {
-  rates = `{"reduced_percent":{"DE":15},"default_percent":` + "{percent}}"
-  expect @admin.put("/rates/US/2026-01-01", rates).status() == 200
-}
-
-fn ticket_bank() -> Bank {
-  (alpha, beta) = (add_fund("A"), add_fund("B"))
-  (val, abe) = (add_analyst("val"), add_analyst("abe"))
-  bank = Bank { admin: log_in("admin"), val, abe, alpha, beta }
-  bank.set_default(30)
-  for fund in ["A", "B"] { _ = bank.certify(fund, none, "LU") }
-  _ = bank.declare("A", [("ANN", 60), ("ART", 40)])
-  _ = bank.declare("B", [("BOB", 100)])
-  bank
-}
-
+// The next seven functions follow one another, in the test below them.
 fn Bank.late_certificate_is_listed(self) {
-  expect @val.post("/payments", dividend("P1", "A", "2026-01-15")).status() == 201
+  @pay("P1", "A", "2026-01-15")
   expect @list_of("A").body == `{"items":[]}`
   id = @certify("A", "ANN", "DE")
   [item] = @items_of("A") else panic("A has one item")
@@ -72,7 +41,7 @@ fn Bank.late_certificate_is_listed(self) {
 }
 
 fn Bank.new_shares_are_listed(self) {
-  _ = @declare("A", [("ANN", 50), ("ART", 50)])
+  _ = @declare("A", [], [("ANN", 50), ("ART", 50)])
   [_, item] = @items_of("A") else panic("A has two items")
   expect item.moves() == "(ANN, 6000, 900) (ART, 4000, 1200) to (ANN, 5000, 750) (ART, 5000, 1500)"
   expect item.changes() == (150, -150)
@@ -81,41 +50,40 @@ fn Bank.new_shares_are_listed(self) {
 }
 
 fn Bank.new_table_is_listed(self) {
-  euros = dividend("P2", "B", "2026-01-20", 20_000).replace("USD", "EUR")
-  expect @val.post("/payments", euros).status() == 201
-  @set_default(25)
+  @pay("P2", "B", "2026-01-20", 20_000, currency: "EUR")
+  @set_default(25, from: "2026-01-01")
   [_, _, item] = @items_of("A") else panic("A has three items")
   expect item.moves() == "(ART, 5000, 1500) to (ART, 5000, 1250)" and item.tax_change == -250
   expect json.encode(item.causes) == `[{"type":"rates","country":"US","from":"2026-01-01"}]`
-  expect @alpha.get("/funds/A/payments/P1").int_at("total.tax") == 3_000 - 900 + 150 - 250
+  expect @agent("A").get("/funds/A/payments/P1").int_at("total.tax") == 3_000 - 900 + 150 - 250
   [other] = @items_of("B") else panic("B has one item")
   expect other.payment == "P2" and other.currency == "EUR" and other.tax_change == -1_000
 }
 
 fn Bank.new_owner_is_listed(self) {
-  _ = @declare("B", [("BEA", 100)])
+  _ = @declare("B", [], [("BEA", 100)])
   [_, item] = @items_of("B") else panic("B has two items")
   expect item.moves() == "(BOB, 20000, 5000) to (BEA, 20000, 5000)" and item.changes() == (0, 0)
 }
 
 fn Bank.list_is_paged(self) {
   all = @items_of("A")
-  first = @alpha.get("/funds/A/corrections?limit=2")
-  rest = @alpha.get("/funds/A/corrections?limit=2&from={first.text_at("next")}")
+  first = @agent("A").get("/funds/A/corrections?limit=2")
+  rest = @agent("A").get("/funds/A/corrections?limit=2&from={first.text_at("next")}")
   expect items_in(first) == all[..2] and items_in(rest) == all[2..]
   expect not rest.body.contains(`"next"`)
-  expect items_in(@alpha.get("/funds/A/corrections?after={all[0].id}")) == all[1..]
-  expect @alpha.get("/funds/A/corrections?after={all[2].id}").body == `{"items":[]}`
+  expect items_in(@agent("A").get("/funds/A/corrections?after={all[0].id}")) == all[1..]
+  expect @agent("A").get("/funds/A/corrections?after={all[2].id}").body == `{"items":[]}`
 
   newer = "/funds/A/corrections?limit=1&after={all[0].id}"
-  expect items_in(@alpha.get("{newer}&from={@alpha.get(newer).text_at("next")}")) == all[2..]
+  expect items_in(@agent("A").get("{newer}&from={@agent("A").get(newer).text_at("next")}"))
+    == all[2..]
 }
 
 fn Bank.items_outlast_voiding(self) {
   listed = @list_of("A")
   @void("P1")
-  anns = listed.text_at("items.0.causes.0.id")
-  expect @val.post("/papers/{anns}/revoke", `{"reason":"Forged"}`).status() == 200
+  @revoke(listed.text_at("items.0.causes.0.id"))
   expect @list_of("A").body == listed.body
   kill()
   start([])
@@ -124,18 +92,22 @@ fn Bank.items_outlast_voiding(self) {
 
 fn Bank.others_are_refused(self) {
   path = "/funds/A/corrections"
-  for banker in [@val, @admin] { expect banker.get(path).body == @alpha.get(path).body }
-  expect anonymous().get(path).status() == 401 and @beta.get(path).status() == 404
-  expect @alpha.get("{path}?limit=0").status() == 400
+  for banker in [@val, @admin] { expect banker.get(path).body == @agent("A").get(path).body }
+  expect anonymous().get(path).status() == 401 and @agent("B").get(path).status() == 404
+  expect @agent("A").get("{path}?limit=0").status() == 400
   expect @val.get("/funds/NONE/corrections").status() == 404
   all = @val.get("/corrections")
   expect all.int_at("items.size") == 5 and not all.body.contains("currency")
-  expect @alpha.get("/corrections").status() == 403
+  expect @agent("A").get("/corrections").status() == 403
 }
 
-test "each fund is told of its corrections, in the ticket's seven cases" {
+test "a fund's list has its own corrections for good, in pages, and other funds can't read it" {
   with_server(() => {
-    bank = ticket_bank()
+    bank = Bank(["A", "B"], year: 2026)
+    for fund in ["A", "B"] { _ = bank.certify(fund, none, "LU") }
+    _ = bank.declare("A", [], [("ANN", 60), ("ART", 40)])
+    _ = bank.declare("B", [], [("BOB", 100)])
+
     bank.late_certificate_is_listed()
     bank.new_shares_are_listed()
     bank.new_table_is_listed()
@@ -146,15 +118,11 @@ test "each fund is told of its corrections, in the ticket's seven cases" {
   })
 }
 
-fn Bank.pay(self, reference: Str = "P1") {
-  expect @val.post("/payments", dividend(reference)).status() == 201
-}
-
 test "a fund is told only the change in the total of a fund that it holds for" {
   with_server(() => {
     bank = open_bank()
-    bank.pay()
-    id = bank.accept(bank.beta.post("/funds/BETA/certificates", certificate("BO", "GB")))
+    bank.pay("P1")
+    id = bank.certify("BETA", "BO", "GB")
     [above] = bank.items_of("ALPHA") else panic("ALPHA has one item")
     expect above.changes() == (-1_200, 1_200) and above.moves() == " to "
     expect above.causes.is_empty()
@@ -171,10 +139,10 @@ test "a fund is told only the change in the total of a fund that it holds for" {
 test "a fund that loses relief to a fund above is told so, but not which one" {
   with_server(() => {
     bank = open_bank()
-    _ = bank.accept(bank.beta.post("/funds/BETA/certificates", certificate("BO", "GB")))
-    id = bank.accept(bank.alpha.post("/funds/ALPHA/certificates", certificate(none, "LU")))
-    bank.pay()
-    expect bank.val.post("/papers/{id}/revoke", `{"reason":"Forged"}`).status() == 200
+    _ = bank.certify("BETA", "BO", "GB")
+    id = bank.certify("ALPHA", none, "LU")
+    bank.pay("P1")
+    bank.revoke(id)
     listed = bank.list_of("BETA")
     expect listed.text_at("items.0.issued.0.basis") == "no_fund_certificate"
     for hidden in ["ALPHA", "ANN", id[..]] { expect not listed.body.contains(hidden) }
@@ -183,17 +151,16 @@ test "a fund that loses relief to a fund above is told so, but not which one" {
 
 test "a fund is told when it's put on a payment, and when it's taken off" {
   with_server(() => {
-    (bank, gamma) = (open_bank(), add_fund("GAMMA"))
-    bank.pay()
-    moved = statement([("GAMMA", 60)], [("ANN", 40)])
-    _ = bank.accept(bank.alpha.post("/funds/ALPHA/statements", moved))
+    bank = open_bank(other_funds: ["GAMMA"])
+    bank.pay("P1")
+    _ = bank.declare("ALPHA", [("GAMMA", 60)], [("ANN", 40)])
     [on] = bank.items_of("GAMMA") else panic("GAMMA has one item")
     expect on.moves() == " to (-, 6000, 1800)" and on.changes() == (1_800, 4_200)
-    expect gamma.get("/funds/GAMMA/payments/P1").int_at("total.net") == 4_200
+    expect bank.agent("GAMMA").get("/funds/GAMMA/payments/P1").int_at("total.net") == 4_200
 
     [off] = bank.items_of("BETA") else panic("BETA has one item")
     expect off.moves() == "(BO, 6000, 1800) to " and off.changes() == (-1_800, -4_200)
-    expect bank.beta.get("/funds/BETA/payments/P1").status() == 404
+    expect bank.agent("BETA").get("/funds/BETA/payments/P1").status() == 404
 
     above = bank.list_of("ALPHA")
     expect above.int_at("items.0.net_change") == 0
@@ -204,14 +171,14 @@ test "a fund is told when it's put on a payment, and when it's taken off" {
 
 test "a fund isn't told when money only moves below it, or comes to it by other branches" {
   with_server(() => {
-    (bank, gamma) = (open_bank(), add_fund("GAMMA"))
-    bank.pay()
-    _ = bank.accept(bank.beta.post("/funds/BETA/statements", statement([], [("CY", 100)])))
+    bank = open_bank(other_funds: ["GAMMA"])
+    bank.pay("P1")
+    _ = bank.declare("BETA", [], [("CY", 100)])
     expect bank.list_of("ALPHA").body == `{"items":[]}` and bank.items_of("BETA").size == 1
 
-    _ = bank.accept(gamma.post("/funds/GAMMA/statements", statement([("BETA", 100)])))
+    _ = bank.declare("GAMMA", [("BETA", 100)])
     split = statement([("BETA", 20), ("GAMMA", 40)], [("ANN", 40)])
-    _ = bank.accept(bank.alpha.post("/funds/ALPHA/statements", split))
+    _ = bank.accept(bank.agent("ALPHA").post("/funds/ALPHA/statements", split))
     expect bank.items_of("ALPHA").size == 1 and bank.items_of("BETA").size == 1
   })
 }
@@ -254,15 +221,16 @@ test "the order of the funds doesn't show whose lines were canceled" {
 }
 
 // Asks once for the item after the last one that it has. A request that fails adds nothing.
-fn ask_for_next(agent: TestClient, fund: Str, edit booked: List<Item>) {
-  reply = agent.get("/funds/{fund}/corrections?limit=1&after={booked.last()?.id else ""}")
+fn ask_for_next(bank: Bank, fund: Str, edit booked: List<Item>) {
+  reply =
+    bank.agent(fund).get("/funds/{fund}/corrections?limit=1&after={booked.last()?.id else ""}")
   if reply.end is :status(200) { booked.append(items_in(reply)) }
 }
 
-fn keep_asking(agent: TestClient, fund: Str) -> List<Item> {
+fn keep_asking(bank: Bank, fund: Str) -> List<Item> {
   var booked = List<Item>()
   for _ in 0..6 {
-    ask_for_next(agent, fund, edit booked)
+    ask_for_next(bank, fund, edit booked)
     wait(1ms)
   }
 
@@ -274,16 +242,16 @@ test "whatever fails, funds that ask while corrections are made get each of thei
   with_server(() => {
     (bank, references) = (open_bank(), ["P1", "P2", "P3"])
     for reference in references { bank.pay(reference) }
-    _ = bank.accept(bank.beta.post("/funds/BETA/certificates", certificate("BO", "GB")))
+    _ = bank.certify("BETA", "BO", "GB")
     wait(5s - 2ms)
     (alphas, betas) = simulate(() => {
-      tasks.all(() => keep_asking(bank.alpha, "ALPHA"), () => keep_asking(bank.beta, "BETA"))
+      tasks.all(() => keep_asking(bank, "ALPHA"), () => keep_asking(bank, "BETA"))
     })
 
     for reference in references { _ = bank.settled(reference) }
-    for (agent, fund, early) in [(bank.alpha, "ALPHA", alphas), (bank.beta, "BETA", betas)] {
+    for (fund, early) in [("ALPHA", alphas), ("BETA", betas)] {
       var booked = copy early
-      for _ in references { ask_for_next(agent, fund, edit booked) }
+      for _ in references { ask_for_next(bank, fund, edit booked) }
       expect booked.size == 3 and booked == bank.items_of(fund)
     }
   })

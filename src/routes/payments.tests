@@ -1,6 +1,6 @@
 import tasks
 import server/scenarios { power_loss, start, wait }
-import ../scenes { add_analyst, certificate, dividend, open_bank, with_server }
+import ../scenes { add_analyst, dividend, open_bank, with_server }
 
 with scenarios
 
@@ -21,14 +21,14 @@ test "a payment is broken down through two funds, and outlasts a power failure" 
       == `{"branch":["ALPHA"],"owner":"ANN","gross":4000,`
         + `"percent":15.0000,"tax":600,"net":3400,"basis":"reduced","residence":"DE"}`
     expect bank.abe.get("/payments").text_at("items.0.reference") == "P1"
-    expect bank.alpha.get("/payments/P1").status() == 403
+    expect bank.agent("ALPHA").get("/payments/P1").status() == 403
   })
 }
 
 test "a payment needs an analyst, a known fund, a rate table and an amount" {
   with_server(() => {
     bank = open_bank()
-    expect bank.alpha.post("/payments", dividend("P1")).status() == 403
+    expect bank.agent("ALPHA").post("/payments", dividend("P1")).status() == 403
     expect bank.val.post("/payments", dividend("P1", fund: "GAMMA")).text_at("error")
       == "unknown_fund"
     expect bank.val.post("/payments", dividend("P1", date: "2026-12-31")).text_at("error")
@@ -62,8 +62,8 @@ const grounds = `{"reason":"Paid twice"}`
 test "it takes a second analyst and a reason to void a payment, and that's final" {
   with_server(() => {
     bank = open_bank()
-    expect bank.val.post("/payments", dividend("P1")).status() == 201
-    for other in [bank.admin, bank.alpha] {
+    bank.pay("P1")
+    for other in [bank.admin, bank.agent("ALPHA")] {
       expect other.post("/payments/P1/void", grounds).status() == 403
     }
 
@@ -87,9 +87,7 @@ test "it takes a second analyst and a reason to void a payment, and that's final
 test "everyone sees that a payment is void, and only the bank sees who voided it and why" {
   with_server(() => {
     bank = open_bank()
-    for reference in ["P1", "P2"] {
-      expect bank.val.post("/payments", dividend(reference)).status() == 201
-    }
+    for reference in ["P1", "P2"] { bank.pay(reference) }
 
     voided = bank.abe.post("/payments/P1/void", grounds)
     expect voided.json_at("void") == "true" and not voided.body.contains("lines")
@@ -102,8 +100,8 @@ test "everyone sees that a payment is void, and only the bank sees who voided it
     expect bank.admin.get("/payments").json_at("items.0") == voided.body
     expect bank.admin.get("/payments/P1").json_at("voided") == voided.json_at("voided")
     heading = `{"reference":"P1","date":"2027-02-15","country":"US","currency":"USD","void":true}`
-    expect bank.beta.get("/funds/BETA/payments").json_at("items.0") == heading
-    part = bank.beta.get("/funds/BETA/payments/P1")
+    expect bank.agent("BETA").get("/funds/BETA/payments").json_at("items.0") == heading
+    part = bank.agent("BETA").get("/funds/BETA/payments/P1")
     expect part.json_at("payment") == heading and not part.body.contains("voided")
 
     for path in ["/payments/P2", "/funds/BETA/payments/P2"] {
@@ -115,16 +113,14 @@ test "everyone sees that a payment is void, and only the bank sees who voided it
 test "a void payment stays as it stood, even if a recheck was pending, and others are corrected" {
   with_server(() => {
     bank = open_bank()
-    for reference in ["P1", "P2"] {
-      expect bank.val.post("/payments", dividend(reference)).status() == 201
-    }
+    for reference in ["P1", "P2"] { bank.pay(reference) }
 
     lines = bank.val.get("/payments/P1").json_at("lines")
-    _ = bank.accept(bank.beta.post("/funds/BETA/certificates", certificate("BO", "GB")))
+    _ = bank.certify("BETA", "BO", "GB")
     bank.void("P1")
     stood = bank.val.get("/payments/P1")
     expect stood.json_at("recheck_pending") == "false" and stood.json_at("lines") == lines
-    expect bank.beta.get("/funds/BETA/payments/P1").json_at("recheck_pending") == "false"
+    expect bank.agent("BETA").get("/funds/BETA/payments/P1").json_at("recheck_pending") == "false"
     expect bank.settled("P2").int_at("tax") == 1_200
 
     rates = `{"default_percent":25,"reduced_percent":{}}`
@@ -139,8 +135,8 @@ test "a void payment stays as it stood, even if a recheck was pending, and other
 test "when two analysts void a payment as its recheck falls due, one does, and it then stays" {
   with_server(() => {
     (bank, cy) = (open_bank(), add_analyst("cy"))
-    expect bank.val.post("/payments", dividend("P1")).status() == 201
-    _ = bank.accept(bank.beta.post("/funds/BETA/certificates", certificate("BO", "GB")))
+    bank.pay("P1")
+    _ = bank.certify("BETA", "BO", "GB")
     (first, second) = simulate(only: [], () => {
       wait(each(4_990ms, 5s, 5_010ms))
       tasks.all(

@@ -1,7 +1,5 @@
 import server/scenarios { Reply }
-import ../scenes {
-  Bank, add_analyst, add_fund, certificate, dividend, log_in, statement, with_server,
-}
+import ../scenes { Bank, add_analyst, dividend, log_in, with_server }
 
 with scenarios
 
@@ -33,20 +31,6 @@ test "rates that can't be right are refused" {
   })
 }
 
-fn Bank.set_default(self, from: Str, percent: Int) {
-  rates = `{"reduced_percent":{"DE":15},"default_percent":` + "{percent}}"
-  expect @admin.put("/rates/US/{from}", rates).status() == 200
-}
-
-// The funds are E, whose agent is `alpha`, and F. They have no papers.
-fn bank_of_2026() -> Bank {
-  (alpha, beta) = (add_fund("E"), add_fund("F"))
-  (val, abe) = (add_analyst("val"), add_analyst("abe"))
-  bank = Bank { admin: log_in("admin"), val, abe, alpha, beta }
-  bank.set_default("2026-01-01", 30)
-  bank
-}
-
 fn Bank.is_pending(self, path: Str) -> Bool { @val.get(path).json_at("recheck_pending") == "true" }
 
 fn only_item(list: Reply, field: Str) -> Text {
@@ -56,38 +40,36 @@ fn only_item(list: Reply, field: Str) -> Text {
 
 test "a table that ends before a payment's date doesn't make it pending, and isn't its cause" {
   with_server(() => {
-    (bank, from, through) = (bank_of_2026(), "2026-01-01", "2026-12-31")
-    ids = [
-      bank.alpha.post("/funds/E/certificates", certificate(none, "LU", from, through)),
-      bank.alpha.post("/funds/E/statements", statement([("F", 100)], [], from, through)),
-      bank.beta.post("/funds/F/certificates", certificate(none, "IE", from, through)),
-      bank.beta.post("/funds/F/certificates", certificate("FAY", "DE", from, through)),
-      bank.beta.post("/funds/F/statements", statement([], [("FAY", 100)], from, through)),
-    ].map(sent => bank.accept(sent))
+    bank = Bank(["E", "F"], year: 2026)
+    id = bank.certify("E", none, "LU")
+    _ = bank.declare("E", [("F", 100)])
+    _ = bank.certify("F", none, "IE")
+    _ = bank.certify("F", "FAY", "DE")
+    _ = bank.declare("F", [], [("FAY", 100)])
     expect bank.val.post("/payments", dividend("P", "E", "2026-01-15")).int_at("tax") == 1_500
 
-    bank.set_default("2020-01-01", 20)
+    bank.set_default(20, from: "2020-01-01")
     expect not bank.is_pending("/payments/P")
     expect not bank.is_pending("/filings/US/USD/next?through=2026-01-31")
 
-    expect bank.val.post("/papers/{ids[0]}/revoke", `{"reason":"Forged"}`).status() == 200
+    bank.revoke(id)
     _ = bank.settled("P")
-    (made, told) = (bank.val.get("/corrections"), bank.beta.get("/funds/F/corrections"))
+    (made, told) = (bank.val.get("/corrections"), bank.agent("F").get("/funds/F/corrections"))
     expect only_item(made, "tax_change") == "1500" and only_item(told, "tax_change") == "1500"
-    expect only_item(made, "causes") == `[{"type":"paper","fund":"E","id":"` + ids[0] + `"}]`
+    expect only_item(made, "causes") == `[{"type":"paper","fund":"E","id":"` + id + `"}]`
     expect only_item(told, "causes") == "[]"
   })
 }
 
 test "a table that's replaced bears on its last day, and not on the next table's first" {
   with_server(() => {
-    bank = bank_of_2026()
-    bank.set_default("2020-01-01", 20)
+    bank = Bank(["E"], year: 2026)
+    bank.set_default(20, from: "2020-01-01")
     for (reference, date) in [("R1", "2025-12-31"), ("R2", "2026-01-01")] {
-      expect bank.val.post("/payments", dividend(reference, "E", date)).status() == 201
+      bank.pay(reference, "E", date)
     }
 
-    bank.set_default("2020-01-01", 25)
+    bank.set_default(25, from: "2020-01-01")
     expect bank.is_pending("/payments/R1") and not bank.is_pending("/payments/R2")
     expect bank.settled("R1").int_at("tax") == 2_500 and bank.settled("R2").int_at("tax") == 3_000
     made = bank.val.get("/corrections")

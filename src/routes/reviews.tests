@@ -1,7 +1,8 @@
 import tasks
 import server/scenarios { Reply, kill, start }
 import ../scenes {
-  Bank, add_analyst, add_fund, certificate, dividend, log_in, new_bank, statement, with_server,
+  Bank, add_analyst, add_fund, certificate, dividend, log_in, certified_bank, statement,
+  with_server,
 }
 
 with scenarios
@@ -98,10 +99,6 @@ test "when both halves of a circle are approved at once, one is returned" {
   })
 }
 
-fn Bank.revoke(self, id: Str) {
-  expect @val.post("/papers/{id}/revoke", `{"reason":"Mistaken"}`).text_at("status") == "revoked"
-}
-
 fn expect_returned(reply: Reply, revoked: Str, on: Str) {
   expect reply.status() == 200 and reply.text_at("status") == "returned"
   expect reply.text_at("rejected.reason") == "a later paper was revoked"
@@ -111,11 +108,13 @@ fn expect_returned(reply: Reply, revoked: Str, on: Str) {
 
 test "a certificate is returned if a later one was revoked, and counts once it's sent again" {
   with_server(() => {
-    (bank, path) = (new_bank(), "/funds/ALPHA/certificates")
-    _ = bank.accept(bank.alpha.post("/funds/ALPHA/statements", statement([], [("ANN", 100)])))
+    bank = certified_bank()
+    _ = bank.declare("ALPHA", [], [("ANN", 100)])
     expect bank.val.post("/payments", dividend("P1")).int_at("tax") == 3_000
-    id = bank.alpha.post(path, certificate("ANN", "DE")).text_at("id")
-    mistaken = bank.accept(bank.alpha.post(path, certificate("ANN", "FR")))
+    id = bank.agent("ALPHA")
+      .post("/funds/ALPHA/certificates", certificate("ANN", "DE"))
+      .text_at("id")
+    mistaken = bank.certify("ALPHA", "ANN", "FR")
     bank.revoke(mistaken)
     _ = bank.settled("P1")
 
@@ -125,8 +124,8 @@ test "a certificate is returned if a later one was revoked, and counts once it's
 
     kill()
     start([])
-    expect_returned(bank.alpha.get("/funds/ALPHA/papers/{id}"), mistaken, "2027-01-01")
-    _ = bank.accept(bank.alpha.post(path, certificate("ANN", "DE")))
+    expect_returned(bank.agent("ALPHA").get("/funds/ALPHA/papers/{id}"), mistaken, "2027-01-01")
+    _ = bank.certify("ALPHA", "ANN", "DE")
     expect bank.settled("P1").int_at("tax") == 1_500
     made = bank.val.get("/corrections")
     expect made.int_at("items.size") == 1 and made.int_at("items.0.tax_change") == -1_500
@@ -136,19 +135,19 @@ test "a certificate is returned if a later one was revoked, and counts once it's
 // Submits a statement of ALPHA's for June, up to this day, and has it approved.
 fn Bank.accept_june(self, last_day: Int) -> Text {
   body = statement([], [("BO", 100)], from: "2027-06-01", through: "2027-06-{last_day}")
-  @accept(@alpha.post("/funds/ALPHA/statements", body))
+  @accept(@agent("ALPHA").post("/funds/ALPHA/statements", body))
 }
 
 // Submits a statement of ALPHA's for the year, and has Val validate it.
 fn Bank.validate_year(self) -> Text {
-  id = @alpha.post("/funds/ALPHA/statements", statement([("BETA", 100)])).text_at("id")
+  id = @agent("ALPHA").post("/funds/ALPHA/statements", statement([("BETA", 100)])).text_at("id")
   expect @val.post("/papers/{id}/validate", "").text_at("status") == "validated"
   id
 }
 
 test "a statement is returned at its approval, if a later one for some of its days was revoked" {
   with_server(() => {
-    bank = new_bank()
+    bank = certified_bank()
     (id, june) = (bank.validate_year(), bank.accept_june(30))
     bank.revoke(june)
     refused = bank.val.post("/papers/{id}/approve", "")
@@ -160,7 +159,7 @@ test "a statement is returned at its approval, if a later one for some of its da
 test "a revoked statement only stands in the way on days that no later one covers" {
   last_day = each(20, 30)
   with_server(() => {
-    bank = new_bank()
+    bank = certified_bank()
     (id, june) = (bank.validate_year(), bank.accept_june(30))
     bank.revoke(june)
     _ = bank.accept_june(last_day)
@@ -175,10 +174,10 @@ test "a revoked statement only stands in the way on days that no later one cover
 
 test "a statement that's circular too is returned as circular" {
   with_server(() => {
-    bank = new_bank()
+    bank = certified_bank()
     id = bank.validate_year()
     bank.revoke(bank.accept_june(30))
-    _ = bank.accept(bank.beta.post("/funds/BETA/statements", statement([("ALPHA", 100)])))
+    _ = bank.declare("BETA", [("ALPHA", 100)])
     expect bank.abe.post("/papers/{id}/approve", "").json_at("rejected")
       == `{"reason":"circular ownership","circle":{"holder":"BETA","on":"2027-01-01"}}`
   })
@@ -186,7 +185,7 @@ test "a statement that's circular too is returned as circular" {
 
 test "a paper that's approved as a later one is revoked is returned, unless it came first" {
   with_server(() => {
-    bank = new_bank()
+    bank = certified_bank()
     (id, june) = (bank.validate_year(), bank.accept_june(30))
     (approval, revocation) = simulate(
       only: [],
@@ -202,7 +201,7 @@ test "a paper that's approved as a later one is revoked is returned, unless it c
       expect_returned(approval, june, "2027-06-01")
     }
 
-    expect bank.alpha.get("/funds/ALPHA/papers/{id}").text_at("status")
+    expect bank.agent("ALPHA").get("/funds/ALPHA/papers/{id}").text_at("status")
       == approval.text_at("status")
   })
 }
