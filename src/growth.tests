@@ -2,7 +2,6 @@
 // reads papers has to stay in proportion to their number, however they're spread over funds and
 // days.
 import tasks
-import server/saved_state
 import ./breakdown { Dividend }
 import ./circles
 import ./correction { PaperCause }
@@ -15,8 +14,8 @@ import ./payment { Payment }
 import ./rates { Rates }
 import ./recheck
 import ./samples {
-  approved, certificate, day, days, line_on, paid_on, revoked, statement, submitted, table_of,
-  validated,
+  approved, certificate, day, days, later_change, line_on, paid_on, revoked, statement, submitted,
+  table_of, validated, work_off,
 }
 import ./state { State }
 import ./terms { Period }
@@ -142,19 +141,6 @@ test "a filing takes memory for its entries, and not for what was filed or the f
   expect draft?.entries.size == 1 and draft?.recheck_pending == is_pending
 }
 
-// Takes the steps that the server would, in turns.
-fn work_off(state: State) -> State {
-  var now = copy state, tx = saved_state.fake_tx("", Moment.epoch() + 1h)
-  while now.rechecks.size() > 0 {
-    for revision in now.rechecks.all_by(it => it.due.index).keys() {
-      if now.rechecks.get(revision)?.is_waiting != false { continue }
-      recheck.step(edit now, edit tx, revision)
-    }
-  }
-
-  now
-}
-
 // The fund has no statement for these, and they're spread over 100 days.
 fn add_payments(edit state: State, fund: Str, count: Int) {
   for i in 0..count {
@@ -193,7 +179,12 @@ test "rechecks take time in proportion to the papers and the payments, and not t
   recheck.schedule(edit state, :paper(late), days(0, 364), Moment.epoch())
 
   limits = tasks.Limits { cpu: :total(500us * count) }
-  made = tasks.isolated(limits: limits, () => work_off(state).corrections.all().values())
+  made = tasks.isolated(limits: limits, () => {
+    var worked = copy state, tx = later_change()
+    work_off(edit worked, edit tx)
+    worked.corrections.all().values()
+  })
+
   expect made.size == count and made.all(correction => correction.causes == [:paper(late)])
 }
 

@@ -1,11 +1,10 @@
 import runtime
-import server/saved_state
 import server/scenarios
 import ./correction { PaperCause }
 import ./payment { Payment, Worked }
 import ./rates { Rates }
 import ./recheck
-import ./samples { approved, day, days, paid_on, statement }
+import ./samples { approved, day, days, later_change, paid_on, statement, work_off }
 import ./scenes { certificate, dividend, open_bank, with_server }
 
 test "new papers and payments are refused as any other write is when memory is full"
@@ -54,7 +53,7 @@ test "the passages that are foreseen are just those that the rechecks then add" 
   earlier: Statements,
   late: Statements,
 ) {
-  var state = State {}, tx = saved_state.fake_tx("", Moment.epoch() + 1h)
+  var state = State {}, tx = later_change()
   rates = Rates { default: 30, reduced: Map() }
   state.rates.put(("US", day(0)), rates)
   approve_all(edit state, earlier)
@@ -74,9 +73,7 @@ test "the passages that are foreseen are just those that the rechecks then add" 
 
   approve_all(edit state, late)
   before = copy state
-  while state.rechecks.all_by(it => it.due.index).keys().first() is some(revision) {
-    recheck.step(edit state, edit tx, revision)
-  }
+  work_off(edit state, edit tx)
 
   (was, now) = (before.payments.all().values(), state.payments.all().values())
   added = List.filled_by(was.size, i => max(now[i].funds.size - was[i].funds.size, 0)).sum()

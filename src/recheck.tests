@@ -5,7 +5,9 @@ import ./correction { PaperCause }
 import ./paper { Content, Paper }
 import ./payment { Voiding }
 import ./rates { Rates }
-import ./samples { approved, certificate, day, days, signed, statement }
+import ./samples {
+  approved, certificate, day, days, due_rechecks, later_change, signed, statement, work_off,
+}
 
 // Payments are to F0, one on each day. A fund holds only for the next, so there are no circles.
 type Fund = Int where 0 <= it < 3
@@ -76,16 +78,16 @@ fn Bank.save(edit self, id: Str, paper: Paper) {
 
 // A correction has to name each change that moved its payment through a fund that was on it or now
 // is. It may name others for those funds and that day, but none that the payment already reflected.
-fn Bank.work_on(edit self, revision: Int, edit tx: Tx) {
-  before = copy @state
-  step(edit @state, edit tx, revision)
-  saved_state.run_rules(before, @state, edit tx)
+fn checked_step(changes: [Change], edit state: State, edit tx: Tx, revision: Int) {
+  before = copy state
+  step(edit state, edit tx, revision)
+  saved_state.run_rules(before, state, edit tx)
   expect tx.broken_rule is none
-  for (id, made) in @state.corrections.all().to_list() {
+  for (id, made) in state.corrections.all().to_list() {
     if before.corrections.has(id) { continue }
     was = before.payments.get(made.payment) else panic("it was corrected")
-    lines = before.lines_of(made.payment) + @state.lines_of(made.payment)
-    possible = @changes[was.revision..].filter(change => {
+    lines = before.lines_of(made.payment) + state.lines_of(made.payment)
+    possible = changes[was.revision..].filter(change => {
       change.period.covers(was.dividend.date)
         and lines.any(line => line.branch.has(change.cause.fund))
     })
@@ -100,8 +102,16 @@ fn Bank.work_on(edit self, revision: Int, edit tx: Tx) {
   }
 }
 
-// The rechecks that the server would run, if their time had come.
-fn Bank.due(self) -> List<Int> { @state.rechecks.all_by(it => it.due.index).keys() }
+// The newest goes first, which is the opposite of the usual order.
+fn Bank.expect_to_end_up_right(edit self, edit tx: Tx) {
+  work_off(edit @state, edit tx, :newest_first, (state, change, revision) => {
+    checked_step(@changes, edit state, edit change, revision)
+  })
+
+  for on in 0..3 {
+    expect @state.lines_of("{on}") == (@voided.get(on) else @right_lines(on))
+  }
+}
 
 fn Bank.act(edit self, action: Action, edit tx: Tx) {
   match action {
@@ -121,8 +131,10 @@ fn Bank.act(edit self, action: Action, edit tx: Tx) {
       })
     }
     :work_on(at) => {
-      due = @due()
-      if not due.is_empty() { @work_on(due[at % due.size], edit tx) }
+      due = due_rechecks(@state)
+      if not due.is_empty() {
+        checked_step(@changes, edit @state, edit tx, due[at % due.size])
+      }
     }
   }
 }
@@ -130,20 +142,13 @@ fn Bank.act(edit self, action: Action, edit tx: Tx) {
 test "in whatever order rechecks run, they all end, and a correction names what moved its money" (
   actions: Actions,
 ) {
-  var bank = Bank.opened(), tx = saved_state.fake_tx("", Moment.epoch() + 1h)
+  var bank = Bank.opened(), tx = later_change()
   for action in actions { bank.act(action, edit tx) }
-
-  // The newest goes first, which is the opposite of the usual order.
-  while bank.due().max() is some(revision) { bank.work_on(revision, edit tx) }
-
-  expect bank.state.rechecks.size() == 0
-  for on in 0..3 {
-    expect bank.state.lines_of("{on}") == (bank.voided.get(on) else bank.right_lines(on))
-  }
+  bank.expect_to_end_up_right(edit tx)
 }
 
 test "rechecks that an earlier version left waiting or partway still end" {
-  var bank = Bank.opened(), tx = saved_state.fake_tx("", Moment.epoch() + 1h)
+  var bank = Bank.opened(), tx = later_change()
   for says in [Says.holds_for_ann, :is_resident, :ann_is_resident] {
     bank.act(:approve(0, says, 0, 2), edit tx)
   }
@@ -151,8 +156,5 @@ test "rechecks that an earlier version left waiting or partway still end" {
   rework(edit bank.state, edit tx, "0")
   _ = bank.state.rechecks.update(each(1, 2, 3), recheck => recheck.done = (day(0), "0"))
   _ = bank.state.rechecks.update(each(2, 3), recheck => recheck.is_waiting = true)
-  while bank.due().max() is some(revision) { bank.work_on(revision, edit tx) }
-
-  expect bank.state.rechecks.size() == 0
-  for on in 0..3 { expect bank.state.lines_of("{on}") == bank.right_lines(on) }
+  bank.expect_to_end_up_right(edit tx)
 }

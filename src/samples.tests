@@ -1,10 +1,13 @@
-// Plain values that the tests share.
+// Plain values and steps that the tests share, which need no server.
 import time { Date }
+import server/saved_state { Tx }
 import server/store
 import ./breakdown { Dividend, Line }
 import ./evidence { Papers }
 import ./paper { Certificate, Content, Paper, Signature }
 import ./payment { Payment }
+import ./recheck
+import ./state { State }
 import ./statement { Holding, Statement }
 import ./terms { Code, Country, Period }
 
@@ -81,3 +84,34 @@ pub fn line_on(path: Str, owner: Text?, gross: Int, tax: Int) -> Line {
   branch: List<Text> = path.split('/').map(fund => copy fund)
   Line { branch, owner, gross, percent: 30, tax, basis: :no_owner_certificate }
 }
+
+// A change that's made long after the rechecks that were scheduled at the epoch fell due. Use
+// just one with a State, since a second would give out the same ids.
+pub fn later_change() -> Tx { saved_state.fake_tx("", Moment.epoch() + 1h) }
+
+// The server gives each recheck that's due a step in turn.
+pub type Order = in_turns | newest_first
+
+// Has `step` take the rechecks' steps until none is due. They all have to have ended by then.
+pub fn work_off(
+  edit state: State,
+  edit tx: Tx,
+  order: Order = :in_turns,
+  step: fn(edit State, edit Tx, Int) = recheck.step,
+) {
+  loop {
+    due = due_rechecks(state)
+    newest = due.max() else break
+    match order {
+      :in_turns => for revision in due {
+        if state.rechecks.get(revision)?.is_waiting == false { step(edit state, edit tx, revision) }
+      }
+      :newest_first => step(edit state, edit tx, newest)
+    }
+  }
+
+  expect state.rechecks.size() == 0
+}
+
+// The rechecks that the server would run, if their time had come.
+pub fn due_rechecks(state: State) -> List<Int> { state.rechecks.all_by(it => it.due.index).keys() }

@@ -130,6 +130,10 @@ pub fn Bank.register(self, fund: Str) {
   _ = @admin.post_json<Sent>("/funds", json.object().put("code", fund).put("name", fund).finish())
 }
 
+pub fn Bank.register_all(self, funds: [Holding]) {
+  _ = tasks.map_index(funds.size, max_tasks: 64, i => @register(funds[i].code))
+}
+
 // Registers a fund, and returns its agent.
 pub fn Bank.add_agent(self, fund: Str) -> web.Client {
   @register(fund)

@@ -3,7 +3,7 @@
 import tasks
 import web
 import ./bank {
-  Bank, Holding, Sent, certificate, check, dividend, holders, largest_reply, offer, restart, start,
+  Bank, Sent, certificate, check, dividend, holders, largest_reply, offer, restart, start,
   statement, stop,
 }
 
@@ -13,10 +13,6 @@ pub type Shape =
   | own_funds      // Each line ends in a fund of its own, and late statements replace them all.
 
 pub type Filler = statements | certificates | wide_payments
-
-fn register_all(bank: Bank, funds: [Holding]) {
-  _ = tasks.map_index(funds.size, max_tasks: 64, i => bank.register(funds[i].code))
-}
 
 // Records P1, and returns the late papers, which are still to be reviewed.
 fn set_up(bank: Bank, shape: Shape) -> List<Sent> {
@@ -35,7 +31,7 @@ fn set_up(bank: Bank, shape: Shape) -> List<Sent> {
     }
     :own_funds => for i, fund in retail {
       (was, now) = (holders("E{i}", 19_990), holders("G{i}", 19_990))
-      register_all(bank, was + now)
+      bank.register_all(was + now)
       agent = bank.add_fund(fund.code, was, [])
       late.push(agent.post_json<Sent>("/funds/{fund.code}/statements", statement(now, [])))
     }
@@ -52,7 +48,7 @@ fn set_up(bank: Bank, shape: Shape) -> List<Sent> {
 fn fill(bank: Bank, filler: Filler) {
   many = holders("W", 16_400)
   if filler is :wide_payments {
-    register_all(bank, many)
+    bank.register_all(many)
     _ = bank.add_fund("W", many, [])
     bank.set_default(30, from: "2020-01-01")
   }

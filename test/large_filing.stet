@@ -1,27 +1,20 @@
 // Two analysts make a filing of 50,000 entries at the same time, and it reads the same after a
 // restart. Then as many of the largest payments are filed, whose totals don't fit in 64 bits.
-import json { Json }
+import json
 import tasks
 import web
-import ./bank { Bank, Sent, check, holders, restart, start, stop }
+import ./bank { Bank, Filing, Sent, check, dividend, holders, restart, start, stop }
 
 const count = 50_000
-
-data Entry is Json { payment: Text, gross: Int, tax: Int }
-data Filing is Json { entries: List<Entry> }
 
 fn pay_all(bank: Bank, currency: Str, gross: Int) {
   references = holders(currency, count)
   _ = tasks.map_index(count, max_tasks: 64, i => {
-    body = json.object()
-      .put("reference", references[i].code)
-      .put("fund", "A")
-      .put("date", "2026-01-{(1 + i % 31).zero_pad(2)}")
-      .put("country", "US")
-      .put("currency", currency)
-      .put("gross", gross)
-      .finish()
-    _ = bank.val.post_json<Sent>("/payments", body)
+    date = "2026-01-{(1 + i % 31).zero_pad(2)}"
+    _ = bank.val.post_json<Sent>(
+      "/payments",
+      dividend(references[i].code, "A", gross, date, currency),
+    )
   })
 }
 

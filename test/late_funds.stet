@@ -24,7 +24,7 @@ fn main() {
   server = start()
   bank = Bank.open()
   many = holders("E", 20_000)
-  _ = tasks.map_index(many.size, max_tasks: 64, i => bank.register(many[i].code))
+  bank.register_all(many)
 
   check(approve(bank, paid_fund(bank, "A", 500, many)) == 507, "one statement can be too much")
 

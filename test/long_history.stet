@@ -1,8 +1,7 @@
 // A payment a day passes through 20,000 funds. Those that were filed don't stop the next filing,
 // and they can also be filed all at once.
-import tasks
 import time { Date }
-import ./bank { Bank, Entry, Sent, check, dividend, holders, restart, start, stop }
+import ./bank { Bank, Entry, Sent, check, dividend, holders, start, stop }
 
 // The first is 2020-01-01.
 fn day(number: Int) -> Text {
@@ -13,7 +12,7 @@ fn record_payments() -> Bank {
   bank = Bank.open()
   bank.set_default(30, from: day(1))
   funds = holders("E", 20_000)
-  _ = tasks.map_index(funds.size, max_tasks: 64, i => bank.register(funds[i].code))
+  bank.register_all(funds)
   _ = bank.add_fund("A", funds, [])
   for n in 1..=140 {
     _ = bank.val.post_json<Sent>("/payments", dividend("P{n}", "A", 2_000_000, day(n)))

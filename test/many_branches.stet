@@ -9,7 +9,7 @@ fn main() {
 
   // Each fund holds for all of the next layer, which makes 9 + 10 + 100 + 99,800 holdings.
   (upper, lower, ends) = (holders("U", 10), holders("L", 10), holders("E", 998))
-  for fund in ends { bank.register(fund.code) }
+  bank.register_all(ends)
   for fund in lower { _ = bank.add_fund(fund.code, ends, []) }
   for fund in upper { _ = bank.add_fund(fund.code, lower, []) }
   top = bank.add_chain(10, upper)
