@@ -11,6 +11,7 @@ import ./gaps
 import ./packing
 import ./paper { Content, Paper }
 import ./payment { Payment }
+import ./pending
 import ./rates { Rates }
 import ./recheck
 import ./samples {
@@ -200,6 +201,6 @@ test "asking if a payment is pending isn't slowed by thousands of rechecks for o
   limits = tasks.Limits { cpu: :total(20us * 2 * count) }
   expect not tasks.isolated(
     limits: limits,
-    () => payments.any(paid => recheck.is_pending(state, paid)),
+    () => payments.any(paid => pending.is_pending(state, paid)),
   )
 }

@@ -1,10 +1,97 @@
-// Whether any of a batch of payments has a recheck pending. Asking about each of them would take
-// seconds while a few thousand rechecks wait, even if those are all for other payments.
+// Whether a payment has a recheck pending, and what caused it.
 import time { Date }
+import ./correction { Cause }
 import ./freshness
 import ./payment { Payment }
-import ./recheck { Rechecks, Scope, scopes_in }
+import ./recheck { Rechecks, Scope }
+import ./state { State }
 
+pub fn is_pending(state: State, paid: Payment) -> Bool {
+  claim result == freshness.is_pending(state.rechecks, paid)
+
+  not paid.is_void()
+    and scopes_around(state.rechecks, paid).any(scope => is_pending_in(state.rechecks, scope, paid))
+}
+
+fn is_pending_in(rechecks: recheck.Rechecks, scope: recheck.Scope, paid: Payment) -> Bool {
+  require paid.voided is none
+  claim if result { freshness.is_pending(rechecks, paid) }
+  claim every revision: Int {
+    if revision > paid.revision
+        and rechecks.row(revision) is some(recheck)
+        and recheck.scope() == scope
+        and freshness.is_for(recheck, paid) {
+      result
+    }
+  }
+
+  for row in rechecks.all_with_key(it => it.scope, scope).reversed() {
+    invariant every revision: Int {
+      if rechecks.row(revision) is some(recheck)
+          and recheck.scope() == scope
+          and freshness.is_for(recheck, paid) {
+        _rest.rows_left().has(revision)
+      }
+    }
+
+    if row.key() <= paid.revision { break }
+    if row.value().covers(paid) { return true }
+  }
+
+  false
+}
+
+// The changes that may have taken a payment from `was` to `now`, oldest first. It may have left
+// some funds, and reached others.
+pub fn causes_between(rechecks: recheck.Rechecks, was: Payment, now: Payment) -> List<Cause> {
+  var causes = List<(Int, Cause)>()
+  for scope in scopes_around(rechecks, was).union(scopes_around(rechecks, now)) {
+    for row in rechecks.all_with_key(it => it.scope, scope).after(was.revision) {
+      recheck = row.value()
+      if recheck.covers(was) or recheck.covers(now) { causes.push((row.key(), recheck.cause)) }
+    }
+  }
+
+  causes.sorted_by(((revision, _)) => revision).map(((_, cause)) => cause)
+}
+
+// The scopes that may have a recheck for this payment. Either its funds or the rechecks may be
+// thousands, so this goes through whichever are fewer.
+fn scopes_around(rechecks: recheck.Rechecks, paid: Payment) -> Set<recheck.Scope> {
+  claim every revision: Int {
+    if rechecks.row(revision) is some(recheck) and freshness.is_for(recheck, paid) {
+      result.has(recheck.scope())
+    }
+  }
+
+  if rechecks.size() <= paid.funds.size { return scopes_in(rechecks) }
+  var scopes = Set.of([recheck.Scope { country: paid.country }])
+  for fund in paid.funds { _ = scopes.add(recheck.Scope { fund }) }
+  scopes
+}
+
+pub fn scopes_in(rechecks: recheck.Rechecks) -> Set<recheck.Scope> {
+  claim every revision: Int {
+    if rechecks.row(revision) is some(recheck) { result.has(recheck.scope()) }
+  }
+
+  var scopes = Set<recheck.Scope>()
+  for row in rechecks.all() {
+    invariant every revision: Int {
+      if rechecks.row(revision) is some(recheck) and not _rest.rows_left().has(revision) {
+        scopes.has(recheck.scope())
+      }
+    }
+
+    _ = scopes.add(row.value().scope())
+  }
+
+  scopes
+}
+
+// Says whether any of many payments has a recheck pending. Asking about each of them would take
+// seconds while a few thousand rechecks wait, even if those are all for other payments.
+//
 // For each scope that has a recheck, it notes the oldest revision that a payment of each day
 // reflects. There may be millions of those, so it checks and drops its notes as they pile up.
 pub type Batch {

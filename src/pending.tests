@@ -38,7 +38,7 @@ test "a batch has a recheck pending just when one of its payments does" (
     }
 
     batch.add(paid)
-    expected = expected or recheck.is_pending(state, paid)
+    expected = expected or is_pending(state, paid)
     expect batch.is_pending() == expected
   }
 }

@@ -3,12 +3,9 @@
 import time { Date }
 import server/saved_state { Tx }
 import server/store
-import ./breakdown
-import ./correction { Cause, Correction }
-import ./freshness
-import ./packing
-import ./payment { Payment, Worked }
-import ./rates
+import ./correction { Cause }
+import ./payment { Payment }
+import ./rework
 import ./state { State }
 import ./terms { Period }
 
@@ -65,90 +62,7 @@ pub fn schedule(edit state: State, cause: Cause, period: Period, now: Moment) {
   state.rechecks.insert(state.revision, Recheck { cause, period, due: now + delay })
 }
 
-// The scopes that may have a recheck for this payment. Either its funds or the rechecks may be
-// thousands, so this goes through whichever are fewer.
-fn scopes_around(rechecks: Rechecks, paid: Payment) -> Set<Scope> {
-  claim every revision: Int {
-    if rechecks.row(revision) is some(recheck) and freshness.is_for(recheck, paid) {
-      result.has(recheck.scope())
-    }
-  }
-
-  if rechecks.size() <= paid.funds.size { return scopes_in(rechecks) }
-  var scopes = Set.of([Scope { country: paid.country }])
-  for fund in paid.funds { _ = scopes.add(Scope { fund }) }
-  scopes
-}
-
-pub fn scopes_in(rechecks: Rechecks) -> Set<Scope> {
-  claim every revision: Int {
-    if rechecks.row(revision) is some(recheck) { result.has(recheck.scope()) }
-  }
-
-  var scopes = Set<Scope>()
-  for row in rechecks.all() {
-    invariant every revision: Int {
-      if rechecks.row(revision) is some(recheck) and not _rest.rows_left().has(revision) {
-        scopes.has(recheck.scope())
-      }
-    }
-
-    _ = scopes.add(row.value().scope())
-  }
-
-  scopes
-}
-
-// The changes that may have taken a payment from `was` to `now`, oldest first. It may have left
-// some funds, and reached others.
-fn causes_between(rechecks: Rechecks, was: Payment, now: Payment) -> List<Cause> {
-  var causes = List<(Int, Cause)>()
-  for scope in scopes_around(rechecks, was).union(scopes_around(rechecks, now)) {
-    for row in rechecks.all_with_key(it => it.scope, scope).after(was.revision) {
-      recheck = row.value()
-      if recheck.covers(was) or recheck.covers(now) { causes.push((row.key(), recheck.cause)) }
-    }
-  }
-
-  causes.sorted_by(((revision, _)) => revision).map(((_, cause)) => cause)
-}
-
-pub fn is_pending(state: State, paid: Payment) -> Bool {
-  claim result == freshness.is_pending(state.rechecks, paid)
-
-  not paid.is_void()
-    and scopes_around(state.rechecks, paid).any(scope => is_pending_in(state.rechecks, scope, paid))
-}
-
-fn is_pending_in(rechecks: Rechecks, scope: Scope, paid: Payment) -> Bool {
-  require paid.voided is none
-  claim if result { freshness.is_pending(rechecks, paid) }
-  claim every revision: Int {
-    if revision > paid.revision
-        and rechecks.row(revision) is some(recheck)
-        and recheck.scope() == scope
-        and freshness.is_for(recheck, paid) {
-      result
-    }
-  }
-
-  for row in rechecks.all_with_key(it => it.scope, scope).reversed() {
-    invariant every revision: Int {
-      if rechecks.row(revision) is some(recheck)
-          and recheck.scope() == scope
-          and freshness.is_for(recheck, paid) {
-        _rest.rows_left().has(revision)
-      }
-    }
-
-    if row.key() <= paid.revision { break }
-    if row.value().covers(paid) { return true }
-  }
-
-  false
-}
-
-fn Recheck.covers(self, paid: Payment) -> Bool {
+pub fn Recheck.covers(self, paid: Payment) -> Bool {
   @period.covers(paid.dividend.date) and match @cause {
     :paper(paper) => paid.funds.has(paper.fund)
     :rates(table) => paid.country == table.country
@@ -187,7 +101,7 @@ pub fn step(edit state: State, edit tx: Tx, revision: Int) {
 
     recheck.done = (date, reference)
     if is_behind {
-      rework(edit state, edit tx, reference)
+      rework.bring_up_to_date(edit state, edit tx, reference)
       break
     }
   }
@@ -262,31 +176,4 @@ fn next_payments(state: State, recheck: Recheck, period: Period) -> List<Text> {
     .through((code, period.through))
     .limit(payments_per_step)
     .keys()
-}
-
-fn rework(edit state: State, edit tx: Tx, reference: Str) {
-  // The saved lines add up, whether or not they were replaced.
-  claim state.breakdowns.row(reference) is some(saved)
-    and state.payments.row(reference) is some(now)
-    and saved.sum(line => line.tax + line.net()) == now.dividend.gross
-    and saved.sum(line => line.tax) == now.tax
-
-  paid = state.payments.get(reference) else panic("no payment is removed")
-  in_force = rates.rates_on(state.rates, paid.country, paid.dividend.date)
-    else panic("it had a rate table, and none is removed")
-  Worked { lines, tax, funds } = take Worked(state.papers, in_force, paid.dividend)
-  reworked = Payment { ..paid, tax, funds, revision: state.revision }
-  was = state.packed_lines(reference)
-  if lines != was {
-    (canceled, issued) = correction.between(was, lines)
-    if not (canceled.is_empty() and issued.is_empty()) {
-      causes = causes_between(state.rechecks, paid, reworked)
-      made = Correction { payment: reference, at: tx.now, causes, canceled, issued }
-      state.corrections.insert(tx.new_id(), made)
-    }
-
-    state.breakdowns.put(reference, lines)
-  }
-
-  state.payments.put(reference, reworked)
 }

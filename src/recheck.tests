@@ -2,9 +2,11 @@
 // order.
 import ./breakdown { Dividend, Line }
 import ./correction { PaperCause }
+import ./packing
 import ./paper { Content, Paper }
 import ./payment { Voiding }
 import ./rates { Rates }
+import ./rework
 import ./samples {
   approved, certificate, day, days, due_rechecks, later_change, signed, statement, work_off,
 }
@@ -153,7 +155,7 @@ test "rechecks that an earlier version left waiting or partway still end" {
     bank.act(:approve(0, says, 0, 2), edit tx)
   }
 
-  rework(edit bank.state, edit tx, "0")
+  rework.bring_up_to_date(edit bank.state, edit tx, "0")
   _ = bank.state.rechecks.update(each(1, 2, 3), recheck => recheck.done = (day(0), "0"))
   _ = bank.state.rechecks.update(each(2, 3), recheck => recheck.is_waiting = true)
   bank.expect_to_end_up_right(edit tx)

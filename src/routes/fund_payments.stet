@@ -8,7 +8,7 @@ import server/verbs { Verbs }
 import ../access { FundReader }
 import ../freshness
 import ../payment { Payment }
-import ../recheck
+import ../pending
 import ../state { State, database }
 import ../terms { Code }
 import ./line_view { LineView, Seen, all_seen_by, room_for_lines }
@@ -78,7 +78,7 @@ pub fn visible_to(state: State, fund: Str, reference: Str) -> Visible {
   if not paid.funds.has(fund) { fail error.not_found() }
   Visible {
     payment: Heading(reference, paid),
-    recheck_pending: recheck.is_pending(state, paid),
+    recheck_pending: pending.is_pending(state, paid),
     lines: all_seen_by(fund, state.packed_lines(reference)),
   }
 }

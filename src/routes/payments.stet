@@ -12,8 +12,8 @@ import ../money { Amount }
 import ../packing
 import ../paper { Signature }
 import ../payment { Payment, Voiding, Worked }
+import ../pending
 import ../rates
-import ../recheck
 import ../state { State, database }
 import ../terms { Code, Country, Currency }
 import ./line_view { LineViews, room_for_lines }
@@ -73,7 +73,7 @@ fn PaymentView.new(state: State, reference: Str, paid: Payment) -> PaymentView {
     tax,
     net: paid.net(),
     first_tax,
-    recheck_pending: recheck.is_pending(state, paid),
+    recheck_pending: pending.is_pending(state, paid),
     void: if paid.is_void() { true } else { none },
     voided,
   }
