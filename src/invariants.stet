@@ -270,7 +270,7 @@ fn keeps_its_task(latest: Int, revision: Int, was: Recheck, now: Recheck?) -> Bo
 // Whether this change finishes the first recheck in the same scope, which had taken this one on.
 fn is_swept_by_another(before: State, after: State, revision: Int, recheck: Recheck) -> Bool {
   [(key, first)] = before.rechecks
-      .all_with_key(it => it.unfinished, recheck.scope())
+      .all_with_key(it => it.unfinished, recheck.scope().key())
       .limit(1)
       .to_list()[..]
     else return false

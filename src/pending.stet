@@ -13,7 +13,7 @@ pub fn is_pending(state: State, paid: Payment) -> Bool {
     and scopes_around(state.rechecks, paid).any(scope => is_pending_in(state.rechecks, scope, paid))
 }
 
-fn is_pending_in(rechecks: recheck.Rechecks, scope: recheck.Scope, paid: Payment) -> Bool {
+fn is_pending_in(rechecks: Rechecks, scope: Scope, paid: Payment) -> Bool {
   require paid.voided is none
   claim if result { freshness.is_pending(rechecks, paid) }
   claim every revision: Int {
@@ -25,7 +25,8 @@ fn is_pending_in(rechecks: recheck.Rechecks, scope: recheck.Scope, paid: Payment
     }
   }
 
-  for row in rechecks.all_with_key(it => it.scope, scope).reversed() {
+  if not scope.has(paid) { return false }
+  for row in rechecks.all_with_key(it => it.scope, scope.key()).reversed() {
     invariant every revision: Int {
       if rechecks.row(revision) is some(recheck)
           and recheck.scope() == scope
@@ -35,7 +36,7 @@ fn is_pending_in(rechecks: recheck.Rechecks, scope: recheck.Scope, paid: Payment
     }
 
     if row.key() <= paid.revision { break }
-    if row.value().covers(paid) { return true }
+    if row.value().period.covers(paid.dividend.date) { return true }
   }
 
   false
@@ -43,12 +44,13 @@ fn is_pending_in(rechecks: recheck.Rechecks, scope: recheck.Scope, paid: Payment
 
 // The changes that may have taken a payment from `was` to `now`, oldest first. It may have left
 // some funds, and reached others.
-pub fn causes_between(rechecks: recheck.Rechecks, was: Payment, now: Payment) -> List<Cause> {
+pub fn causes_between(rechecks: Rechecks, was: Payment, now: Payment) -> List<Cause> {
   var causes = List<(Int, Cause)>()
   for scope in scopes_around(rechecks, was).union(scopes_around(rechecks, now)) {
-    for row in rechecks.all_with_key(it => it.scope, scope).after(was.revision) {
+    if not (scope.has(was) or scope.has(now)) { continue }
+    for row in rechecks.all_with_key(it => it.scope, scope.key()).after(was.revision) {
       recheck = row.value()
-      if recheck.covers(was) or recheck.covers(now) { causes.push((row.key(), recheck.cause)) }
+      if recheck.period.covers(was.dividend.date) { causes.push((row.key(), recheck.cause)) }
     }
   }
 
@@ -57,7 +59,7 @@ pub fn causes_between(rechecks: recheck.Rechecks, was: Payment, now: Payment) ->
 
 // The scopes that may have a recheck for this payment. Either its funds or the rechecks may be
 // thousands, so this goes through whichever are fewer.
-fn scopes_around(rechecks: recheck.Rechecks, paid: Payment) -> Set<recheck.Scope> {
+fn scopes_around(rechecks: Rechecks, paid: Payment) -> Set<Scope> {
   claim every revision: Int {
     if rechecks.row(revision) is some(recheck) and freshness.is_for(recheck, paid) {
       result.has(recheck.scope())
@@ -65,17 +67,17 @@ fn scopes_around(rechecks: recheck.Rechecks, paid: Payment) -> Set<recheck.Scope
   }
 
   if rechecks.size() <= paid.funds.size { return scopes_in(rechecks) }
-  var scopes = Set.of([recheck.Scope { country: paid.country }])
-  for fund in paid.funds { _ = scopes.add(recheck.Scope { fund }) }
+  var scopes = Set.of([Scope.country(paid.country)])
+  for fund in paid.funds { _ = scopes.add(:fund(fund)) }
   scopes
 }
 
-pub fn scopes_in(rechecks: recheck.Rechecks) -> Set<recheck.Scope> {
+fn scopes_in(rechecks: Rechecks) -> Set<Scope> {
   claim every revision: Int {
     if rechecks.row(revision) is some(recheck) { result.has(recheck.scope()) }
   }
 
-  var scopes = Set<recheck.Scope>()
+  var scopes = Set<Scope>()
   for row in rechecks.all() {
     invariant every revision: Int {
       if rechecks.row(revision) is some(recheck) and not _rest.rows_left().has(revision) {
@@ -115,8 +117,8 @@ spec fn Batch.reaches(self, scope: Scope, date: Date, revision: Int) -> Bool {
 pub spec fn Batch.has(self, paid: Payment) -> Bool {
   @was_pending
     or not freshness.is_pending(@rechecks, paid)
-    or (@reaches(Scope { country: paid.country }, paid.dividend.date, paid.revision)
-      and every fund in paid.funds { @reaches(Scope { fund }, paid.dividend.date, paid.revision) })
+    or (@reaches(:country(paid.country), paid.dividend.date, paid.revision)
+      and every fund in paid.funds { @reaches(:fund(fund), paid.dividend.date, paid.revision) })
 }
 
 spec fn Batch.includes(self, other: Batch) -> Bool {
@@ -136,8 +138,8 @@ pub fn Batch.add(edit self, paid: Payment) {
   }
 
   if paid.is_void() or @was_pending or @rechecks.size() == 0 { return }
-  @note(Scope { country: paid.country }, paid.dividend.date, paid.revision)
-  for fund in paid.funds { @note(Scope { fund }, paid.dividend.date, paid.revision) }
+  @note(:country(paid.country), paid.dividend.date, paid.revision)
+  for fund in paid.funds { @note(:fund(fund), paid.dividend.date, paid.revision) }
 
   // A check reads every recheck, so it waits for at least as many notes.
   if @notes > @rechecks.size() {

@@ -22,12 +22,27 @@ pub data Recheck {
 }
 
 // The payments that pass through one fund, or that come from one country.
-pub data Scope is Ordered { fund: Text = "", country: Text = "" }
+pub type Scope = fund(Text) | country(Text)
 
 pub fn Recheck.scope(self) -> Scope {
   match @cause {
-    :paper(paper) => Scope { fund: paper.fund }
-    :rates(table) => Scope { country: table.country }
+    :paper(paper) => :fund(paper.fund)
+    :rates(table) => :country(table.country)
+  }
+}
+
+pub fn Scope.has(self, paid: Payment) -> Bool {
+  match self {
+    :fund(code) => paid.funds.has(code)
+    :country(code) => paid.country == code
+  }
+}
+
+// An index's key can't be a variant.
+pub fn Scope.key(self) -> (Text, Text) {
+  match self {
+    :fund(code) => ("fund", code)
+    :country(code) => ("country", code)
   }
 }
 
@@ -40,15 +55,15 @@ pub type Rechecks = store.Table<Int, Recheck, store.InMemory, RecheckIndexes>
 
 pub data RecheckIndexes {
   due: store.Due,
-  scope: store.Index<Scope>,
-  unfinished: store.Index<Scope>,
+  scope: store.Index<(Text, Text)>,
+  unfinished: store.Index<(Text, Text)>,
 }
 
 pub RecheckIndexes is store.Indexes<Int, Recheck> {
   fn add_keys(edit self, _revision: Int, recheck: Recheck) {
     if not recheck.is_waiting { @due.add(recheck.due) }
-    @scope.add(recheck.scope())
-    if not recheck.is_finished { @unfinished.add(recheck.scope()) }
+    @scope.add(recheck.scope().key())
+    if not recheck.is_finished { @unfinished.add(recheck.scope().key()) }
   }
 }
 
@@ -60,13 +75,6 @@ const delay = 5s
 pub fn schedule(edit state: State, cause: Cause, period: Period, now: Moment) {
   state.revision += 1
   state.rechecks.insert(state.revision, Recheck { cause, period, due: now + delay })
-}
-
-pub fn Recheck.covers(self, paid: Payment) -> Bool {
-  @period.covers(paid.dividend.date) and match @cause {
-    :paper(paper) => paid.funds.has(paper.fund)
-    :rates(table) => paid.country == table.country
-  }
 }
 
 // How many payments one step may pass over, because they're void or already up to date.
@@ -112,13 +120,13 @@ pub fn step(edit state: State, edit tx: Tx, revision: Int) {
 
 // The recheck whose turn it is.
 fn next_in(rechecks: Rechecks, scope: Scope) -> Int? {
-  rechecks.all_with_key(it => it.unfinished, scope).limit(1).keys().first()
+  rechecks.all_with_key(it => it.unfinished, scope.key()).limit(1).keys().first()
 }
 
 // It takes on only those that are due, and no day that none of them is for.
 fn plan_sweep(rechecks: Rechecks, revision: Int, first: Recheck, now: Moment) -> Sweep {
   var sweep = Sweep { period: first.period, revision }
-  queue = rechecks.all_with_key(it => it.unfinished, first.scope())
+  queue = rechecks.all_with_key(it => it.unfinished, first.scope().key())
   for row in queue.after(revision).limit(rechecks_per_step) {
     later = row.value()
     if later.due > now { break }
@@ -131,7 +139,7 @@ fn plan_sweep(rechecks: Rechecks, revision: Int, first: Recheck, now: Moment) ->
 }
 
 fn finish(edit rechecks: Rechecks, scope: Scope, sweep: Sweep, now: Moment) {
-  queue = rechecks.all_with_key(it => it.unfinished, scope).through(sweep.revision)
+  queue = rechecks.all_with_key(it => it.unfinished, scope.key()).through(sweep.revision)
   for (revision, recheck) in queue.to_list() {
     if sweep.period.includes(recheck.period) {
       _ = rechecks.update(revision, it => (it.is_finished, it.is_waiting) = (true, true))
@@ -166,9 +174,9 @@ fn wake(edit rechecks: Rechecks, revision: Int, now: Moment) {
 }
 
 fn next_payments(state: State, recheck: Recheck, period: Period) -> List<Text> {
-  (walk, code) = match recheck.cause {
-    :paper(paper) => (state.payments.all_by(it => it.fund), paper.fund)
-    :rates(table) => (state.payments.all_by(it => it.country), table.country)
+  (walk, code) = match recheck.scope() {
+    :fund(fund) => (state.payments.all_by(it => it.fund), fund)
+    :country(country) => (state.payments.all_by(it => it.country), country)
   }
 
   (date, reference) = recheck.done else (period.from, "")
