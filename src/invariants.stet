@@ -7,7 +7,7 @@ import ./circles
 import ./paper { Kind, Paper, Signature }
 import ./payment { Payment }
 import ./rates { days_of }
-import ./recheck { Recheck, Sweep }
+import ./recheck { Place, Recheck, Sweep }
 import ./state { State, admin_role }
 
 pub fn guard(before: State, after: State, edit tx: Tx) {
@@ -243,9 +243,9 @@ fn guard_rechecks(before: State, after: State, edit tx: Tx) {
   proved require kept_saved_as_current
 
   none_is_skipped = rechecks.all_changes(before.rechecks, (key, was, now) => {
-    earlier = was else return now?.done is none and now?.sweep is none and not has_finished(now)
+    earlier = was else return now?.stage is some(:scheduled)
     keeps_its_task(revision, key, earlier, now)
-      and (earlier.is_finished
+      and (earlier.is_finished()
         or is_swept_by_another(before, after, key, earlier)
         or passed_only_current(after, key, earlier, now))
   })
@@ -253,18 +253,18 @@ fn guard_rechecks(before: State, after: State, edit tx: Tx) {
   tx.guard_rule("a recheck passes no payment that still needs it", none_is_skipped)
 }
 
-fn has_finished(recheck: Recheck?) -> Bool { recheck?.is_finished else true }
+fn has_finished(recheck: Recheck?) -> Bool { recheck?.is_finished() else true }
 
 // It may take on more than its own payments, but then has to begin again.
 fn keeps_its_task(latest: Int, revision: Int, was: Recheck, now: Recheck?) -> Bool {
   kept = now else return true
-  kept.cause == was.cause
-    and kept.period == was.period
-    and (kept.sweep == was.sweep
-      or (kept.sweep is some(sweep)
-        and kept.done is none
-        and sweep.period.includes(kept.period)
-        and revision <= sweep.revision <= latest))
+  kept.cause == was.cause and kept.period == was.period and match (was.stage, kept.stage) {
+    (:sweeping(earlier, _), :sweeping(sweep, _)) if sweep == earlier => true
+    (_, :sweeping(sweep, done)) =>
+      done is none and sweep.period.includes(kept.period) and revision <= sweep.revision <= latest
+    (_, :scheduled | :queued) => was.stage is :scheduled | :queued
+    (_, :finished | :ending) => true
+  }
 }
 
 // Whether this change finishes the first recheck in the same scope, which had taken this one on.
@@ -276,7 +276,7 @@ fn is_swept_by_another(before: State, after: State, revision: Int, recheck: Rech
     else return false
   key != revision
     and has_finished(after.rechecks.get(key))
-    and first.sweep is some(sweep)
+    and first.stage is :sweeping(sweep, _)
     and sweep.period.includes(recheck.period)
     and revision <= sweep.revision
 }
@@ -290,8 +290,13 @@ fn passed_only_current(state: State, key: Int, was: Recheck, now: Recheck?) -> B
     :rates(table) => (state.payments.all_by(it => it.country), table.country)
   }
 
-  Sweep { period, revision } = (was.sweep else Sweep { period: was.period, revision: key })
-  ahead = match was.done {
+  (sweep, start): (Sweep, Place?) = match was.stage {
+    :sweeping(planned, done) => (planned, done)
+    else => (Sweep { period: was.period, revision: key }, none)
+  }
+
+  Sweep { period, revision } = sweep
+  ahead = match start {
     some((date, reference)) => index.under(scope).after((scope, date, reference))
     none => index.under(scope).from((scope, period.from))
   }
@@ -300,10 +305,9 @@ fn passed_only_current(state: State, key: Int, was: Recheck, now: Recheck?) -> B
     (date, is_behind) =
       row.read(paid => (paid.dividend.date, paid.revision < revision and paid.voided is none))
     if date > period.through { break }
-    if not has_finished(now) and not (now?.done is some(done) and (date, row.key()) <= done) {
-      break
-    }
-
+    is_passed = has_finished(now)
+      or (now?.stage is some(:sweeping(_, some(done))) and (date, row.key()) <= done)
+    if not is_passed { break }
     if is_behind { return false }
   }
 

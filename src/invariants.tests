@@ -1,9 +1,8 @@
 // These tests break each rule on purpose. The routes never do, so nothing else
 // would notice if a rule were weakened.
-import time { Date }
 import ./samples { certificate, day, days, paid_on, signed, statement, submitted, validated }
 import ./rates { Rates }
-import ./recheck { Sweep }
+import ./recheck { Place, Stage, Sweep }
 import ./state { Fund }
 import ./terms { Period }
 import ./breakdown { Dividend, Line }
@@ -297,6 +296,12 @@ test "a payment is saved with the latest revision" {
   }) == "a payment is saved with the latest revision"
 }
 
+const skipping_rule = "a recheck passes no payment that still needs it"
+
+fn set_stage(edit state: State, key: Int, stage: Stage) {
+  expect state.rechecks.update(key, it => it.stage = stage)
+}
+
 test "a recheck passes no payment that still needs it" {
   key = each(1, 2)
 
@@ -309,20 +314,24 @@ test "a recheck passes no payment that still needs it" {
     ("P1", none, false),
     ("P3", none, false),
   )
-  broken = broken_rule("", state => {
+  sweep = Sweep { period: days(0, 0), revision: key }
+  var before = bank()
+  has_started = place is not none or each(false, true)
+  if has_started { set_stage(edit before, key, :sweeping(sweep, none)) }
+  broken = rule_broken_from(before, "", state => {
     mark_current(edit state, reworked)
     match place {
-      some(reference) => _ = state.rechecks.update(key, it => it.done = (day(0), reference))
+      some(reference) => set_stage(edit state, key, :sweeping(sweep, (day(0), reference)))
       none => state.rechecks.remove(key)
     }
   })
 
-  expect broken == if is_right { none } else { "a recheck passes no payment that still needs it" }
+  expect broken == if is_right { none } else { skipping_rule }
 }
 
 test "a recheck starts at its first payment, keeps its scope, and may end after its last" {
   expect not is_allowed("", state => {
-    _ = state.rechecks.update(3, it => it.done = (day(0), "P1"))
+    set_stage(edit state, 3, :sweeping(Sweep { period: days(0, 364), revision: 3 }, (day(0), "P1")))
   })
 
   expect not is_allowed("", state => { _ = state.rechecks.update(1, it => it.period = days(1, 1)) })
@@ -336,10 +345,8 @@ test "a recheck starts at its first payment, keeps its scope, and may end after 
   })
 }
 
-const skipping_rule = "a recheck passes no payment that still needs it"
-
 test "a recheck's sweep has its own payments and starts at the first, and nothing is planned ahead" {
-  (period, revision, done, is_right) = each<(Period, Int, (Date, Text)?, Bool)>(
+  (period, revision, done, is_right) = each<(Period, Int, Place?, Bool)>(
     (days(0, 9), 2, none, true),
     (days(1, 9), 2, none, false),
     (days(0, 9), 0, none, false),
@@ -347,7 +354,7 @@ test "a recheck's sweep has its own payments and starts at the first, and nothin
     (days(-9, 9), 2, (day(-1), "P1"), false),
   )
   broken = broken_rule("", state => {
-    _ = state.rechecks.update(1, it => (it.sweep, it.done) = (Sweep { period, revision }, done))
+    set_stage(edit state, 1, :sweeping(Sweep { period, revision }, done))
   })
 
   expect broken == if is_right { none } else { skipping_rule }
@@ -370,11 +377,11 @@ test "a recheck is finished only once its own payments are current, even by anot
     recheck.schedule(edit before, paper_of("ALPHA"), period, Moment.epoch())
   }
 
-  _ = before.rechecks.update(1, it => it.sweep = Sweep { period: days(0, 5), revision: 4 })
+  set_stage(edit before, 1, :sweeping(Sweep { period: days(0, 5), revision: 4 }, none))
   for reference in ["P1", "P3"] { mark_current(edit before, reference) }
   before.payments.put("X", Payment { ..paid_on(on), revision: reflects })
   broken = rule_broken_from(before, "", state => {
-    for key in finished { _ = state.rechecks.update(key, it => it.is_finished = true) }
+    for key in finished { set_stage(edit state, key, :finished) }
   })
 
   expect broken == if is_right { none } else { skipping_rule }

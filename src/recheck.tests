@@ -156,7 +156,29 @@ test "rechecks that an earlier version left waiting or partway still end" {
   }
 
   rework.bring_up_to_date(edit bank.state, edit tx, "0")
-  _ = bank.state.rechecks.update(each(1, 2, 3), recheck => recheck.done = (day(0), "0"))
-  _ = bank.state.rechecks.update(each(2, 3), recheck => recheck.is_waiting = true)
+  (partway, waiting) = (each(1, 2, 3), each(2, 3))
+  for (revision, recheck) in bank.state.rechecks.all().to_list() {
+    Recheck { cause, period, due, .. } = recheck
+    var saved = RecheckV1 { cause, period, due, is_waiting: revision == waiting }
+    if revision == partway { saved.done = (day(0), "0") }
+    bank.state.rechecks.put(revision, saved.upgraded())
+  }
+
   bank.expect_to_end_up_right(edit tx)
+}
+
+test "a recheck that was saved with flags is read at the stage that they stood for" {
+  (cause, period, due) =
+    (Cause.paper(PaperCause { fund: "F0", id: "1" }), days(0, 1), Moment.epoch())
+  new = RecheckV1 { cause, period, due }
+  expect new.upgraded() == Recheck { cause, period, due, stage: :scheduled }
+  expect RecheckV1 { ..new, is_waiting: true }.upgraded().stage == :queued
+
+  sweep = Sweep { period: days(0, 2), revision: 2 }
+  partway = RecheckV1 { ..new, sweep, done: (day(1), "1") }
+  expect partway.upgraded().stage == :sweeping(sweep, partway.done)
+  for saved in [new, partway] {
+    expect RecheckV1 { ..saved, is_finished: true, is_waiting: true }.upgraded().stage == :finished
+    expect RecheckV1 { ..saved, is_finished: true }.upgraded().stage == :ending
+  }
 }

@@ -104,7 +104,9 @@ pub fn work_off(
     newest = due.max() else break
     match order {
       :in_turns => for revision in due {
-        if state.rechecks.get(revision)?.is_waiting == false { step(edit state, edit tx, revision) }
+        if state.rechecks.get(revision)?.is_waiting() == false {
+          step(edit state, edit tx, revision)
+        }
       }
       :newest_first => step(edit state, edit tx, newest)
     }
