@@ -48,9 +48,7 @@ pub fn pack(lines: [Line]) -> List<PackedLine> {
   claim identical(unpacked(result), lines)
 
   packed = List.filled_by(lines.size, i => {
-    Line { branch, owner, gross, percent, tax, basis } = lines[i]
-    shared = if i == 0 { 0 } else { funds_in_common(lines[i - 1].branch, branch) }
-    PackedLine { added: branch[shared..], owner, gross, percent, tax, basis, shared }
+    packed_after(if i == 0 { [] } else { lines[i - 1].branch[..] }, lines[i])
   })
 
   prove every i in 0..lines.size { branch_at(packed, i) == lines[i].branch } by {
@@ -58,6 +56,13 @@ pub fn pack(lines: [Line]) -> List<PackedLine> {
   }
 
   packed
+}
+
+// `previous` is the branch of the line before.
+inline fn packed_after(previous: [Text], line: Line) -> PackedLine {
+  Line { branch, owner, gross, percent, tax, basis } = line
+  shared = funds_in_common(previous, branch)
+  PackedLine { added: branch[shared..], owner, gross, percent, tax, basis, shared }
 }
 
 proof fn branch_reads_back(packed: [PackedLine], lines: [Line], at: Int) {
@@ -80,29 +85,30 @@ fn funds_in_common(a: [Text], b: [Text]) -> Size {
   count
 }
 
+// Turns the branch of the line before into this line's.
+inline fn PackedLine.move_along(self, edit branch: List<Text>) {
+  branch.truncate(@shared)
+  branch.extend(@added)
+}
+
+// Gives `visit` each line and its position. They all use one branch, which is edited in place.
+inline fn each_unpacked(packed: [PackedLine], visit: fn(Int, Line)) {
+  var branch = List<Text>()
+  for i, saved in packed {
+    invariant branch == branch_at(packed, i - 1)
+
+    saved.move_along(edit branch)
+    PackedLine { owner, gross, percent, tax, basis, .. } = saved
+    line = Line { branch, owner, gross, percent, tax, basis }
+    visit(i, line)
+    branch = take line.branch
+  }
+}
+
 pub fn unpack(packed: [PackedLine]) -> List<Line> {
   claim identical(result, unpacked(packed))
 
-  var lines = List<Line>(), branch = List<Text>()
-  for i, line in packed {
-    invariant branch == branch_at(packed, i - 1) and identical(lines, unpacked(packed)[..i])
-
-    PackedLine { added, owner, gross, percent, tax, basis, shared } = line
-    branch.truncate(shared)
-    branch.extend(added)
-    lines.push(Line { branch, owner, gross, percent, tax, basis })
-  }
-
-  lines
-}
-
-// It reuses the branch of the line before.
-inline fn unpacked_after(take previous: List<Text>, saved: PackedLine) -> Line {
-  PackedLine { added, owner, gross, percent, tax, basis, shared } = saved
-  var branch = previous
-  branch.truncate(shared)
-  branch.extend(added)
-  Line { branch, owner, gross, percent, tax, basis }
+  map_unpacked(packed, line => line)
 }
 
 // This is `unpack(packed).map(view)`, without a copy of the branch for each line.
@@ -110,15 +116,13 @@ pub fn map_unpacked<T: Owned>(packed: [PackedLine], view: pure fn(Line) -> T) ->
   claim result.size == packed.size
   claim every i, line in unpacked(packed) { identical(result[i], view(line)) }
 
-  var views = List<T>(), branch = List<Text>()
-  for i, saved in packed {
-    invariant branch == branch_at(packed, i - 1) and views.size == i
+  var views = List<T>()
+  each_unpacked(packed, (i, line) => {
+    invariant views.size == i
     invariant every done in 0..i { identical(views[done], view(unpacked(packed)[done])) }
 
-    line = unpacked_after(branch, saved)
     views.push(view(line))
-    branch = take line.branch
-  }
+  })
 
   views
 }
@@ -127,31 +131,21 @@ pub fn map_unpacked<T: Owned>(packed: [PackedLine], view: pure fn(Line) -> T) ->
 pub fn filter_unpacked(packed: [PackedLine], keeps: pure fn(Line) -> Bool) -> List<PackedLine> {
   claim identical(unpacked(result), unpacked(packed).filter(keeps))
 
-  var kept = List<PackedLine>(), branch = List<Text>(), last_kept = List<Text>()
-  for i, saved in packed {
-    invariant branch == branch_at(packed, i - 1) and last_kept == branch_at(kept, kept.size - 1)
+  var kept = List<PackedLine>(), last_kept = List<Text>()
+  each_unpacked(packed, (i, line) => {
+    invariant last_kept == branch_at(kept, kept.size - 1)
     invariant identical(unpacked(kept), unpacked(packed)[..i].filter(keeps))
 
-    line = unpacked_after(branch, saved)
     prove identical(unpacked(packed)[..i + 1], unpacked(packed)[..i] + [line])
     if keeps(line) {
       next = packed_after(last_kept, line)
       proof line_is_added(kept, next, line)
-      last_kept.truncate(next.shared)
-      last_kept.extend(next.added)
+      next.move_along(edit last_kept)
       kept.push(next)
     }
-
-    branch = take line.branch
-  }
+  })
 
   kept
-}
-
-inline fn packed_after(previous: [Text], line: Line) -> PackedLine {
-  Line { branch, owner, gross, percent, tax, basis } = line
-  shared = funds_in_common(previous, branch)
-  PackedLine { added: branch[shared..], owner, gross, percent, tax, basis, shared }
 }
 
 proof fn line_is_added(packed: [PackedLine], next: PackedLine, line: Line) {
@@ -177,14 +171,10 @@ pub spec fn joined(lines: [Line], text_of: pure fn(Line) -> Text) -> [u8] {
 pub fn join_unpacked(packed: [PackedLine], edit out: Text, text_of: pure fn(Line) -> Text) {
   claim out.bytes == (old out).bytes + joined(unpacked(packed), text_of)
 
-  var branch = List<Text>()
-  for i, saved in packed {
-    invariant branch == branch_at(packed, i - 1)
+  each_unpacked(packed, (i, line) => {
     invariant out.bytes == (old out).bytes + joined(unpacked(packed)[..i], text_of)
 
-    line = unpacked_after(branch, saved)
     if i > 0 { out.add(",") }
     out.add(text_of(line))
-    branch = take line.branch
-  }
+  })
 }
