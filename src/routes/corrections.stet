@@ -6,12 +6,12 @@ import server/jobs
 import server/verbs { Verbs }
 import ../access { Banker }
 import ../correction { Cause, Correction }
-import ../packing
 import ../recheck
 import ../state { database }
 import ../terms { Code }
-import ./line_view { LineViews, room_for_lines }
-import ./paging { Page, Paging }
+import ./limits { room_for_lines }
+import ./line_view { LineViews }
+import ./paging { Page, Paging, Since }
 
 pub fn add_routes(edit router: http.Router<Text>) {
   router.background(() => {
@@ -64,9 +64,6 @@ fn send(edit out: Stream, take page: Page<CorrectionView>) {
     for chunk in body.bytes.chunks(1 << 16) { to.add(chunk) }
   })
 }
-
-// `after` is the id of the last correction that the reader has booked.
-pub data Since is http.Query { after: Text = "" }
 
 fn list(_: Banker, edit out: Stream, request: Request, since: Since, paging: Paging) {
   page = database.read(request, state => {

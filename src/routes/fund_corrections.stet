@@ -8,11 +8,12 @@ import ../breakdown { Line }
 import ../correction { Cause, Correction }
 import ../flows { Flow, Holder }
 import ../ledger { net_through, tax_through }
-import ../packing { PackedLine, unpacked }
+import ../packing { unpacked }
 import ../state { database }
-import ./corrections { Since }
-import ./line_view { LineView, Seen, all_seen_by, room_for_lines }
-import ./paging { Page, Paging }
+import ./fund_view { Seen, all_seen_by }
+import ./limits { room_for_lines }
+import ./line_view { LineView }
+import ./paging { Page, Paging, Since }
 
 pub fn add_routes(edit router: http.Router<Text>) {
   router.with(room_for_lines, group => { group.read("GET /funds/:fund/corrections", list) })

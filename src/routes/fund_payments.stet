@@ -11,7 +11,9 @@ import ../payment { Payment }
 import ../pending
 import ../state { State, database }
 import ../terms { Code }
-import ./line_view { LineView, Seen, all_seen_by, room_for_lines }
+import ./fund_view { Seen, all_seen_by }
+import ./limits { room_for_lines }
+import ./line_view { LineView }
 import ./paging { Page, Paging }
 
 pub fn add_routes(edit router: http.Router<Text>) {
@@ -71,7 +73,7 @@ pub fn visible_to(state: State, fund: Str, reference: Str) -> Visible {
 
   claim if succeeds {
     state.saved_lines(reference) is some(saved)
-      and line_view.has_total_of(result.lines, saved, fund)
+      and fund_view.has_total_of(result.lines, saved, fund)
   }
 
   paid = error.found(state.payments.get(reference))

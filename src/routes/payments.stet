@@ -16,9 +16,10 @@ import ../pending
 import ../rates
 import ../state { State, database }
 import ../terms { Code, Country, Currency }
-import ./line_view { LineViews, room_for_lines }
+import ./grounds { Grounds }
+import ./limits { room_for_lines }
+import ./line_view { LineViews }
 import ./paging { Page, Paging }
-import ./reviews { Grounds }
 
 pub fn add_routes(edit router: http.Router<Text>) {
   router.read("GET /payments", list)

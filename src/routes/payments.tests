@@ -57,26 +57,26 @@ test "when two analysts record the same payment at once, it's recorded once" {
   })
 }
 
-const grounds = `{"reason":"Paid twice"}`
+const paid_twice = `{"reason":"Paid twice"}`
 
 test "it takes a second analyst and a reason to void a payment, and that's final" {
   with_server(() => {
     bank = open_bank()
     bank.pay("P1")
     for other in [bank.admin, bank.agent("ALPHA")] {
-      expect other.post("/payments/P1/void", grounds).status() == 403
+      expect other.post("/payments/P1/void", paid_twice).status() == 403
     }
 
-    own = bank.val.post("/payments/P1/void", grounds)
+    own = bank.val.post("/payments/P1/void", paid_twice)
     expect own.status() == 403 and own.text_at("error") == "same_analyst"
-    expect bank.abe.post("/payments/P2/void", grounds).status() == 404
+    expect bank.abe.post("/payments/P2/void", paid_twice).status() == 404
     for body in [`{}`, `{"reason":" "}`] {
       expect bank.abe.post("/payments/P1/void", body).status() == 400
     }
 
     bank.void("P1")
     for analyst in [bank.val, bank.abe] {
-      again = analyst.post("/payments/P1/void", grounds)
+      again = analyst.post("/payments/P1/void", paid_twice)
       expect again.status() == 409 and again.text_at("error") == "wrong_status"
     }
 
@@ -89,7 +89,7 @@ test "everyone sees that a payment is void, and only the bank sees who voided it
     bank = open_bank()
     for reference in ["P1", "P2"] { bank.pay(reference) }
 
-    voided = bank.abe.post("/payments/P1/void", grounds)
+    voided = bank.abe.post("/payments/P1/void", paid_twice)
     expect voided.json_at("void") == "true" and not voided.body.contains("lines")
     expect voided.text_at("voided.reason") == "Paid twice"
     abe = bank.abe.post("/payments", dividend("P3")).text_at("recorded.by")
@@ -140,8 +140,8 @@ test "when two analysts void a payment as its recheck falls due, one does, and i
     (first, second) = simulate(only: [], () => {
       wait(each(4_990ms, 5s, 5_010ms))
       tasks.all(
-        () => bank.abe.post("/payments/P1/void", grounds),
-        () => cy.post("/payments/P1/void", grounds),
+        () => bank.abe.post("/payments/P1/void", paid_twice),
+        () => cy.post("/payments/P1/void", paid_twice),
       )
     })
 

@@ -1,6 +1,5 @@
 // Analysts work through the papers that are waiting.
 import error
-import json { Json }
 import server/http { Request, Response }
 import server/verbs { Verbs }
 import ../access { Analyst, Banker }
@@ -9,9 +8,10 @@ import ../correction { PaperCause }
 import ../evidence { Papers }
 import ../gaps
 import ../headroom { Headroom }
-import ../paper { Decision, Paper, Refusal, Remark, Signature, Status }
+import ../paper { Decision, Paper, Refusal, Signature, Status }
 import ../recheck
 import ../state { database }
+import ./grounds { Grounds }
 import ./paging { Page, Paging }
 import ./paper_view { PaperView }
 
@@ -47,8 +47,6 @@ fn validate(analyst: Analyst, request: Request, id: Str) -> Response {
 fn approve(analyst: Analyst, request: Request, id: Str) -> Response {
   review(analyst, request, id, :approve)
 }
-
-pub data Grounds is Json { reason: Remark }
 
 fn send_back(analyst: Analyst, request: Request, id: Str, grounds: Grounds) -> Response {
   review(analyst, request, id, :send_back(grounds.reason))

@@ -1,3 +1,4 @@
+import json
 import tasks
 import server/scenarios { Reply, kill, start }
 import ../scenes {
