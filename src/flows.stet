@@ -18,7 +18,8 @@ pub fn Flow.is_zero(self) -> Bool { @gross == 0 and @tax == 0 }
 // By fund and holder.
 type Flows = Map<(Text, Holder), Flow>
 
-// The funds that now pass another gross amount or tax to one of their holders.
+// The funds that now pass another gross amount or tax to one of their holders. These get an item,
+// whose holders `changes_by_holder` finds in routes/fund_corrections.stet. The two have to agree.
 pub fn funds_changed(canceled: [PackedLine], issued: [PackedLine]) -> Set<Text> {
   var flows: Flows = Map()
   book(edit flows, canceled, -1)

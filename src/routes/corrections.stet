@@ -48,8 +48,18 @@ fn CorrectionView.new(id: Str, made: Correction) -> CorrectionView {
   }
 }
 
+// This covers all but a correction's causes and lines, with room for the page's own fields.
+const bytes_per_correction = 500
+
+// The longest cause is a paper's, which has a fund's code and an id.
+const bytes_per_cause = 100
+
+// Its JSON is no longer than this.
 fn CorrectionView.max_bytes(self) -> Int {
-  500 + 100 * @causes.size + @canceled.max_bytes() + @issued.max_bytes()
+  bytes_per_correction
+    + bytes_per_cause * @causes.size
+    + @canceled.max_bytes()
+    + @issued.max_bytes()
 }
 
 // A whole response would be copied as it's sent, and a text that grew by doubling could take half

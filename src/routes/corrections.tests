@@ -1,5 +1,8 @@
 import tasks
 import server/scenarios { wait }
+import ../breakdown { Line, max_layers }
+import ../correction { PaperCause }
+import ../packing
 import ../scenes {
   Bank, certificate, crowded_statement, dividend, certified_bank, open_bank, statement, with_server,
 }
@@ -210,4 +213,23 @@ test "a paper isn't worked on before its own delay, even behind an earlier one f
     _ = bank.certify("BETA", "BO", "GB")
     expect bank.tax_changes("P1") == [-1_200]
   })
+}
+
+test "the longest JSON of a correction fits in the room that's reserved for it" {
+  (code, id) = ("X".repeat(20), "0".repeat(32))
+  line = Line {
+    branch: List.filled(each(1, max_layers + 1), code),
+    owner: code,
+    gross: 1_000_000_000_000_000,
+    percent: 100,
+    tax: 500_000_000_000_000,
+    basis: :no_fund_certificate(code),
+  }
+
+  (line_count, cause_count) = each((0, 0), (1_000, 0), (0, 1_000))
+  lines = packing.pack(List.filled(line_count, line))
+  causes = List.filled(cause_count, Cause.paper(PaperCause { fund: code, id }))
+  made = Correction { payment: code, at: Clock.now(), causes, canceled: lines, issued: lines }
+  view = CorrectionView(id, made)
+  expect json.encode(Page<CorrectionView> { items: [view], next: id }).size <= view.max_bytes()
 }

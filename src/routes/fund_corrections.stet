@@ -19,27 +19,42 @@ pub fn add_routes(edit router: http.Router<Text>) {
   router.with(room_for_lines, group => { group.read("GET /funds/:fund/corrections", list) })
 }
 
-// A page is full well before it has this many lines.
-const overfull = 40_000
+// The store ends a page once its items take this much memory.
+const page_bytes = 1 << 20
+
+// A line's four numbers alone take this much, so this many lines are sure to fill a page.
+const least_line_bytes = 4 * 8
+const lines_in_full_page = page_bytes / least_line_bytes
+
+// After a full page, the store asks for one more item, which only tells it that there's a next
+// page. There's no room for two of the largest, so that one isn't made.
+type Slot = item(Item) | past_the_end
 
 fn list(reader: FundReader, request: Request, since: Since, paging: Paging) -> Page<Item> {
   database.read(request, state => {
     own = state.corrections.all_with_key(it => it.fund, reader.fund).after(since.after)
     var lines = 0
-    page = own.page<Item?>(paging.from, paging.limit, (id, made) => {
-      // The store asks for one more item than it keeps, and there's no room for two of the largest.
-      if lines >= overfull { return some(none) }
+    page = own.page<Slot>(paging.from, paging.limit, (id, made) => {
+      if lines >= lines_in_full_page { return Slot.past_the_end }
       currency =
         state.payments.read(made.payment, paid => paid.currency) else panic("no payment is removed")
       item = item_of(reader.fund, id, currency, made)
       lines += item.canceled.size + item.issued.size
-      some(some(item))
-    })
+      Slot.item(item)
+    }, max_bytes: page_bytes)
 
-    var items = List<Item>()
-    for item in take page.items { items.push(item else panic("a full page takes no more")) }
-    Page { items, next: page.next }
+    Page { items: kept_items(take page.items), next: page.next }
   })
+}
+
+fn kept_items(take slots: List<Slot>) -> List<Item> {
+  var items = List<Item>()
+  for slot in take slots {
+    :item(item) = take slot else panic("the store keeps nothing after `page_bytes`")
+    items.push(item)
+  }
+
+  items
 }
 
 fn item_of(fund: Str, id: Str, currency: Str, made: Correction) -> Item {
@@ -128,7 +143,9 @@ fn Item.new(id: Str, currency: Str, take visible: Visible) -> Item {
   }
 }
 
-// It has only the holders whose money has changed.
+// It has only the holders whose money has changed. It has to be empty for just the funds that
+// `flows.funds_changed` leaves out, or a fund would miss an item or get one with nothing in it.
+// This can't use that, since it's given only what the fund may see, so a test compares the two.
 fn changes_by_holder(canceled: [Seen], issued: [Seen]) -> Map<Holder, Flow> {
   var changes = Map<Holder, Flow>()
   for (lines, sign) in [(canceled, -1), (issued, 1)] {

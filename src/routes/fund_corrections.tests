@@ -220,6 +220,32 @@ test "the order of the funds doesn't show whose lines were canceled" {
   expect item_for("A", [line_on("A/C", "CY", 100, 30)], now).funds?.keys() == ["B", "C"]
 }
 
+// There are few of each thing, so that lines often cancel out. An owner may have a fund's code.
+type Party = a | b | c
+type Small = Int where 0 <= it <= 2
+data Drawn { first: Party, below: List<Party>, owner: Party?, tax: Small, net: Small }
+
+fn Party.code(self) -> Text { @name.upper_ascii() }
+
+fn Drawn.line(self) -> Line {
+  path = Set.of([@first] + @below).map(fund => fund.code()).join("/")
+  line_on(path, @owner?.code(), @tax + @net, @tax)
+}
+
+test "a fund gets an item just when the money of one of its holders has changed" (
+  was: List<Drawn>,
+  now: List<Drawn>,
+  both: List<Drawn>,
+) {
+  canceled = packing.pack((both + was).map(drawn => drawn.line()))
+  issued = packing.pack((now + both).map(drawn => drawn.line()))
+  told = flows.funds_changed(canceled, issued)
+  for fund in Party.all.map(party => party.code()) {
+    changes = changes_by_holder(all_seen_by(fund, canceled), all_seen_by(fund, issued))
+    expect told.has(fund) == not changes.is_empty()
+  }
+}
+
 // Asks once for the item after the last one that it has. A request that fails adds nothing.
 fn ask_for_next(bank: Bank, fund: Str, edit booked: List<Item>) {
   reply =

@@ -5,7 +5,7 @@ import ../ledger
 import ../packing { PackedLine, unpacked }
 import ./line_view { LineView }
 
-// A line ends at the fund, goes on to one of the funds that it holds for, or doesn't pass through it.
+// A line ends at the fund, goes on to a fund that it holds for, or doesn't pass through it.
 pub type Seen = own(LineView) | passed_on(holder: Text, gross: Int, tax: Int) | nothing
 
 pub fn seen_by(fund: Str, line: Line) -> Seen {

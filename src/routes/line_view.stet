@@ -57,9 +57,15 @@ pub LineViews is Json {
   }
 }
 
-// Its JSON is no longer than this, since a code has at most 20 bytes.
+// This covers the field names, and the longest value of each field but the branch.
+const bytes_per_line = 220
+
+// A code has at most 20 bytes, and takes two quotes and a comma.
+const bytes_per_fund = 20 + 3
+
+// Its JSON is no longer than this, apart from the brackets.
 pub fn LineViews.max_bytes(self) -> Int {
-  @lines.sum(line => 220 + 23 * (line.shared + line.added.size))
+  @lines.sum(line => bytes_per_line + bytes_per_fund * (line.shared + line.added.size))
 }
 
 fn LineViews.write_to(self, edit out: Text) {
