@@ -5,19 +5,17 @@ import error
 import runtime
 import serving
 import settings
-import time { Date }
-import ./breakdown { Dividend, max_holdings, max_layers }
-import ./evidence { Papers, Snapshot }
+import ./evidence { Papers }
+import ./forecast
 import ./paper { Status }
 import ./state { State }
-import ./terms { Period }
 
 // These are bytes. They were measured, and test/full_memory.stet tries them.
 const for_lines = 256 << 20
 const for_each_fund = 1 << 10  // A correction takes more if it's about many funds.
-const for_each_passage = 128   // of a payment through a fund
-const for_each_review = 256    // of a paper that's waiting, whose signatures are still to come
-const for_each_holder = 32     // A list of them may have twice the room once a restart has read it.
+const for_each_fund_on_payment = 128
+const for_each_review = 256  // of a paper that's waiting, whose signatures are still to come
+const for_each_holder = 32   // A list of them may have twice the room once a restart has read it.
 
 // Late statements may use this much of the room, so any one payment can always grow to the largest.
 const for_late_funds = 32 << 20
@@ -26,10 +24,10 @@ const for_late_funds = 32 << 20
 const most_funds = 200_000
 
 // A change can't measure memory, so this is taken just before one.
-pub type Headroom { spare: Int?, passages: Int }
+pub type Headroom { spare_bytes: Int?, funds_on_payments: Int }
 
 pub fn Headroom.measure(state: State) -> Headroom {
-  Headroom { spare: spare_bytes(state), passages: passages(state) }
+  Headroom { spare_bytes: spare_bytes(state), funds_on_payments: funds_on_payments(state) }
 }
 
 // It's none if memory has no limit. A server with under 1 GB keeps room in proportion.
@@ -43,88 +41,43 @@ fn spare_bytes(state: State) -> Int? {
 fn still_to_grow(papers: Papers) -> Int {
   waiting =
     [Status.submitted, :validated].sum(status => papers.count_by(it => it.status, status.name))
-  new_holders = Loaded(papers).holders - settings.Given<Loaded>.get().holders
+  new_holders = count_holders(papers) - settings.Given<HoldersAtStart>.get().count
   for_each_review * waiting + for_each_holder * new_holders
 }
 
-// `main` gives this for the papers that it has read at the start.
-pub type Loaded { holders: Int }
+// How many holders were on the statements that the server read as it started. `main` gives this.
+pub type HoldersAtStart { count: Int }
 
-pub fn Loaded.new(papers: Papers) -> Loaded {
-  Loaded { holders: Status.all.sum(status => papers.sum_by(it => it.status, status.name)) }
+pub fn HoldersAtStart.new(papers: Papers) -> HoldersAtStart {
+  HoldersAtStart { count: count_holders(papers) }
 }
 
-fn passages(state: State) -> Int { state.payments.all_by(it => it.fund).count() }
+fn count_holders(papers: Papers) -> Int {
+  Status.all.sum(status => papers.sum_by(it => it.status, status.name))
+}
+
+// A fund counts once for each payment that passes through it.
+fn funds_on_payments(state: State) -> Int { state.payments.all_by(it => it.fund).count() }
 
 // Call this last in a change that adds a paper or a payment. A statement was in memory before it
 // was measured, but payments grow as they're worked out, and many may be racing with this one.
 pub fn Headroom.check(self, state: State) {
-  if @room_for_passages(state, 0) is some(room) and room < 0 { fail no_room() }
+  if @room_for_funds(state, 0) is some(room) and room < 0 { fail no_room() }
 }
 
 // Call this last in a change that approves a statement with funds on it, which the rechecks will
 // add to the payments that it bears on.
 pub fn Headroom.check_late_funds(self, state: State) {
-  room = max(@room_for_passages(state, for_late_funds) else return, 0)
+  room = max(@room_for_funds(state, for_late_funds) else return, 0)
   if state.payments.size() * state.funds.size() <= room { return }
-  if rechecks_add_over(state, room) { fail no_room() }
+  if forecast.adds_more_funds_than(state, room) { fail no_room() }
 }
 
-fn Headroom.room_for_passages(self, state: State, extra: Int) -> Int? {
-  ((try @spare) + extra).floor_div(for_each_passage) - (passages(state) - @passages)
-}
-
-// Whether the waiting rechecks would add more passages than this. Counting a payment's funds takes
-// much less than working it out, and it's done once for each paid fund and day.
-fn rechecks_add_over(state: State, most: Int) -> Bool {
-  var seen = Set<Text>(), reached = Map<(Text, Date), Int>(), added = 0
-  for fund, period in restated(state) {
-    through_fund = state.payments.all_by(it => it.fund)
-    for row in through_fund.from((fund, period.from)).through((fund, period.through)) {
-      (dividend, funds, is_void) =
-        row.read(paid => (paid.dividend, paid.funds.size, paid.is_void()))
-      if is_void or not seen.add(row.key()) { continue }
-      count = reached.get_or_insert_by((dividend.fund, dividend.date), () => {
-        count_funds(state.papers, dividend)
-      })
-
-      added += max(count - funds, 0)
-      if added > most { return true }
-    }
-  }
-
-  false
-}
-
-// The funds whose statements have a recheck to finish, and the days that those span.
-fn restated(state: State) -> Map<Text, Period> {
-  var periods = Map<Text, Period>()
-  for recheck in state.rechecks.all_by(it => it.unfinished).values() {
-    :paper(cause) = recheck.cause else continue
-    if state.papers.get(cause.id)?.content is some(:statement(_)) {
-      periods[cause.fund] = (periods.get(cause.fund) else recheck.period).joined(recheck.period)
-    }
-  }
-
-  periods
-}
-
-// A breakdown has no more funds than this, and fewer only if it's past the limit on holdings.
-fn count_funds(papers: Papers, dividend: Dividend) -> Int {
-  var in_force = Snapshot(papers, dividend.date)
-  var found = Set.of([dividend.fund]), layer: List<Text> = [dividend.fund]
-  for _ in 0..max_layers {
-    for fund in replace(edit layer, []) {
-      statement = in_force.statement(fund) else continue
-      for holding in statement.funds {
-        if found.add(holding.code) { layer.push(holding.code) }
-      }
-
-      if found.size > max_holdings { return max_holdings + 1 }
-    }
-  }
-
-  found.size
+// How many more funds the payments have room for, after those that were added since the
+// measurement.
+fn Headroom.room_for_funds(self, state: State, extra_bytes: Int) -> Int? {
+  added = funds_on_payments(state) - @funds_on_payments
+  ((try @spare_bytes) + extra_bytes).floor_div(for_each_fund_on_payment) - added
 }
 
 fn no_room() -> error.Error {

@@ -11,7 +11,6 @@ import server/members
 import server/saved_state
 import server/saved_state_disk
 import ./headroom
-import ./privacy
 import ./routes/accounts
 import ./routes/corrections
 import ./routes/filings
@@ -64,9 +63,9 @@ pub fn serve(has_filings: Bool) {
   http_config.validate(host)
   with saved_state.Store = saved_state_disk.open(database, store_options) {
     people.add_admin_from_env()
-    loaded = headroom.Loaded(database.state().papers)
+    holders_at_start = headroom.HoldersAtStart(database.state().papers)
     cores.each(config.core_count(port), _ => {
-      with settings.Given = settings.give(loaded) {
+      with settings.Given = settings.give(holders_at_start) {
         http.serve(
           host,
           port,

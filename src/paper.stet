@@ -24,6 +24,10 @@ pub fn Content.holders(self) -> Size {
   if self is :statement(statement) { statement.funds.size + statement.owners.size } else { 0 }
 }
 
+pub fn Content.lists_funds(self) -> Bool {
+  self is :statement(statement) and not statement.funds.is_empty()
+}
+
 pub fn Content.kind(self) -> Kind {
   match self {
     :certificate(_) => :certificate

@@ -1,6 +1,7 @@
 // Analysts work through the papers that are waiting.
 import error
 import server/http { Request, Response }
+import server/saved_state { Tx }
 import server/verbs { Verbs }
 import ../access { Analyst, Banker }
 import ../circles
@@ -10,7 +11,7 @@ import ../gaps
 import ../headroom { Headroom }
 import ../paper { Decision, Paper, Refusal, Signature, Status }
 import ../recheck
-import ../state { database }
+import ../state { State, database }
 import ./grounds { Grounds }
 import ./paging { Page, Paging }
 import ./paper_view { PaperView }
@@ -45,7 +46,15 @@ fn validate(analyst: Analyst, request: Request, id: Str) -> Response {
 }
 
 fn approve(analyst: Analyst, request: Request, id: Str) -> Response {
-  review(analyst, request, id, :approve)
+  headroom = Headroom.measure(database.state())
+  database.write(request, analyst.caller, (state, tx) => {
+    paper = save_decision(edit state, tx, id, :approve)
+    if paper.status() is :approved and paper.content.lists_funds() {
+      headroom.check_late_funds(state)
+    }
+
+    http.json_of(200, PaperView(id, paper))
+  })
 }
 
 fn send_back(analyst: Analyst, request: Request, id: Str, grounds: Grounds) -> Response {
@@ -57,32 +66,25 @@ fn revoke(analyst: Analyst, request: Request, id: Str, grounds: Grounds) -> Resp
 }
 
 fn review(analyst: Analyst, request: Request, id: Str, decision: Decision) -> Response {
-  headroom = Headroom.measure(database.state())
   database.write(request, analyst.caller, (state, tx) => {
-    stored = error.found(state.papers.get(id))
-    signed = Signature { by: tx.user_id, at: tx.now }
-    paper = decided(state.papers, id, stored, decision, signed) catch refusal {
-      fail to_error(refusal)
-    }
-
-    state.papers.put(id, paper)
-    if paper.status() is :approved | :revoked {
-      recheck.schedule(
-        edit state,
-        :paper(PaperCause { fund: paper.fund, id }),
-        paper.period,
-        tx.now,
-      )
-    }
-
-    if paper.status() is :approved
-        and paper.content is :statement(held)
-        and not held.funds.is_empty() {
-      headroom.check_late_funds(state)
-    }
-
-    http.json_of(200, PaperView(id, paper))
+    http.json_of(200, PaperView(id, save_decision(edit state, tx, id, decision)))
   })
+}
+
+// Returns the paper as it now stands.
+fn save_decision(edit state: State, tx: Tx, id: Str, decision: Decision) -> Paper {
+  stored = error.found(state.papers.get(id))
+  signed = Signature { by: tx.user_id, at: tx.now }
+  paper = decided(state.papers, id, stored, decision, signed) catch refusal {
+    fail to_error(refusal)
+  }
+
+  state.papers.put(id, paper)
+  if paper.status() is :approved | :revoked {
+    recheck.schedule(edit state, :paper(PaperCause { fund: paper.fund, id }), paper.period, tx.now)
+  }
+
+  paper
 }
 
 // Other papers may have been approved or revoked since this one was submitted, so it's checked at
