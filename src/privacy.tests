@@ -1,16 +1,29 @@
 // Each test runs in two worlds, which differ only in who one fund's owners are. The other funds
 // then call every route, and have to be sent the same bytes in both, even when they're refused.
+import settings
+import server/saved_state
+import server/saved_state_disk
 import server/scenarios { Reply, anonymous }
 import server/two_worlds
+import ./headroom { HoldersAtStart }
 import ./main as server
+import ./routes/people
 import ./scenes { Bank, add_fund, certificate, first_admin, open_bank, statement }
+import ./state { database }
 
 with scenarios
 
 // `two_worlds` tries every word of a scene in every combination of a read's inputs. A filing's
 // reads have three, which is more requests than a test can hold. No fund may call those routes, and
 // routes/filings.tests shows that they give every fund one refusal.
-fn main() { server.serve(has_filings: false) }
+fn main() {
+  with saved_state.Store = saved_state_disk.open(database, server.store_options) {
+    people.add_admin_from_env()
+    with settings.Given = settings.give(HoldersAtStart(database.state().papers)) {
+      server.Site.from_settings().serve(server.add_withholding_routes)
+    }
+  }
+}
 
 fn with_server(scene: fn()) { scenarios.run(main, settings: first_admin, scene) }
 

@@ -158,13 +158,13 @@ test "the list of people comes in pages, with the admins among them" {
 }
 
 // Earlier versions gave every admin the role 1.
-fn main() {
+fn main() -> u8 {
   with saved_state.Store = saved_state_disk.open(database) {
     members.add_admin_from_env("ONE", "ONE_PASSWORD", database, 1)
     members.add_admin_from_env("TWO", "TWO_PASSWORD", database, 1)
   }
 
-  server.serve(has_filings: true)
+  server.main()
 }
 
 const early_admins: [Str] = [
