@@ -67,14 +67,14 @@ pub fn statement(
     .finish()
 }
 
-// The body of a statement for 2027, whose owners have a unit each.
-pub fn crowded_statement(owners: Int) -> Text {
+// The body of a statement for a year, whose owners have a unit each.
+pub fn crowded_statement(owners: Int, year: Int = 2027) -> Text {
   codes = List.filled_by(owners, i => "N{i}")
   json.object()
     .put("total_units", owners)
     .put("owners", holdings(codes.map(code => (code[..], 1))))
-    .put("from", "2027-01-01")
-    .put("through", "2027-12-31")
+    .put("from", "{year}-01-01")
+    .put("through", "{year}-12-31")
     .finish()
 }
 

@@ -193,10 +193,14 @@ pub fn Bank.file(self, currency: Str, through: Str) -> Filing {
 
 pub const largest_reply = 100_000_000
 
+pub fn Bank.is_any_pending(self, among_first: Int) -> Bool {
+  @val.get_json<Payments>("/payments?limit={among_first}").items.any(paid => paid.recheck_pending)
+}
+
 // Returns P1, once no recheck is pending for the first payments.
 pub fn Bank.settled(self) -> Payment {
   for _ in 0..120 {
-    if not @val.get_json<Payments>("/payments?limit=2").items.any(paid => paid.recheck_pending) {
+    if not @is_any_pending(among_first: 2) {
       reply = @val.request("/payments/P1", web.Request { max_body: largest_reply })
       return reply.parse_json<Payment>()
     }

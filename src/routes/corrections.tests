@@ -215,6 +215,42 @@ test "a paper isn't worked on before its own delay, even behind an earlier one f
   })
 }
 
+test "a certificate whose owner is null is the fund's own" {
+  with_server(() => {
+    bank = Bank(["A"], year: 2026)
+    _ = bank.declare("A", [], [("ANN", 100)])
+    _ = bank.certify("A", "ANN", "DE")
+    bank.pay("P", "A", "2026-01-15")
+    paid = bank.val.get("/payments/P")
+    expect paid.int_at("tax") == 3_000 and paid.text_at("lines.0.basis") == "no_fund_certificate"
+
+    body = certificate("ANN", "LU", "2026-01-01", "2026-12-31").replace(`"ANN"`, "null")
+    id = bank.accept(bank.agent("A").post("/funds/A/certificates", body))
+    expect not bank.val.get("/funds/A/papers/{id}").json_at("certificate").contains("owner")
+    expect bank.settled("P").int_at("tax") == 1_500
+  })
+}
+
+test "`after` isn't checked, so what isn't an id gives every correction or none" {
+  with_server(() => {
+    bank = Bank(["A"], year: 2026)
+    _ = bank.declare("A", [], [("ANN", 100)])
+    _ = bank.certify("A", "ANN", "DE")
+    bank.pay("P", "A", "2026-01-15")
+    _ = bank.certify("A", none, "LU")
+    _ = bank.settled("P")
+    for path in ["/corrections", "/funds/A/corrections"] {
+      for after in ["", "0"] {
+        all = bank.val.get("{path}?after={after}")
+        expect all.int_at("items.size") == 1 and all.int_at("items.0.tax_change") == -1_500
+      }
+
+      empty = bank.val.get("{path}?after=null")
+      expect empty.status() == 200 and empty.body == `{"items":[]}`
+    }
+  })
+}
+
 test "the longest JSON of a correction fits in the room that's reserved for it" {
   (code, id) = ("X".repeat(20), "0".repeat(32))
   line = Line {

@@ -2,7 +2,7 @@ import tasks
 import server/scenarios { Reply, anonymous, kill, start, wait }
 import ../breakdown { Line }
 import ../samples { line_on }
-import ../scenes { Bank, open_bank, statement, with_server }
+import ../scenes { Bank, crowded_statement, open_bank, statement, with_server }
 
 with scenarios
 
@@ -180,6 +180,29 @@ test "a fund isn't told when money only moves below it, or comes to it by other 
     split = statement([("BETA", 20), ("GAMMA", 40)], [("ANN", 40)])
     _ = bank.accept(bank.agent("ALPHA").post("/funds/ALPHA/statements", split))
     expect bank.items_of("ALPHA").size == 1 and bank.items_of("BETA").size == 1
+  })
+}
+
+test "a large correction fills a page, for the bank and for its fund" {
+  set_time_limit(120s)
+  with_server(() => {
+    (bank, references) = (Bank(["A"], year: 2026), ["P1", "P2", "P3"])
+    _ = bank.accept(bank.agent("A").post("/funds/A/statements", crowded_statement(20_000, 2026)))
+    for reference in references { bank.pay(reference, "A", "2026-01-15", 2_000_000) }
+    bank.set_default(35, from: "2026-01-01")
+    wait(10s)
+    for path in ["/corrections", "/funds/A/corrections"] {
+      var from = ""
+      for reference in references {
+        page = json.parse(bank.val.get("{path}?limit=1000&from={from}").body)
+        item = page.at("items").item(0)
+        expect page.at("items").items().count() == 1 and item.at("payment").text() == reference
+        expect item.at("tax_change").int() == 100_000
+        for lines in ["canceled", "issued"] { expect item.at(lines).items().count() == 20_000 }
+        from = page.at("next").opt_text() else ""
+        expect from.is_empty() == (reference == "P3")
+      }
+    }
   })
 }
 

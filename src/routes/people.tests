@@ -144,6 +144,19 @@ test "a newer admin signs in as the first does, and can't take an older one's ac
   })
 }
 
+test "a dismissed admin can be dismissed again, and their name stays taken, even in capitals" {
+  with_server(() => {
+    start(["ADMIN_NAME=new", "ADMIN_PASSWORD=a longer one"])  // "new password" is too weak.
+    login = anonymous().post("/login", `{"name":"new","password":"a longer one"}`)
+    newer = scenarios.as_user("new").with_login(login)
+    for _ in 0..2 { expect send_away(newer, "admin") == 204 }
+    expect newer.post("/analysts", `{"name":"admin"}`).status() == 409
+
+    start(as_admin("ADMIN"))
+    expect roll(newer) == ["admin admin dismissed", "new admin active"]
+  })
+}
+
 test "the list of people comes in pages, with the admins among them" {
   with_server(() => {
     val = add_analyst("val")

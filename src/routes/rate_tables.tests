@@ -77,3 +77,25 @@ test "a table that's replaced bears on its last day, and not on the next table's
     expect only_item(made, "causes") == `[{"type":"rates","country":"US","from":"2020-01-01"}]`
   })
 }
+
+test "a table that's replaced isn't kept, and each of its versions is the same cause" {
+  with_server(() => {
+    bank = Bank(["A"], year: 2026)
+    bank.pay("P", "A", "2026-01-15")
+    for percent in [25, 30, 30] {
+      bank.set_default(percent, from: "2026-01-01")
+      expect bank.is_pending("/payments/P")
+      _ = bank.settled("P")
+    }
+
+    made = bank.val.get("/corrections")
+    expect made.int_at("items.size") == 2
+    for i, change in [-500, 500] {
+      expect made.int_at("items.{i}.tax_change") == change
+      expect made.json_at("items.{i}.causes")
+        == `[{"type":"rates","country":"US","from":"2026-01-01"}]`
+    }
+
+    expect only_item(bank.val.get("/rates"), "default_percent") == "30.0000"
+  })
+}
