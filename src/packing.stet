@@ -91,24 +91,43 @@ inline fn PackedLine.move_along(self, edit branch: List<Text>) {
   branch.extend(@added)
 }
 
-// Gives `visit` each line and its position. They all use one branch, which is edited in place.
-inline fn each_unpacked(packed: [PackedLine], visit: fn(Int, Line)) {
+inline fn PackedLine.on_branch(self, take branch: List<Text>) -> Line {
+  Line { branch, owner: @owner, gross: @gross, percent: @percent, tax: @tax, basis: @basis }
+}
+
+// Gives `visit` each line's position and branch. There's just one list, which is edited in place,
+// so `visit` has to leave it as it was.
+inline fn each_branch(packed: [PackedLine], visit: fn(Int, edit List<Text>)) {
   var branch = List<Text>()
   for i, saved in packed {
     invariant branch == branch_at(packed, i - 1)
 
     saved.move_along(edit branch)
-    PackedLine { owner, gross, percent, tax, basis, .. } = saved
-    line = Line { branch, owner, gross, percent, tax, basis }
-    visit(i, line)
-    branch = take line.branch
+    visit(i, edit branch)
   }
 }
 
+// Lends the branch to each line in turn, so that it's never copied.
+inline fn each_unpacked(packed: [PackedLine], visit: fn(Int, Line)) {
+  each_branch(packed, (i, branch) => {
+    line = packed[i].on_branch(replace(edit branch, []))
+    visit(i, line)
+    branch = take line.branch
+  })
+}
+
+// Each line is made where it stays. Copying those of `each_unpacked` took up to twice as long.
 pub fn unpack(packed: [PackedLine]) -> List<Line> {
   claim identical(result, unpacked(packed))
 
-  map_unpacked(packed, line => line)
+  var lines = List<Line>()
+  each_branch(packed, (i, branch) => {
+    invariant identical(lines, unpacked(packed)[..i])
+
+    lines.push(packed[i].on_branch(branch))
+  })
+
+  lines
 }
 
 // This is `unpack(packed).map(view)`, without a copy of the branch for each line.
