@@ -278,6 +278,7 @@ checks it. Take a backup first, since an earlier version may not open the data a
 - The first start may have to index the corrections by fund, at about 40 ms for each of the largest.
 - A store that was filled past the point where papers now get 507 opens, but may need more memory for
   its largest corrections.
+- Rechecks that were waiting or partway go on. A rate table's may still cover the days of later tables.
 - A payment that was cut short by the earlier limit of 20,000 holdings stays so until its next recheck.
   It's filed as it stands, and a later filing has the correction.
 - Admins who were added before one could dismiss another count as added together, and it takes a newer
@@ -365,6 +366,7 @@ and a correction issues as much as it cancels. A filing's `through` is never bef
 - Restarts and racing dismissals test that an admin can dismiss just the earlier ones, who can then do
   nothing, and that one admin always remains.
 - Random statements test that the funds which an approval is expected to add are those that it does add.
+  Random corrections test that a fund has an item just when the money of one of its holders changed.
 - Rechecks are run in random orders, to test that a correction's `causes` has the papers that moved its
   money.
 - Long histories with many funds test that a breakdown, and the searches for a circle and for a revoked
