@@ -51,9 +51,7 @@ pub fn pack(lines: [Line]) -> List<PackedLine> {
     packed_after(if i == 0 { [] } else { lines[i - 1].branch[..] }, lines[i])
   })
 
-  prove every i in 0..lines.size { branch_at(packed, i) == lines[i].branch } by {
-    branch_reads_back(packed, lines, i)
-  }
+  prove every i in 0..lines.size { branch_at(packed, i) == lines[i].branch }
 
   packed
 }
@@ -63,18 +61,6 @@ inline fn packed_after(previous: [Text], line: Line) -> PackedLine {
   Line { branch, owner, gross, percent, tax, basis } = line
   shared = funds_in_common(previous, branch)
   PackedLine { added: branch[shared..], owner, gross, percent, tax, basis, shared }
-}
-
-proof fn branch_reads_back(packed: [PackedLine], lines: [Line], at: Int) {
-  require 0 <= at < lines.size and packed.size == lines.size and packed[0].added == lines[0].branch
-  require every i in 1..lines.size {
-    lines[i - 1].branch.first_items(packed[i].shared) + packed[i].added == lines[i].branch
-  }
-
-  claim branch_at(packed, at) == lines[at].branch
-  decreases at
-
-  if at > 0 { branch_reads_back(packed, lines, at - 1) }
 }
 
 fn funds_in_common(a: [Text], b: [Text]) -> Size {

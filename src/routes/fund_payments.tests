@@ -1,5 +1,5 @@
 import server/scenarios
-import ../scenes { dividend, open_bank, with_server }
+import ../scenes { open_bank, with_server }
 
 with scenarios
 
