@@ -3,9 +3,12 @@
 import json
 import tasks
 import web
-import ./bank { Bank, Filing, Sent, check, dividend, holders, restart, start, stop }
+import ./bank { Bank, Entry, Sent, check, dividend, holders, restart, start, stop }
 
 const count = 50_000
+
+// This leaves out the totals, which here don't fit in `bank.Filing`'s Int.
+data Filing is json.Json { entries: List<Entry> }
 
 fn pay_all(bank: Bank, currency: Str, gross: Int) {
   references = holders(currency, count)
